@@ -1,0 +1,12 @@
+// Why a request was refused. The client gets "ERR", the case's name and the explanation.
+pub table Refusal | explanation: Str {
+  unknown         | "that isn't a command"
+  args            | "wrong number of arguments"
+  name            | "a name is 1 to 64 letters, digits, dots, dashes and underscores"
+  code            | "a code is a number from 0 to 4294967295"
+  interval        | "an interval is from 1000 to 600000 milliseconds"
+  time            | "a time looks like 2026-09-01T06:30:00.250Z"
+  order           | "the end has to be after the start"
+  exists          | "that name is registered with other details"
+  full            | "no more can be registered"
+}
