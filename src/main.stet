@@ -1,4 +1,4 @@
-// birds --listen HOST:PORT [--data DIR]
+// RESEARCHERS=name:token,… RECEIVERS=name:token,… birds --listen HOST:PORT [--data DIR]
 //
 // Collects radio tag detections, and works out which birds came and how long they stayed.
 // README.md describes the protocol.
@@ -8,6 +8,7 @@ import system
 import tasks
 import server/listener
 import server/saved_state
+import ./access
 import ./state { database }
 import ./talk
 
@@ -16,13 +17,13 @@ data Options is cli.Cli {
   data: cli.File?,      // the folder that holds the data (data by default)
 }
 
-fn run_listener(address: net.Address) {
+fn run_listener(address: net.Address, tokens: access.Tokens) {
   has_listened = listener.serve(
     address.host,
     address.port,
     talk.options,
     port => Console.line("listening on {address.line_with_port(port)}"),
-    connection => talk.handle_connection(edit connection),
+    connection => talk.handle_connection(edit connection, tokens),
     talk.send_goodbye,
   )
   if not has_listened { tasks.quit(1) }
@@ -31,8 +32,9 @@ fn run_listener(address: net.Address) {
 fn main() {
   system.private_file_modes()  // so that this machine's other users can't read what it saves
   options = cli.read<Options>("birds")
+  tokens = access.tokens_from_env()
   folder: Path = options.data?.path() else "data"
   with saved_state.Store = database.open_in(folder, saved_state.Options {}) {
-    database.upkeep().run(() => run_listener(options.listen))
+    database.upkeep().run(() => run_listener(options.listen, tokens))
   }
 }

@@ -5,7 +5,16 @@ import server/scenarios { power_loss, start, write_bytes }
 with scenarios
 
 fn with_server(scenario: fn()) {
-  scenarios.run(main, settings: ["--listen", "127.0.0.1:8090"], scenario)
+  settings = [
+    "--listen",
+    "127.0.0.1:8090",
+    "RESEARCHERS=ann:token-for-the-researcher",
+    "RECEIVERS=dune:token-for-receiver-dune,pier:token-for-receiver-pier",
+  ]
+  scenarios.run(main, settings: settings, () => {
+    sign_in("ann")
+    scenario()
+  })
 }
 
 // Sends lines on the named connection, which stays open, and returns the reply, if there is one.
@@ -13,13 +22,18 @@ fn send(connection: Str, lines: Str) -> Text {
   write_bytes(connection, "{lines}\n", 10s).bytes().utf8_lossy().trim_end()
 }
 
+fn sign_in(connection: Str) {
+  expect send(connection, "LOGIN researcher token-for-the-researcher") == "OK"
+}
+
 const lifetime = "2020-09-01T00:00:00Z 2020-12-01T00:00:00Z"
 
 test "a registered tag survives a power failure" {
   with_server(() => {
-    expect send("before", "TAG thrush-1 SWTH 42 9700 {lifetime}") == "OK"
+    expect send("ann", "TAG thrush-1 SWTH 42 9700 {lifetime}") == "OK"
     power_loss()
     start([])
+    sign_in("after")
     expect send("after", "TAGS")
       == "OK 1\nthrush-1 species=SWTH code=42 interval=9700"
         + " fitted=2020-09-01T00:00:00.000Z expires=2020-12-01T00:00:00.000Z"
@@ -39,6 +53,7 @@ test "a registration can be repeated, but doesn't replace another" {
 
 test "when two researchers give different tags one name at once, only one succeeds" {
   with_server(() => {
+    for i in 0..2 { sign_in("client-{i}") }
     replies = simulate(only: [], () => {
       tasks.map_index(2, i => send("client-{i}", "TAG thrush-1 SWTH {i} 9700 {lifetime}"))
     })
@@ -47,11 +62,32 @@ test "when two researchers give different tags one name at once, only one succee
   })
 }
 
-test "a line that isn't a command closes the connection, and the lines after it aren't run" {
+test "without a researcher's token the connection is closed, and the lines after it aren't run" {
   with_server(() => {
-    reply = write_bytes("stranger", "HELLO\nTAG thrush-1 SWTH 42 9700 {lifetime}\n", 1s)
-    expect reply.bytes() == "ERR unknown that isn't a command\n"
+    first_line = each(
+      "HELLO",
+      "TAGS",
+      "LOGIN researcher a-token-that-nobody-has",
+      "LOGIN researcher token-for-receiver-dune",
+      "LOGIN receiver token-for-the-researcher",
+    )
+    reply = write_bytes("stranger", "{first_line}\nTAG thrush-1 SWTH 42 9700 {lifetime}\n", 1s)
+    expect reply.bytes() == "ERR denied begin with LOGIN, your role and a valid token\n"
     expect reply.is_closed()
     expect send("ann", "TAGS") == "OK 0"
+  })
+}
+
+test "a receiver can't use a researcher's commands" {
+  with_server(() => {
+    reply = write_bytes("dune", "LOGIN receiver token-for-receiver-dune\nTAGS\n", 1s)
+    expect reply.bytes() == "OK\nERR unknown that isn't a command\n"
+    expect reply.is_closed()
+  })
+}
+
+test "a researcher can carry on after a mistake" {
+  with_server(() => {
+    expect send("ann", "TGAS\nTAGS") == "ERR unknown that isn't a command\nOK 0"
   })
 }

@@ -1,14 +1,20 @@
 // Parses a line into a request. Every number's range is checked here, where it comes in.
 import time
+import ./access { Role }
 import ./names { Name }
 import ./refusal { Refusal }
 import ./tags { Code, Interval, Tag }
 
 pub type Request = register_tag(Name, Tag) | list_tags
 
-pub fn parse(line: [u8]) -> Request {
-  words = (line.utf8() else fail Refusal.unknown).words().list()
-  match words {
+pub fn parse_login(line: [u8]) -> (Role, Text) {
+  ["LOGIN", role, token] = words_of(line) else fail Refusal.denied
+  (Role.from_name(role) else fail Refusal.denied, token)
+}
+
+// Parses a line from a researcher.
+pub fn parse_request(line: [u8]) -> Request {
+  match words_of(line) {
     ["TAG", name, species, code, interval, fitted, expires] => {
       :register_tag(parse_name(name), parse_tag(species, code, interval, fitted, expires))
     }
@@ -17,6 +23,8 @@ pub fn parse(line: [u8]) -> Request {
     else => fail Refusal.unknown
   }
 }
+
+fn words_of(line: [u8]) -> List<Str> { (line.utf8() else fail Refusal.unknown).words().list() }
 
 fn parse_tag(species: Str, code: Str, interval: Str, from: Str, to: Str) -> Tag {
   fitted = parse_time(from)

@@ -1,16 +1,16 @@
 const lifetime = "2020-09-01T00:00:00Z 2020-12-01T00:00:00Z"
 
 test "a tag's details are checked" {
-  expect parse("TAG t SWTH 4294967295 1000 {lifetime}") is :register_tag(_, _)
-  expect parse("TAG t SWTH 0 600000 {lifetime}") is :register_tag(_, _)
-  expect parse("TAG t SWTH 42 9700") fails :args
-  expect parse("TAG t=1 SWTH 42 9700 {lifetime}") fails :name
-  expect parse("TAG t SWTH {each("-1", "4294967296", "x")} 9700 {lifetime}") fails :code
-  expect parse("TAG t SWTH 42 {each("999", "600001", "9.7")} {lifetime}") fails :interval
-  expect parse("TAG t SWTH 42 9700 yesterday 2020-12-01T00:00:00Z") fails :time
-  expect parse("TAG t SWTH 42 9700 2020-12-01T00:00:00Z 2020-12-01T00:00:00Z") fails :order
+  expect parse_request("TAG t SWTH 4294967295 1000 {lifetime}") is :register_tag(_, _)
+  expect parse_request("TAG t SWTH 0 600000 {lifetime}") is :register_tag(_, _)
+  expect parse_request("TAG t SWTH 42 9700") fails :args
+  expect parse_request("TAG t=1 SWTH 42 9700 {lifetime}") fails :name
+  expect parse_request("TAG t SWTH {each("-1", "4294967296", "x")} 9700 {lifetime}") fails :code
+  expect parse_request("TAG t SWTH 42 {each("999", "600001", "9.7")} {lifetime}") fails :interval
+  expect parse_request("TAG t SWTH 42 9700 yesterday 2020-12-01T00:00:00Z") fails :time
+  expect parse_request("TAG t SWTH 42 9700 2020-12-01T00:00:00Z 2020-12-01T00:00:00Z") fails :order
 }
 
 test "no line makes the parser panic" (line: List<u8>) {
-  _ = parse(line) catch _ { return }
+  _ = parse_request(line) catch _ { return }
 }

@@ -1,6 +1,8 @@
 // Why a request was refused. The client gets "ERR", the case's name and the explanation.
 pub table Refusal | explanation: Str {
   unknown         | "that isn't a command"
+  denied          | "begin with LOGIN, your role and a valid token"
+  busy            | "try again later"
   args            | "wrong number of arguments"
   name            | "a name is 1 to 64 letters, digits, dots, dashes and underscores"
   code            | "a code is a number from 0 to 4294967295"

@@ -3,6 +3,7 @@ import error
 import net
 import server/listener
 import server/rules
+import ./access { Tokens }
 import ./protocol
 import ./queries
 import ./refusal { Refusal }
@@ -17,28 +18,46 @@ pub const options: listener.Options = listener.Options {
   files_per_connection: 0,
 }
 
-pub fn handle_connection(edit connection: listener.Connection) {
-  loop {
-    connection.mark_idle()  // A shutdown doesn't wait for a connection that is between requests.
-    line = connection.read_line(max_line_size)
-    reply = respond(line) catch e {
-      match e {
-        // The client may be speaking another protocol, so its later lines mustn't run as commands.
-        Refusal(:unknown) => return connection.send(refusal_line(:unknown))
-        Refusal(reason) => refusal_line(reason)
-        error.Error(failure) => {
-          Log.line("the store failed: {failure}")
-          return connection.send("ERR down try again later\n")
-        }
+// A refusal that reaches this function ends the connection.
+pub fn handle_connection(edit connection: listener.Connection, tokens: Tokens) {
+  sign_in_and_serve(edit connection, tokens) catch e {
+    match e {
+      listener.EndReason(reason) => fail reason
+      Refusal(reason) => connection.send(refusal_line(reason))
+      error.Error(failure) => {
+        Log.line("the store failed: {failure}")
+        connection.send("ERR down try again later\n")
       }
     }
+  }
+}
 
+fn sign_in_and_serve(edit connection: listener.Connection, tokens: Tokens) {
+  (role, token) = protocol.parse_login(next_line(edit connection))
+  _ = tokens.verify(connection.socket, role, token)
+  connection.send("OK\n")
+  match role {
+    :researcher => serve_researcher(edit connection)
+    :receiver => fail Refusal.unknown
+  }
+}
+
+fn next_line(edit connection: listener.Connection) -> List<u8> {
+  connection.mark_idle()  // A shutdown doesn't wait for a connection that is between lines.
+  connection.read_line(max_line_size)
+}
+
+// A researcher may be typing, so a mistake doesn't end the connection.
+fn serve_researcher(edit connection: listener.Connection) {
+  loop {
+    line = next_line(edit connection)
+    reply = respond(protocol.parse_request(line)) catch Refusal(reason) { refusal_line(reason) }
     connection.send(reply)
   }
 }
 
-fn respond(line: [u8]) -> Text {
-  match protocol.parse(line) {
+fn respond(request: protocol.Request) -> Text {
+  match request {
     :register_tag(name, tag) => {
       database.change(rules.no_caller(), (state, _) => state.register_tag(name, tag))
       "OK\n"
@@ -53,7 +72,7 @@ fn refusal_line(reason: Refusal) -> Text { "ERR {reason.name} {reason.explanatio
 
 pub fn send_goodbye(socket: net.Conn, reason: listener.EndReason) {
   match reason {
-    :full => _ = Net.write(socket, "ERR busy try again later\n")
+    :full => _ = Net.write(socket, refusal_line(:busy))
     :too_long => _ = Net.write(socket, "ERR long a line is at most {max_line_size} bytes\n")
     :draining | :idle | :stopped(_) | :closed | :aborted => {}
   }
