@@ -51,6 +51,23 @@ test "a registration can be repeated, but doesn't replace another" {
   })
 }
 
+test "only what's registered can be amended" {
+  with_server(() => {
+    expect send("ann", "AMEND SITE cape 38.9 -74.9").starts_with("ERR missing")
+    expect send("ann", "SITE cape 38.9 74.9\nAMEND SITE cape 38.9 -74.9") == "OK\nOK"
+    expect send("ann", "SITES") == "OK 1\ncape latitude=38.9 longitude=-74.9"
+  })
+}
+
+test "a receiver stands at a registered site" {
+  with_server(() => {
+    expect send("ann", "RECEIVER dune cape").starts_with("ERR site")
+    expect send("ann", "SITE cape 38.9 -74.9\nRECEIVER dune cape") == "OK\nOK"
+    expect send("ann", "AMEND RECEIVER dune moon").starts_with("ERR site")
+    expect send("ann", "RECEIVERS") == "OK 1\ndune site=cape"
+  })
+}
+
 test "when two researchers give different tags one name at once, only one succeeds" {
   with_server(() => {
     for i in 0..2 { sign_in("client-{i}") }
@@ -58,7 +75,8 @@ test "when two researchers give different tags one name at once, only one succee
       tasks.map_index(2, i => send("client-{i}", "TAG thrush-1 SWTH {i} 9700 {lifetime}"))
     })
 
-    expect replies.sorted() == ["ERR exists that name is registered with other details", "OK"]
+    expect replies.sorted()
+      == ["ERR exists that name is registered with other details, which AMEND can change", "OK"]
   })
 }
 

@@ -3,9 +3,12 @@ import time
 import ./access { Role }
 import ./names { Name }
 import ./refusal { Refusal }
+import ./sites { Latitude, Longitude, Receiver, Site }
+import ./state { Record }
 import ./tags { Code, Interval, Tag }
 
-pub type Request = register_tag(Name, Tag) | list_tags
+pub type Request = register(Name, Record) | amend(Name, Record) | ask(Question)
+pub type Question = tags | sites | receivers
 
 pub fn parse_login(line: [u8]) -> (Role, Text) {
   ["LOGIN", role, token] = words_of(line) else fail Refusal.denied
@@ -14,12 +17,31 @@ pub fn parse_login(line: [u8]) -> (Role, Text) {
 
 // Parses a line from a researcher.
 pub fn parse_request(line: [u8]) -> Request {
-  match words_of(line) {
-    ["TAG", name, species, code, interval, fitted, expires] => {
-      :register_tag(parse_name(name), parse_tag(species, code, interval, fitted, expires))
+  words = words_of(line)
+  match words {
+    ["TAGS"] => :ask(:tags)
+    ["SITES"] => :ask(:sites)
+    ["RECEIVERS"] => :ask(:receivers)
+    ["TAGS" | "SITES" | "RECEIVERS", ..] => fail Refusal.args
+    ["AMEND", ..] => {
+      (name, record) = parse_record(words[1..])
+      :amend(name, record)
     }
-    ["TAGS"] => :list_tags
-    ["TAG" | "TAGS", ..] => fail Refusal.args
+    else => {
+      (name, record) = parse_record(words)
+      :register(name, record)
+    }
+  }
+}
+
+fn parse_record(words: [Str]) -> (Name, Record) {
+  match words {
+    ["TAG", name, species, code, interval, fitted, expires] => {
+      (parse_name(name), :tag(parse_tag(species, code, interval, fitted, expires)))
+    }
+    ["SITE", name, north, east] => (parse_name(name), :site(parse_site(north, east)))
+    ["RECEIVER", name, site] => (parse_name(name), :receiver(Receiver { site: parse_name(site) }))
+    ["TAG" | "SITE" | "RECEIVER", ..] => fail Refusal.args
     else => fail Refusal.unknown
   }
 }
@@ -36,6 +58,13 @@ fn parse_tag(species: Str, code: Str, interval: Str, from: Str, to: Str) -> Tag 
     interval: parse_interval(interval),
     fitted,
     expires,
+  }
+}
+
+fn parse_site(north: Str, east: Str) -> Site {
+  Site {
+    latitude: Latitude.of(north.to_float() else fail Refusal.position) else fail Refusal.position,
+    longitude: Longitude.of(east.to_float() else fail Refusal.position) else fail Refusal.position,
   }
 }
 

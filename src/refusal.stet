@@ -9,6 +9,9 @@ pub table Refusal | explanation: Str {
   interval        | "an interval is from 1000 to 600000 milliseconds"
   time            | "a time looks like 2026-09-01T06:30:00.250Z"
   order           | "the end has to be after the start"
-  exists          | "that name is registered with other details"
+  position        | "a latitude is from -90 to 90, and a longitude from -180 to 180"
+  missing         | "that name isn't registered"
+  site            | "that site isn't registered"
+  exists          | "that name is registered with other details, which AMEND can change"
   full            | "no more can be registered"
 }

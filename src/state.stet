@@ -3,11 +3,16 @@ import server/saved_state
 import server/store
 import ./names { Name }
 import ./refusal { Refusal }
+import ./sites { Receiver, Site }
 import ./tags { Tag }
 
-const max_tags = 100_000
+const max_records = 100_000  // Of each kind.
 
-pub type State { pub readonly tags: store.Table<Name, Tag> = store.Table() }
+pub type State {
+  pub readonly tags: store.Table<Name, Tag> = store.Table(),
+  pub readonly sites: store.Table<Name, Site> = store.Table(),
+  pub readonly receivers: store.Table<Name, Receiver> = store.Table(),
+}
 
 pub State is store.Tables
 
@@ -17,13 +22,46 @@ pub State is saved_state.Stored {
   fn rules(_before: State, _after: State, edit _tx: saved_state.Tx) {}
 }
 
+// ## The register
+
+// Each kind of record has its own names.
+pub type Record = tag(Tag) | site(Site) | receiver(Receiver)
+
 // Registering the same details again is allowed, so that a client can retry.
-pub fn State.register_tag(edit self, name: Name, tag: Tag) {
-  if @tags.get(name) is some(known) {
-    if known != tag { fail Refusal.exists }
-    return
+pub fn State.register(edit self, name: Name, record: Record) {
+  match @record_it_would_replace(name, record) {
+    some(known) => if known != record { fail Refusal.exists }
+    none => @put(name, record)
+  }
+}
+
+// Corrects a record. Answers are worked out when they're asked for, so this applies to the past
+// too.
+pub fn State.amend(edit self, name: Name, record: Record) {
+  if @record_it_would_replace(name, record) is none { fail Refusal.missing }
+  @put(name, record)
+}
+
+fn State.record_it_would_replace(self, name: Name, record: Record) -> Record? {
+  match record {
+    :tag(_) => @tags.get(name).map(tag => Record.tag(tag))
+    :site(_) => @sites.get(name).map(site => Record.site(site))
+    :receiver(_) => @receivers.get(name).map(receiver => Record.receiver(receiver))
+  }
+}
+
+// If this fails, the change that it's in is discarded.
+fn State.put(edit self, name: Name, record: Record) {
+  match record {
+    :tag(tag) => @tags.put(name, tag)
+    :site(site) => @sites.put(name, site)
+    :receiver(receiver) => {
+      if not @sites.has(receiver.site) { fail Refusal.site }
+      @receivers.put(name, receiver)
+    }
   }
 
-  if @tags.size() >= max_tags { fail Refusal.full }
-  @tags.insert(name, tag)
+  if [@tags.size(), @sites.size(), @receivers.size()].any(size => size > max_records) {
+    fail Refusal.full
+  }
 }

@@ -58,11 +58,15 @@ fn serve_researcher(edit connection: listener.Connection) {
 
 fn respond(request: protocol.Request) -> Text {
   match request {
-    :register_tag(name, tag) => {
-      database.change(rules.no_caller(), (state, _) => state.register_tag(name, tag))
+    :register(name, record) => {
+      database.change(rules.no_caller(), (state, _) => state.register(name, record))
       "OK\n"
     }
-    :list_tags => listing(queries.list_tags(database.state()))
+    :amend(name, record) => {
+      database.change(rules.no_caller(), (state, _) => state.amend(name, record))
+      "OK\n"
+    }
+    :ask(question) => listing(queries.answer(database.state(), question))
   }
 }
 
