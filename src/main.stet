@@ -8,6 +8,7 @@ import system
 import tasks
 import server/listener
 import server/saved_state
+import server/saved_state_disk
 import ./access
 import ./state { database }
 import ./talk
@@ -34,7 +35,7 @@ fn main() {
   options = cli.read<Options>("birds")
   tokens = access.tokens_from_env()
   folder: Path = options.data?.path() else "data"
-  with saved_state.Store = database.open_in(folder, saved_state.Options {}) {
+  with saved_state.Store = saved_state_disk.open_in(database, folder) {
     database.upkeep().run(() => run_listener(options.listen, tokens))
   }
 }

@@ -2,6 +2,8 @@
 import tasks
 import server/scenarios { power_loss, start, write_bytes }
 
+import ./helpers { at }
+
 with scenarios
 
 fn with_server(scenario: fn()) {
@@ -25,6 +27,14 @@ fn send(connection: Str, lines: Str) -> Text {
 fn sign_in(connection: Str) {
   expect send(connection, "LOGIN researcher token-for-the-researcher") == "OK"
 }
+
+// Registers a receiver at the cape, and signs it in on a connection with its own name.
+fn set_up_receiver(name: Str) {
+  expect send("ann", "SITE cape 38.9 -74.9\nRECEIVER {name} cape") == "OK\nOK"
+  expect send(name, "LOGIN receiver token-for-receiver-{name}") == "OK"
+}
+
+fn listened(from: Duration, to: Duration) -> Text { "LISTENED {at(from)} {at(to)}" }
 
 const lifetime = "2020-09-01T00:00:00Z 2020-12-01T00:00:00Z"
 
@@ -107,5 +117,33 @@ test "a receiver can't use a researcher's commands" {
 test "a researcher can carry on after a mistake" {
   with_server(() => {
     expect send("ann", "TGAS\nTAGS") == "ERR unknown that isn't a command\nOK 0"
+  })
+}
+
+test "a receiver's reports join up, and leave its outages showing" {
+  with_server(() => {
+    set_up_receiver("dune")
+    for (from, to) in [(1h, 2h), (5h, 6h), (0h, 1h), (1h, 2h)] {
+      expect send("dune", listened(from, to)) == "OK"
+    }
+
+    expect send("ann", "COVERAGE dune")
+      == "OK 2\ndune from={at(0h)} to={at(2h)}\ndune from={at(5h)} to={at(6h)}"
+    expect send("ann", "COVERAGE pier").starts_with("ERR missing")
+  })
+}
+
+test "a receiver can't vouch for the future" {
+  with_server(() => {
+    set_up_receiver("dune")
+    expect send("dune", "LISTENED {at(0h)} {Clock.now() + 2m}").starts_with("ERR future")
+    expect send("ann", "COVERAGE dune") == "OK 0"
+  })
+}
+
+test "a receiver has to be registered before it reports" {
+  with_server(() => {
+    expect send("dune", "LOGIN receiver token-for-receiver-dune") == "OK"
+    expect send("dune", listened(0h, 1h)).starts_with("ERR missing")
   })
 }

@@ -1,6 +1,7 @@
 // Parses a line into a request. Every number's range is checked here, where it comes in.
 import time
 import ./access { Role }
+import ./coverage { Span }
 import ./names { Name }
 import ./refusal { Refusal }
 import ./sites { Latitude, Longitude, Receiver, Site }
@@ -8,7 +9,7 @@ import ./state { Record }
 import ./tags { Code, Interval, Tag }
 
 pub type Request = register(Name, Record) | amend(Name, Record) | ask(Question)
-pub type Question = tags | sites | receivers
+pub type Question = tags | sites | receivers | coverage(receiver: Name)
 
 pub fn parse_login(line: [u8]) -> (Role, Text) {
   ["LOGIN", role, token] = words_of(line) else fail Refusal.denied
@@ -22,7 +23,8 @@ pub fn parse_request(line: [u8]) -> Request {
     ["TAGS"] => :ask(:tags)
     ["SITES"] => :ask(:sites)
     ["RECEIVERS"] => :ask(:receivers)
-    ["TAGS" | "SITES" | "RECEIVERS", ..] => fail Refusal.args
+    ["COVERAGE", receiver] => :ask(:coverage(parse_name(receiver)))
+    ["TAGS" | "SITES" | "RECEIVERS" | "COVERAGE", ..] => fail Refusal.args
     ["AMEND", ..] => {
       (name, record) = parse_record(words[1..])
       :amend(name, record)
@@ -31,6 +33,15 @@ pub fn parse_request(line: [u8]) -> Request {
       (name, record) = parse_record(words)
       :register(name, record)
     }
+  }
+}
+
+// Parses a line from a receiver.
+pub fn parse_message(line: [u8]) -> Span {
+  match words_of(line) {
+    ["LISTENED", from, to] => parse_span(from, to)
+    ["LISTENED", ..] => fail Refusal.args
+    else => fail Refusal.unknown
   }
 }
 
@@ -49,15 +60,13 @@ fn parse_record(words: [Str]) -> (Name, Record) {
 fn words_of(line: [u8]) -> List<Str> { (line.utf8() else fail Refusal.unknown).words().list() }
 
 fn parse_tag(species: Str, code: Str, interval: Str, from: Str, to: Str) -> Tag {
-  fitted = parse_time(from)
-  expires = parse_time(to)
-  if expires <= fitted { fail Refusal.order }
+  lifetime = parse_span(from, to)
   Tag {
     species: parse_name(species),
     code: parse_code(code),
     interval: parse_interval(interval),
-    fitted,
-    expires,
+    fitted: lifetime.from,
+    expires: lifetime.to,
   }
 }
 
@@ -66,6 +75,15 @@ fn parse_site(north: Str, east: Str) -> Site {
     latitude: Latitude.of(north.to_float() else fail Refusal.position) else fail Refusal.position,
     longitude: Longitude.of(east.to_float() else fail Refusal.position) else fail Refusal.position,
   }
+}
+
+fn parse_span(start: Str, end: Str) -> Span {
+  claim if succeeds { result.from < result.to }
+
+  from = parse_time(start)
+  to = parse_time(end)
+  if to <= from { fail Refusal.order }
+  Span { from, to }
 }
 
 fn parse_name(word: Str) -> Name { Name.of(word) else fail Refusal.name }

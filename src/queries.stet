@@ -1,5 +1,7 @@
 // Answers researchers' questions. Each answer is a list of lines.
+import ./names { Name }
 import ./protocol { Question }
+import ./refusal { Refusal }
 import ./state { State }
 
 pub fn answer(state: State, question: Question) -> List<Text> {
@@ -7,6 +9,7 @@ pub fn answer(state: State, question: Question) -> List<Text> {
     :tags => list_tags(state)
     :sites => list_sites(state)
     :receivers => list_receivers(state)
+    :coverage(receiver) => list_coverage(state, receiver)
   }
 }
 
@@ -25,4 +28,9 @@ fn list_sites(state: State) -> List<Text> {
 
 fn list_receivers(state: State) -> List<Text> {
   state.receivers.all().to_list().map(((name, receiver)) => "{name} site={receiver.site}")
+}
+
+fn list_coverage(state: State, receiver: Name) -> List<Text> {
+  if not state.receivers.has(receiver) { fail Refusal.missing }
+  state.coverage(receiver).spans.map(span => "{receiver} from={span.from} to={span.to}")
 }

@@ -12,6 +12,7 @@ pub table Refusal | explanation: Str {
   position        | "a latitude is from -90 to 90, and a longitude from -180 to 180"
   missing         | "that name isn't registered"
   site            | "that site isn't registered"
+  future          | "that time hasn't come yet, so check the receiver's clock"
   exists          | "that name is registered with other details, which AMEND can change"
   full            | "no more can be registered"
 }

@@ -1,17 +1,22 @@
 // The stored data, and the changes that can be made to it.
 import server/saved_state
 import server/store
+import ./coverage { Coverage, Span }
 import ./names { Name }
 import ./refusal { Refusal }
 import ./sites { Receiver, Site }
 import ./tags { Tag }
 
 const max_records = 100_000  // Of each kind.
+const max_clock_error = 1m
 
 pub type State {
   pub readonly tags: store.Table<Name, Tag> = store.Table(),
   pub readonly sites: store.Table<Name, Site> = store.Table(),
   pub readonly receivers: store.Table<Name, Receiver> = store.Table(),
+
+  // The end of each span in which a receiver listened, by the receiver and the span's start.
+  listening: store.Table<(Name, Moment), Moment, store.OnDisk> = store.Table(),
 }
 
 pub State is store.Tables
@@ -64,4 +69,33 @@ fn State.put(edit self, name: Name, record: Record) {
   if [@tags.size(), @sites.size(), @receivers.size()].any(size => size > max_records) {
     fail Refusal.full
   }
+}
+
+// ## What receivers report
+
+// Saying the same thing twice changes nothing, and the order of reports doesn't matter.
+pub fn State.add_report(edit self, receiver: Name, span: Span, now: Moment) {
+  if not @receivers.has(receiver) { fail Refusal.missing }
+
+  // A receiver that vouched for the future could go offline and still seem to be listening.
+  if span.to > now + max_clock_error { fail Refusal.future }
+  @add_listening(receiver, span)
+}
+
+// Joins the span to those that it touches.
+fn State.add_listening(edit self, receiver: Name, span: Span) {
+  var from = span.from, to = span.to, absorbed = List<(Name, Moment)>()
+  for row in @listening.all().under(receiver).through((receiver, span.to)).reversed() {
+    if row.value() < span.from { break }
+    from = min(from, row.key().1)
+    to = max(to, row.value())
+    absorbed.push(row.key())
+  }
+
+  for key in absorbed { @listening.remove(key) }
+  @listening.insert((receiver, from), to)
+}
+
+pub fn State.coverage(self, receiver: Name) -> Coverage {
+  Coverage(@listening.all().under(receiver).map(row => Span { from: row.key().1, to: row.value() }))
 }

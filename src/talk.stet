@@ -3,7 +3,9 @@ import error
 import net
 import server/listener
 import server/rules
+import server/store
 import ./access { Tokens }
+import ./names { Name }
 import ./protocol
 import ./queries
 import ./refusal { Refusal }
@@ -34,17 +36,25 @@ pub fn handle_connection(edit connection: listener.Connection, tokens: Tokens) {
 
 fn sign_in_and_serve(edit connection: listener.Connection, tokens: Tokens) {
   (role, token) = protocol.parse_login(next_line(edit connection))
-  _ = tokens.verify(connection.socket, role, token)
+  name = tokens.verify(connection.socket, role, token)
   connection.send("OK\n")
   match role {
     :researcher => serve_researcher(edit connection)
-    :receiver => fail Refusal.unknown
+    :receiver => serve_receiver(edit connection, Name.of(name) else fail Refusal.name)
   }
 }
 
 fn next_line(edit connection: listener.Connection) -> List<u8> {
   connection.mark_idle()  // A shutdown doesn't wait for a connection that is between lines.
   connection.read_line(max_line_size)
+}
+
+fn serve_receiver(edit connection: listener.Connection, receiver: Name) {
+  loop {
+    span = protocol.parse_message(next_line(edit connection))
+    database.change(rules.no_caller(), (state, tx) => state.add_report(receiver, span, tx.now))
+    connection.send("OK\n")
+  }
 }
 
 // A researcher may be typing, so a mistake doesn't end the connection.
@@ -66,7 +76,9 @@ fn respond(request: protocol.Request) -> Text {
       database.change(rules.no_caller(), (state, _) => state.amend(name, record))
       "OK\n"
     }
-    :ask(question) => listing(queries.answer(database.state(), question))
+    :ask(question) => {
+      listing(store.read_state(database.state(), state => queries.answer(state, question)))
+    }
   }
 }
 

@@ -1,0 +1,35 @@
+// When a receiver was listening. At any other time it was offline, and its silence means nothing.
+
+// Both ends are included.
+pub data Span { from: Moment, to: Moment } where from <= to
+
+pub fn Span.length(self) -> Duration { @to - @from }
+
+pub fn Span.has(self, at: Moment) -> Bool { @from <= at <= @to }
+
+// The spans are in order, and don't touch.
+pub type Coverage { pub readonly spans: List<Span> }
+  where every i in 1..spans.size { spans[i - 1].to < spans[i].from }
+
+pub fn Coverage.new(take spans: List<Span>) -> Coverage { Coverage { spans } }
+
+// Whether the receiver listened for the whole of `span`, without a break.
+pub fn Coverage.covers(self, span: Span) -> Bool {
+  claim if result {
+    any each in @spans { each.from <= span.from and span.to <= each.to }
+  }
+
+  first = @spans.get(@spans.partition_point(each => each.to < span.from)) else return false
+  first.from <= span.from and span.to <= first.to
+}
+
+// How much of `span` the receiver listened to.
+pub fn Coverage.time_in(self, span: Span) -> Duration {
+  var total = 0s
+  for each in @spans[@spans.partition_point(each => each.to < span.from)..] {
+    if each.from > span.to { break }
+    total += min(each.to, span.to) - max(each.from, span.from)
+  }
+
+  total
+}
