@@ -147,3 +147,14 @@ test "a receiver has to be registered before it reports" {
     expect send("dune", listened(0h, 1h)).starts_with("ERR missing")
   })
 }
+
+test "nothing is saved from a report with a bad line, or with a detection outside it" {
+  with_server(() => {
+    set_up_receiver("dune")
+    (hit, refusal) =
+      each(("HIT {at(1m)} 42 loud 0", "ERR signal"), ("HIT {at(2h)} 42 -80 0", "ERR outside"))
+    reply = write_bytes("dune", "{hit}\n{listened(0h, 1h)}\n", 1s)
+    expect reply.bytes().starts_with(refusal) and reply.is_closed()
+    expect send("ann", "COVERAGE dune") == "OK 0"
+  })
+}

@@ -3,6 +3,7 @@ import time
 import ./access { Role }
 import ./coverage { Span }
 import ./names { Name }
+import ./pulses { Bearing, Detection, Reception, Signal }
 import ./refusal { Refusal }
 import ./sites { Latitude, Longitude, Receiver, Site }
 import ./state { Record }
@@ -10,6 +11,8 @@ import ./tags { Code, Interval, Tag }
 
 pub type Request = register(Name, Record) | amend(Name, Record) | ask(Question)
 pub type Question = tags | sites | receivers | coverage(receiver: Name)
+
+pub type Message = hit(Detection) | listened(Span)
 
 pub fn parse_login(line: [u8]) -> (Role, Text) {
   ["LOGIN", role, token] = words_of(line) else fail Refusal.denied
@@ -37,10 +40,14 @@ pub fn parse_request(line: [u8]) -> Request {
 }
 
 // Parses a line from a receiver.
-pub fn parse_message(line: [u8]) -> Span {
+pub fn parse_message(line: [u8]) -> Message {
   match words_of(line) {
-    ["LISTENED", from, to] => parse_span(from, to)
-    ["LISTENED", ..] => fail Refusal.args
+    ["HIT", at, code, signal, antenna] => {
+      reception = Reception { signal: parse_signal(signal), antenna: parse_antenna(antenna) }
+      :hit(Detection { code: parse_code(code), at: parse_time(at), reception })
+    }
+    ["LISTENED", from, to] => :listened(parse_span(from, to))
+    ["HIT" | "LISTENED", ..] => fail Refusal.args
     else => fail Refusal.unknown
   }
 }
@@ -94,6 +101,15 @@ fn parse_code(word: Str) -> Code {
 
 fn parse_interval(word: Str) -> Interval {
   Interval.of(Duration.from_ms(word.to_int() else fail Refusal.interval)) else fail Refusal.interval
+}
+
+fn parse_signal(word: Str) -> Signal {
+  Signal.of(word.to_int() else fail Refusal.signal) else fail Refusal.signal
+}
+
+fn parse_antenna(word: Str) -> Bearing? {
+  if word == "-" { return none }
+  some(Bearing.of(word.to_int() else fail Refusal.antenna) else fail Refusal.antenna)
 }
 
 fn parse_time(word: Str) -> Moment { time.parse(word) else fail Refusal.time }

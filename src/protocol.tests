@@ -18,6 +18,19 @@ test "a site has to be on the globe" {
   ) fails :position
 }
 
+test "a detection's details are checked" {
+  hit = "HIT 2020-09-01T06:30:00.250Z 42"
+  expect parse_message("{hit} -200 359")
+    is :hit(Detection { reception: Reception { antenna: some(359), .. }, .. })
+  expect parse_message("{hit} 100 -")
+    is :hit(Detection { reception: Reception { antenna: none, .. }, .. })
+  expect parse_message("{hit} {each("-201", "101", "loud")} 0") fails :signal
+  expect parse_message("{hit} -80 {each("-1", "360", "N")}") fails :antenna
+  expect parse_message("{hit} -80") fails :args
+}
+
 test "no line makes the parser panic" (line: List<u8>) {
-  _ = parse_request(line) catch _ { return }
+  _ = parse_login(line) catch _ {}
+  _ = parse_request(line) catch _ {}
+  _ = parse_message(line) catch _ {}
 }

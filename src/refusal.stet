@@ -12,6 +12,10 @@ pub table Refusal | explanation: Str {
   position        | "a latitude is from -90 to 90, and a longitude from -180 to 180"
   missing         | "that name isn't registered"
   site            | "that site isn't registered"
+  signal          | "a signal is from -200 to 100 dBm"
+  antenna         | "an antenna is a bearing from 0 to 359, or a dash"
+  outside         | "each HIT has to be within the LISTENED that follows it"
+  many            | "send a LISTENED after at most 10000 HITs"
   future          | "that time hasn't come yet, so check the receiver's clock"
   exists          | "that name is registered with other details, which AMEND can change"
   full            | "no more can be registered"

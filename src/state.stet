@@ -3,9 +3,10 @@ import server/saved_state
 import server/store
 import ./coverage { Coverage, Span }
 import ./names { Name }
+import ./pulses { Detection, Pulse, Reception }
 import ./refusal { Refusal }
 import ./sites { Receiver, Site }
-import ./tags { Tag }
+import ./tags { Code, Tag }
 
 const max_records = 100_000  // Of each kind.
 const max_clock_error = 1m
@@ -17,6 +18,10 @@ pub type State {
 
   // The end of each span in which a receiver listened, by the receiver and the span's start.
   listening: store.Table<(Name, Moment), Moment, store.OnDisk> = store.Table(),
+
+  // Everything that was detected, by code, receiver and time. Noise is kept too, since a tag may be
+  // registered after it was first heard.
+  detections: store.Table<(Code, Name, Moment), Reception, store.OnDisk> = store.Table(),
 }
 
 pub State is store.Tables
@@ -73,13 +78,27 @@ fn State.put(edit self, name: Name, record: Record) {
 
 // ## What receivers report
 
+// A receiver listened throughout `span`, and this is all that it heard. The two are saved together,
+// or else a detection that's still on its way would look like silence.
+pub data Report { span: Span, detections: List<Detection> }
+
 // Saying the same thing twice changes nothing, and the order of reports doesn't matter.
-pub fn State.add_report(edit self, receiver: Name, span: Span, now: Moment) {
+pub fn State.add_report(edit self, receiver: Name, report: Report, now: Moment) {
   if not @receivers.has(receiver) { fail Refusal.missing }
 
   // A receiver that vouched for the future could go offline and still seem to be listening.
-  if span.to > now + max_clock_error { fail Refusal.future }
-  @add_listening(receiver, span)
+  if report.span.to > now + max_clock_error { fail Refusal.future }
+  if not report.detections.all(each => report.span.has(each.at)) { fail Refusal.outside }
+
+  @add_listening(receiver, report.span)
+  for detection in report.detections {
+    key = (detection.code, receiver, detection.at)
+    if @detections.get(key) is some(known) and not detection.reception.is_stronger_than(known) {
+      continue
+    }
+
+    @detections.put(key, detection.reception)
+  }
 }
 
 // Joins the span to those that it touches.
@@ -98,4 +117,11 @@ fn State.add_listening(edit self, receiver: Name, span: Span) {
 
 pub fn State.coverage(self, receiver: Name) -> Coverage {
   Coverage(@listening.all().under(receiver).map(row => Span { from: row.key().1, to: row.value() }))
+}
+
+// Returns a receiver's detections of a code, in order of time.
+pub fn State.detections_of(self, code: Code, receiver: Name) -> List<Pulse> {
+  @detections.all()
+    .under((code, receiver))
+    .map(row => Pulse { at: row.key().2, reception: row.value() })
 }

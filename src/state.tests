@@ -1,4 +1,4 @@
-import ./helpers { span }
+import ./helpers { at, span }
 
 type Minute = u8 where it < 20
 
@@ -20,4 +20,30 @@ test "listening adds up minute by minute, whatever the order and overlap" (
   coverage = state.coverage("dune")
   expect coverage.time_in(span(1m * from, 1m * to)) == 1m * heard
   expect coverage.covers(span(1m * from, 1m * to)) == (heard == to - from)
+}
+
+fn state_after(reports: [Report]) -> State {
+  var state = State {}
+  state.register("cape", :site(Site { latitude: 38.9, longitude: -74.9 }))
+  state.register("dune", :receiver(Receiver { site: "cape" }))
+  for report in reports { state.add_report("dune", report, now: at(24h)) }
+  state
+}
+
+test "reports that are repeated or reordered leave the same detections" (
+  heard: [(Minute, Reception)],
+) {
+  reports = heard.map(((minute, reception)) => Report {
+    span: span(1m * minute, 1m * minute + 1m),
+    detections: [Detection { code: 42, at: at(1m * minute), reception }],
+  })
+
+  saved = state_after(reports).detections_of(42, "dune")
+  expect state_after(reports.reversed() + reports).detections_of(42, "dune") == saved
+  expect saved.map(pulse => pulse.at) == Set.of(heard.map(each => at(1m * each.0))).keys().sorted()
+  for (minute, reception) in heard {
+    expect saved.any(
+      pulse => pulse.at == at(1m * minute) and pulse.reception.signal >= reception.signal
+    )
+  }
 }

@@ -7,17 +7,20 @@ import server/store
 import ./access { Tokens }
 import ./names { Name }
 import ./protocol
+import ./pulses { Detection }
 import ./queries
 import ./refusal { Refusal }
-import ./state { database }
+import ./state { database, Report }
 
 const max_line_size = 1_024
+const max_report_size = 10_000  // In detections.
 
 pub const options: listener.Options = listener.Options {
   idle_timeout: 15m,
   request_read_timeout: 30s,
   shutdown_timeout: 4s,
   files_per_connection: 0,
+  memory_per_connection: 1 << 20,  // Enough for the largest report.
 }
 
 // A refusal that reaches this function ends the connection.
@@ -49,11 +52,25 @@ fn next_line(edit connection: listener.Connection) -> List<u8> {
   connection.read_line(max_line_size)
 }
 
+// Any refusal ends the connection. If it went on after a bad HIT, the next LISTENED would vouch for
+// a report with a detection missing.
 fn serve_receiver(edit connection: listener.Connection, receiver: Name) {
+  var pending = List<Detection>()
   loop {
-    span = protocol.parse_message(next_line(edit connection))
-    database.change(rules.no_caller(), (state, tx) => state.add_report(receiver, span, tx.now))
-    connection.send("OK\n")
+    match protocol.parse_message(next_line(edit connection)) {
+      :hit(detection) => {
+        if pending.size >= max_report_size { fail Refusal.many }
+        pending.push(detection)
+      }
+      :listened(span) => {
+        report = Report { span, detections: replace(edit pending, []) }
+        database.change(
+          rules.no_caller(),
+          (state, tx) => state.add_report(receiver, report, tx.now),
+        )
+        connection.send("OK\n")
+      }
+    }
   }
 }
 
