@@ -1,7 +1,28 @@
 // Shorthand for the tests.
 import ./coverage { Span }
+import ./pulses { Bearing, merge_echoes, Pulse, Reception, Signal }
+import ./tags { Interval, Tag }
 
 // A time that's this long after midnight on 1 September 2020.
 pub fn at(offset: Duration) -> Moment { Moment.from_seconds(1_598_918_400) + offset }
 
 pub fn span(from: Duration, to: Duration) -> Span { Span { from: at(from), to: at(to) } }
+
+// A tag that's on its bird for 90 days from `at(0s)`.
+pub fn tag(interval: Interval) -> Tag {
+  Tag { species: "SWTH", code: 42, interval, fitted: at(0s), expires: at(24h * 90) }
+}
+
+pub fn pulse(offset: Duration, signal: Signal = -80, antenna: Bearing? = none) -> Pulse {
+  Pulse { at: at(offset), reception: Reception { signal, antenna } }
+}
+
+// Evenly spaced pulses, with none missed.
+pub fn train(start: Duration, interval: Duration, count: Size) -> List<Pulse> {
+  List.filled_by(count, i => pulse(start + interval * i))
+}
+
+// What a receiver makes of several sources at once.
+pub fn mixed(sources: [List<Pulse>]) -> List<Pulse> {
+  merge_echoes(sources.flat_map(source => source).sorted_by(each => each.at))
+}

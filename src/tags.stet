@@ -14,3 +14,5 @@ pub data Tag {
   fitted: Moment,
   expires: Moment,  // When its battery should run out, or when it was taken off the bird.
 } where fitted < expires
+
+pub fn Tag.is_on_bird(self, at: Moment) -> Bool { @fitted <= at <= @expires }

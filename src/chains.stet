@@ -1,0 +1,95 @@
+// Finds the pulses whose spacing fits a tag. That's only the first test, which noise may pass too.
+import ./pulses { Pulse }
+import ./tags { Tag }
+
+pub const min_pulses = 4
+
+// A beat is one of a tag's intervals. Two pulses this many beats apart have 9 missed between them.
+pub const max_beats = 10
+
+// How far a pulse may be from where it's due. A tag's clock drifts, so this grows with the wait.
+pub fn tolerance(beats: Int) -> Duration { 4ms + 1ms * beats }
+
+// `beats` counts from the first pulse to the last.
+pub data Chain { pulses: List<Pulse>, beats: Int } where pulses.size >= min_pulses
+
+pub fn Chain.start(self) -> Moment { @pulses[0].at }
+pub fn Chain.end(self) -> Moment { @pulses[@pulses.size - 1].at }
+
+pub spec fn is_spaced_for(tag: Tag, earlier: Moment, later: Moment) -> Bool {
+  any beats in 1..=10 {
+    error = later.micros() - earlier.micros() - beats * tag.interval.micros()
+    error.abs() <= 4_000 + beats * 1_000
+  }
+}
+
+// Whether the tag could have sent all of these pulses, one after another.
+pub spec fn could_send(tag: Tag, pulses: [Pulse]) -> Bool {
+  (every pulse in pulses { tag.fitted <= pulse.at <= tag.expires })
+    and every i in 1..pulses.size { is_spaced_for(tag, pulses[i - 1].at, pulses[i].at) }
+}
+
+// The pulses have to be in order of time. No pulse is used twice, and the chains are returned in
+// the order that they start.
+pub fn find(pulses: [Pulse], tag: Tag) -> List<Chain> {
+  claim every chain in result { could_send(tag, chain.pulses) }
+  claim every chain in result {
+    every pulse in chain.pulses { pulses.has(pulse) }
+  }
+
+  var chains = List<Chain>(), is_used = List.filled(pulses.size, false)
+  for first, pulse in pulses {
+    if is_used[first] or not tag.is_on_bird(pulse.at) { continue }
+    (members, beats) = follow(pulses, is_used, first, tag)
+
+    // The pulses of a chain that's too short stay free, since noise may have led it astray.
+    if members.size < min_pulses { continue }
+    for member in members { is_used[member] = true }
+    chains.push(Chain { pulses: members.map(member => pulses[member]), beats })
+  }
+
+  chains
+}
+
+spec fn is_trail(tag: Tag, pulses: [Pulse], members: [Size]) -> Bool {
+  (every member in members { member < pulses.size and tag.is_on_bird(pulses[member].at) })
+    and every i in 1..members.size {
+      is_spaced_for(tag, pulses[members[i - 1]].at, pulses[members[i]].at)
+    }
+}
+
+// Returns the positions of the pulses that follow on from `first`, and the beats that they span.
+fn follow(pulses: [Pulse], is_used: [Bool], first: Size, tag: Tag) -> (List<Size>, Int) {
+  require first < pulses.size and tag.is_on_bird(pulses[first].at)
+  claim is_trail(tag, pulses, result.0)
+
+  var members: List<Size> = [first], total_beats = 0
+  while next_pulse(pulses, is_used, pulses[members[members.size - 1]].at, tag)
+      is some((next, beats)) {
+    invariant members.size > 0 and is_trail(tag, pulses, members)
+
+    members.push(next)
+    total_beats += beats
+  }
+
+  (members, total_beats)
+}
+
+// Returns the first unused pulse that's on a beat after `previous`, and which beat that is.
+fn next_pulse(pulses: [Pulse], is_used: [Bool], previous: Moment, tag: Tag) -> (Size, Int)? {
+  claim if result is some((next, _)) {
+    next < pulses.size
+      and tag.is_on_bird(pulses[next].at)
+      and is_spaced_for(tag, previous, pulses[next].at)
+  }
+
+  for beats in 1..=max_beats {
+    due = tag.interval * beats
+    next = pulses.partition_point(pulse => pulse.at - previous < due - tolerance(beats))
+    pulse = try pulses.get(next)
+    is_on_beat = (pulse.at - previous - due).abs() <= tolerance(beats)
+    if is_on_beat and not is_used[next] and tag.is_on_bird(pulse.at) { return (next, beats) }
+  }
+
+  none
+}
