@@ -1,0 +1,97 @@
+// Decides which bird, if any, sent each pulse of one code at one receiver.
+//
+// A pulse may fit several tags, since codes are reused. A tag that sends every 10 s even looks just
+// like one that sends every 5 s and is missed every other time. So each tag bids for the pulses in
+// its chains, a pulse goes only to a clear winner, and each tag's chains are then found again among
+// the pulses that it won.
+import ./chains { Chain, could_send, max_beats }
+import ./pulses { Pulse }
+import ./tags { Tag }
+
+// More than any one pulse can add to a score, so that a single stray one can't decide.
+const winning_margin = max_beats + 1
+
+// What one receiver heard of one tag. A doubt is the time of a pulse that was in a chain which fits
+// the tag, but that wasn't given to any bird. Both lists are in order.
+pub data Sightings { chains: List<Chain>, doubts: List<Moment> }
+
+// `tag` is a position in the list of tags. `rival_score` is the best that another tag offered.
+type Bid { tag: Size, score: Int, rival_score: Int? = none }
+
+// Returns the sightings of each tag. The pulses have to be in order of time.
+pub fn identify(pulses: [Pulse], tags: [Tag]) -> List<Sightings> {
+  claim result.size == tags.size
+  claim every i, sightings in result {
+    every chain in sightings.chains {
+      could_send(tags[i], chain.pulses) and every pulse in chain.pulses { pulses.has(pulse) }
+    }
+  }
+
+  // No detection belongs to two birds.
+  claim every i, ours in result {
+    every j, theirs in result { i == j or share_nothing(ours.chains, theirs.chains) }
+  }
+
+  candidates = tags.map(tag => chains.find(pulses, tag))
+  bids = best_bids(candidates)
+  accepted = List.filled_by(tags.size, i => chains_won(pulses, bids, i, tags[i]))
+
+  var explained = Set<Moment>()
+  for won in accepted { explained.extend(times_of(won)) }
+
+  List.filled_by(tags.size, i => Sightings {
+    chains: accepted[i],
+    doubts: times_of(candidates[i]).filter(at => not explained.has(at)),
+  })
+}
+
+spec fn share_nothing(ours: [Chain], theirs: [Chain]) -> Bool {
+  every one in ours {
+    every other in theirs {
+      every a in one.pulses {
+        every b in other.pulses { a.at != b.at }
+      }
+    }
+  }
+}
+
+// Each pulse after the first scores 10, less 1 for each that was missed before it.
+fn score(chain: Chain) -> Int { (chain.pulses.size - 1) * (max_beats + 1) - chain.beats }
+
+fn best_bids(candidates: [List<Chain>]) -> Map<Moment, Bid> {
+  var bids = Map<Moment, Bid>()
+  for tag, found in candidates {
+    for chain in found {
+      offer = Bid { tag, score: score(chain) }
+      for pulse in chain.pulses {
+        bids[pulse.at] = if bids.get(pulse.at) is some(best) { best.against(offer) } else { offer }
+      }
+    }
+  }
+
+  bids
+}
+
+fn Bid.against(self, offer: Bid) -> Bid {
+  if offer.score > @score { return Bid { ..offer, rival_score: @score } }
+  Bid { ..self, rival_score: max(@rival_score else offer.score, offer.score) }
+}
+
+fn owner(bids: Map<Moment, Bid>, at: Moment) -> Size? {
+  bid = try bids.get(at)
+  if bid.rival_score is some(rival) and bid.score < rival + winning_margin { return none }
+  bid.tag
+}
+
+fn chains_won(pulses: [Pulse], bids: Map<Moment, Bid>, position: Size, tag: Tag) -> List<Chain> {
+  claim every chain in result {
+    could_send(tag, chain.pulses)
+      and every pulse in chain.pulses { pulses.has(pulse) and owner(bids, pulse.at) == position }
+  }
+
+  chains.find(pulses.filter(pulse => owner(bids, pulse.at) == position), tag)
+}
+
+fn times_of(found: [Chain]) -> List<Moment> {
+  found.flat_map(chain => chain.pulses.map(pulse => pulse.at)).sorted()
+}

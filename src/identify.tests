@@ -1,0 +1,51 @@
+import ./helpers { at, mixed, pulse, tag, train }
+
+// How many pulses each tag gets.
+fn shares(pulses: [Pulse], tags: [Tag]) -> List<Int> {
+  identify(pulses, tags).map(sightings => sightings.chains.sum(chain => chain.pulses.size))
+}
+
+test "two birds with one code are told apart by their spacing" {
+  heard = mixed([train(0s, 5.3s, 40), train(1.05s, 9.7s, 30)])
+  expect shares(heard, [tag(5.3s), tag(9.7s), tag(12.7s)]) == [40, 30, 0]
+}
+
+test "when two birds' pulses coincide, one gets the pulse and the other keeps its chain" {
+  heard = mixed([train(0s, 5.3s, 40), train(4.5s, 9.7s, 30)])  // Both send at 53 s.
+  expect shares(heard, [tag(5.3s), tag(9.7s)]) == [40, 29]
+}
+
+test "a tag doesn't take the pulses of one with half or twice its interval" {
+  tags = [tag(5s), tag(10s)]
+  expect shares(train(0s, 5s, 40), tags) == [40, 0]
+  expect shares(train(0s, 10s, 40), tags) == [0, 40]
+  expect shares(mixed([train(0s, 10s, 40), [pulse(15s)]]), tags) == [0, 40]
+}
+
+test "a few pulses that fit two tags go to neither, and are a doubt for both" {
+  heard = train(0s, 10s, 5)
+  for sightings in identify(heard, [tag(each(5s, 10s, 10.002s)), tag(10s)]) {
+    expect sightings == Sightings { chains: [], doubts: heard.map(each => each.at) }
+  }
+}
+
+test "pulses that went to another bird aren't a doubt" {
+  expect identify(train(0s, 5s, 40), [tag(5s), tag(10s)]).all(sightings => sightings.doubts == [])
+}
+
+test "a tag that's used again goes to the bird that wore it at the time" {
+  tags = [Tag { ..tag(5s), expires: at(1h) }, Tag { ..tag(5s), fitted: at(2h) }]
+  expect shares(mixed([train(0s, 5s, 10), train(90m, 5s, 15), train(3h, 5s, 20)]), tags) == [10, 20]
+}
+
+type Seconds = u8 where 1 <= it <= 12
+
+test "the order of the tags makes no difference" (
+  sources: [(u8, Seconds, Seconds)],
+  intervals: [Seconds; 3],
+) {
+  heard =
+    mixed(sources.map(((start, interval, count)) => train(1s * start, 1s * interval, 2 * count)))
+  tags = intervals.map(interval => tag(1s * interval))
+  expect identify(heard, tags.reversed()) == identify(heard, tags).reversed()
+}
