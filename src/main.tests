@@ -2,7 +2,8 @@
 import tasks
 import server/scenarios { power_loss, start, write_bytes }
 
-import ./helpers { at }
+import ./helpers { at, pulse, train }
+import ./pulses { Bearing, Pulse }
 
 with scenarios
 
@@ -35,6 +36,24 @@ fn set_up_receiver(name: Str) {
 }
 
 fn listened(from: Duration, to: Duration) -> Text { "LISTENED {at(from)} {at(to)}" }
+
+// A whole report, in which every detection has the code 42.
+fn report(from: Duration, to: Duration, heard: [Pulse]) -> Text {
+  hits = heard.map(each => {
+    antenna = each.reception.antenna.map(bearing => "{bearing}") else "-"
+    "HIT {each.at} 42 {each.reception.signal} {antenna}\n"
+  })
+
+  hits.join("") + listened(from, to)
+}
+
+fn register_thrush() {
+  expect send("ann", "TAG thrush SWTH 42 5000 {lifetime}") == "OK"
+}
+
+fn visit_line(receiver: Str, first: Duration, last: Duration, pulses: Int) -> Text {
+  "thrush receiver={receiver} first={at(first)} last={at(last)} pulses={pulses} peak=-80"
+}
 
 const lifetime = "2020-09-01T00:00:00Z 2020-12-01T00:00:00Z"
 
@@ -156,5 +175,71 @@ test "nothing is saved from a report with a bad line, or with a detection outsid
     reply = write_bytes("dune", "{hit}\n{listened(0h, 1h)}\n", 1s)
     expect reply.bytes().starts_with(refusal) and reply.is_closed()
     expect send("ann", "COVERAGE dune") == "OK 0"
+  })
+}
+
+test "a chain is a visit, even across reports that come out of order before its tag does" {
+  with_server(() => {
+    set_up_receiver("dune")
+    expect send("dune", report(1m, 2m, train(65s, 5s, 2))) == "OK"
+    expect send("dune", report(0m, 1m, train(50s, 5s, 2))) == "OK"
+    expect send("ann", "VISITS thrush").starts_with("ERR missing")
+    register_thrush()
+    expect send("ann", "VISITS thrush") == "OK 1\n{visit_line("dune", 50s, 70s, 4)}"
+  })
+}
+
+test "a lone detection isn't a visit, however many times and places it's reported" {
+  with_server(() => {
+    register_thrush()
+    for receiver in ["dune", "pier"] {
+      set_up_receiver(receiver)
+      echoes =
+        [0, 90, 180, 270].map(bearing => pulse(5s + 1us * bearing, antenna: Bearing(bearing)))
+      for _ in 0..4 { expect send(receiver, report(0m, 1m, echoes)) == "OK" }
+    }
+
+    expect send("ann", "VISITS thrush") == "OK 0"
+  })
+}
+
+test "a tag isn't seen before it was fitted, even if that time is corrected later" {
+  with_server(() => {
+    register_thrush()
+    set_up_receiver("dune")
+    expect send("dune", report(-1m, 1m, train(-1m, 5s, 25))) == "OK"
+    expect send("ann", "VISITS thrush") == "OK 1\n{visit_line("dune", 0s, 60s, 13)}"
+    expect send("ann", "AMEND TAG thrush SWTH 42 5000 {at(31s)} {at(1h)}") == "OK"
+    expect send("ann", "VISITS thrush") == "OK 1\n{visit_line("dune", 35s, 60s, 6)}"
+  })
+}
+
+test "receivers that report at once each get their own visit" {
+  with_server(() => {
+    register_thrush()
+    receivers = ["dune", "pier"]
+    for receiver in receivers { set_up_receiver(receiver) }
+
+    replies = simulate(only: [], () => {
+      tasks.map_index(2, i => send(receivers[i], report(0m, 1m, train(5s * i, 5s, 4))))
+    })
+
+    expect replies == ["OK", "OK"]
+    expect send("ann", "VISITS thrush")
+      == "OK 2\n{visit_line("dune", 0s, 15s, 4)}\n{visit_line("pier", 5s, 20s, 4)}"
+  })
+}
+
+test "whatever fails, a report is saved whole or not at all, and a confirmed one is kept" {
+  with_server(() => {
+    register_thrush()
+    set_up_receiver("dune")
+    reply = simulate(() => send("dune", report(0m, 1m, train(0s, 5s, 5))))
+
+    sign_in("reader")
+    saved = send("reader", "COVERAGE dune") + "\n" + send("reader", "VISITS thrush")
+    is_whole =
+      saved == "OK 1\ndune from={at(0m)} to={at(1m)}\nOK 1\n{visit_line("dune", 0s, 20s, 5)}"
+    expect is_whole or (saved == "OK 0\nOK 0" and reply != "OK")
   })
 }

@@ -10,7 +10,7 @@ import ./state { Record }
 import ./tags { Code, Interval, Tag }
 
 pub type Request = register(Name, Record) | amend(Name, Record) | ask(Question)
-pub type Question = tags | sites | receivers | coverage(receiver: Name)
+pub type Question = tags | sites | receivers | coverage(receiver: Name) | visits(tag: Name)
 
 pub type Message = hit(Detection) | listened(Span)
 
@@ -27,7 +27,8 @@ pub fn parse_request(line: [u8]) -> Request {
     ["SITES"] => :ask(:sites)
     ["RECEIVERS"] => :ask(:receivers)
     ["COVERAGE", receiver] => :ask(:coverage(parse_name(receiver)))
-    ["TAGS" | "SITES" | "RECEIVERS" | "COVERAGE", ..] => fail Refusal.args
+    ["VISITS", tag] => :ask(:visits(parse_name(tag)))
+    ["TAGS" | "SITES" | "RECEIVERS" | "COVERAGE" | "VISITS", ..] => fail Refusal.args
     ["AMEND", ..] => {
       (name, record) = parse_record(words[1..])
       :amend(name, record)

@@ -3,6 +3,7 @@ import ./names { Name }
 import ./protocol { Question }
 import ./refusal { Refusal }
 import ./state { State }
+import ./tracks
 
 pub fn answer(state: State, question: Question) -> List<Text> {
   match question {
@@ -10,6 +11,7 @@ pub fn answer(state: State, question: Question) -> List<Text> {
     :sites => list_sites(state)
     :receivers => list_receivers(state)
     :coverage(receiver) => list_coverage(state, receiver)
+    :visits(tag) => list_visits(state, tag)
   }
 }
 
@@ -33,4 +35,13 @@ fn list_receivers(state: State) -> List<Text> {
 fn list_coverage(state: State, receiver: Name) -> List<Text> {
   if not state.receivers.has(receiver) { fail Refusal.missing }
   state.coverage(receiver).spans.map(span => "{receiver} from={span.from} to={span.to}")
+}
+
+fn list_visits(state: State, tag: Name) -> List<Text> {
+  tracks.of_tag(state, tag).visits.map(visit => {
+    pulses = visit.pulses()
+    peak = pulses.map(pulse => pulse.reception.signal).max() else panic("a visit has pulses")
+    "{tag} receiver={visit.receiver} first={visit.span.from} last={visit.span.to}"
+      + " pulses={pulses.size} peak={peak}"
+  })
 }

@@ -11,8 +11,14 @@ import ./tags { Code, Tag }
 const max_records = 100_000  // Of each kind.
 const max_clock_error = 1m
 
+pub data TagIndexes { code: store.Index<Code> }
+
+pub TagIndexes is store.Indexes<Name, Tag> {
+  fn add_keys(edit self, _name: Name, tag: Tag) { @code.add(tag.code) }
+}
+
 pub type State {
-  pub readonly tags: store.Table<Name, Tag> = store.Table(),
+  pub readonly tags: store.Table<Name, Tag, store.InMemory, TagIndexes> = store.Table(),
   pub readonly sites: store.Table<Name, Site> = store.Table(),
   pub readonly receivers: store.Table<Name, Receiver> = store.Table(),
 
@@ -74,6 +80,10 @@ fn State.put(edit self, name: Name, record: Record) {
   if [@tags.size(), @sites.size(), @receivers.size()].any(size => size > max_records) {
     fail Refusal.full
   }
+}
+
+pub fn State.tags_with(self, code: Code) -> List<(Name, Tag)> {
+  @tags.all_with_key(it => it.code, code).to_list()
 }
 
 // ## What receivers report

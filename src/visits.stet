@@ -1,0 +1,44 @@
+// A visit is a spell in which one receiver kept hearing one bird.
+import ./chains { Chain }
+import ./coverage { Span }
+import ./names { Name }
+import ./pulses { Pulse }
+
+// A bird that isn't heard for longer than this starts a new visit. That doesn't mean that it left.
+pub const max_pause = 10m
+
+pub data Visit { receiver: Name, span: Span, chains: List<Chain> } where chains.size > 0
+
+// Whether the visit consists of chains from `found`, and begins and ends with pulses of theirs.
+pub spec fn is_made_from(visit: Visit, found: [Chain]) -> Bool {
+  (every chain in visit.chains { found.has(chain) })
+    and (any chain in visit.chains { chain.start() == visit.span.from })
+    and (any chain in visit.chains { chain.end() == visit.span.to })
+}
+
+// The chains have to be in the order that they start.
+pub fn group(receiver: Name, found: [Chain]) -> List<Visit> {
+  claim every visit in result { is_made_from(visit, found) }
+
+  var visits = List<Visit>()
+  for chain in found {
+    if visits.last() is some(latest) and chain.start() - latest.span.to <= max_pause {
+      visits[visits.size - 1].add(chain)
+    } else {
+      span = Span { from: chain.start(), to: chain.end() }
+      visits.push(Visit { receiver, span, chains: [chain] })
+    }
+  }
+
+  visits
+}
+
+fn Visit.add(edit self, chain: Chain) {
+  @span = Span { from: @span.from, to: max(@span.to, chain.end()) }
+  @chains.push(chain)
+}
+
+// Returns the pulses in order of time.
+pub fn Visit.pulses(self) -> List<Pulse> {
+  @chains.flat_map(chain => chain.pulses).sorted_by(pulse => pulse.at)
+}
