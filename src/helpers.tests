@@ -1,4 +1,5 @@
 // Shorthand for the tests.
+import random
 import ./coverage { Span }
 import ./pulses { Bearing, merge_echoes, Pulse, Reception, Signal }
 import ./tags { Interval, Tag }
@@ -20,6 +21,12 @@ pub fn pulse(offset: Duration, signal: Signal = -80, antenna: Bearing? = none) -
 // Evenly spaced pulses, with none missed.
 pub fn train(start: Duration, interval: Duration, count: Size) -> List<Pulse> {
   List.filled_by(count, i => pulse(start + interval * i))
+}
+
+// Pulses at random times, on average one in each `spacing`.
+pub fn crackle(start: Duration, length: Duration, spacing: Duration) -> List<Pulse> {
+  var rng = random.new(1)
+  List.filled_by(length / spacing, _ => pulse(start + 1ms * rng.below(length.ms())))
 }
 
 // What a receiver makes of several sources at once.

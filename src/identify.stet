@@ -3,8 +3,9 @@
 // A pulse may fit several tags, since codes are reused. A tag that sends every 10 s even looks just
 // like one that sends every 5 s and is missed every other time. So each tag bids for the pulses in
 // its chains, a pulse goes only to a clear winner, and each tag's chains are then found again among
-// the pulses that it won.
+// the pulses that it won. Those that noise could have made are dropped.
 import ./chains { Chain, could_send, max_beats }
+import ./noise
 import ./pulses { Pulse }
 import ./tags { Tag }
 
@@ -89,7 +90,11 @@ fn chains_won(pulses: [Pulse], bids: Map<Moment, Bid>, position: Size, tag: Tag)
       and every pulse in chain.pulses { pulses.has(pulse) and owner(bids, pulse.at) == position }
   }
 
-  chains.find(pulses.filter(pulse => owner(bids, pulse.at) == position), tag)
+  won = pulses.filter(pulse => {
+    owner(bids, pulse.at) == position and not noise.is_drowned(pulse.at, pulses)
+  })
+
+  noise.credible(chains.find(won, tag), pulses, tag)
 }
 
 fn times_of(found: [Chain]) -> List<Moment> {

@@ -1,4 +1,4 @@
-import ./helpers { at, mixed, pulse, tag, train }
+import ./helpers { at, crackle, mixed, pulse, tag, train }
 
 // How many pulses each tag gets.
 fn shares(pulses: [Pulse], tags: [Tag]) -> List<Int> {
@@ -27,6 +27,18 @@ test "a few pulses that fit two tags go to neither, and are a doubt for both" {
   for sightings in identify(heard, [tag(each(5s, 10s, 10.002s)), tag(10s)]) {
     expect sightings == Sightings { chains: [], doubts: heard.map(each => each.at) }
   }
+}
+
+test "a chain that may be noise is a doubt" {
+  [sightings] =
+    identify(mixed([train(1m, 5s, 4), train(100ms, 1.37s, 100)]), [tag(5s)]) else panic("one tag")
+  expect sightings == Sightings { chains: [], doubts: [at(60s), at(65s), at(70s), at(75s)] }
+}
+
+test "a storm neither prolongs a bird's chain nor discredits it" {
+  heard = mixed([train(0s, 5s, 721), crackle(1h, each(5m, 30m), 20ms)])
+  [chain] = identify(heard, [tag(5s)])[0].chains else panic("one chain")
+  expect chain.start() == at(0s) and at(59m) <= chain.end() <= at(1h)
 }
 
 test "pulses that went to another bird aren't a doubt" {

@@ -1,0 +1,55 @@
+// Tells the chains that a tag sent from those that noise made.
+import ./chains { Chain, max_beats, tolerance }
+import ./pulses { Pulse }
+import ./tags { Tag }
+
+// Noise that imitates a code once a second gets a chain past this about once in three years.
+const max_chance = 1e-8
+
+// The noise around a chain is measured for at least this long on each side.
+const min_surroundings = 1m
+
+// The total width of the windows in which a pulse would continue a chain.
+const target_width = List.filled_by(max_beats, i => 2 * tolerance(i + 1).float_seconds()).sum()
+
+// Whether the noise at that time would keep a chain going more often than not. A chain has to stop
+// there, or a bird's visit would last as long as a storm that began during it.
+pub fn is_drowned(at: Moment, pulses: [Pulse]) -> Bool {
+  (from, to) = (at - min_surroundings, at + min_surroundings)
+  chance_of_link(count_between(pulses, from, to), to - from) > 0.5
+}
+
+// `found` are the tag's chains, and `pulses` is all that was heard with its code, in order of time.
+pub fn credible(found: [Chain], pulses: [Pulse], tag: Tag) -> List<Chain> {
+  claim every chain in result { found.has(chain) }
+
+  regular = found.filter(chain => chance_of(chain, pulses, tag) <= max_chance)
+  regular_pulses = regular.flat_map(chain => chain.pulses).sorted_by(pulse => pulse.at)
+  regular.filter(chain => not is_crowded(chain, regular_pulses))
+}
+
+// Estimates the chance that random noise, as dense as the other pulses nearby, would continue from
+// the chain's first pulse for as long as the chain does. So the more noise, the more pulses it
+// takes.
+fn chance_of(chain: Chain, pulses: [Pulse], tag: Tag) -> F64 {
+  surroundings = max(tag.interval * max_beats, min_surroundings)
+  (from, to) = (chain.start() - surroundings, chain.end() + surroundings)
+  others = count_between(pulses, from, to) - chain.pulses.size
+  chance_of_link(others, to - from).pow(F64(chain.pulses.size - 1))
+}
+
+// How many of `count` pulses, scattered over `length`, are expected to continue a given chain.
+fn chance_of_link(count: Int, length: Duration) -> F64 {
+  F64(count) * target_width / length.float_seconds()
+}
+
+// A tag keeps one rhythm. A machine that ticks several times in each of the tag's intervals isn't
+// random, so it makes long chains, but it makes several of them at once.
+fn is_crowded(chain: Chain, regular_pulses: [Pulse]) -> Bool {
+  others = count_between(regular_pulses, chain.start(), chain.end()) - chain.pulses.size
+  2 * others >= chain.pulses.size
+}
+
+fn count_between(pulses: [Pulse], from: Moment, to: Moment) -> Int {
+  pulses.partition_point(pulse => pulse.at <= to) - pulses.partition_point(pulse => pulse.at < from)
+}
