@@ -33,3 +33,10 @@ pub fn Coverage.time_in(self, span: Span) -> Duration {
 
   total
 }
+
+// When the receiver next came back online.
+pub fn Coverage.next_start(self, after: Moment) -> Moment? {
+  claim if result is some(start) { start > after }
+
+  @spans.get(@spans.partition_point(each => each.from <= after))?.from
+}
