@@ -1,8 +1,10 @@
 // Shorthand for the tests.
 import random
+import ./chains { Chain }
 import ./coverage { Span }
 import ./pulses { Bearing, merge_echoes, Pulse, Reception, Signal }
 import ./tags { Interval, Tag }
+import ./visits { Visit }
 
 // A time that's this long after midnight on 1 September 2020.
 pub fn at(offset: Duration) -> Moment { Moment.from_seconds(1_598_918_400) + offset }
@@ -32,4 +34,11 @@ pub fn crackle(start: Duration, length: Duration, spacing: Duration) -> List<Pul
 // What a receiver makes of several sources at once.
 pub fn mixed(sources: [List<Pulse>]) -> List<Pulse> {
   merge_echoes(sources.flat_map(source => source).sorted_by(each => each.at))
+}
+
+// A visit with a pulse every minute.
+pub fn visit(from: Duration, to: Duration) -> Visit {
+  beats = (to - from) / 1m
+  chain = Chain { pulses: train(from, 1m, beats + 1), beats }
+  Visit { receiver: "dune", span: span(from, to), chains: [chain] }
 }

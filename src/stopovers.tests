@@ -1,0 +1,87 @@
+import ./helpers { at, span, visit }
+
+fn post(spans: List<Span>, is_retired: Bool = false) -> Post {
+  Post { coverage: Coverage(spans), is_retired }
+}
+
+fn always_on() -> Post { post([span(-1h, 500h)]) }
+
+// The bird is heard for an hour from each of these times.
+fn log_of(starts: [Duration], posts: List<Post>) -> SiteLog {
+  visits = starts.map(start => visit(start, start + 1h))
+  SiteLog { site: "cape", posts, visits, doubts: [], expires: at(1000h) }
+}
+
+fn stays(log: SiteLog) -> List<(Span, Ending)> {
+  at_site(log).map(each => (each.span, each.ending))
+}
+
+test "visits are one stopover until a day of silence comes between them" {
+  expect stays(log_of([], [always_on()])) == []
+  expect stays(log_of([0h, 25h, 51h], [always_on()]))
+    == [(span(0h, 26h), :left), (span(51h, 52h), :left)]
+}
+
+test "a stopover stays open while the silence is under a day" {
+  expect stays(log_of([0h], [post([span(0h, each(1h, 24h))])])) == [(span(0h, 1h), :open)]
+}
+
+test "an outage doesn't split a stopover, and is reported" {
+  [stopover] =
+    at_site(log_of([0h, 200h], [post([span(0h, 2h), span(190h, 500h)])])) else panic("one")
+  expect stopover.span == span(0h, 201h) and stopover.offline == 188h and stopover.ending == :left
+}
+
+test "a bird that's missing after an outage went at an unknown time" {
+  expect stays(log_of([0h], [post([span(0h, 2h), span(90h, 500h)])]))
+    == [(span(0h, 1h), :gone(at(90h)))]
+}
+
+test "any receiver of the site that's offline keeps the stopover open" {
+  other =
+    each(post([span(-9h, -5h)]), post([span(0h, 9h)]), post([span(0h, 30m)], is_retired: true))
+  expect stays(log_of([0h], [always_on(), other])) == [(span(0h, 1h), :open)]
+}
+
+test "a receiver that was retired before the stay, or set up after it, isn't waited for" {
+  other = each(post([span(-9h, -5h)], is_retired: true), post([span(5h, 6h)]), post([]))
+  [stopover] = at_site(log_of([0h], [always_on(), other])) else panic("one")
+  expect stopover.ending == :left and stopover.offline == 0s
+}
+
+test "a tag that expires isn't a bird that leaves" {
+  expect stays(SiteLog { ..log_of([0h], [always_on()]), expires: at(20h) })
+    == [(span(0h, 1h), :open)]
+}
+
+test "a doubt puts off the departure, unless it's just after the last pulse" {
+  log = log_of([0h], [always_on()])
+  expect stays(SiteLog { ..log, doubts: [at(70m)] }) == [(span(0h, 1h), :left)]
+  expect stays(SiteLog { ..log, doubts: [at(9h)] }) == [(span(0h, 1h), :gone(at(9h + 1us)))]
+}
+
+type Slot = u8 where it < 24
+
+// Time goes in slots of 6 hours, and the bird can be heard in the first hour of a slot.
+test "no outage makes a bird seem to be away while it was there" (
+  present: [Slot],
+  offline: [Slot; 4],
+) {
+  slots = Set.of(present).keys().sorted()
+  edges = [-1] + Set.of(offline.map(slot => Int(slot))).keys().sorted() + [40]
+  online =
+    List.filled_by(edges.size - 1, i => span(6h * (edges[i] + 1) - 1s, 6h * edges[i + 1] - 1s))
+  heard = slots.filter(slot => not offline.has(slot)).map(slot => 6h * slot)
+
+  for stopover in at_site(log_of(heard, [post(online)])) {
+    away_from = match stopover.ending {
+      :open => continue
+      :left => stopover.span.to
+      :gone(by) => by
+    }
+
+    expect not slots.any(
+      slot => away_from < at(6h * slot + 1h) and at(6h * slot) <= away_from + 24h
+    )
+  }
+}
