@@ -93,7 +93,7 @@ test "a receiver stands at a registered site" {
     expect send("ann", "RECEIVER dune cape").starts_with("ERR site")
     expect send("ann", "SITE cape 38.9 -74.9\nRECEIVER dune cape") == "OK\nOK"
     expect send("ann", "AMEND RECEIVER dune moon").starts_with("ERR site")
-    expect send("ann", "RECEIVERS") == "OK 1\ndune site=cape"
+    expect send("ann", "RECEIVERS") == "OK 1\ndune site=cape retired=false"
   })
 }
 
@@ -241,5 +241,44 @@ test "whatever fails, a report is saved whole or not at all, and a confirmed one
     is_whole =
       saved == "OK 1\ndune from={at(0m)} to={at(1m)}\nOK 1\n{visit_line("dune", 0s, 20s, 5)}"
     expect is_whole or (saved == "OK 0\nOK 0" and reply != "OK")
+  })
+}
+
+test "a bird hasn't left until the receiver's late reports show that it was listening" {
+  with_server(() => {
+    register_thrush()
+    set_up_receiver("dune")
+    expect send("dune", report(0h, 3h, train(0h, 5s, 4) + train(2h - 15s, 5s, 4))) == "OK"
+    stay = "OK 1\nthrush site=cape first={at(0h)} last={at(2h)} hours=2.00 visits=2 offline=0.00"
+    expect send("ann", "STOPOVERS thrush") == "{stay} ending=open"
+
+    expect send("dune", listened(50h, 80h)) == "OK"
+    expect send("ann", "STOPOVERS thrush") == "{stay} ending=gone by={at(50h)}"
+
+    expect send("dune", listened(3h, 50h)) == "OK"
+    expect send("ann", "STOPOVERS thrush") == "{stay} ending=left"
+  })
+}
+
+test "a dead receiver holds up its site's departures until it's retired" {
+  with_server(() => {
+    register_thrush()
+    for receiver in ["dune", "pier"] { set_up_receiver(receiver) }
+    expect send("pier", listened(0h, 1h)) == "OK"
+    expect send("dune", report(0h, 99h, train(9h, 5s, 4))) == "OK"
+    expect send("ann", "STOPOVERS thrush").ends_with("ending=open")
+    expect send("ann", "AMEND RECEIVER pier cape retired") == "OK"
+    expect send("ann", "STOPOVERS thrush").ends_with("ending=left")
+  })
+}
+
+test "a bird that can't be told from another hasn't left" {
+  with_server(() => {
+    register_thrush()
+    expect send("ann", "TAG twin SWTH 42 5000 {at(5h)} {at(999h)}") == "OK"
+    set_up_receiver("dune")
+    expect send("dune", report(0h, 40h, train(0h, 5s, 4) + train(20h, 5s, 9))) == "OK"
+    expect send("ann", "STOPOVERS thrush").ends_with("visits=1 offline=0.00 ending=open")
+    expect send("ann", "STOPOVERS twin") == "OK 0"
   })
 }

@@ -10,7 +10,14 @@ import ./state { Record }
 import ./tags { Code, Interval, Tag }
 
 pub type Request = register(Name, Record) | amend(Name, Record) | ask(Question)
-pub type Question = tags | sites | receivers | coverage(receiver: Name) | visits(tag: Name)
+
+pub type Question =
+  | tags
+  | sites
+  | receivers
+  | coverage(receiver: Name)
+  | visits(tag: Name)
+  | stopovers(tag: Name)
 
 pub type Message = hit(Detection) | listened(Span)
 
@@ -28,7 +35,8 @@ pub fn parse_request(line: [u8]) -> Request {
     ["RECEIVERS"] => :ask(:receivers)
     ["COVERAGE", receiver] => :ask(:coverage(parse_name(receiver)))
     ["VISITS", tag] => :ask(:visits(parse_name(tag)))
-    ["TAGS" | "SITES" | "RECEIVERS" | "COVERAGE" | "VISITS", ..] => fail Refusal.args
+    ["STOPOVERS", tag] => :ask(:stopovers(parse_name(tag)))
+    ["TAGS" | "SITES" | "RECEIVERS" | "COVERAGE" | "VISITS" | "STOPOVERS", ..] => fail Refusal.args
     ["AMEND", ..] => {
       (name, record) = parse_record(words[1..])
       :amend(name, record)
@@ -60,6 +68,9 @@ fn parse_record(words: [Str]) -> (Name, Record) {
     }
     ["SITE", name, north, east] => (parse_name(name), :site(parse_site(north, east)))
     ["RECEIVER", name, site] => (parse_name(name), :receiver(Receiver { site: parse_name(site) }))
+    ["RECEIVER", name, site, "retired"] => {
+      (parse_name(name), :receiver(Receiver { site: parse_name(site), is_retired: true }))
+    }
     ["TAG" | "SITE" | "RECEIVER", ..] => fail Refusal.args
     else => fail Refusal.unknown
   }

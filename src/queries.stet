@@ -3,6 +3,7 @@ import ./names { Name }
 import ./protocol { Question }
 import ./refusal { Refusal }
 import ./state { State }
+import ./stopovers { Stopover }
 import ./tracks
 
 pub fn answer(state: State, question: Question) -> List<Text> {
@@ -12,6 +13,7 @@ pub fn answer(state: State, question: Question) -> List<Text> {
     :receivers => list_receivers(state)
     :coverage(receiver) => list_coverage(state, receiver)
     :visits(tag) => list_visits(state, tag)
+    :stopovers(tag) => list_stopovers(state, tag)
   }
 }
 
@@ -29,7 +31,9 @@ fn list_sites(state: State) -> List<Text> {
 }
 
 fn list_receivers(state: State) -> List<Text> {
-  state.receivers.all().to_list().map(((name, receiver)) => "{name} site={receiver.site}")
+  state.receivers.all()
+    .to_list()
+    .map(((name, receiver)) => { "{name} site={receiver.site} retired={receiver.is_retired}" })
 }
 
 fn list_coverage(state: State, receiver: Name) -> List<Text> {
@@ -38,10 +42,28 @@ fn list_coverage(state: State, receiver: Name) -> List<Text> {
 }
 
 fn list_visits(state: State, tag: Name) -> List<Text> {
-  tracks.of_tag(state, tag).visits.map(visit => {
+  tracks.of_tag(state, tag).visits().map(visit => {
     pulses = visit.pulses()
     peak = pulses.map(pulse => pulse.reception.signal).max() else panic("a visit has pulses")
     "{tag} receiver={visit.receiver} first={visit.span.from} last={visit.span.to}"
       + " pulses={pulses.size} peak={peak}"
   })
 }
+
+fn list_stopovers(state: State, tag: Name) -> List<Text> {
+  tracks.of_tag(state, tag).stopovers(state).map(stopover => "{tag} {describe(stopover)}")
+}
+
+fn describe(stopover: Stopover) -> Text {
+  ending = match stopover.ending {
+    :open => "open"
+    :left => "left"
+    :gone(by) => "gone by={by}"
+  }
+
+  "site={stopover.site} first={stopover.span.from} last={stopover.span.to}"
+    + " hours={hours(stopover.span.length())} visits={stopover.visits.size}"
+    + " offline={hours(stopover.offline)} ending={ending}"
+}
+
+fn hours(length: Duration) -> Text { (length.float_seconds() / 3_600.0).to_fixed(2) }

@@ -8,4 +8,5 @@ pub type Longitude = F64 where -180.0 <= it <= 180.0
 // A place where birds stop over. A bird that moves between a site's receivers hasn't left it.
 pub data Site { latitude: Latitude, longitude: Longitude }
 
-pub data Receiver { site: Name }
+// Departures from a site wait for all of its receivers, so one that's gone for good is retired.
+pub data Receiver { site: Name, is_retired: Bool = false }

@@ -5,11 +5,14 @@ import ./names { Name }
 import ./pulses { merge_echoes }
 import ./refusal { Refusal }
 import ./state { State }
+import ./stopovers { Post, SiteLog, Stopover }
 import ./tags { Code, Tag }
 import ./visits { Visit }
 
-// All that's known of one tag. The visits are in the order that they start.
-pub data Track { name: Name, tag: Tag, visits: List<Visit> = [] }
+// All that's known of one tag, by site. A site is listed only if it may have heard the tag.
+pub data Track { name: Name, tag: Tag, sites: Map<Name, Heard> = Map() }
+
+pub data Heard { visits: List<Visit> = [], doubts: List<Moment> = [] }
 
 pub fn of_tag(state: State, name: Name) -> Track {
   tag = state.tags.get(name) else fail Refusal.missing
@@ -21,14 +24,47 @@ pub fn of_tag(state: State, name: Name) -> Track {
 pub fn of_code(state: State, code: Code) -> List<Track> {
   var tracks = state.tags_with(code).map(((name, tag)) => Track { name, tag })
   tags = tracks.map(track => track.tag)
-  for receiver in state.receivers.all().keys() {
-    pulses = merge_echoes(state.detections_of(code, receiver))
+  for (name, receiver) in state.receivers.all().to_list() {
+    pulses = merge_echoes(state.detections_of(code, name))
     for i, sightings in identify(pulses, tags) {
-      tracks[i].visits.append(visits.group(receiver, sightings.chains))
+      if sightings.chains.is_empty() and sightings.doubts.is_empty() { continue }
+      edit heard = tracks[i].sites.get_or_insert(receiver.site, Heard {})
+      heard.visits.append(visits.group(name, sightings.chains))
+      heard.doubts.extend(sightings.doubts)
     }
   }
 
-  for edit track in tracks { track.visits.sort_by(visit => visit.span.from) }
-
   tracks
+}
+
+// Returns the visits in the order that they start.
+pub fn Track.visits(self) -> List<Visit> {
+  @sites.values().flat_map(heard => heard.visits).sorted_by(visit => visit.span.from)
+}
+
+// Returns the stopovers in the order that they start.
+pub fn Track.stopovers(self, state: State) -> List<Stopover> {
+  var found = List<Stopover>()
+  for site, heard in @sites {
+    log = SiteLog {
+      site,
+      posts: posts_at(state, site),
+      visits: heard.visits.sorted_by(visit => visit.span.from),
+      doubts: heard.doubts.sorted(),
+      expires: @tag.expires,
+    }
+
+    found.append(stopovers.at_site(log))
+  }
+
+  found.sorted_by(stopover => stopover.span.from)
+}
+
+fn posts_at(state: State, site: Name) -> List<Post> {
+  state.receivers.all()
+    .to_list()
+    .filter(((_, receiver)) => receiver.site == site)
+    .map(((name, receiver)) => {
+      Post { coverage: state.coverage(name), is_retired: receiver.is_retired }
+    })
 }
