@@ -282,3 +282,16 @@ test "a bird that can't be told from another hasn't left" {
     expect send("ann", "STOPOVERS twin") == "OK 0"
   })
 }
+
+test "a bird that turns up down the coast has left" {
+  with_server(() => {
+    register_thrush()
+    for receiver in ["dune", "pier"] { set_up_receiver(receiver) }
+    expect send("ann", "SITE bay 37.9 -75.4\nAMEND RECEIVER pier bay") == "OK\nOK"
+    expect send("dune", report(0h, 4h, train(1h - 15s, 5s, 4))) == "OK"
+    expect send("pier", report(0h, 4h, train(3h, 5s, 4))) == "OK"
+    ["OK 2", cape, bay] = send("ann", "STOPOVERS thrush").lines() else panic("two stopovers")
+    expect cape.starts_with("thrush site=cape") and cape.ends_with("ending=left")
+    expect bay.starts_with("thrush site=bay") and bay.ends_with("ending=open")
+  })
+}

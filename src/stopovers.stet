@@ -1,5 +1,6 @@
 // A stopover is a bird's whole stay at a site. It runs on from visit to visit until there's
 // evidence that the bird went away.
+import ./arrivals { Arrival, first_flight }
 import ./coverage { Coverage, Span }
 import ./names { Name }
 import ./silence { all_listened }
@@ -22,6 +23,7 @@ pub data SiteLog {
   posts: List<Post>,
   visits: List<Visit>,
   doubts: List<Moment>,
+  elsewhere: List<Arrival>,
   expires: Moment,  // Silence after this time may be the tag's battery.
 }
 
@@ -38,11 +40,24 @@ spec fn site_listened(log: SiteLog, stay: Span, span: Span) -> Bool {
   }
 }
 
+spec fn is_heard_far_away(log: SiteLog, stay: Span, at: Moment) -> Bool {
+  at > stay.to and any arrival in log.elsewhere { arrival.at == at and arrival.route.km >= 40.0 }
+}
+
 spec fn has_evidence(log: SiteLog, stay: Span, ending: Ending) -> Bool {
   match ending {
     :open => true
-    :left => site_listened(log, stay, Span { from: stay.to, to: stay.to + 24h })
-    :gone(by) => by > stay.to and site_listened(log, stay, Span { from: by, to: by + 24h })
+    :left => {
+      site_listened(log, stay, Span { from: stay.to, to: stay.to + 24h })
+        or any arrival in log.elsewhere {
+          is_heard_far_away(log, stay, arrival.at)
+            and site_listened(log, stay, Span { from: stay.to, to: arrival.at })
+        }
+    }
+    :gone(by) => {
+      is_heard_far_away(log, stay, by)
+        or (by > stay.to and site_listened(log, stay, Span { from: by, to: by + 24h }))
+    }
   }
 }
 
@@ -79,12 +94,23 @@ pub fn at_site(log: SiteLog) -> List<Stopover> {
 fn ending_of(log: SiteLog, stay: Span, until: Moment) -> Ending {
   claim has_evidence(log, stay, result)
 
-  if until - stay.to <= silence.length { return :open }  // Most pauses are too short to look into.
+  flight = first_flight(log.elsewhere, stay.to, until)
+
+  // Most pauses are too short to look into.
+  if flight is none and until - stay.to <= silence.length { return :open }
 
   // The last pulses of a bird that flies off are faint, so doubts just after the stay are expected.
   doubts = log.doubts[log.doubts.partition_point(doubt => doubt <= stay.to + max_pause)..]
-  day = silence.find(stay.to, until, witnesses(log, stay), doubts) else return :open
-  if day.from == stay.to { :left } else { :gone(day.from) }
+  receivers = witnesses(log, stay)
+  if silence.find(stay.to, flight?.at else until, receivers, doubts) is some(day) {
+    return if day.from == stay.to { :left } else { :gone(day.from) }
+  }
+
+  arrival = flight else return :open
+  journey = Span { from: stay.to, to: arrival.at }
+  was_watched = receivers.all(receiver => receiver.covers(journey))
+    and not doubts.any(doubt => journey.has(doubt))
+  if was_watched { :left } else { :gone(arrival.at) }
 }
 
 // The receivers that have to agree that the bird has gone. One that never heard it counts too,

@@ -1,4 +1,5 @@
 import ./helpers { at, span, visit }
+import ./sites { Route }
 
 fn post(spans: List<Span>, is_retired: Bool = false) -> Post {
   Post { coverage: Coverage(spans), is_retired }
@@ -9,7 +10,7 @@ fn always_on() -> Post { post([span(-1h, 500h)]) }
 // The bird is heard for an hour from each of these times.
 fn log_of(starts: [Duration], posts: List<Post>) -> SiteLog {
   visits = starts.map(start => visit(start, start + 1h))
-  SiteLog { site: "cape", posts, visits, doubts: [], expires: at(1000h) }
+  SiteLog { site: "cape", posts, visits, doubts: [], elsewhere: [], expires: at(1000h) }
 }
 
 fn stays(log: SiteLog) -> List<(Span, Ending)> {
@@ -58,6 +59,31 @@ test "a doubt puts off the departure, unless it's just after the last pulse" {
   log = log_of([0h], [always_on()])
   expect stays(SiteLog { ..log, doubts: [at(70m)] }) == [(span(0h, 1h), :left)]
   expect stays(SiteLog { ..log, doubts: [at(9h)] }) == [(span(0h, 1h), :gone(at(9h + 1us)))]
+}
+
+fn heard_away(take log: SiteLog, time: Duration, km: F64) -> SiteLog {
+  log.elsewhere.push(Arrival { site: "bay", at: at(time), route: Route { km, bearing: 180 } })
+  log
+}
+
+test "a bird that's heard far away has left, even if it's soon back" {
+  log = heard_away(log_of([0h, 9h], [always_on()]), 4h, km: 100.0)
+  expect stays(log) == [(span(0h, 1h), :left), (span(9h, 10h), :left)]
+}
+
+test "a bird that's heard far away during an outage, or after a doubt, went at an unknown time" {
+  log = each(log_of([0h], [post([span(0h, 2h)])]), SiteLog {
+    ..log_of([0h], [always_on()]),
+    doubts: [at(3h)],
+  })
+
+  expect stays(heard_away(log, 4h, km: 100.0)) == [(span(0h, 1h), :gone(at(4h)))]
+}
+
+test "being heard nearby, too soon or during the stay isn't a departure" {
+  (time, km) = each((4h, 39.0), (2h, 241.0), (30m, 100.0))
+  expect stays(heard_away(log_of([0h], [post([span(0h, 2h)])]), time, km))
+    == [(span(0h, 1h), :open)]
 }
 
 type Slot = u8 where it < 24

@@ -1,9 +1,11 @@
 // Works out where tags have been heard. It starts from the saved detections every time, so it
 // doesn't matter what order they arrived in, or when a tag was registered.
+import ./arrivals { Arrival }
 import ./identify { identify }
 import ./names { Name }
 import ./pulses { merge_echoes }
 import ./refusal { Refusal }
+import ./sites { Site }
 import ./state { State }
 import ./stopovers { Post, SiteLog, Stopover }
 import ./tags { Code, Tag }
@@ -51,6 +53,7 @@ pub fn Track.stopovers(self, state: State) -> List<Stopover> {
       posts: posts_at(state, site),
       visits: heard.visits.sorted_by(visit => visit.span.from),
       doubts: heard.doubts.sorted(),
+      elsewhere: @arrivals_from(state, site),
       expires: @tag.expires,
     }
 
@@ -58,6 +61,21 @@ pub fn Track.stopovers(self, state: State) -> List<Stopover> {
   }
 
   found.sorted_by(stopover => stopover.span.from)
+}
+
+fn Track.arrivals_from(self, state: State, origin: Name) -> List<Arrival> {
+  var arrivals = List<Arrival>()
+  for site, heard in @sites {
+    if site == origin { continue }
+    route = position_of(state, origin).route_to(position_of(state, site))
+    for visit in heard.visits { arrivals.push(Arrival { site, at: visit.span.from, route }) }
+  }
+
+  arrivals.sorted_by(arrival => arrival.at)
+}
+
+fn position_of(state: State, site: Name) -> Site {
+  state.sites.get(site) else panic("a receiver's site is registered")
 }
 
 fn posts_at(state: State, site: Name) -> List<Post> {

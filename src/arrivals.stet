@@ -1,0 +1,33 @@
+// A bird that's heard far away has left, whatever the receivers at its old site were doing.
+import ./names { Name }
+import ./sites { Route }
+
+// Receivers reach about 20 km, so a bird could be heard at two sites closer than this without
+// moving.
+const min_km = 40.0
+
+const max_km_per_hour = 200.0  // With a gale behind it.
+
+// The start of a visit at another site, and the way there.
+pub data Arrival { site: Name, at: Moment, route: Route }
+
+// Returns the first arrival before `until` that shows that a bird last heard at `last` flew away.
+// The arrivals have to be in order.
+pub fn first_flight(arrivals: [Arrival], last: Moment, until: Moment) -> Arrival? {
+  claim if result is some(arrival) {
+    arrivals.has(arrival) and last < arrival.at < until and arrival.route.km >= 40.0
+  }
+
+  for arrival in arrivals[arrivals.partition_point(each => each.at <= last)..] {
+    if arrival.at >= until { break }
+    if is_flight(arrival, last) { return arrival }
+  }
+
+  none
+}
+
+// A journey that's too fast for a bird suggests another tag, which nobody has registered.
+fn is_flight(arrival: Arrival, last: Moment) -> Bool {
+  hours = (arrival.at - last).float_seconds() / 3_600.0
+  last < arrival.at and min_km <= arrival.route.km <= min_km + max_km_per_hour * hours
+}
