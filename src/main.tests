@@ -3,7 +3,7 @@ import tasks
 import server/scenarios { power_loss, start, write_bytes }
 
 import ./helpers { at, pulse, train }
-import ./pulses { Bearing, Pulse }
+import ./pulses { Bearing, Pulse, Signal }
 
 with scenarios
 
@@ -291,7 +291,18 @@ test "a bird that turns up down the coast has left" {
     expect send("dune", report(0h, 4h, train(1h - 15s, 5s, 4))) == "OK"
     expect send("pier", report(0h, 4h, train(3h, 5s, 4))) == "OK"
     ["OK 2", cape, bay] = send("ann", "STOPOVERS thrush").lines() else panic("two stopovers")
-    expect cape.starts_with("thrush site=cape") and cape.ends_with("ending=left")
+    expect cape.starts_with("thrush site=cape")
+      and cape.ends_with("ending=left heading=S bearing=202 to=bay")
     expect bay.starts_with("thrush site=bay") and bay.ends_with("ending=open")
+  })
+}
+
+test "a bird that fades on one antenna is reported as heading that way" {
+  with_server(() => {
+    register_thrush()
+    set_up_receiver("dune")
+    fading = List.filled_by(12, i => pulse(5s * i, signal: Signal(-70 - 2 * i), antenna: 225))
+    expect send("dune", report(0h, 30h, fading)) == "OK"
+    expect send("ann", "STOPOVERS thrush").ends_with("ending=left heading=SW bearing=225")
   })
 }

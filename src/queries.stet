@@ -1,4 +1,5 @@
 // Answers researchers' questions. Each answer is a list of lines.
+import ./directions { compass_point }
 import ./names { Name }
 import ./protocol { Question }
 import ./refusal { Refusal }
@@ -61,9 +62,15 @@ fn describe(stopover: Stopover) -> Text {
     :gone(by) => "gone by={by}"
   }
 
+  direction = match directions.of(stopover) {
+    some(:to_site(bearing, site)) => " heading={compass_point(bearing)} bearing={bearing} to={site}"
+    some(:by_antennas(bearing)) => " heading={compass_point(bearing)} bearing={bearing}"
+    none => ""
+  }
+
   "site={stopover.site} first={stopover.span.from} last={stopover.span.to}"
     + " hours={hours(stopover.span.length())} visits={stopover.visits.size}"
-    + " offline={hours(stopover.offline)} ending={ending}"
+    + " offline={hours(stopover.offline)} ending={ending}{direction}"
 }
 
 fn hours(length: Duration) -> Text { (length.float_seconds() / 3_600.0).to_fixed(2) }

@@ -11,8 +11,14 @@ pub type Ending =
   | left  // It left when it was last heard, since the receivers were listening from then on.
   | gone(Moment)  // It had gone by this time, but could have stayed until then without being heard.
 
-// `offline` is the most of `span` that any one receiver missed.
-pub data Stopover { site: Name, span: Span, visits: List<Visit>, offline: Duration, ending: Ending }
+pub data Stopover {
+  site: Name,
+  span: Span,
+  visits: List<Visit>,
+  offline: Duration,  // The most of `span` that any one receiver missed.
+  ending: Ending,
+  flight: Arrival?,  // Where the bird turned up next, if that was far away.
+}
 
 // One of a site's receivers.
 pub data Post { coverage: Coverage, is_retired: Bool }
@@ -72,7 +78,8 @@ pub fn at_site(log: SiteLog) -> List<Stopover> {
     last_heard = last
     span = Span { from: log.visits[first].span.from, to: last }
     next_visit = log.visits.get(i + 1)?.span.from
-    ending = ending_of(log, span, until: next_visit else log.expires)
+    until = next_visit else log.expires
+    ending = ending_of(log, span, until)
     if ending is :open and next_visit is not none { continue }
 
     visits = log.visits[first..=i]
@@ -82,6 +89,7 @@ pub fn at_site(log: SiteLog) -> List<Stopover> {
       visits,
       offline: time_offline(log, span),
       ending,
+      flight: first_flight(log.elsewhere, span.to, until),
     })
 
     first = i + 1

@@ -1,0 +1,44 @@
+import ./arrivals { Arrival }
+import ./chains { Chain }
+import ./helpers { at, pulse, span }
+import ./pulses { Signal }
+import ./sites { Route }
+import ./visits { Visit }
+
+// A bird that's heard at -60 dBm to the east, and then on these antennas at `signal`.
+fn departure(antennas: [Bearing?], signal: Signal = -90) -> Stopover {
+  var pulses: List<Pulse> = [pulse(0s, signal: -60, antenna: 90)]
+  for i, antenna in antennas { pulses.push(pulse(5s * (i + 1), signal, antenna)) }
+
+  stay = span(0s, 5s * antennas.size)
+  visit = Visit { receiver: "dune", span: stay, chains: [Chain { pulses, beats: antennas.size }] }
+  Stopover { site: "cape", span: stay, visits: [visit], offline: 0s, ending: :left, flight: none }
+}
+
+test "a bird goes the way that the antennas point as it fades" {
+  expect of(departure([0, 180, 180, 180, 180], signal: -66)) == :by_antennas(180)
+  expect of(departure([330, 30, 330, 30])) == :by_antennas(0)
+  expect of(departure([180, 270, 180, 270])) == :by_antennas(225)
+}
+
+test "there's no guess if the signal didn't fade, or the antennas disagree or hear all round" {
+  expect of(departure([180, 180, 180, 180], signal: -65)) is none
+  expect of(departure([0, 180, 180, 180])) is none
+  expect of(departure([180, 180, 180, none])) is none
+}
+
+test "there's no guess from the antennas unless the departure was watched" {
+  expect of(Stopover { ..departure([0, 0, 0, 0]), ending: each(:open, :gone(at(9h))) }) is none
+}
+
+test "the next site is better evidence than the antennas, for a day" {
+  route = Route { km: 120.0, bearing: 200 }
+  faded = departure([0, 0, 0, 0])
+  expect of(Stopover { ..faded, flight: Arrival { site: "bay", at: at(24h), route } })
+    == :to_site(200, "bay")
+  expect of(Stopover { ..faded, flight: Arrival { site: "bay", at: at(25h), route } })
+    == :by_antennas(0)
+}
+
+expect [0, 22, 23, 180, 337, 338].map(bearing => Text(compass_point(Bearing(bearing))))
+  == ["N", "N", "NE", "S", "NW", "N"]
