@@ -1,0 +1,60 @@
+import ./helpers { at, pulse, span }
+
+// A pulse each minute, with a signal that swings by up to `swing` dB either way.
+fn heard(from: Duration, to: Duration, swing: Size) -> List<Pulse> {
+  List.filled_by((to - from) / 1m, i => {
+    pulse(from + 1m * (i + 1), Signal(-80 + swing * (i % 3 - 1)))
+  })
+}
+
+fn lying(from: Duration, to: Duration) -> List<Pulse> { heard(from, to, swing: 4) }
+fn moving(from: Duration, to: Duration) -> List<Pulse> { heard(from, to, swing: 9) }
+
+fn fall(pulses: [Pulse], listened: List<Span> = [span(0h, 999h)]) -> Moment? {
+  stay = Span { from: pulses[0].at, to: pulses[pulses.size - 1].at }
+  still_since(stay, pulses, 1m, Coverage(listened))
+}
+
+test "a tag has fallen once it's been still for two days" {
+  expect fall(moving(0h, 30h) + lying(30h, 78h)) == at(30h)
+  expect fall(moving(0h, 30h) + lying(30h, 77h)) is none
+  expect fall(moving(0h, 200h)) is none
+}
+
+test "a tag that moves again hasn't fallen, but a shower doesn't count" {
+  expect fall(lying(0h, 60h) + moving(60h, 63h)) is none
+  expect fall(lying(0h, 30h) + moving(30h, 32h) + lying(32h, 60h)) == at(1m)
+}
+
+test "a bird that sleeps on the same perch each night hasn't fallen" {
+  is_heard_by_day = each(true, false)
+  days = List.filled_by(10, day => {
+    dawn = 24h * day
+    (if is_heard_by_day { moving(dawn, dawn + 10h) } else { [] }) + lying(dawn + 10h, dawn + 24h)
+  })
+
+  expect fall(days.flat_map(day => day)) is none
+}
+
+test "a bird that rests every other hour hasn't fallen" {
+  hours = List.filled_by(100, i => moving(2h * i, 2h * i + 1h) + lying(2h * i + 1h, 2h * i + 2h))
+  expect fall(hours.flat_map(hour => hour)) is none
+}
+
+test "a bird that's only heard at its loudest hasn't fallen" {
+  expect fall(List.filled_by(1_000, i => pulse(4m * i))) is none
+}
+
+test "an outage counts neither for a fall nor against one" {
+  listened = [span(0h, 30h), span(100h, 999h)]
+  expect fall(lying(0h, 30h) + lying(100h, 117h), listened) is none
+  expect fall(lying(0h, 30h) + lying(100h, 118h), listened) == at(1m)
+}
+
+test "each antenna has its own level" {
+  pulses = List.filled_by(3_000, i => {
+    if i % 2 == 0 { pulse(1m * i, -70, antenna: 0) } else { pulse(1m * i, -95, antenna: 90) }
+  })
+
+  expect fall(pulses) == at(0s)
+}
