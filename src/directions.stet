@@ -20,7 +20,9 @@ pub type Direction = to_site(Bearing, Name) | by_antennas(Bearing)
 pub fn of(stopover: Stopover) -> Direction? {
   // The antenna that heard a bird last before an outage says nothing of where it went.
   claim if result is some(:by_antennas(_)) { stopover.ending is :left }
+  claim if stopover.fall is not none { result is none }
 
+  if stopover.fall is not none { return none }
   if stopover.flight is some(arrival) and arrival.at - stopover.span.to <= max_flight {
     return :to_site(arrival.route.bearing, arrival.site)
   }

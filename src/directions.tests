@@ -12,7 +12,15 @@ fn departure(antennas: [Bearing?], signal: Signal = -90) -> Stopover {
 
   stay = span(0s, 5s * antennas.size)
   visit = Visit { receiver: "dune", span: stay, chains: [Chain { pulses, beats: antennas.size }] }
-  Stopover { site: "cape", span: stay, visits: [visit], offline: 0s, ending: :left, flight: none }
+  Stopover {
+    site: "cape",
+    span: stay,
+    visits: [visit],
+    offline: 0s,
+    ending: :left,
+    flight: none,
+    fall: none,
+  }
 }
 
 test "a bird goes the way that the antennas point as it fades" {

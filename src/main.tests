@@ -306,3 +306,21 @@ test "a bird that fades on one antenna is reported as heading that way" {
     expect send("ann", "STOPOVERS thrush").ends_with("ending=left heading=SW bearing=225")
   })
 }
+
+test "a fallen tag is listed, and neither its days on the ground nor its silence count as the bird's" {
+  with_server(() => {
+    expect send("ann", "TAG thrush SWTH 42 300000 {lifetime}") == "OK"
+    set_up_receiver("dune")
+    moving = List.filled_by(120, i => pulse(5m * i, signal: Signal(-95 + i % 3 * 15), antenna: 0))
+    lying = List.filled_by(601, i => pulse(10h + 5m * i, antenna: 0))
+    expect send("dune", report(0h, 10h, moving)) == "OK"
+    expect send("ann", "FALLEN") == "OK 0"
+
+    expect send("dune", report(10h, 99h, lying)) == "OK"
+    expect send("ann", "FALLEN")
+      == "OK 1\nthrush site=cape receiver=dune since={at(10h)} last={at(60h)}"
+    expect send("ann", "STOPOVERS thrush")
+      == "OK 1\nthrush site=cape first={at(0h)} last={at(60h)} hours=10.00 visits=1 offline=0.00"
+        + " ending=fallen since={at(10h)}"
+  })
+}

@@ -18,6 +18,7 @@ pub type Question =
   | coverage(receiver: Name)
   | visits(tag: Name)
   | stopovers(tag: Name)
+  | fallen
 
 pub type Message = hit(Detection) | listened(Span)
 
@@ -36,7 +37,9 @@ pub fn parse_request(line: [u8]) -> Request {
     ["COVERAGE", receiver] => :ask(:coverage(parse_name(receiver)))
     ["VISITS", tag] => :ask(:visits(parse_name(tag)))
     ["STOPOVERS", tag] => :ask(:stopovers(parse_name(tag)))
-    ["TAGS" | "SITES" | "RECEIVERS" | "COVERAGE" | "VISITS" | "STOPOVERS", ..] => fail Refusal.args
+    ["FALLEN"] => :ask(:fallen)
+    ["TAGS" | "SITES" | "RECEIVERS" | "COVERAGE" | "VISITS" | "STOPOVERS" | "FALLEN", ..] =>
+      fail Refusal.args
     ["AMEND", ..] => {
       (name, record) = parse_record(words[1..])
       :amend(name, record)

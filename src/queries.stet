@@ -15,6 +15,7 @@ pub fn answer(state: State, question: Question) -> List<Text> {
     :coverage(receiver) => list_coverage(state, receiver)
     :visits(tag) => list_visits(state, tag)
     :stopovers(tag) => list_stopovers(state, tag)
+    :fallen => list_fallen(state)
   }
 }
 
@@ -56,21 +57,43 @@ fn list_stopovers(state: State, tag: Name) -> List<Text> {
 }
 
 fn describe(stopover: Stopover) -> Text {
-  ending = match stopover.ending {
+  "site={stopover.site} first={stopover.span.from} last={stopover.span.to}"
+    + " hours={hours(stopover.length())} visits={stopover.visits.size}"
+    + " offline={hours(stopover.offline)} ending={describe_ending(stopover)}"
+    + describe_direction(stopover)
+}
+
+fn describe_ending(stopover: Stopover) -> Text {
+  if stopover.fall is some(fall) { return "fallen since={fall.since}" }
+  match stopover.ending {
     :open => "open"
     :left => "left"
     :gone(by) => "gone by={by}"
   }
+}
 
-  direction = match directions.of(stopover) {
+fn describe_direction(stopover: Stopover) -> Text {
+  match directions.of(stopover) {
     some(:to_site(bearing, site)) => " heading={compass_point(bearing)} bearing={bearing} to={site}"
     some(:by_antennas(bearing)) => " heading={compass_point(bearing)} bearing={bearing}"
     none => ""
   }
-
-  "site={stopover.site} first={stopover.span.from} last={stopover.span.to}"
-    + " hours={hours(stopover.span.length())} visits={stopover.visits.size}"
-    + " offline={hours(stopover.offline)} ending={ending}{direction}"
 }
 
 fn hours(length: Duration) -> Text { (length.float_seconds() / 3_600.0).to_fixed(2) }
+
+fn list_fallen(state: State) -> List<Text> {
+  var lines = List<Text>()
+  for code in Set.of(state.tags.all().values().map(tag => tag.code)) {
+    for track in tracks.of_code(state, code) {
+      stopover = track.stopovers(state).last_where(each => each.fall is not none) else continue
+      fall = stopover.fall else panic("that's how it was found")
+      lines.push(
+        "{track.name} site={stopover.site} receiver={fall.receiver} since={fall.since}"
+          + " last={stopover.span.to}"
+      )
+    }
+  }
+
+  lines.sorted()
+}

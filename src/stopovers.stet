@@ -2,8 +2,10 @@
 // evidence that the bird went away.
 import ./arrivals { Arrival, first_flight }
 import ./coverage { Coverage, Span }
+import ./falls
 import ./names { Name }
-import ./silence { all_listened }
+import ./silence
+import ./tags { Tag }
 import ./visits { max_pause, Visit }
 
 pub type Ending =
@@ -18,19 +20,25 @@ pub data Stopover {
   offline: Duration,  // The most of `span` that any one receiver missed.
   ending: Ending,
   flight: Arrival?,  // Where the bird turned up next, if that was far away.
+  fall: Fall?,  // If the tag seems to have fallen off, `ending` is about the tag and not the bird.
 }
 
+pub data Fall { receiver: Name, since: Moment }
+
+// How long the bird is known to have been there.
+pub fn Stopover.length(self) -> Duration { (@fall?.since else @span.to) - @span.from }
+
 // One of a site's receivers.
-pub data Post { coverage: Coverage, is_retired: Bool }
+pub data Post { receiver: Name, coverage: Coverage, is_retired: Bool }
 
 // What's known of one tag at one site. Each list of times is in order.
 pub data SiteLog {
+  tag: Tag,
   site: Name,
   posts: List<Post>,
   visits: List<Visit>,
   doubts: List<Moment>,
   elsewhere: List<Arrival>,
-  expires: Moment,  // Silence after this time may be the tag's battery.
 }
 
 // Whether the site was listening throughout `span`. That takes every receiver that was working by
@@ -78,18 +86,20 @@ pub fn at_site(log: SiteLog) -> List<Stopover> {
     last_heard = last
     span = Span { from: log.visits[first].span.from, to: last }
     next_visit = log.visits.get(i + 1)?.span.from
-    until = next_visit else log.expires
+    until = next_visit else log.tag.expires  // A later silence may be the battery.
     ending = ending_of(log, span, until)
     if ending is :open and next_visit is not none { continue }
 
     visits = log.visits[first..=i]
+    flight = first_flight(log.elsewhere, span.to, until)
     stopovers.push(Stopover {
       site: log.site,
       span,
       visits,
       offline: time_offline(log, span),
       ending,
-      flight: first_flight(log.elsewhere, span.to, until),
+      flight,
+      fall: if flight is none { fall_in(log, span, visits) } else { none },
     })
 
     first = i + 1
@@ -142,4 +152,16 @@ fn time_offline(log: SiteLog, stay: Span) -> Duration {
   })
 
   missed.max() else panic("there's a witness")
+}
+
+// One receiver is enough, since the others may barely hear the place where the tag lies.
+fn fall_in(log: SiteLog, stay: Span, visits: [Visit]) -> Fall? {
+  found = log.posts.filter_map(post => {
+    heard =
+      visits.filter(visit => visit.receiver == post.receiver).flat_map(visit => visit.pulses())
+    since = try falls.still_since(stay, heard, log.tag.interval, post.coverage)
+    some(Fall { receiver: post.receiver, since })
+  })
+
+  found.min_by(fall => fall.since)
 }

@@ -1,8 +1,8 @@
-import ./helpers { at, span, visit }
+import ./helpers { at, span, tag, visit }
 import ./sites { Route }
 
 fn post(spans: List<Span>, is_retired: Bool = false) -> Post {
-  Post { coverage: Coverage(spans), is_retired }
+  Post { receiver: "dune", coverage: Coverage(spans), is_retired }
 }
 
 fn always_on() -> Post { post([span(-1h, 500h)]) }
@@ -10,7 +10,7 @@ fn always_on() -> Post { post([span(-1h, 500h)]) }
 // The bird is heard for an hour from each of these times.
 fn log_of(starts: [Duration], posts: List<Post>) -> SiteLog {
   visits = starts.map(start => visit(start, start + 1h))
-  SiteLog { site: "cape", posts, visits, doubts: [], elsewhere: [], expires: at(1000h) }
+  SiteLog { tag: tag(1m), site: "cape", posts, visits, doubts: [], elsewhere: [] }
 }
 
 fn stays(log: SiteLog) -> List<(Span, Ending)> {
@@ -51,7 +51,7 @@ test "a receiver that was retired before the stay, or set up after it, isn't wai
 }
 
 test "a tag that expires isn't a bird that leaves" {
-  expect stays(SiteLog { ..log_of([0h], [always_on()]), expires: at(20h) })
+  expect stays(SiteLog { ..log_of([0h], [always_on()]), tag: Tag { ..tag(1m), expires: at(20h) } })
     == [(span(0h, 1h), :open)]
 }
 
@@ -84,6 +84,12 @@ test "being heard nearby, too soon or during the stay isn't a departure" {
   (time, km) = each((4h, 39.0), (2h, 241.0), (30m, 100.0))
   expect stays(heard_away(log_of([0h], [post([span(0h, 2h)])]), time, km))
     == [(span(0h, 1h), :open)]
+}
+
+test "a tag that lay still has fallen, unless it then flew somewhere else" {
+  log = SiteLog { ..log_of([], [always_on()]), visits: [visit(0h, 60h)] }
+  expect at_site(log)[0].fall == Fall { receiver: "dune", since: at(0h) }
+  expect at_site(heard_away(log, 70h, km: 100.0))[0].fall is none
 }
 
 type Slot = u8 where it < 24

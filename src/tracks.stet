@@ -49,12 +49,12 @@ pub fn Track.stopovers(self, state: State) -> List<Stopover> {
   var found = List<Stopover>()
   for site, heard in @sites {
     log = SiteLog {
+      tag: @tag,
       site,
       posts: posts_at(state, site),
       visits: heard.visits.sorted_by(visit => visit.span.from),
       doubts: heard.doubts.sorted(),
       elsewhere: @arrivals_from(state, site),
-      expires: @tag.expires,
     }
 
     found.append(stopovers.at_site(log))
@@ -83,6 +83,6 @@ fn posts_at(state: State, site: Name) -> List<Post> {
     .to_list()
     .filter(((_, receiver)) => receiver.site == site)
     .map(((name, receiver)) => {
-      Post { coverage: state.coverage(name), is_retired: receiver.is_retired }
+      Post { receiver: name, coverage: state.coverage(name), is_retired: receiver.is_retired }
     })
 }
