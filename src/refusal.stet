@@ -15,7 +15,7 @@ pub table Refusal | explanation: Str {
   signal          | "a signal is from -200 to 100 dBm"
   antenna         | "an antenna is a bearing from 0 to 359, or a dash"
   outside         | "each HIT has to be within the LISTENED that follows it"
-  many            | "send a LISTENED after at most 10000 HITs"
+  many            | "send a LISTENED after at most 5000 HITs"
   future          | "that time hasn't come yet, so check the receiver's clock"
   exists          | "that name is registered with other details, which AMEND can change"
   full            | "no more can be registered"

@@ -13,7 +13,7 @@ import ./refusal { Refusal }
 import ./state { database, Report }
 
 const max_line_size = 1_024
-const max_report_size = 10_000  // In detections.
+const max_report_size = 5_000  // In detections. Other writers wait while a report is saved.
 
 pub const options: listener.Options = listener.Options {
   idle_timeout: 15m,

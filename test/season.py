@@ -1,0 +1,157 @@
+#!/usr/bin/env python3
+"""Plays ten noisy days to the built server, kills it, and compares its answers with the truth.
+
+Every bird has the same code. The server gets about a million detections.
+"""
+import os
+import random
+import socket
+import subprocess
+from concurrent.futures import ThreadPoolExecutor
+from datetime import datetime, timedelta, timezone
+
+PORT = int(os.environ["PORT"])
+RECEIVERS = {"dune": "cape", "pier": "cape", "marsh": "bay"}
+LARGEST_REPORT = 5_000
+START = datetime(2020, 9, 1, tzinfo=timezone.utc)
+HOUR = 3600
+END = 240 * HOUR
+
+
+def start_server():
+    tokens = {
+        "RESEARCHERS": "ann:token-for-the-researcher",
+        "RECEIVERS": ",".join(f"{name}:token-for-receiver-{name}" for name in RECEIVERS),
+    }
+    command = [os.environ["PROGRAM"], "--listen", f"127.0.0.1:{PORT}"]
+    server = subprocess.Popen(command, env={**os.environ, **tokens}, stdout=subprocess.PIPE)
+    assert server.stdout.readline().startswith(b"listening")
+    return server
+
+
+class Client:
+    def __init__(self, role, token):
+        self.stream = socket.create_connection(("127.0.0.1", PORT), timeout=120).makefile("rw")
+        assert self.ask(f"LOGIN {role} {token}") == "OK"
+
+    def ask(self, lines):
+        self.stream.write(lines + "\n")
+        self.stream.flush()
+        return self.stream.readline().rstrip()
+
+    def rows(self, question):
+        """Returns each line of a listing as a dict, with its first word under "name"."""
+        status, count = self.ask(question).split(" ", 1)
+        assert status == "OK", count
+        lines = [self.stream.readline().split() for _ in range(int(count))]
+        return [dict([("name", name)] + [word.split("=") for word in rest]) for name, *rest in lines]
+
+
+def stamp(seconds):
+    return (START + timedelta(seconds=seconds)).isoformat(timespec="milliseconds")
+
+
+def is_near(text, hour, slack_minutes):
+    time = datetime.fromisoformat(text.replace("Z", "+00:00"))
+    return abs(time - START - timedelta(hours=hour)) <= timedelta(minutes=slack_minutes)
+
+
+def pulses(interval, from_hour, to_hour, swing=8, level=-80, antennas=(0, 90, 180, 270)):
+    """A tag's pulses, with three in ten missed and the rest up to 2 ms off their beat."""
+    for beat in range(int(from_hour * HOUR / interval) + 1, int(to_hour * HOUR / interval)):
+        if random.random() < 0.7:
+            time = beat * interval + random.uniform(-0.002, 0.002)
+            yield time, round(random.gauss(level, swing)), random.choice(antennas)
+
+
+def noise(spacing, from_hour, to_hour):
+    for _ in range(int((to_hour - from_hour) * HOUR / spacing)):
+        yield random.uniform(from_hour, to_hour) * HOUR, random.randint(-105, -85), "-"
+
+
+def upload(receiver, listened, sources):
+    """Sends what the receiver heard in each span of hours, in the largest reports allowed."""
+    client = Client("receiver", f"token-for-receiver-{receiver}")
+    heard = sorted(hit for source in sources for hit in source)
+    for from_hour, to_hour in listened:
+        start, end = from_hour * HOUR, to_hour * HOUR
+        hits = [hit for hit in heard if start <= hit[0] <= end]
+        for first in range(0, len(hits), LARGEST_REPORT):
+            rest = first + LARGEST_REPORT
+            until = hits[rest][0] if rest < len(hits) else end
+            lines = [f"HIT {stamp(time)} 42 {signal} {antenna}" for time, signal, antenna in hits[first:rest]]
+            assert client.ask("\n".join(lines + [f"LISTENED {stamp(start)} {stamp(until)}"])) == "OK"
+            start = until
+
+
+def register(ann):
+    lines = ["SITE cape 38.9 -74.9", "SITE bay 37.9 -75.4"]
+    lines += [f"RECEIVER {name} {site}" for name, site in RECEIVERS.items()]
+    intervals = {"thrush": 5300, "warbler": 9700, "vireo": 12700, "sparrow": 7100, "absent": 10600}
+    lines += [f"TAG {name} - 42 {ms} {stamp(0)} {stamp(9 * END)}" for name, ms in intervals.items()]
+    for line in lines:
+        assert ann.ask(line) == "OK", line
+
+
+def play_season():
+    random.seed(1)
+    heard = {
+        "dune": [
+            pulses(5.3, 2, 50),  # The thrush flies on to the bay.
+            pulses(9.7, 10, 39.95),  # The warbler fades to the west.
+            pulses(9.7, 39.95, 40, swing=1, level=-98, antennas=[270]),
+            pulses(12.7, 20, 60),  # The vireo's tag falls off.
+            pulses(12.7, 60, 240, swing=1.5, antennas=[90]),
+            noise(20, 0, 240),
+        ],
+        "pier": [pulses(5.3, 5, 45), pulses(7.1, 100, 130), noise(20, 0, 240)],  # The sparrow.
+        "marsh": [pulses(5.3, 53, 240), noise(2, 0, 240), noise(0.05, 100, 104)],
+    }
+    heard = {receiver: [list(source) for source in sources] for receiver, sources in heard.items()}
+    listened = {"dune": [(0, 240)], "pier": [(0, 120), (170, 240)], "marsh": [(0, 240)]}
+    with ThreadPoolExecutor() as pool:
+        list(pool.map(lambda name: upload(name, listened[name], heard[name]), RECEIVERS))
+
+
+def check_answers(ann):
+    def check(stopover, site, first, last, **expected):
+        assert stopover["site"] == site and expected.items() <= stopover.items(), stopover
+        assert is_near(stopover["first"], first, 2) and is_near(stopover["last"], last, 2), stopover
+
+    cape, bay = ann.rows("STOPOVERS thrush")
+    check(cape, "cape", 2, 50, ending="left", heading="S", to="bay")
+    check(bay, "bay", 53, 240, ending="open")
+
+    [warbler] = ann.rows("STOPOVERS warbler")
+    check(warbler, "cape", 10, 40, ending="left", heading="W")
+
+    [sparrow] = ann.rows("STOPOVERS sparrow")  # It left while its receiver was down.
+    check(sparrow, "cape", 100, 120, ending="gone")
+    assert is_near(sparrow["by"], 170, 0) and "heading" not in sparrow, sparrow
+
+    [fallen] = ann.rows("FALLEN")
+    assert fallen["name"] == "vireo" and is_near(fallen["since"], 60, 60), fallen
+
+    # Every other pulse of the thrush's fits this tag.
+    assert ann.rows("VISITS absent") == []
+
+
+def check_report_limit():
+    client = Client("receiver", "token-for-receiver-dune")
+    assert client.ask("\n".join([f"HIT {stamp(0)} 7 -80 -"] * (LARGEST_REPORT + 1))).startswith("ERR many")
+
+
+server = start_server()
+try:
+    register(Client("researcher", "token-for-the-researcher"))
+    play_season()
+    check_report_limit()
+    server.kill()
+    server.wait()
+
+    server = start_server()
+    check_answers(Client("researcher", "token-for-the-researcher"))
+    server.terminate()
+    assert server.wait(10) == 0
+finally:
+    server.kill()
