@@ -64,8 +64,7 @@ fn follow(pulses: [Pulse], is_used: [Bool], first: Size, tag: Tag) -> (List<Size
   claim is_trail(tag, pulses, result.0)
 
   var members: List<Size> = [first], total_beats = 0
-  while next_pulse(pulses, is_used, pulses[members[members.size - 1]].at, tag)
-      is some((next, beats)) {
+  while next_pulse(pulses, is_used, members[members.size - 1], tag) is some((next, beats)) {
     invariant members.size > 0 and is_trail(tag, pulses, members)
 
     members.push(next)
@@ -76,20 +75,33 @@ fn follow(pulses: [Pulse], is_used: [Bool], first: Size, tag: Tag) -> (List<Size
 }
 
 // Returns the first unused pulse that's on a beat after `previous`, and which beat that is.
-fn next_pulse(pulses: [Pulse], is_used: [Bool], previous: Moment, tag: Tag) -> (Size, Int)? {
+fn next_pulse(pulses: [Pulse], is_used: [Bool], previous: Size, tag: Tag) -> (Size, Int)? {
+  require previous < pulses.size
   claim if result is some((next, _)) {
     next < pulses.size
       and tag.is_on_bird(pulses[next].at)
-      and is_spaced_for(tag, previous, pulses[next].at)
+      and is_spaced_for(tag, pulses[previous].at, pulses[next].at)
   }
 
+  start = pulses[previous].at
+  var next = previous
   for beats in 1..=max_beats {
     due = tag.interval * beats
-    next = pulses.partition_point(pulse => pulse.at - previous < due - tolerance(beats))
+    next += count_before(pulses[next..], start + due - tolerance(beats))
     pulse = try pulses.get(next)
-    is_on_beat = (pulse.at - previous - due).abs() <= tolerance(beats)
+    is_on_beat = (pulse.at - start - due).abs() <= tolerance(beats)
     if is_on_beat and not is_used[next] and tag.is_on_bird(pulse.at) { return (next, beats) }
   }
 
   none
+}
+
+// The answer is usually small and the list long, so this searches outward from the front.
+fn count_before(pulses: [Pulse], at: Moment) -> Size {
+  claim result <= pulses.size
+
+  var reach: Size = 8
+  while reach < pulses.size and pulses[reach].at < at { reach *= 2 }
+
+  pulses.first_items(reach).partition_point(pulse => pulse.at < at)
 }

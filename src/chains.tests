@@ -40,3 +40,7 @@ test "every pulse of a tag is chained, whichever were missed" (missed: [Step]) {
 
   expect sizes(times) == if times.size >= 4 { [times.size] } else { [] }
 }
+
+test "searching outward counts the same pulses as looking at each" (size: u8, limit: u8) {
+  expect count_before(train(0s, 1s, size), at(1s * limit)) == min(size, limit)
+}
