@@ -1,13 +1,14 @@
 // Answers researchers' questions. Each answer is a list of lines.
+import server/store
 import ./directions { compass_point }
 import ./names { Name }
 import ./protocol { Question }
 import ./refusal { Refusal }
-import ./state { State }
+import ./state { Snapshot, State }
 import ./stopovers { Stopover }
 import ./tracks
 
-pub fn answer(state: State, question: Question) -> List<Text> {
+pub fn answer(state: Snapshot, question: Question) -> List<Text> {
   match question {
     :tags => list_tags(state)
     :sites => list_sites(state)
@@ -38,21 +39,20 @@ fn list_receivers(state: State) -> List<Text> {
     .map(((name, receiver)) => { "{name} site={receiver.site} retired={receiver.is_retired}" })
 }
 
-fn list_coverage(state: State, receiver: Name) -> List<Text> {
+fn list_coverage(state: Snapshot, receiver: Name) -> List<Text> {
   if not state.receivers.has(receiver) { fail Refusal.missing }
-  state.coverage(receiver).spans.map(span => "{receiver} from={span.from} to={span.to}")
+  coverage = store.read_state(copy state, saved => saved.coverage(receiver))
+  coverage.spans.map(span => "{receiver} from={span.from} to={span.to}")
 }
 
-fn list_visits(state: State, tag: Name) -> List<Text> {
+fn list_visits(state: Snapshot, tag: Name) -> List<Text> {
   tracks.of_tag(state, tag).visits().map(visit => {
-    pulses = visit.pulses()
-    peak = pulses.map(pulse => pulse.reception.signal).max() else panic("a visit has pulses")
     "{tag} receiver={visit.receiver} first={visit.span.from} last={visit.span.to}"
-      + " pulses={pulses.size} peak={peak}"
+      + " pulses={visit.pulse_count()} peak={visit.peak_signal()}"
   })
 }
 
-fn list_stopovers(state: State, tag: Name) -> List<Text> {
+fn list_stopovers(state: Snapshot, tag: Name) -> List<Text> {
   tracks.of_tag(state, tag).stopovers(state).map(stopover => "{tag} {describe(stopover)}")
 }
 
@@ -82,7 +82,7 @@ fn describe_direction(stopover: Stopover) -> Text {
 
 fn hours(length: Duration) -> Text { (length.float_seconds() / 3_600.0).to_fixed(2) }
 
-fn list_fallen(state: State) -> List<Text> {
+fn list_fallen(state: Snapshot) -> List<Text> {
   var lines = List<Text>()
   for code in Set.of(state.tags.all().values().map(tag => tag.code)) {
     for track in tracks.of_code(state, code) {

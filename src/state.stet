@@ -32,6 +32,9 @@ pub type State {
 
 pub State is store.Tables
 
+// The state at one moment, so that the parts of an answer agree while reports keep coming in.
+pub type Snapshot = Frozen<State>
+
 pub const database = saved_state.Database<State>.new()
 
 pub State is saved_state.Stored {

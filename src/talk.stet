@@ -1,9 +1,9 @@
 // Handles one connection. A write gets its reply only once it's safely on disk.
 import error
 import net
+import tasks
 import server/listener
 import server/rules
-import server/store
 import ./access { Tokens }
 import ./names { Name }
 import ./protocol
@@ -19,6 +19,7 @@ pub const options: listener.Options = listener.Options {
   idle_timeout: 15m,
   request_read_timeout: 30s,
   shutdown_timeout: 4s,
+  limits: tasks.Limits { cpu: :per_slice(10m) },  // A question may cover years of detections.
   files_per_connection: 0,
   memory_per_connection: 1 << 20,  // Enough for the largest report.
 }
@@ -93,9 +94,7 @@ fn respond(request: protocol.Request) -> Text {
       database.change(rules.no_caller(), (state, _) => state.amend(name, record))
       "OK\n"
     }
-    :ask(question) => {
-      listing(store.read_state(database.state(), state => queries.answer(state, question)))
-    }
+    :ask(question) => listing(queries.answer(database.state(), question))
   }
 }
 

@@ -1,12 +1,17 @@
 // Works out where tags have been heard. It starts from the saved detections every time, so it
 // doesn't matter what order they arrived in, or when a tag was registered.
+//
+// Only the reading happens in the store, which gives a read 60 s. The work is done on helper
+// threads.
+import cores
+import server/store
 import ./arrivals { Arrival }
 import ./identify { identify }
 import ./names { Name }
 import ./pulses { merge_echoes }
 import ./refusal { Refusal }
 import ./sites { Site }
-import ./state { State }
+import ./state { Snapshot, State }
 import ./stopovers { Post, SiteLog, Stopover }
 import ./tags { Code, Tag }
 import ./visits { Visit }
@@ -16,19 +21,21 @@ pub data Track { name: Name, tag: Tag, sites: Map<Name, Heard> = Map() }
 
 pub data Heard { visits: List<Visit> = [], doubts: List<Moment> = [] }
 
-pub fn of_tag(state: State, name: Name) -> Track {
+pub fn of_tag(state: Snapshot, name: Name) -> Track {
   tag = state.tags.get(name) else fail Refusal.missing
   of_code(state, tag.code).first_where(track => track.name == name)
     else panic("a tag is among those with its code")
 }
 
 // Tags that share a code compete for its detections, so they're always worked out together.
-pub fn of_code(state: State, code: Code) -> List<Track> {
+pub fn of_code(state: Snapshot, code: Code) -> List<Track> {
   var tracks = state.tags_with(code).map(((name, tag)) => Track { name, tag })
   tags = tracks.map(track => track.tag)
   for (name, receiver) in state.receivers.all().to_list() {
-    pulses = merge_echoes(state.detections_of(code, name))
-    for i, sightings in identify(pulses, tags) {
+    detections = store.read_state(copy state, saved => saved.detections_of(code, name))
+    if detections.is_empty() { continue }
+    found = cores.compute(() => identify(merge_echoes(detections), tags)) else fail Refusal.busy
+    for i, sightings in found {
       if sightings.chains.is_empty() and sightings.doubts.is_empty() { continue }
       edit heard = tracks[i].sites.get_or_insert(receiver.site, Heard {})
       heard.visits.append(visits.group(name, sightings.chains))
@@ -45,7 +52,7 @@ pub fn Track.visits(self) -> List<Visit> {
 }
 
 // Returns the stopovers in the order that they start.
-pub fn Track.stopovers(self, state: State) -> List<Stopover> {
+pub fn Track.stopovers(self, state: Snapshot) -> List<Stopover> {
   var found = List<Stopover>()
   for site, heard in @sites {
     log = SiteLog {
@@ -57,7 +64,7 @@ pub fn Track.stopovers(self, state: State) -> List<Stopover> {
       elsewhere: @arrivals_from(state, site),
     }
 
-    found.append(stopovers.at_site(log))
+    found.append(cores.compute(() => stopovers.at_site(log)) else fail Refusal.busy)
   }
 
   found.sorted_by(stopover => stopover.span.from)
@@ -78,11 +85,12 @@ fn position_of(state: State, site: Name) -> Site {
   state.sites.get(site) else panic("a receiver's site is registered")
 }
 
-fn posts_at(state: State, site: Name) -> List<Post> {
+fn posts_at(state: Snapshot, site: Name) -> List<Post> {
   state.receivers.all()
     .to_list()
     .filter(((_, receiver)) => receiver.site == site)
     .map(((name, receiver)) => {
-      Post { receiver: name, coverage: state.coverage(name), is_retired: receiver.is_retired }
+      coverage = store.read_state(copy state, saved => saved.coverage(name))
+      Post { receiver: name, coverage, is_retired: receiver.is_retired }
     })
 }

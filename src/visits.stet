@@ -2,7 +2,7 @@
 import ./chains { Chain }
 import ./coverage { Span }
 import ./names { Name }
-import ./pulses { Pulse }
+import ./pulses { Pulse, Signal }
 
 // A bird that isn't heard for longer than this starts a new visit. That doesn't mean that it left.
 pub const max_pause = 10m
@@ -41,4 +41,11 @@ fn Visit.add(edit self, chain: Chain) {
 // Returns the pulses in order of time.
 pub fn Visit.pulses(self) -> List<Pulse> {
   @chains.flat_map(chain => chain.pulses).sorted_by(pulse => pulse.at)
+}
+
+pub fn Visit.pulse_count(self) -> Int { @chains.sum(chain => chain.pulses.size) }
+
+pub fn Visit.peak_signal(self) -> Signal {
+  signals = @chains.flat_map(chain => chain.pulses.map(pulse => pulse.reception.signal))
+  signals.max() else panic("a visit has pulses")
 }
