@@ -32,7 +32,7 @@ pub spec fn could_send(tag: Tag, pulses: [Pulse]) -> Bool {
 // The pulses have to be in order of time. No pulse is used twice, and the chains are returned in
 // the order that they start.
 pub fn find(pulses: [Pulse], tag: Tag) -> List<Chain> {
-  claim every chain in result { could_send(tag, chain.pulses) }
+  claim every chain in result { chain.pulses.size >= 4 and could_send(tag, chain.pulses) }
   claim every chain in result {
     every pulse in chain.pulses { pulses.has(pulse) }
   }

@@ -1,6 +1,6 @@
 // These tests run the real main on a simulated network, disk and clock.
 import tasks
-import server/scenarios { power_loss, start, write_bytes }
+import server/scenarios { close, power_loss, start, write_bytes }
 
 import ./helpers { at, pulse, train }
 import ./pulses { Bearing, Pulse, Signal }
@@ -322,5 +322,22 @@ test "a fallen tag is listed, and neither its days on the ground nor its silence
     expect send("ann", "STOPOVERS thrush")
       == "OK 1\nthrush site=cape first={at(0h)} last={at(60h)} hours=10.00 visits=1 offline=0.00"
         + " ending=fallen since={at(10h)}"
+  })
+}
+
+test "detections aren't saved, and nothing is vouched for, if the connection drops mid-report" {
+  with_server(() => {
+    register_thrush()
+    set_up_receiver("dune")
+    expect send("dune", report(0m, 1m, train(0s, 5s, 5)).cut_last('\n').0) == ""
+    close("dune")
+    expect send("ann", "VISITS thrush") == "OK 0" and send("ann", "COVERAGE dune") == "OK 0"
+  })
+}
+
+test "a researcher can't report detections" {
+  with_server(() => {
+    set_up_receiver("dune")
+    expect send("ann", each("HIT {at(0s)} 42 -80 -", listened(0h, 1h))).starts_with("ERR unknown")
   })
 }

@@ -6,9 +6,10 @@
 import cores
 import server/store
 import ./arrivals { Arrival }
+import ./chains { could_send }
 import ./identify { identify }
 import ./names { Name }
-import ./pulses { merge_echoes }
+import ./pulses { merge_echoes, Pulse }
 import ./refusal { Refusal }
 import ./sites { Site }
 import ./state { Snapshot, State }
@@ -44,6 +45,23 @@ pub fn of_code(state: Snapshot, code: Code) -> List<Track> {
   }
 
   tracks
+}
+
+// What `of_code` does for each receiver never makes a visit out of a lone detection, or puts one
+// outside the time that the tag was on its bird.
+pub proof fn visits_are_credible(receiver: Name, pulses: [Pulse], tags: [Tag], i: Size) {
+  require i < tags.size
+  claim if identify(pulses, tags) returns found {
+    if visits.group(receiver, found[i].chains) returns grouped {
+      every visit in grouped {
+        tags[i].fitted <= visit.span.from
+          and visit.span.to <= tags[i].expires
+          and any chain in visit.chains {
+            chain.pulses.size >= 4 and could_send(tags[i], chain.pulses)
+          }
+      }
+    }
+  }
 }
 
 // Returns the visits in the order that they start.
