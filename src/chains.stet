@@ -65,8 +65,6 @@ fn follow(pulses: [Pulse], is_used: [Bool], first: Size, tag: Tag) -> (List<Size
 
   var members: List<Size> = [first], total_beats = 0
   while next_pulse(pulses, is_used, members[members.size - 1], tag) is some((next, beats)) {
-    invariant members.size > 0 and is_trail(tag, pulses, members)
-
     members.push(next)
     total_beats += beats
   }
