@@ -1,0 +1,169 @@
+#!/usr/bin/env python3
+"""Plays what can happen to a dropped tag to the built server, at a real tag's pace.
+
+Each case gets a fresh server. Times are in hours.
+"""
+import os
+import socket
+import subprocess
+from contextlib import contextmanager
+from datetime import datetime, timedelta, timezone
+
+PORT = int(os.environ["PORT"])
+SITES = {"cape": "38.93 -74.96", "pond": "39.02 -74.96", "bay": "37.9 -75.4"}
+RECEIVERS = {"dune": "cape", "reed": "pond", "marsh": "bay"}
+START = datetime(2026, 9, 1, tzinfo=timezone.utc)
+HOUR = 3600
+MOVING = [-65, -75, -85, -95]
+
+
+def stamp(seconds):
+    return (START + timedelta(seconds=seconds)).strftime("%Y-%m-%dT%H:%M:%S.000Z")
+
+
+def heard(receiver, from_hour, to_hour, signals, every=10):
+    times = range(from_hour * HOUR, to_hour * HOUR, every)
+    return [(receiver, time, signals[i % len(signals)]) for i, time in enumerate(times)]
+
+
+BASE = heard("dune", 0, 48, MOVING) + heard("dune", 48, 192, [-80])
+
+
+class Client:
+    def __init__(self, role, name):
+        self.stream = socket.create_connection(("127.0.0.1", PORT), timeout=120).makefile("rw")
+        self.tell(f"LOGIN {role} a-long-token-for-{name}")
+
+    def ask(self, *lines):
+        self.stream.write("\n".join(lines) + "\n")
+        self.stream.flush()
+        return self.stream.readline().rstrip()
+
+    def tell(self, *lines):
+        reply = self.ask(*lines)
+        assert reply == "OK", reply
+
+    def rows(self, question):
+        """Returns the fields of each line of a listing."""
+        count = int(self.ask(question).removeprefix("OK "))
+        lines = [self.stream.readline().split() for _ in range(count)]
+        return [dict(word.split("=") for word in line[1:]) for line in lines]
+
+
+def upload(receiver, hits):
+    """Reports hours 0 to 400, ten at a time."""
+    client = Client("receiver", receiver)
+    reports = [[] for _ in range(40)]
+    for name, time, signal in hits:
+        if name == receiver:
+            reports[time // (10 * HOUR)].append(f"HIT {stamp(time)} 42 {signal} 90")
+    for i, lines in enumerate(reports):
+        client.tell(*lines, f"LISTENED {stamp(10 * HOUR * i)} {stamp(10 * HOUR * (i + 1))}")
+
+
+@contextmanager
+def server_with(folder, hits):
+    tokens = {
+        "RESEARCHERS": "ann:a-long-token-for-ann",
+        "RECEIVERS": ",".join(f"{name}:a-long-token-for-{name}" for name in RECEIVERS),
+    }
+    os.mkdir(folder)
+    command = [os.environ["PROGRAM"], "--listen", f"127.0.0.1:{PORT}"]
+    server = subprocess.Popen(command, cwd=folder, env={**os.environ, **tokens}, stdout=subprocess.PIPE)
+    try:
+        assert server.stdout.readline().startswith(b"listening")
+        ann = Client("researcher", "ann")
+        ann.tell("TAG t SWTH 42 10000 2026-09-01T00:00:00Z 2026-12-01T00:00:00Z")
+        for receiver, site in RECEIVERS.items():
+            ann.tell(f"SITE {site} {SITES[site]}")
+            ann.tell(f"RECEIVER {receiver} {site}")
+            upload(receiver, hits)
+        yield ann
+    finally:
+        server.kill()
+        server.wait()
+
+
+def check(row, **expected):
+    assert expected.items() <= row.items(), row
+
+
+def check_fallen(ann, hour, sites=("cape",)):
+    """Each site has one stopover, which the same fall cuts short. Returns the line of FALLEN."""
+    stopovers, fallen = ann.rows("STOPOVERS t"), ann.rows("FALLEN")
+    assert sorted(row["site"] for row in stopovers) == list(sites) and len(fallen) == 1, (stopovers, fallen)
+    [fall] = fallen
+    check(fall, site="cape", receiver="dune")
+    assert stamp((hour - 1) * HOUR) <= fall["since"] <= stamp((hour + 1) * HOUR), fall
+    for row in stopovers:
+        check(row, ending="fallen", since=fall["since"])
+        assert abs(float(row["hours"]) - hour) <= 1 and "heading" not in row, row
+    return fall
+
+
+def check_left(ann, hours):
+    [stopover] = ann.rows("STOPOVERS t")
+    check(stopover, hours=hours, ending="left")
+    assert ann.rows("FALLEN") == []
+
+
+CASES = []
+
+
+def case(hits):
+    return lambda check_answers: CASES.append((hits, check_answers))
+
+
+@case(BASE + heard("dune", 192, 196, [-88]) + heard("dune", 196, 300, [-80]))
+def rain(ann):
+    check_fallen(ann, 48)
+
+
+@case(BASE + heard("dune", 192, 196, [-88]))
+def fading_battery(ann):
+    check_fallen(ann, 48)
+
+
+@case(BASE + heard("dune", 222, 242, [-80]))
+def heard_again(ann):
+    check(check_fallen(ann, 48), last="2026-09-11T01:59:50.000Z")
+    check(ann.rows("STOPOVERS t")[0], last="2026-09-08T23:59:50.000Z")
+    assert len(ann.rows("VISITS t")) == 2
+
+
+@case(BASE + heard("reed", 0, 192, [-98], every=40))
+def heard_faintly_nearby(ann):
+    check_fallen(ann, 48, sites=("cape", "pond"))
+
+
+@case(BASE + heard("dune", 192, 196, MOVING))
+def moves_again(ann):
+    check_left(ann, "196.00")
+
+
+@case(BASE + heard("dune", 192, 196, MOVING) + heard("dune", 196, 300, [-80]) + heard("dune", 300, 304, [-88]))
+def falls_again(ann):
+    check_fallen(ann, 196)
+
+
+@case(BASE + heard("marsh", 195, 196, MOVING))
+def flies_away(ann):
+    cape, bay = ann.rows("STOPOVERS t")
+    check(cape, site="cape", hours="192.00", ending="left", heading="S", bearing="199", to="bay")
+    check(bay, site="bay", hours="1.00", ending="left")
+    assert ann.rows("FALLEN") == []
+
+
+@case(heard("dune", 0, 48, MOVING) + heard("dune", 48, 95, [-80]) + heard("dune", 95, 99, [-88]))
+def an_hour_short(ann):
+    check_left(ann, "99.00")
+
+
+failures = []
+for hits, check_answers in CASES:
+    with server_with(check_answers.__name__, hits) as ann:
+        try:
+            check_answers(ann)
+        except AssertionError as error:
+            failures.append(f"{check_answers.__name__}: {error}")
+assert not failures, "\n" + "\n".join(failures)
