@@ -325,6 +325,70 @@ test "a fallen tag is listed, and neither its days on the ground nor its silence
   })
 }
 
+// What can become of a tag on the ground. None of it is movement or a flight.
+type Mishap = unheard | outage | same_level | fainter | new_level_each_hour | few_pulses | stirred
+
+type Hours = u8 where 1 <= it <= 30
+data Episode { at_cape: Mishap, at_pond: Mishap, hours: Hours }
+type Episodes = List<Episode> where it.size <= 4
+
+fn swinging(i: Int) -> Signal { Signal(-95 + i % 3 * 15) }
+
+// Reports on a tag that sends every 5 minutes.
+fn report_mishap(receiver: Str, mishap: Mishap, from: Duration, hours: Hours) {
+  if mishap is :outage { return }
+  heard = List.filled_by(12 * Int(hours), i => i).filter_map(i => {
+    signal = match mishap {
+      :unheard | :outage => return none
+      :same_level => -80
+      :fainter => -88
+      :new_level_each_hour => swinging(i / 12)
+      :few_pulses => if i % 4 == 0 { swinging(i) } else { return none }
+      :stirred => if i / 12 % 3 == 0 { -80 } else { swinging(i) }  // For two hours at most.
+    }
+
+    some(pulse(from + 5m * i, Signal(signal), antenna: 0))
+  })
+
+  expect send(receiver, report(from, from + 1h * hours, heard)) == "OK"
+}
+
+test "whatever is heard of a tag on the ground, the bird's stay ended when it fell" (
+  episodes: Episodes,
+) {
+  set_time_limit(120s)
+  with_server(() => {
+    expect send("ann", "TAG thrush SWTH 42 300000 {lifetime}") == "OK"
+    for receiver in ["dune", "pier"] { set_up_receiver(receiver) }
+    expect send("ann", "SITE pond 39.0 -74.9\nAMEND RECEIVER pier pond") == "OK\nOK"
+    moving = List.filled_by(120, i => pulse(5m * i, swinging(i), antenna: 0))
+    expect send("dune", report(0h, 10h, moving)) == "OK"
+    report_mishap("dune", :same_level, 10h, 24)
+    report_mishap("dune", :same_level, 34h, 24)
+    report_mishap("pier", :few_pulses, 0h, 30)
+
+    var now = 58h
+    for episode in episodes {
+      report_mishap("dune", episode.at_cape, now, episode.hours)
+      report_mishap("pier", episode.at_pond, now, episode.hours)
+      now += 1h * episode.hours
+
+      fallen = send("ann", "FALLEN")
+      expect fallen.starts_with("OK 1\nthrush site=cape receiver=dune since=")
+      since = fallen.words().filter_map(word => word.strip_prefix("since="))[0]
+      expect "{at(9h)}" <= since <= "{at(11h)}"
+
+      stopovers = send("ann", "STOPOVERS thrush")
+      expect stopovers.starts_with("OK 2\n")
+      for line in stopovers.lines()[1..] {
+        expect line.ends_with(" ending=fallen since={since}")
+        hours = line.words().filter_map(word => word.strip_prefix("hours="))[0]
+        expect hours.to_float() is some(length) and 9.0 <= length <= 11.0
+      }
+    }
+  })
+}
+
 test "detections aren't saved, and nothing is vouched for, if the connection drops mid-report" {
   with_server(() => {
     register_thrush()
