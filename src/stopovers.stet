@@ -2,9 +2,9 @@
 // evidence that the bird went away.
 import ./arrivals { Arrival, first_flight }
 import ./coverage { Coverage, Span }
-import ./falls
 import ./names { Name }
 import ./silence
+import ./stillness
 import ./tags { Tag }
 import ./visits { max_pause, Visit }
 
@@ -159,7 +159,7 @@ fn fall_in(log: SiteLog, stay: Span, visits: [Visit]) -> Fall? {
   found = log.posts.filter_map(post => {
     heard =
       visits.filter(visit => visit.receiver == post.receiver).flat_map(visit => visit.pulses())
-    since = try falls.still_since(stay, heard, log.tag.interval, post.coverage)
+    since = try stillness.still_since(stay, heard, log.tag.interval, post.coverage)
     some(Fall { receiver: post.receiver, since })
   })
 

@@ -58,3 +58,26 @@ test "each antenna has its own level" {
 
   expect fall(pulses) == at(0s)
 }
+
+// An hour of pulses from `at(1h)`, whose signals go round `signals`.
+fn hour_of(count: Size, signals: [Signal]) -> List<Pulse> {
+  List.filled_by(count, i => pulse(1h + 1m * i, signals[i % signals.size]))
+}
+
+test "a tag is moving if under 80% of an hour's pulses are within 4 dB of that hour's level" {
+  expect moving_hours(hour_of(60, [-80, -80, -80, -85]), 1m) == [at(1h)]
+  expect moving_hours(hour_of(60, [-80, -80, -80, -80, -85]), 1m) == []
+  expect moving_hours(hour_of(60, [-76, -80, -84]), 1m) == []
+}
+
+test "it takes a third of the tag's pulses to show that it's moving" {
+  expect moving_hours(hour_of(20, [-65, -80, -95]), 1m) == [at(1h)]
+  expect moving_hours(hour_of(19, [-65, -80, -95]), 1m) == []
+  expect moving_hours([], 1m) == []
+}
+
+test "a new level, or another antenna's, isn't movement" {
+  steps = List.filled_by(300, i => pulse(1m * i, Signal(-60 - i / 60 * 8)))
+  antennas = List.filled_by(300, i => pulse(1m * i, Signal(-60 - i % 2 * 20), Bearing(i % 2 * 90)))
+  expect moving_hours(steps, 1m) == [] and moving_hours(antennas, 1m) == []
+}
