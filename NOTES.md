@@ -1,14 +1,12 @@
 # Notes
 
 ## Open questions
-- SPEC.md gives no numbers. The thresholds for a chain, a visit, a departure and a fallen tag are
-  this program's choices, and haven't been tried on field recordings. Do they suit the station's
-  tags and receivers?
-- Can the receivers say when they were listening? Silence means nothing without that, so the
-  protocol makes them.
-- Do any receivers switch off every day? Only an unbroken 24 hours counts as silence, so at such a
-  site a stopover stays open until the bird is heard far away. Adding up shorter spells would lose a
-  bird that's only in range while the receiver is off.
+- If two receivers each hear a still spell, which is first? It's taken to be the one that completes
+  first, even if an outage held up one that began sooner. Otherwise later reports would move the fall.
+- Do the three hours of movement have to be at the same receiver, or come after the 48 still hours?
+  Neither is required: each hour may be a different receiver's, any time after the fall.
+- Should a tag have two falls at once? It has one. So if a site 40 km or more away also hears it lie
+  still, with no flight between, that site lists an ordinary stopover.
 
 ## Rules that must always hold
 1. A lone detection never establishes a visit.
@@ -17,6 +15,10 @@
 4. A receiver going offline is never taken as a bird leaving.
 5. What the server has confirmed is never lost, and sending it twice or late changes no answer.
 6. Only a receiver can say what it heard, and only researchers can register tags or see the birds.
+7. While a fall stands, no time after it counts as the bird's stay at or near that site, and the
+   tag's going quiet is never a departure there.
+8. Reports of later hours that show neither movement nor a flight never take a fall back, or move it
+   by more than an hour.
 
 ## Other rules
 **Pulses and visits**
@@ -34,15 +36,22 @@
   one that never heard it. A retired one is waited for only by birds that came before it stopped.
 - A chain that fits the tag but was given to no bird starts the 24 hours again, unless it's within 10
   minutes of the last pulse. So at a very noisy site, stopovers stay open.
+- Shorter silences aren't added up. At a site whose receiver switches off every day, a stopover stays
+  open until the bird is heard far away.
 - Silence after a tag expires isn't a departure.
 - Being heard elsewhere isn't a departure if it would take over 200 km/h, after allowing 40 km for
   the receivers' range.
 - The next site gives a heading if it heard the bird within 24 hours. Antennas give one if the last
   four pulses are 6 dB below the peak of the last 10 minutes, and roughly agree.
-- A tag has fallen if its stay ends with 48 still hours at one receiver, and it doesn't then turn up
-  far away. In a still hour, a third of its pulses and 80% of those heard are within 4 dB of their
-  antenna's usual level. Outages are skipped, and up to two restless hours in a row are forgiven if
-  they're rare. The time of the fall is good to about an hour, and a dead bird looks the same.
+
+**Fallen tags**
+- In a still hour, a third of the tag's pulses and 80% of those heard are within 4 dB of their
+  antenna's median for the spell's last two days. A spell skips outages, and forgives up to two
+  restless hours in a row, and one for every four still ones.
+- A spell counts once its receiver has reported past the hour of the clock in which it ends.
+- Movement is judged by hours of the clock, in UTC. A spell that's a new fall begins after the
+  movement has stopped, or the flight has arrived.
+- Only a flight from the site of the fall takes it back, and not one from a site nearby.
 
 **Records and connections**
 - Amending a receiver's site moves its whole history. One that's really moved needs a new name.

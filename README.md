@@ -63,13 +63,13 @@ got no `OK`.
 | `COVERAGE receiver` | When it was listening. |
 | `VISITS tag` | Each spell in which a receiver heard the tag, with its pulses and peak signal. |
 | `STOPOVERS tag` | Each stay at a site. `hours` is the least that the bird stayed, and `offline` is the most hours that a receiver missed meanwhile. |
-| `FALLEN` | The tags that seem to have fallen off, with where and since when. |
+| `FALLEN` | The tags that seem to have fallen off, with where and since when, and when that site last heard them. |
 
 | A stopover's `ending` | Meaning |
 |-|-|
 | `left` | From its last pulse, the site's receivers listened without a break for 24 hours, or until it was heard 40 km or more away. |
 | `gone by=TIME` | It went at some time up to then. An outage or doubtful pulses hide when. |
-| `fallen since=TIME` | The signal stayed the same for 48 hours or more. `hours` stops at that time. |
+| `fallen since=TIME` | The tag fell then, here or under 40 km away. `hours` stops at that time. |
 | `open` | Nothing shows that it has gone. |
 
 A `heading` with `to=` points at the next site that heard the bird. One without it is where the
@@ -77,6 +77,31 @@ antennas pointed as the signal faded. NOTES.md has the thresholds.
 
 Answers are worked out from the saved detections when they're asked for. A million detections of the
 tag's code take about 2.5 s and 250 MB, and `FALLEN` goes through every code in turn.
+
+## Fallen tags
+A tag has fallen from the start of its first spell of 48 still hours at one receiver, wherever in its
+history that comes. Only two things take that back, and a later spell can then be a new fall:
+- **A flight** to a site 40 km or more away.
+- **Movement:** three hours in a row, in each of which a receiver under 40 km away hears at least a
+  third of the tag's pulses, and under 80% of those are within 4 dB of their antenna's median for that
+  same hour. Silence, a few faint pulses or a new steady level is never movement.
+
+A fall holds at its site and at every site under 40 km from it. There, a stopover that runs up to or
+past the fall ends as `fallen`, with no heading, and one that would begin after it isn't listed.
+`VISITS` still shows all that was heard.
+
+Signal alone can't always tell, so the rule has limits:
+- Weather or tides that keep breaking the 48 hours delay a fall, or hide it. So does a tag that lies
+  where under a third of its pulses are heard, or whose battery dies within two days. Its time on the
+  ground then counts as the bird's, and its going quiet as a departure.
+- Anything that makes the signal swing within each of three hours of the clock looks like movement,
+  such as surf or a gale, even if it lasts just part of the first and the last. The days on the
+  ground before it then count as the bird's.
+- A dead bird looks like a fallen tag. So does a live one that keeps still for 48 hours, until it's
+  heard moving or far away. If it slips off sooner than that, it stays listed.
+- The time of a fall is good to about an hour.
+- A fall rests on the tag's visits. A late report of earlier hours can change it, and so can an
+  `AMEND`, or a tag with the same code that wins its pulses.
 
 ## What's proved
 These are proved of the functions that decide. Loading their input from the store and printing their

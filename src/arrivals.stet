@@ -4,7 +4,7 @@ import ./sites { Route }
 
 // Receivers reach about 20 km, so a bird could be heard at two sites closer than this without
 // moving.
-const min_km = 40.0
+pub const min_km = 40.0
 
 const max_km_per_hour = 200.0  // With a gale behind it.
 

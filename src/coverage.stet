@@ -34,6 +34,11 @@ pub fn Coverage.time_in(self, span: Span) -> Duration {
   total
 }
 
+// The first time from `from` on at which the receiver was listening.
+pub fn Coverage.first_listening(self, from: Moment) -> Moment? {
+  @spans.get(@spans.partition_point(each => each.to < from)).map(span => max(span.from, from))
+}
+
 // When the receiver next came back online.
 pub fn Coverage.next_start(self, after: Moment) -> Moment? {
   claim if result is some(start) { start > after }

@@ -86,11 +86,11 @@ fn list_fallen(state: Snapshot) -> List<Text> {
   var lines = List<Text>()
   for code in Set.of(state.tags.all().values().map(tag => tag.code)) {
     for track in tracks.of_code(state, code) {
-      stopover = track.stopovers(state).last_where(each => each.fall is not none) else continue
-      fall = stopover.fall else panic("that's how it was found")
+      fall = track.stopovers(state).filter_map(stopover => stopover.fall).first() else continue
+      last = track.sites[fall.site].visits.map(visit => visit.span.to).max()
+        else panic("the tag was heard where it fell")
       lines.push(
-        "{track.name} site={stopover.site} receiver={fall.receiver} since={fall.since}"
-          + " last={stopover.span.to}"
+        "{track.name} site={fall.site} receiver={fall.receiver} since={fall.since} last={last}"
       )
     }
   }

@@ -1,55 +1,98 @@
 // Tells from one receiver's pulses whether a tag is lying still or moving. A bird's signal swings
 // as it moves, but a tag on the ground is heard at the same strength day and night.
 import ./coverage { Coverage, Span }
-import ./pulses { Bearing, Pulse, Signal }
+import ./pulses { Bearing, Pulse, Reception, Signal }
 
 const min_still_hours = 48  // No bird roosts for that long.
 
-// Rain or a tide can disturb a signal for an hour or two.
+// Rain or a tide can disturb a signal for an hour or two, if that's rare.
 const max_restless_hours_in_a_row = 2
+const still_hours_per_restless = 4
+
+// A spell with more is so long that one of its halves is a spell too.
+const max_restless_hours = 2 * min_still_hours / still_hours_per_restless
 
 const max_swing = 4  // In dB, either way.
 
 type Hour = still | restless | unwatched
 
+// How many pulses had each signal, on each antenna.
+type Tally = Map<Reception, Int>
+
 // The usual signal on each antenna.
 type Levels = Map<Bearing?, Signal>
 
-// Returns the start of each hour of the clock in which the tag was heard moving. An hour is judged
-// by its own levels, so a signal that settles at a new one isn't moving. The pulses are in order.
-pub fn moving_hours(pulses: [Pulse], interval: Duration) -> List<Moment> {
-  by_hour(pulses)
-    .filter(heard => {
-      levels = median_levels(heard)
-      steady = heard.count(pulse => is_steady(pulse, levels))
-      interval * (3 * heard.size) >= 1h and 5 * steady < 4 * heard.size
-    })
-    .map(heard => heard[0].at.round_down(1h))
+// Two days of lying still. It was known once the receiver had reported up to `known_at`.
+pub data Spell { since: Moment, known_at: Moment }
+
+// Returns the first spell from `from` on. Each hour of the clock is tried as a spell's last, by
+// only what had been heard when it ended, so no later hour can change the answer. The pulses are in
+// order.
+pub fn first_spell(
+  from: Moment,
+  all_pulses: [Pulse],
+  interval: Duration,
+  coverage: Coverage,
+) -> Spell? {
+  // The spell's first hour may begin before `from`, and is judged whole.
+  pulses = all_pulses[all_pulses.partition_point(pulse => pulse.at < from - 1h)..]
+  start = max(from, try pulses.first()?.at)
+  var recent: Tally = Map(), oldest = 0
+  for heard in by_hour(pulses) {
+    latest = heard[heard.size - 1].at
+
+    // A tag's levels are those of the last two days.
+    for pulse in heard { recent.increment(pulse.reception) }
+
+    while pulses[oldest].at < latest - 1h * min_still_hours {
+      recent[pulses[oldest].reception] -= 1
+      oldest += 1
+    }
+
+    levels = median_levels(recent)
+    end = heard.last_where(pulse => is_steady(pulse, levels))?.at else continue
+    if end - start < 1h * (min_still_hours - 1) { continue }
+    since =
+      still_since(Span { from: start, to: end }, pulses, levels, interval, coverage) else continue
+    return Spell { since, known_at: try coverage.first_listening(latest.round_down(1h) + 1h) }
+  }
+
+  none
 }
 
-// Returns when the tag stopped moving, if it then lay still until the end of `stay`. The pulses are
-// one receiver's, in order of time.
-pub fn still_since(stay: Span, pulses: [Pulse], interval: Duration, coverage: Coverage) -> Moment? {
-  levels = resting_levels(pulses)
-  var since: Moment? = none, still = 0, restless = 0, restless_in_a_row = 0
-  var end = stay.to
-  while end >= stay.from and restless_in_a_row <= max_restless_hours_in_a_row {
+// Counts hours back from the end of `span` until they make a spell, and returns when that began.
+fn still_since(
+  span: Span,
+  pulses: [Pulse],
+  levels: Levels,
+  interval: Duration,
+  coverage: Coverage,
+) -> Moment? {
+  var still = 0, restless = 0, restless_in_a_row = 0, end = span.to
+  while end >= span.from {
     hour = Span { from: end - 1h, to: end }
     end = hour.from
     heard = pulses_in(pulses, hour)
     match judge(heard, levels, listened: coverage.time_in(hour), interval: interval) {
       :still => {
-        since = heard[0].at
         still += 1
-        restless += restless_in_a_row
         restless_in_a_row = 0
+        if still >= min_still_hours and still >= still_hours_per_restless * restless {
+          return heard.first_where(pulse => span.has(pulse.at) and is_steady(pulse, levels))?.at
+        }
       }
-      :restless => restless_in_a_row += 1
-      :unwatched => {}
+      :restless => {
+        restless += 1
+        restless_in_a_row += 1
+        if restless_in_a_row > max_restless_hours_in_a_row or restless > max_restless_hours {
+          break
+        }
+      }
+      :unwatched => if hour.to == span.to { break }  // No spell ends in an outage.
     }
   }
 
-  if still >= min_still_hours and 4 * restless <= still { since } else { none }
+  none
 }
 
 // A bird at the edge of range is only heard at its loudest, which looks steady. So a still hour
@@ -64,21 +107,35 @@ fn judge(heard: [Pulse], levels: Levels, listened: Duration, interval: Duration)
   }
 }
 
+// Returns the start of each hour of the clock in which the tag was heard moving. An hour is judged
+// by its own levels, so a signal that settles at a new one isn't moving. The pulses are in order.
+pub fn moving_hours(pulses: [Pulse], interval: Duration) -> List<Moment> {
+  by_hour(pulses)
+    .filter(heard => {
+      var tally: Tally = Map()
+      for pulse in heard { tally.increment(pulse.reception) }
+
+      levels = median_levels(tally)
+      steady = heard.count(pulse => is_steady(pulse, levels))
+      interval * (3 * heard.size) >= 1h and 5 * steady < 4 * heard.size
+    })
+    .map(heard => heard[0].at.round_down(1h))
+}
+
 fn is_steady(pulse: Pulse, levels: Levels) -> Bool {
   levels.get(pulse.reception.antenna) is some(level)
     and (pulse.reception.signal - level).abs() <= max_swing
 }
 
-// The levels over the last two days that the tag was heard.
-fn resting_levels(pulses: [Pulse]) -> Levels {
-  last = pulses.last() else return Map()
-  median_levels(pulses_in(pulses, Span { from: last.at - 1h * min_still_hours, to: last.at }))
-}
-
-fn median_levels(pulses: [Pulse]) -> Levels {
+// Of two middle signals, the median is the stronger.
+fn median_levels(tally: Tally) -> Levels {
   var levels: Levels = Map()
-  for antenna, heard in pulses.group_by(pulse => pulse.reception.antenna) {
-    levels[antenna] = heard.map(pulse => pulse.reception.signal).sorted()[heard.size / 2]
+  for antenna, counts in tally.entry_list().group_by(count => count.key.antenna) {
+    var to_skip = counts.sum(count => count.value) / 2
+    for count in counts.sorted_by(each => each.key.signal) {
+      if 0 <= to_skip < count.value { levels[antenna] = count.key.signal }
+      to_skip -= count.value
+    }
   }
 
   levels

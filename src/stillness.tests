@@ -11,19 +11,49 @@ fn lying(from: Duration, to: Duration) -> List<Pulse> { heard(from, to, swing: 4
 fn moving(from: Duration, to: Duration) -> List<Pulse> { heard(from, to, swing: 9) }
 
 fn fall(pulses: [Pulse], listened: List<Span> = [span(0h, 999h)]) -> Moment? {
-  stay = Span { from: pulses[0].at, to: pulses[pulses.size - 1].at }
-  still_since(stay, pulses, 1m, Coverage(listened))
+  first_spell(at(0h), pulses, 1m, Coverage(listened))?.since
 }
 
 test "a tag has fallen once it's been still for two days" {
-  expect fall(moving(0h, 30h) + lying(30h, 78h)) == at(30h)
+  // The bird's last pulse but one happens to be at the level that the tag rests at.
+  expect fall(moving(0h, 30h) + lying(30h, 78h)) == at(30h - 1m)
   expect fall(moving(0h, 30h) + lying(30h, 77h)) is none
   expect fall(moving(0h, 200h)) is none
 }
 
-test "a tag that moves again hasn't fallen, but a shower doesn't count" {
-  expect fall(lying(0h, 60h) + moving(60h, 63h)) is none
+test "a spell counts wherever it comes, and the first is the one that's found" {
+  expect fall(lying(0h, 60h) + moving(60h, 70h) + lying(70h, 200h)) == at(1m)
+}
+
+test "three restless hours break a spell, but a shower doesn't" {
   expect fall(lying(0h, 30h) + moving(30h, 32h) + lying(32h, 60h)) == at(1m)
+  expect fall(lying(0h, 30h) + each(moving(30h, 33h), []) + lying(33h, 60h)) is none
+}
+
+test "a spell needn't keep to the hours of the clock" {
+  start = 30h + 1m * each(10, 25, 40, 55)
+  for (length, is_spell) in [(48h, true), (47h + 30m, false)] {
+    rain = List.filled_by(each(0, 240), i => pulse(start + length + 1m * (i + 1), -92))
+    since = fall(moving(0h, start) + lying(start, start + length) + rain)
+    expect (since is not none) == is_spell
+    if since is some(time) { expect (time - at(start)).abs() <= 1h }
+  }
+}
+
+test "a spell isn't known until the receiver has reported past its last hour" {
+  pulses = List.filled_by(30, i => pulse(1m * i, -60)) + lying(30m, 48h + 30m)
+  expect first_spell(at(0h), pulses, 1m, Coverage([span(0h, 48h + 30m)])) is none
+  expect first_spell(at(0h), pulses, 1m, Coverage([span(0h, 48h + 30m), span(90h, 91h)]))
+    == Spell { since: at(31m), known_at: at(90h) }
+}
+
+test "a spell may have a restless hour for every four still ones" {
+  // After 20 still hours, 14 restless ones come in pairs.
+  showers =
+    List.filled_by(7, i => moving(20h + 3h * i, 22h + 3h * i) + lying(22h + 3h * i, 23h + 3h * i))
+  pulses = lying(0h, 20h) + showers.flat_map(each => each)
+  expect fall(pulses + lying(41h, 69h)) is none
+  expect fall(pulses + lying(41h, 70h)) == at(1m)
 }
 
 test "a bird that sleeps on the same perch each night hasn't fallen" {

@@ -4,7 +4,6 @@ import ./arrivals { Arrival, first_flight }
 import ./coverage { Coverage, Span }
 import ./names { Name }
 import ./silence
-import ./stillness
 import ./tags { Tag }
 import ./visits { max_pause, Visit }
 
@@ -19,11 +18,12 @@ pub data Stopover {
   visits: List<Visit>,
   offline: Duration,  // The most of `span` that any one receiver missed.
   ending: Ending,
-  flight: Arrival?,  // Where the bird turned up next, if that was far away.
-  fall: Fall?,  // If the tag seems to have fallen off, `ending` is about the tag and not the bird.
+  flight: Arrival?,    // Where the bird turned up next, if that was far away.
+  fall: Fall? = none,  // With one, `ending` is about the tag and not the bird. See falls.stet.
 }
 
-pub data Fall { receiver: Name, since: Moment }
+// The site and receiver are those that heard the tag lie still.
+pub data Fall { site: Name, receiver: Name, since: Moment }
 
 // How long the bird is known to have been there.
 pub fn Stopover.length(self) -> Duration { (@fall?.since else @span.to) - @span.from }
@@ -90,16 +90,13 @@ pub fn at_site(log: SiteLog) -> List<Stopover> {
     ending = ending_of(log, span, until)
     if ending is :open and next_visit is not none { continue }
 
-    visits = log.visits[first..=i]
-    flight = first_flight(log.elsewhere, span.to, until)
     stopovers.push(Stopover {
       site: log.site,
       span,
-      visits,
+      visits: log.visits[first..=i],
       offline: time_offline(log, span),
       ending,
-      flight,
-      fall: if flight is none { fall_in(log, span, visits) } else { none },
+      flight: first_flight(log.elsewhere, span.to, until),
     })
 
     first = i + 1
@@ -152,16 +149,4 @@ fn time_offline(log: SiteLog, stay: Span) -> Duration {
   })
 
   missed.max() else panic("there's a witness")
-}
-
-// One receiver is enough, since the others may barely hear the place where the tag lies.
-fn fall_in(log: SiteLog, stay: Span, visits: [Visit]) -> Fall? {
-  found = log.posts.filter_map(post => {
-    heard =
-      visits.filter(visit => visit.receiver == post.receiver).flat_map(visit => visit.pulses())
-    since = try stillness.still_since(stay, heard, log.tag.interval, post.coverage)
-    some(Fall { receiver: post.receiver, since })
-  })
-
-  found.min_by(fall => fall.since)
 }

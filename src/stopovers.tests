@@ -86,12 +86,6 @@ test "being heard nearby, too soon or during the stay isn't a departure" {
     == [(span(0h, 1h), :open)]
 }
 
-test "a tag that lay still has fallen, unless it then flew somewhere else" {
-  log = SiteLog { ..log_of([], [always_on()]), visits: [visit(0h, 60h)] }
-  expect at_site(log)[0].fall == Fall { receiver: "dune", since: at(0h) }
-  expect at_site(heard_away(log, 70h, km: 100.0))[0].fall is none
-}
-
 type Slot = u8 where it < 24
 
 // Time goes in slots of 6 hours, and the bird can be heard in the first hour of a slot.

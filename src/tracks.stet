@@ -7,6 +7,7 @@ import cores
 import server/store
 import ./arrivals { Arrival }
 import ./chains { could_send }
+import ./falls { Watch }
 import ./identify { identify }
 import ./names { Name }
 import ./pulses { merge_echoes, Pulse }
@@ -71,7 +72,7 @@ pub fn Track.visits(self) -> List<Visit> {
 
 // Returns the stopovers in the order that they start.
 pub fn Track.stopovers(self, state: Snapshot) -> List<Stopover> {
-  var found = List<Stopover>()
+  var found = List<Stopover>(), watches = List<Watch>()
   for site, heard in @sites {
     log = SiteLog {
       tag: @tag,
@@ -83,9 +84,24 @@ pub fn Track.stopovers(self, state: Snapshot) -> List<Stopover> {
     }
 
     found.append(cores.compute(() => stopovers.at_site(log)) else fail Refusal.busy)
+    position = position_of(state, site)
+    watches.append(cores.compute(() => watches_in(log, position)) else fail Refusal.busy)
   }
 
-  found.sorted_by(stopover => stopover.span.from)
+  found.sort_by(stopover => stopover.span.from)
+  cores.compute(() => falls.apply(found, watches, @tag)) else fail Refusal.busy
+}
+
+fn watches_in(log: SiteLog, position: Site) -> List<Watch> {
+  log.posts.map(post => Watch {
+    receiver: post.receiver,
+    site: log.site,
+    position,
+    coverage: post.coverage,
+    pulses: log.visits.flat_map(visit => {
+      if visit.receiver == post.receiver { visit.pulses() } else { [] }
+    }),
+  })
 }
 
 fn Track.arrivals_from(self, state: State, origin: Name) -> List<Arrival> {
