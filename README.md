@@ -115,9 +115,13 @@ answers is only tested.
   listening from its last pulse on. A stay is never split in two without such an ending. That no
   visit falls in those hours is only tested.
 - Antennas only give a direction for a bird that `left`, and a fallen tag never has one.
+- Given a fall and the sites where it holds, no stopover there counts any time after it, and each
+  that reaches it ends as `fallen`. Only those that would begin after it are dropped, and the others
+  are unchanged. Finding the fall and those sites, and that later reports don't move it, is only
+  tested.
 
-The rest is only tested. That includes that real birds and departures are found at all, which tag
-wins a pulse, rejecting noise, directions, fallen tags, sign-in, and that confirmed reports survive a
-crash. test/season.py plays ten noisy days to the built server and compares its answers with the
-truth. All of the test data is made up. That a report's detections lie within its span, and that it
-doesn't end in the future, is checked on every report.
+The rest is only tested. That includes that real birds and departures are found at all, which tag wins
+a pulse, rejecting noise, directions, sign-in, and that confirmed reports survive a crash.
+test/season.py plays ten noisy days to the built server and compares its answers with the truth, and
+test/falls.py plays what can happen to a dropped tag. All of the test data is made up. That a report's
+detections lie within its span, and that it doesn't end in the future, is checked on every report.

@@ -86,6 +86,26 @@ fn next_flight(found: [Stopover], fall: Fall) -> Moment? {
 
 // `area` has the sites where the fall holds.
 fn cut_short(take found: List<Stopover>, fall: Fall, area: Set<Name>) -> List<Stopover> {
+  require every stopover in found { stopover.fall is none }
+
+  // No time after the fall counts as the bird's stay there, and no stay that reaches it ends any
+  // other way.
+  claim every stopover in result {
+    if area.has(stopover.site) {
+      stopover.span.from + stopover.length() <= fall.since
+        and (stopover.span.to < fall.since or stopover.fall == fall)
+    }
+  }
+
+  // Only the stays that would begin after it are lost, and only those that reach it are changed.
+  claim every stopover in found {
+    if not area.has(stopover.site) or stopover.span.to < fall.since {
+      any each in result { identical(each, stopover) }
+    } else if stopover.span.from <= fall.since {
+      any each in result { identical(each, Stopover { ..stopover, fall }) }
+    }
+  }
+
   var kept = List<Stopover>()
   for stopover in take found {
     if not area.has(stopover.site) or stopover.span.to < fall.since {
