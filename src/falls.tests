@@ -1,4 +1,6 @@
+import random
 import ./arrivals { Arrival }
+import ./coverage { Span }
 import ./helpers { at, pulse, span, tag }
 import ./pulses { Signal }
 import ./sites { Route }
@@ -90,4 +92,142 @@ test "a fall ends the stays that reach it under 40 km away, and later ones there
   expected = fell(:cape, 50h)
   expect apply([before, cape, pond] + bay + later, watches, tag(5m))
     == [before, Stopover { ..cape, fall: expected }, Stopover { ..pond, fall: expected }] + bay
+}
+
+// ## Drawn histories
+
+// What a receiver makes of the tag for a while. The signal's median is the same in each.
+type Sound = still | swinging | faint | silent | offline
+
+data Stretch { cape: Sound, pond: Sound, length: Duration }
+
+// The signals of an hour's 12 pulses.
+fn Sound.signal(self, i: Int) -> Signal? {
+  match self {
+    :still => -80
+    :swinging => Signal([-65, -95, -80][i % 3])
+    :faint => if i % 12 >= 10 { -80 } else { none }
+    :silent | :offline => none
+  }
+}
+
+fn watches_of(history: [Stretch]) -> List<Watch> {
+  [Place.cape, :pond].map(place => {
+    var pulses = List<Pulse>(), spans = List<Span>(), now = 0s
+    for stretch in history {
+      sound = if place is :cape { stretch.cape } else { stretch.pond }
+      (from, to) = (now, now + stretch.length)
+      now = to
+      if sound is :offline { continue }
+      for i in (from + 5m - 1s) / 5m..(to + 5m - 1s) / 5m {
+        if sound.signal(i) is some(signal) { pulses.push(pulse(5m * i, signal)) }
+      }
+
+      if spans.last() is some(last) and last.to == at(from) {
+        spans[spans.size - 1] = Span { from: last.from, to: at(to) }
+      } else {
+        spans.push(span(from, to))
+      }
+    }
+
+    Watch { ..watch(place, pulses), coverage: Coverage(spans) }
+  })
+}
+
+fn is_spell(hours: [Sound]) -> Bool {
+  watched = hours.filter(hour => hour is not :offline)
+  still = watched.count(hour => hour is :still)
+  still >= 48
+    and 4 * (watched.size - still) <= still
+    and watched.split_where(hour => hour is :still).all(restless => restless.size <= 2)
+}
+
+// The rule in README.md, for what the cape and the pond heard in each whole hour from `from` on.
+// The flight is from the cape. Returns the place and the hour of the fall.
+fn model(hours: [List<Sound>], flight: Int?, from: Int) -> (Place, Int)? {
+  (place, since) = try model_spell(hours, from)
+  is_moving = List.filled_by(hours[0].size, i => hours.any(heard => heard[i] is :swinging))
+  var signs = List<Int>()
+  if place is :cape and flight is some(hour) and hour > since { signs.push(hour) }
+  for end in since + 3..=is_moving.size {
+    if is_moving[end - 3..end].all(each => each) and is_moving.get(end) != true { signs.push(end) }
+  }
+
+  model(hours, flight, from: signs.min() else return (place, since))
+}
+
+fn model_spell(hours: [List<Sound>], from: Int) -> (Place, Int)? {
+  for end in from + 48..=hours[0].size {
+    spells = [Place.cape, :pond].filter_map(place => {
+      for start in reverse from..end - 47 {
+        if is_spell(hours[Int(place)][start..end]) { return some((place, start)) }
+      }
+
+      none
+    })
+
+    if spells.min_by(spell => spell.1) is some(first) { return first }
+  }
+
+  none
+}
+
+// Mostly long still spells, with short breaks of every kind.
+fn drawn_history(seed: u64, unit: Duration) -> List<Stretch> {
+  var rng = random.new(seed), history = List<Stretch>()
+  for _ in 0..6 {
+    (cape, pond) = (Sound.all[rng.below(5)], Sound.all[rng.below(5)])
+    history.push(Stretch { cape, pond, length: unit * (1 + rng.below(4h / unit)) })
+
+    other: Sound = [Sound.still, :faint, :silent, :offline][rng.below(4)]
+    length = unit * (1 + rng.below(36h / unit))
+    history.push(
+      if rng.below(4) == 0 {
+        Stretch { cape: other, pond: :still, length }
+      } else {
+        Stretch { cape: :still, pond: other, length }
+      }
+    )
+  }
+
+  history
+}
+
+test "a fall is where a plain reading of the rule puts it" (seed: u64, flight: u8?) {
+  history = drawn_history(seed, unit: 1h)
+  hours = [
+    history.flat_map(each => List.filled(each.length / 1h, each.cape)),
+    history.flat_map(each => List.filled(each.length / 1h, each.pond)),
+  ]
+
+  // The flight lands before the last pulse of the hour before, which a spell may begin with.
+  found = fall(watches_of(history), [stay(:cape, 0h, 999h, flight.map(hour => 1h * hour - 6m))])
+  match model(hours, flight.map(hour => Int(hour)), from: 0) {
+    some((place, hour)) => {
+      expect found is some(actual)
+        and actual.site == place.name
+        and (actual.since - at(1h * hour)).abs() <= 5m
+    }
+    none => expect found is none
+  }
+}
+
+test "without movement, no later report changes a fall, at whatever minute the last one ended" (
+  seed: u64,
+) {
+  // Swings are kept too short and too far apart to be movement.
+  history = drawn_history(seed, unit: 1m).map(each => {
+    is_swinging = each.cape is :swinging or each.pond is :swinging
+    Stretch {
+      ..each,
+      length: if is_swinging { min(each.length, 1h) } else { max(each.length, 2h) },
+    }
+  })
+
+  var standing: Fall? = none
+  for count in 0..=history.size {
+    found = fall(watches_of(history[..count]))
+    if standing is not none { expect found == standing }
+    standing = found
+  }
 }
