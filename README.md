@@ -99,7 +99,10 @@ Signal alone can't always tell, so the rule has limits:
   ground before it then count as the bird's.
 - A dead bird looks like a fallen tag. So does a live one that keeps still for 48 hours, until it's
   heard moving or far away. If it slips off sooner than that, it stays listed.
-- The time of a fall is good to about an hour.
+- `since` is when the still spell began, to about an hour, and the tag may have dropped later. A spell
+  forgives two restless hours in a row, so it takes in a roost that ended shortly before the drop, if
+  the signal was the same. A bird that roosts from hour 36 to 48, moves for an hour and a half and then
+  drops its tag gets `since` hour 36, and a stay that's 13.5 hours too short.
 - A fall rests on the tag's visits. A late report of earlier hours can change it, and so can an
   `AMEND`, or a tag with the same code that wins its pulses.
 

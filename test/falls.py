@@ -22,7 +22,7 @@ def stamp(seconds):
 
 
 def heard(receiver, from_hour, to_hour, signals, every=10):
-    times = range(from_hour * HOUR, to_hour * HOUR, every)
+    times = range(int(from_hour * HOUR), int(to_hour * HOUR), every)
     return [(receiver, time, signals[i % len(signals)]) for i, time in enumerate(times)]
 
 
@@ -157,6 +157,19 @@ def flies_away(ann):
 @case(heard("dune", 0, 48, MOVING) + heard("dune", 48, 95, [-80]) + heard("dune", 95, 99, [-88]))
 def an_hour_short(ann):
     check_left(ann, "99.00")
+
+
+ROOST = heard("dune", 0, 36, MOVING) + heard("dune", 36, 48, [-80])
+
+
+@case(ROOST + heard("dune", 48, 49.5, MOVING) + heard("dune", 49.5, 192, [-80]))
+def dropped_soon_after_a_roost(ann):
+    check_fallen(ann, 36)
+
+
+@case(ROOST + heard("dune", 48, 51, MOVING) + heard("dune", 51, 192, [-80]))
+def dropped_three_hours_after_a_roost(ann):
+    check_fallen(ann, 51)
 
 
 failures = []
