@@ -28,7 +28,8 @@
   else to none. So two live tags with the same code and interval usually get no visits.
 - The more other detections of the code there are nearby, the more pulses a chain needs. Above about
   2.6 a second, nothing is believed.
-- Chains that fit one tag in several rhythms at once, as an electric fence's do, aren't believed.
+- Chains that fit one tag in several rhythms at once, as an electric fence's do, aren't believed. One
+  that had been believed for an hour by then is cut short instead, where the others reach half its pulses.
 - A pause of over 10 minutes starts a new visit.
 
 **Stopovers**

@@ -16,6 +16,14 @@ pub data Chain { pulses: List<Pulse>, beats: Int } where pulses.size >= min_puls
 pub fn Chain.start(self) -> Moment { @pulses[0].at }
 pub fn Chain.end(self) -> Moment { @pulses[@pulses.size - 1].at }
 
+pub fn Chain.first_pulses(self, count: Size, tag: Tag) -> Chain {
+  gaps = List.filled_by(count - 1, i => @pulses[i + 1].at - @pulses[i].at)
+  Chain {
+    pulses: @pulses[..count],
+    beats: gaps.sum(gap => (gap + tag.interval / 2) / tag.interval),
+  }
+}
+
 pub spec fn is_spaced_for(tag: Tag, earlier: Moment, later: Moment) -> Bool {
   any beats in 1..=10 {
     error = later.micros() - earlier.micros() - beats * tag.interval.micros()

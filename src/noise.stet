@@ -1,5 +1,5 @@
 // Tells the chains that a tag sent from those that noise made.
-import ./chains { Chain, max_beats, tolerance }
+import ./chains { Chain, max_beats, min_pulses, tolerance }
 import ./pulses { Pulse }
 import ./tags { Tag }
 
@@ -8,6 +8,9 @@ const max_chance = 1e-8
 
 // The noise around a chain is measured for at least this long on each side.
 const min_surroundings = 1m
+
+// A machine may keep a single rhythm for a few ticks by luck, but not for this long.
+const min_clear_time = 1h
 
 // The total width of the windows in which a pulse would continue a chain.
 const target_width = List.filled_by(max_beats, i => 2 * tolerance(i + 1).float_seconds()).sum()
@@ -21,11 +24,29 @@ pub fn is_drowned(at: Moment, pulses: [Pulse]) -> Bool {
 
 // `found` are the tag's chains, and `pulses` is all that was heard with its code, in order of time.
 pub fn credible(found: [Chain], pulses: [Pulse], tag: Tag) -> List<Chain> {
-  claim every chain in result { found.has(chain) }
+  claim every chain in result {
+    any whole in found { chain.pulses.is_prefix_of(whole.pulses) }
+  }
 
   regular = found.filter(chain => chance_of(chain, pulses, tag) <= max_chance)
   regular_pulses = regular.flat_map(chain => chain.pulses).sorted_by(pulse => pulse.at)
-  regular.filter(chain => not is_crowded(chain, regular_pulses))
+  regular.filter_map(chain => clear_part(chain, regular_pulses, pulses, tag))
+}
+
+// A crowded chain keeps as much as would have been believed before the crowd came. Otherwise a
+// fence that's switched on today would wipe out last week's visit, and a fall with it.
+fn clear_part(chain: Chain, regular_pulses: [Pulse], pulses: [Pulse], tag: Tag) -> Chain? {
+  claim if result is some(part) { part.pulses.is_prefix_of(chain.pulses) }
+
+  if not is_crowded(chain.pulses, regular_pulses) { return chain }
+  for size in reverse min_pulses..chain.pulses.size {
+    if chain.pulses[size - 1].at - chain.start() < min_clear_time { break }
+    if is_crowded(chain.pulses[..size], regular_pulses) { continue }
+    part = chain.first_pulses(size, tag)
+    return if chance_of(part, pulses, tag) <= max_chance { part } else { none }
+  }
+
+  none
 }
 
 // Estimates the chance that random noise, as dense as the other pulses nearby, would continue from
@@ -45,9 +66,9 @@ fn chance_of_link(count: Int, length: Duration) -> F64 {
 
 // A tag keeps one rhythm. A machine that ticks several times in each of the tag's intervals isn't
 // random, so it makes long chains, but it makes several of them at once.
-fn is_crowded(chain: Chain, regular_pulses: [Pulse]) -> Bool {
-  others = count_between(regular_pulses, chain.start(), chain.end()) - chain.pulses.size
-  2 * others >= chain.pulses.size
+fn is_crowded(chain: [Pulse], regular_pulses: [Pulse]) -> Bool {
+  others = count_between(regular_pulses, chain[0].at, chain[chain.size - 1].at) - chain.size
+  2 * others >= chain.size
 }
 
 fn count_between(pulses: [Pulse], from: Moment, to: Moment) -> Int {

@@ -29,3 +29,15 @@ test "a fence that ticks for a while doesn't hide a bird" {
   bird = train(500ms, 5s, 2_000)
   expect believed([bird, train(1h, 1s, 300)]).map(chain => chain.pulses) == [bird]
 }
+
+test "a fence that ticks for long doesn't wipe out the hours before it" {
+  bird = train(500ms, 5s, 2_000)
+
+  // By the bird's 1,112th pulse, the fence has ticked half as many times.
+  expect believed([bird, train(5_000s, 1s, each(1_000, 5_000))])
+    == [Chain { pulses: bird[..1_111], beats: 1_110 }]
+}
+
+test "a fence isn't a bird for keeping one rhythm for under half an hour" {
+  expect believed([train(0s, 5s, 2_000), train(29m + 2.5s, 5s, 1_640)]) == []
+}

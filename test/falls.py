@@ -51,14 +51,14 @@ class Client:
 
 
 def upload(receiver, hits):
-    """Reports hours 0 to 400, ten at a time."""
+    """Reports hours 0 to 400, four at a time."""
     client = Client("receiver", receiver)
-    reports = [[] for _ in range(40)]
+    reports = [[] for _ in range(100)]
     for name, time, signal in hits:
         if name == receiver:
-            reports[time // (10 * HOUR)].append(f"HIT {stamp(time)} 42 {signal} 90")
+            reports[time // (4 * HOUR)].append(f"HIT {stamp(time)} 42 {signal} 90")
     for i, lines in enumerate(reports):
-        client.tell(*lines, f"LISTENED {stamp(10 * HOUR * i)} {stamp(10 * HOUR * (i + 1))}")
+        client.tell(*lines, f"LISTENED {stamp(4 * HOUR * i)} {stamp(4 * HOUR * (i + 1))}")
 
 
 @contextmanager
@@ -157,6 +157,11 @@ def flies_away(ann):
 @case(heard("dune", 0, 48, MOVING) + heard("dune", 48, 95, [-80]) + heard("dune", 95, 99, [-88]))
 def an_hour_short(ann):
     check_left(ann, "99.00")
+
+
+@case(BASE + [("dune", time + offset, -90) for time in range(120 * HOUR, 170 * HOUR, 10) for offset in (3, 6)])
+def drowned_by_a_fence(ann):
+    check_fallen(ann, 48)
 
 
 ROOST = heard("dune", 0, 36, MOVING) + heard("dune", 36, 48, [-80])
