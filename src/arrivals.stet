@@ -11,11 +11,32 @@ const max_km_per_hour = 200.0  // With a gale behind it.
 // The start of a visit at another site, and the way there.
 pub data Arrival { site: Name, at: Moment, route: Route }
 
+// Whether the arrival is 40 km away or more, and a bird last heard at `last` could have got there
+// at 200 km/h, after allowing 40 km for the receivers' range.
+pub spec fn could_fly(last: Moment, arrival: Arrival) -> Bool {
+  hours = (arrival.at - last).float_seconds() / 3_600.0
+  last < arrival.at and 40.0 <= arrival.route.km <= 40.0 + 200.0 * hours
+}
+
+pub spec fn are_in_order(arrivals: [Arrival]) -> Bool {
+  every j, later in arrivals {
+    every i in 0..j { arrivals[i].at <= later.at }
+  }
+}
+
 // Returns the first arrival before `until` that shows that a bird last heard at `last` flew away.
 // The arrivals have to be in order.
 pub fn first_flight(arrivals: [Arrival], last: Moment, until: Moment) -> Arrival? {
   claim if result is some(arrival) {
-    arrivals.has(arrival) and last < arrival.at < until and arrival.route.km >= 40.0
+    arrivals.has(arrival) and arrival.at < until and could_fly(last, arrival)
+  }
+
+  claim if are_in_order(arrivals) {
+    every other in arrivals {
+      if other.at < until and could_fly(last, other) {
+        result is some(first) and first.at <= other.at
+      }
+    }
   }
 
   for arrival in arrivals[arrivals.partition_point(each => each.at <= last)..] {

@@ -13,11 +13,17 @@ pub type Coverage { pub readonly spans: List<Span> }
 
 pub fn Coverage.new(take spans: List<Span>) -> Coverage { Coverage { spans } }
 
+proof fn spans_are_in_order(coverage: Coverage) {
+  claim every j, later in coverage.spans {
+    every i in 0..j { coverage.spans[i].to < later.from }
+  }
+}
+
 // Whether the receiver listened for the whole of `span`, without a break.
 pub fn Coverage.covers(self, span: Span) -> Bool {
-  claim if result {
-    any each in @spans { each.from <= span.from and span.to <= each.to }
-  }
+  claim result == any each in @spans { each.from <= span.from and span.to <= each.to }
+
+  proof spans_are_in_order(self)
 
   first = @spans.get(@spans.partition_point(each => each.to < span.from)) else return false
   first.from <= span.from and span.to <= first.to
@@ -42,6 +48,11 @@ pub fn Coverage.first_listening(self, from: Moment) -> Moment? {
 // When the receiver next came back online.
 pub fn Coverage.next_start(self, after: Moment) -> Moment? {
   claim if result is some(start) { start > after }
+  claim every each in @spans {
+    if each.from > after { result is some(start) and start <= each.from }
+  }
+
+  proof spans_are_in_order(self)
 
   @spans.get(@spans.partition_point(each => each.from <= after))?.from
 }
