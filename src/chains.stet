@@ -37,6 +37,17 @@ pub spec fn could_send(tag: Tag, pulses: [Pulse]) -> Bool {
     and every i in 1..pulses.size { is_spaced_for(tag, pulses[i - 1].at, pulses[i].at) }
 }
 
+// A tag's pulses are at least 995 ms apart.
+pub proof fn sent_in_order(tag: Tag, pulses: [Pulse]) {
+  claim if could_send(tag, pulses) {
+    every j, later in pulses {
+      every i in 0..j {
+        later.at.micros() - pulses[i].at.micros() >= 995_000 * (j - i)
+      }
+    }
+  }
+}
+
 // The pulses have to be in order of time. No pulse is used twice, and the chains are returned in
 // the order that they start.
 pub fn find(pulses: [Pulse], tag: Tag) -> List<Chain> {
@@ -45,8 +56,23 @@ pub fn find(pulses: [Pulse], tag: Tag) -> List<Chain> {
     every pulse in chain.pulses { pulses.has(pulse) }
   }
 
+  // If nothing else was heard, a tag's pulses are one chain.
+  claim if pulses.size >= 4 and could_send(tag, pulses) {
+    result.size == 1 and result[0].pulses == pulses
+  }
+
   var chains = List<Chain>(), is_used = List.filled(pulses.size, false)
   for first, pulse in pulses {
+    invariant is_used.size == pulses.size
+    invariant if pulses.size >= 4 and could_send(tag, pulses) {
+      (every used in is_used { used == (first > 0) })
+        and if first == 0 {
+          chains.size == 0
+        } else {
+          chains.size == 1 and chains[0].pulses == pulses
+        }
+    }
+
     if is_used[first] or not tag.is_on_bird(pulse.at) { continue }
     (members, beats) = follow(pulses, is_used, first, tag)
 
@@ -66,13 +92,25 @@ spec fn is_trail(tag: Tag, pulses: [Pulse], members: [Size]) -> Bool {
     }
 }
 
+// Whether the pulses are all the tag's, and none has been used.
+spec fn is_clear(tag: Tag, pulses: [Pulse], is_used: [Bool]) -> Bool {
+  could_send(tag, pulses) and every used in is_used { not used }
+}
+
 // Returns the positions of the pulses that follow on from `first`, and the beats that they span.
 fn follow(pulses: [Pulse], is_used: [Bool], first: Size, tag: Tag) -> (List<Size>, Int) {
   require first < pulses.size and tag.is_on_bird(pulses[first].at)
   claim is_trail(tag, pulses, result.0)
+  claim if is_clear(tag, pulses, is_used) {
+    result.0.size == pulses.size - first and every i, member in result.0 { member == first + i }
+  }
 
   var members: List<Size> = [first], total_beats = 0
   while next_pulse(pulses, is_used, members[members.size - 1], tag) is some((next, beats)) {
+    invariant if is_clear(tag, pulses, is_used) {
+      every i, member in members { member == first + i }
+    }
+
     members.push(next)
     total_beats += beats
   }
@@ -89,9 +127,28 @@ fn next_pulse(pulses: [Pulse], is_used: [Bool], previous: Size, tag: Tag) -> (Si
       and is_spaced_for(tag, pulses[previous].at, pulses[next].at)
   }
 
+  claim if is_clear(tag, pulses, is_used) {
+    if previous + 1 < pulses.size {
+      result is some((next, _)) and next == previous + 1
+    } else {
+      result is none
+    }
+  }
+
+  proof sent_in_order(tag, pulses)
   start = pulses[previous].at
   var next = previous
   for beats in 1..=max_beats {
+    invariant if is_clear(tag, pulses, is_used) {
+      previous <= next <= previous + 1
+        and if pulses.get(previous + 1) is some(following) {
+          any later in beats..=10 {
+            (following.at.micros() - start.micros() - later * tag.interval.micros()).abs()
+              <= 4_000 + later * 1_000
+          }
+        }
+    }
+
     due = tag.interval * beats
     next += count_before(pulses[next..], start + due - tolerance(beats))
     pulse = try pulses.get(next)
@@ -105,6 +162,8 @@ fn next_pulse(pulses: [Pulse], is_used: [Bool], previous: Size, tag: Tag) -> (Si
 // The answer is usually small and the list long, so this searches outward from the front.
 fn count_before(pulses: [Pulse], at: Moment) -> Size {
   claim result <= pulses.size
+  claim result == 0 or pulses[result - 1].at < at
+  claim result == pulses.size or pulses[result].at >= at
 
   var reach: Size = 8
   while reach < pulses.size and pulses[reach].at < at { reach *= 2 }

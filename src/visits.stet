@@ -18,12 +18,26 @@ pub spec fn is_made_from(visit: Visit, found: [Chain]) -> Bool {
 
 // The chains have to be in the order that they start.
 pub fn group(receiver: Name, found: [Chain]) -> List<Visit> {
-  claim every visit in result { is_made_from(visit, found) }
+  claim every visit in result { visit.receiver == receiver and is_made_from(visit, found) }
+
+  // Each chain is in just one visit, which lasts until it ends.
+  claim result.flat_map(visit => visit.chains) == found
+  claim every visit in result {
+    every chain in visit.chains { chain.end() <= visit.span.to }
+  }
+
+  // Only a pause of over 10 minutes starts a new visit.
+  claim every i in 1..result.size { result[i].span.from - result[i - 1].span.to > 10m }
 
   var visits = List<Visit>()
-  for chain in found {
+  for done, chain in found {
+    invariant visits.flat_map(visit => visit.chains) == found[..done]
+
     if visits.last() is some(latest) and chain.start() - latest.span.to <= max_pause {
+      spec earlier = visits[..visits.size - 1]
+      prove visits == earlier + [latest]
       visits[visits.size - 1].add(chain)
+      prove visits == earlier + [visits[visits.size - 1]]
     } else {
       span = Span { from: chain.start(), to: chain.end() }
       visits.push(Visit { receiver, span, chains: [chain] })
