@@ -6,7 +6,7 @@
 // the pulses that it won. Those that noise could have made are dropped.
 import ./chains { Chain, could_send, max_beats }
 import ./noise
-import ./pulses { Pulse }
+import ./pulses { are_in_order, Pulse }
 import ./tags { Tag }
 
 // More than any one pulse can add to a score, so that a single stray one can't decide.
@@ -33,7 +33,18 @@ pub fn identify(pulses: [Pulse], tags: [Tag]) -> List<Sightings> {
     every j, theirs in result { i == j or share_nothing(ours.chains, theirs.chains) }
   }
 
+  // If no other tag has its code and nothing else was heard, a bird gets all of its pulses.
+  claim if tags.size == 1 and pulses.size >= 4 and could_send(tags[0], pulses) {
+    result[0].chains.size == 1 and result[0].chains[0].pulses == pulses
+  }
+
   candidates = tags.map(tag => chains.find(pulses, tag))
+  prove every tag in tags {
+    if could_send(tag, pulses) { are_in_order(pulses) }
+  } by {
+    chains.sent_in_order(tag, pulses)
+  }
+
   bids = best_bids(candidates)
   accepted = List.filled_by(tags.size, i => chains_won(pulses, bids, i, tags[i]))
 
@@ -60,11 +71,33 @@ spec fn share_nothing(ours: [Chain], theirs: [Chain]) -> Bool {
 fn score(chain: Chain) -> Int { (chain.pulses.size - 1) * (max_beats + 1) - chain.beats }
 
 fn best_bids(candidates: [List<Chain>]) -> Map<Moment, Bid> {
+  claim if candidates.size == 1 {
+    every chain in candidates[0] {
+      every pulse in chain.pulses { result.has(pulse.at) }
+    }
+  }
+
+  spec is_alone =
+    candidates.size == 1 and candidates[0].size == 1 and are_in_order(candidates[0][0].pulses)
+  claim if is_alone {
+    every _, bid in result { bid.tag == 0 and bid.rival_score is none }
+  }
+
   var bids = Map<Moment, Bid>()
   for tag, found in candidates {
-    for chain in found {
+    invariant tag > 0 or bids.size == 0
+
+    for n, chain in found {
+      invariant tag > 0 or n > 0 or bids.size == 0
+
       offer = Bid { tag, score: score(chain) }
-      for pulse in chain.pulses {
+      for done, pulse in chain.pulses {
+        invariant if is_alone {
+          every at, bid in bids {
+            bid == offer and every later in chain.pulses[done..] { at < later.at }
+          }
+        }
+
         bids[pulse.at] = if bids.get(pulse.at) is some(best) { best.against(offer) } else { offer }
       }
     }
@@ -90,10 +123,22 @@ fn chains_won(pulses: [Pulse], bids: Map<Moment, Bid>, position: Size, tag: Tag)
       and every pulse in chain.pulses { pulses.has(pulse) and owner(bids, pulse.at) == position }
   }
 
+  spec is_alone = pulses.size >= 4
+    and could_send(tag, pulses)
+    and every pulse in pulses { owner(bids, pulse.at) == position }
+  claim if is_alone { result.size == 1 and result[0].pulses == pulses }
+
+  prove every pulse in pulses {
+    if is_alone { not noise.is_drowned(pulse.at, pulses) }
+  } by {
+    noise.tag_is_not_drowned(tag, pulse.at, pulses)
+  }
+
   won = pulses.filter(pulse => {
     owner(bids, pulse.at) == position and not noise.is_drowned(pulse.at, pulses)
   })
 
+  prove if is_alone { won == pulses }
   noise.credible(chains.find(won, tag), pulses, tag)
 }
 

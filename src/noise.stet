@@ -1,5 +1,5 @@
 // Tells the chains that a tag sent from those that noise made.
-import ./chains { Chain, max_beats, min_pulses, tolerance }
+import ./chains { Chain, could_send, max_beats, min_pulses, tolerance }
 import ./pulses { Pulse }
 import ./tags { Tag }
 
@@ -22,14 +22,30 @@ pub fn is_drowned(at: Moment, pulses: [Pulse]) -> Bool {
   chance_of_link(count_between(pulses, from, to), to - from) > 0.5
 }
 
+// A tag alone sends at most 121 pulses in two minutes.
+pub proof fn tag_is_not_drowned(tag: Tag, at: Moment, pulses: [Pulse]) {
+  require could_send(tag, pulses)
+  claim not is_drowned(at, pulses)
+
+  chains.sent_in_order(tag, pulses)
+  prove 0 <= count_between(pulses, at - 1m, at + 1m) <= 121
+}
+
 // `found` are the tag's chains, and `pulses` is all that was heard with its code, in order of time.
 pub fn credible(found: [Chain], pulses: [Pulse], tag: Tag) -> List<Chain> {
   claim every chain in result {
     any whole in found { chain.pulses.is_prefix_of(whole.pulses) }
   }
 
+  // A chain is believed if nothing else was heard.
+  spec is_alone = could_send(tag, pulses) and found.size == 1 and found[0].pulses == pulses
+  claim if is_alone { result == found }
+
+  proof chains.sent_in_order(tag, pulses)
   regular = found.filter(chain => chance_of(chain, pulses, tag) <= max_chance)
+  prove if is_alone { regular == found }
   regular_pulses = regular.flat_map(chain => chain.pulses).sorted_by(pulse => pulse.at)
+  prove if is_alone { regular_pulses.size == pulses.size }
   regular.filter_map(chain => clear_part(chain, regular_pulses, pulses, tag))
 }
 
@@ -37,6 +53,7 @@ pub fn credible(found: [Chain], pulses: [Pulse], tag: Tag) -> List<Chain> {
 // fence that's switched on today would wipe out last week's visit, and a fall with it.
 fn clear_part(chain: Chain, regular_pulses: [Pulse], pulses: [Pulse], tag: Tag) -> Chain? {
   claim if result is some(part) { part.pulses.is_prefix_of(chain.pulses) }
+  claim if regular_pulses.size == chain.pulses.size { result == chain }
 
   if not is_crowded(chain.pulses, regular_pulses) { return chain }
   for size in reverse min_pulses..chain.pulses.size {
@@ -53,9 +70,14 @@ fn clear_part(chain: Chain, regular_pulses: [Pulse], pulses: [Pulse], tag: Tag) 
 // the chain's first pulse for as long as the chain does. So the more noise, the more pulses it
 // takes.
 fn chance_of(chain: Chain, pulses: [Pulse], tag: Tag) -> F64 {
+  claim if could_send(tag, pulses) and chain.pulses == pulses { result == 0.0 }
+
+  proof chains.sent_in_order(tag, pulses)
   surroundings = max(tag.interval * max_beats, min_surroundings)
   (from, to) = (chain.start() - surroundings, chain.end() + surroundings)
   others = count_between(pulses, from, to) - chain.pulses.size
+  prove if could_send(tag, pulses) and chain.pulses == pulses { others == 0 }
+  if others == 0 { return 0.0 }  // So would `pow`, but a proof can't follow that.
   chance_of_link(others, to - from).pow(F64(chain.pulses.size - 1))
 }
 
