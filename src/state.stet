@@ -3,7 +3,7 @@ import server/saved_state
 import server/store
 import ./coverage { Coverage, Span }
 import ./names { Name }
-import ./pulses { Detection, Pulse, Reception }
+import ./pulses { are_in_order, Detection, Pulse, Reception }
 import ./refusal { Refusal }
 import ./sites { Receiver, Site }
 import ./tags { Code, Tag }
@@ -38,7 +38,10 @@ pub type Snapshot = Frozen<State>
 pub const database = saved_state.Database<State>.new()
 
 pub State is saved_state.Stored {
-  fn rules(_before: State, _after: State, edit _tx: saved_state.Tx) {}
+  fn rules(before: State, after: State, edit _tx: saved_state.Tx) {
+    // No change loses anything that a receiver has reported.
+    proved require after.keeps_reports_of(before)
+  }
 }
 
 // ## The register
@@ -95,8 +98,77 @@ pub fn State.tags_with(self, code: Code) -> List<(Name, Tag)> {
 // or else a detection that's still on its way would look like silence.
 pub data Report { span: Span, detections: List<Detection> }
 
+pub spec fn State.was_listening(self, receiver: Name, at: Moment) -> Bool {
+  any from: Moment {
+    @listening.row((receiver, from)) is some(to) and from <= at <= to
+  }
+}
+
+pub spec fn State.heard(self, code: Code, receiver: Name, at: Moment) -> Reception? {
+  @detections.row((code, receiver, at))
+}
+
+spec fn is_at_least(saved: Reception?, heard: Reception) -> Bool {
+  saved is some(kept)
+    and kept.signal >= heard.signal
+    and (kept.signal > heard.signal or (kept.antenna else -1) >= (heard.antenna else -1))
+}
+
+// Whether no time of listening has been lost, and no detection except to a stronger one.
+spec fn State.keeps_reports_of(self, before: State) -> Bool {
+  (every receiver: Name {
+    every at: Moment {
+      @was_listening(receiver, at) or not before.was_listening(receiver, at)
+    }
+  })
+    and every key: (Code, Name, Moment) {
+      if before.detections.row(key) is some(known) { is_at_least(@detections.row(key), known) }
+    }
+}
+
+// Whether the times of listening are just those of `before`, and `span` at `receiver`.
+spec fn State.adds_listening_to(self, before: State, receiver: Name, span: Span) -> Bool {
+  every name: Name {
+    every at: Moment {
+      @was_listening(name, at)
+        == (before.was_listening(name, at) or (name == receiver and span.from <= at <= span.to))
+    }
+  }
+}
+
+// Whether the detections are just those of `before`, and `added` at `receiver`. Of several with one
+// code and time, it has the strongest.
+spec fn State.adds_detections_to(self, before: State, receiver: Name, added: [Detection]) -> Bool {
+  (every each in added {
+    is_at_least(@heard(each.code, receiver, each.at), each.reception)
+  })
+    and every key: (Code, Name, Moment) {
+      (was, now) = (before.detections.row(key), @detections.row(key))
+      (if was is some(known) { is_at_least(now, known) })
+        and (now == was or any each in added {
+          key == (each.code, receiver, each.at) and now == each.reception
+        })
+    }
+}
+
 // Saying the same thing twice changes nothing, and the order of reports doesn't matter.
 pub fn State.add_report(edit self, receiver: Name, report: Report, now: Moment) {
+  // The reply tells a receiver nothing about the tags, or about what was heard.
+  claim if old @receivers.row(receiver) is none {
+    fails :missing
+  } else if report.span.to > now + 1m {
+    fails :future
+  } else if any each in report.detections {
+    each.at < report.span.from or report.span.to < each.at
+  } {
+    fails :outside
+  } else {
+    succeeds
+  }
+
+  claim if succeeds { @adds_listening_to(old self, receiver, report.span) }
+  claim if succeeds { @adds_detections_to(old self, receiver, report.detections) }
+
   if not @receivers.has(receiver) { fail Refusal.missing }
 
   // A receiver that vouched for the future could go offline and still seem to be listening.
@@ -104,7 +176,9 @@ pub fn State.add_report(edit self, receiver: Name, report: Report, now: Moment) 
   if not report.detections.all(each => report.span.has(each.at)) { fail Refusal.outside }
 
   @add_listening(receiver, report.span)
-  for detection in report.detections {
+  for done, detection in report.detections {
+    invariant @adds_detections_to(old self, receiver, report.detections[..done])
+
     key = (detection.code, receiver, detection.at)
     if @detections.get(key) is some(known) and not detection.reception.is_stronger_than(known) {
       continue
@@ -116,25 +190,101 @@ pub fn State.add_report(edit self, receiver: Name, report: Report, now: Moment) 
 
 // Joins the span to those that it touches.
 fn State.add_listening(edit self, receiver: Name, span: Span) {
+  claim @adds_listening_to(old self, receiver, span)
+
   var from = span.from, to = span.to, absorbed = List<(Name, Moment)>()
   for row in @listening.all().under(receiver).through((receiver, span.to)).reversed() {
+    invariant from <= span.from and span.to <= to
+    invariant every key in absorbed {
+      key.0 == receiver and from <= key.1 and @listening.row(key) is some(end) and end <= to
+    }
+
+    invariant every at: Moment {
+      if from <= at <= to { span.from <= at <= span.to or @was_listening(receiver, at) }
+    }
+
     if row.value() < span.from { break }
     from = min(from, row.key().1)
     to = max(to, row.value())
     absorbed.push(row.key())
   }
 
-  for key in absorbed { @listening.remove(key) }
+  for done, key in absorbed {
+    invariant every other: (Name, Moment) {
+      @listening.row(other)
+        == if absorbed[..done].has(other) { none } else { (old @listening).row(other) }
+    }
+
+    @listening.remove(key)
+  }
+
+  prove every other: (Name, Moment) {
+    absorbed.has(other) or @listening.row(other) == (old @listening).row(other)
+  }
+
   @listening.insert((receiver, from), to)
+  prove @listening.row((receiver, from)) == to
+  prove every at: Moment {
+    if from <= at <= to { @was_listening(receiver, at) }
+  }
+
+  prove every other: (Name, Moment) {
+    if (old @listening).row(other) is some(end) {
+      absorbed.has(other) or @listening.row(other) == end
+    }
+  }
+
+  prove every name: Name {
+    every at: Moment {
+      if (old self).was_listening(name, at) { @was_listening(name, at) }
+    }
+  }
+
+  prove every name: Name {
+    every at: Moment {
+      if @was_listening(name, at) {
+        (old self).was_listening(name, at) or (name == receiver and from <= at <= to)
+      }
+    }
+  }
 }
 
 pub fn State.coverage(self, receiver: Name) -> Coverage {
-  Coverage(@listening.all().under(receiver).map(row => Span { from: row.key().1, to: row.value() }))
+  claim every at: Moment {
+    @was_listening(receiver, at) == any span in result.spans { span.from <= at <= span.to }
+  }
+
+  rows = @listening.all().under(receiver).to_list()
+  prove every (key, to) in rows {
+    key.0 == receiver and @listening.row((receiver, key.1)) == to
+  }
+
+  prove every from: Moment {
+    if @listening.row((receiver, from)) is some(to) { rows.has(((receiver, from), to)) }
+  }
+
+  Coverage(rows.map(((key, to)) => Span { from: key.1, to }))
 }
 
 // Returns a receiver's detections of a code, in order of time.
 pub fn State.detections_of(self, code: Code, receiver: Name) -> List<Pulse> {
-  @detections.all()
-    .under((code, receiver))
-    .map(row => Pulse { at: row.key().2, reception: row.value() })
+  tested claim are_in_order(result)  // A proof doesn't know the order of a walk under a prefix.
+  claim every pulse in result { @heard(code, receiver, pulse.at) == pulse.reception }
+  claim every at: Moment {
+    if @heard(code, receiver, at) is some(reception) { result.has(Pulse { at, reception }) }
+  }
+
+  var found = List<Pulse>()
+  for row in @detections.all().under((code, receiver)) {
+    invariant every pulse in found { @heard(code, receiver, pulse.at) == pulse.reception }
+    invariant every at: Moment {
+      if @heard(code, receiver, at) is some(reception) {
+        _rest.rows_left().has((code, receiver, at)) or found.has(Pulse { at, reception })
+      }
+    }
+
+    found.push(Pulse { at: row.key().2, reception: row.value() })
+  }
+
+  found
 }

@@ -47,3 +47,12 @@ test "reports that are repeated or reordered leave the same detections" (
     )
   }
 }
+
+test "a report may end up to a minute ahead, and have detections at both of its ends" {
+  reception = Reception { signal: -80, antenna: none }
+  detections = [0h, 24h + 1m].map(time => Detection { code: 42, at: at(time), reception })
+  state = state_after([Report { span: span(0h, 24h + 1m), detections }])
+  expect state.detections_of(42, "dune").size == 2 and state.detections_of(43, "dune") == []
+  expect state_after([Report { span: span(0h, 24h + 1m + 1us), detections }]) fails :future
+  expect state_after([Report { span: span(1us, 24h + 1m), detections }]) fails :outside
+}
