@@ -21,6 +21,15 @@ pub fn tokens_from_env() -> Tokens {
 
 // Returns the name of the token's owner.
 pub fn Tokens.verify(self, socket: net.Conn, role: Role, token: Str) -> Text {
+  claim if succeeds {
+    any auth_throttle.verify_token_text(_, given, known) returned outcome {
+      given == token
+        and identical(known, if role is :researcher { @researchers } else { @receivers })
+        and outcome is :valid(owner)
+        and owner == result
+    }
+  }
+
   tokens = match role {
     :researcher => @researchers
     :receiver => @receivers

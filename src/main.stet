@@ -10,8 +10,22 @@ import server/listener
 import server/saved_state
 import server/saved_state_disk
 import ./access
-import ./state { database }
+import ./state { database, State }
 import ./talk
+
+// Only a receiver can say what it heard.
+claim before State.add_report(_, receiver, _, _) inside talk.handle_connection {
+  any access.Tokens.verify(_, _, role, _) returned name { role is :receiver and name == receiver }
+}
+
+// Only a researcher can change the register, or read what's saved.
+claim before State.register(_, _, _) inside talk.handle_connection { is_researcher() }
+claim before State.amend(_, _, _) inside talk.handle_connection { is_researcher() }
+claim before talk.respond(_) inside talk.handle_connection { is_researcher() }
+
+spec fn is_researcher() -> Bool {
+  any access.Tokens.verify(_, _, role, _) returned _ { role is :researcher }
+}
 
 data Options is cli.Cli {
   listen: net.Address,  // where receivers and researchers connect

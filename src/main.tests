@@ -405,3 +405,81 @@ test "a researcher can't report detections" {
     expect send("ann", each("HIT {at(0s)} 42 -80 -", listened(0h, 1h))).starts_with("ERR unknown")
   })
 }
+
+test "a receiver's replies don't show whether there's a bird" {
+  with_server(() => {
+    for receiver in ["dune", "pier"] { set_up_receiver(receiver) }
+    heard = report(0m, 1m, train(0s, 5s, 5))
+    if each(false, true) {
+      register_thrush()
+      for receiver in ["dune", "pier"] { expect send(receiver, heard) == "OK" }
+    }
+
+    question = each("VISITS thrush", "STOPOVERS thrush", "TAG thrush SWTH 7 5000 {lifetime}")
+    expect send("dune", "{heard}\n{question}") == "OK\nERR unknown that isn't a command"
+  })
+}
+
+// The thrush flies from the cape to the bay, and the cape's receiver then has an outage.
+fn journey() -> List<(Text, Text)> {
+  [
+    ("dune", report(0h, 1h, train(1h - 10s, 5s, 3))),
+    ("dune", report(1h, 2h, train(1h, 5s, 3))),
+    ("dune", report(1h + 10s, 9h, [pulse(1h + 10s, signal: -70)])),
+    ("dune", report(20h, 30h, [])),
+    ("pier", report(0h, 6h, train(5h, 5s, 4))),
+    ("pier", report(6h, 30h, [])),
+  ]
+}
+
+type Part = u8 where it < 6
+type Delivery = sent(Part) | power_cut
+type Deliveries = List<Delivery> where it.size <= 8
+
+fn sign_in_receivers(round: Int) {
+  for name in ["dune", "pier"] {
+    expect send("{name}-{round}", "LOGIN receiver token-for-receiver-{name}") == "OK"
+  }
+}
+
+test "reports that come twice, late or across a power failure give the same answers" (
+  deliveries: Deliveries,
+) {
+  set_time_limit(120s)
+  with_server(() => {
+    register_thrush()
+    for receiver in ["dune", "pier"] { set_up_receiver(receiver) }
+    expect send("ann", "SITE bay 37.9 -75.4\nAMEND RECEIVER pier bay") == "OK\nOK"
+
+    var steps: List<Delivery> = copy deliveries, round = 0
+    for part in reverse 0..6 { steps.push_unique(:sent(Part(part))) }
+
+    sign_in_receivers(round)
+    for step in steps {
+      match step {
+        :sent(part) => {
+          (receiver, lines) = journey()[part]
+          expect send("{receiver}-{round}", lines) == "OK"
+        }
+        :power_cut => {
+          power_loss()
+          start([])
+          round += 1
+          sign_in_receivers(round)
+        }
+      }
+    }
+
+    sign_in("reader")
+    expect send("reader", "COVERAGE dune")
+      == "OK 2\ndune from={at(0h)} to={at(9h)}\ndune from={at(20h)} to={at(30h)}"
+    expect send("reader", "VISITS thrush")
+      == "OK 2\nthrush receiver=dune first={at(1h - 10s)} last={at(1h + 10s)} pulses=5 peak=-70\n"
+        + visit_line("pier", 5h, 5h + 15s, 4)
+    expect send("reader", "STOPOVERS thrush")
+      == "OK 2\nthrush site=cape first={at(1h - 10s)} last={at(1h + 10s)} hours=0.01 visits=1"
+        + " offline=0.00 ending=left heading=S bearing=202 to=bay"
+        + "\nthrush site=bay first={at(5h)} last={at(5h + 15s)} hours=0.00 visits=1"
+        + " offline=0.00 ending=left"
+  })
+}

@@ -3,7 +3,7 @@ import server/saved_state
 import server/store
 import ./coverage { Coverage, Span }
 import ./names { Name }
-import ./pulses { are_in_order, Detection, Pulse, Reception }
+import ./pulses { Detection, Pulse, Reception }
 import ./refusal { Refusal }
 import ./sites { Receiver, Site }
 import ./tags { Code, Tag }
@@ -49,8 +49,14 @@ pub State is saved_state.Stored {
 // Each kind of record has its own names.
 pub type Record = tag(Tag) | site(Site) | receiver(Receiver)
 
+spec fn State.has_same_reports(self, other: State) -> Bool {
+  identical(@listening, other.listening) and identical(@detections, other.detections)
+}
+
 // Registering the same details again is allowed, so that a client can retry.
 pub fn State.register(edit self, name: Name, record: Record) {
+  claim @has_same_reports(old self)
+
   match @record_it_would_replace(name, record) {
     some(known) => if known != record { fail Refusal.exists }
     none => @put(name, record)
@@ -60,6 +66,8 @@ pub fn State.register(edit self, name: Name, record: Record) {
 // Corrects a record. Answers are worked out when they're asked for, so this applies to the past
 // too.
 pub fn State.amend(edit self, name: Name, record: Record) {
+  claim @has_same_reports(old self)
+
   if @record_it_would_replace(name, record) is none { fail Refusal.missing }
   @put(name, record)
 }
@@ -166,6 +174,7 @@ pub fn State.add_report(edit self, receiver: Name, report: Report, now: Moment) 
     succeeds
   }
 
+  claim identical((@tags, @sites, @receivers), old (@tags, @sites, @receivers))
   claim if succeeds { @adds_listening_to(old self, receiver, report.span) }
   claim if succeeds { @adds_detections_to(old self, receiver, report.detections) }
 
@@ -268,7 +277,9 @@ pub fn State.coverage(self, receiver: Name) -> Coverage {
 
 // Returns a receiver's detections of a code, in order of time.
 pub fn State.detections_of(self, code: Code, receiver: Name) -> List<Pulse> {
-  tested claim are_in_order(result)  // A proof doesn't know the order of a walk under a prefix.
+  // A proof doesn't know the order of a walk under a prefix.
+  tested claim every i in 1..result.size { result[i - 1].at < result[i].at }
+
   claim every pulse in result { @heard(code, receiver, pulse.at) == pulse.reception }
   claim every at: Moment {
     if @heard(code, receiver, at) is some(reception) { result.has(Pulse { at, reception }) }

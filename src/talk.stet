@@ -4,13 +4,14 @@ import net
 import tasks
 import server/listener
 import server/rules
+import server/saved_state
 import ./access { Tokens }
 import ./names { Name }
 import ./protocol
 import ./pulses { Detection }
 import ./queries
 import ./refusal { Refusal }
-import ./state { database, Report }
+import ./state { database, Report, State }
 
 const max_line_size = 1_024
 const max_report_size = 5_000  // In detections. Other writers wait while a report is saved.
@@ -26,6 +27,9 @@ pub const options: listener.Options = listener.Options {
 
 // A refusal that reaches this function ends the connection.
 pub fn handle_connection(edit connection: listener.Connection, tokens: Tokens) {
+  // The store is only reached for a researcher, or to save a report.
+  claim never uses saved_state.Store except [respond, save_report]
+
   sign_in_and_serve(edit connection, tokens) catch e {
     match e {
       listener.EndReason(reason) => fail reason
@@ -56,6 +60,14 @@ fn next_line(edit connection: listener.Connection) -> List<u8> {
 // Any refusal ends the connection. If it went on after a bad HIT, the next LISTENED would vouch for
 // a report with a detection missing.
 fn serve_receiver(edit connection: listener.Connection, receiver: Name) {
+  // Each reply follows a report of its own, which the store has confirmed.
+  claim before listener.Connection.send(_, _) {
+    listener.Connection.send.calls.size < save_report.calls.size and save_report never failed
+  }
+
+  // A receiver is told nothing else, until a refusal ends its connection.
+  claim before listener.Connection.send(_, reply) { reply == "OK\n" }
+
   var pending = List<Detection>()
   loop {
     match protocol.parse_message(next_line(edit connection)) {
@@ -64,15 +76,18 @@ fn serve_receiver(edit connection: listener.Connection, receiver: Name) {
         pending.push(detection)
       }
       :listened(span) => {
-        report = Report { span, detections: replace(edit pending, []) }
-        database.change(
-          rules.no_caller(),
-          (state, tx) => state.add_report(receiver, report, tx.now),
-        )
+        save_report(receiver, Report { span, detections: replace(edit pending, []) })
         connection.send("OK\n")
       }
     }
   }
+}
+
+fn save_report(receiver: Name, report: Report) {
+  claim if succeeds { saved_state.Database.change returned _ }
+  claim before State.add_report(_, name, added, _) { name == receiver and added == report }
+
+  database.change(rules.no_caller(), (state, tx) => state.add_report(receiver, report, tx.now))
 }
 
 // A researcher may be typing, so a mistake doesn't end the connection.
@@ -85,6 +100,8 @@ fn serve_researcher(edit connection: listener.Connection) {
 }
 
 fn respond(request: protocol.Request) -> Text {
+  claim if succeeds and request is not :ask(_) { saved_state.Database.change returned _ }
+
   match request {
     :register(name, record) => {
       database.change(rules.no_caller(), (state, _) => state.register(name, record))
