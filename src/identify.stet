@@ -30,7 +30,7 @@ pub fn identify(pulses: [Pulse], tags: [Tag]) -> List<Sightings> {
 
   // No detection belongs to two birds.
   claim every i, ours in result {
-    every j, theirs in result { i == j or share_nothing(ours.chains, theirs.chains) }
+    every j, theirs in result { i == j or share_no_pulse(ours.chains, theirs.chains) }
   }
 
   // If no other tag has its code and nothing else was heard, a bird gets all of its pulses.
@@ -57,7 +57,7 @@ pub fn identify(pulses: [Pulse], tags: [Tag]) -> List<Sightings> {
   })
 }
 
-spec fn share_nothing(ours: [Chain], theirs: [Chain]) -> Bool {
+pub spec fn share_no_pulse(ours: [Chain], theirs: [Chain]) -> Bool {
   every one in ours {
     every other in theirs {
       every a in one.pulses {

@@ -52,6 +52,10 @@ pub fn merge_echoes(detections: [Pulse]) -> List<Pulse> {
     }
   }
 
+  // Without echoes, nothing changes.
+  spec are_apart = every i in 1..detections.size { detections[i].at - detections[i - 1].at > 20ms }
+  claim if are_apart { result == detections }
+
   var pulses = List<Pulse>(), pulse_end: Moment? = none
   for done, detection in detections {
     invariant if are_in_order(detections) {
@@ -68,6 +72,10 @@ pub fn merge_echoes(detections: [Pulse]) -> List<Pulse> {
             detections[k].at <= end and detections[k].reception.signal <= last.reception.signal
           }
       }
+    }
+
+    invariant if are_apart {
+      pulses == detections[..done] and (done == 0 or pulse_end == detections[done - 1].at + 20ms)
     }
 
     invariant (pulse_end is none) == (done == 0) and pulses.size <= done

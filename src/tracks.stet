@@ -3,12 +3,14 @@
 //
 // Only the reading happens in the store, which gives a read 60 s. The work is done on helper
 // threads.
+part proofs/tracks
+
 import cores
 import server/store
 import ./arrivals { Arrival }
-import ./chains { could_send }
+import ./chains { Chain, could_send }
 import ./falls { Watch }
-import ./identify { identify }
+import ./identify { identify, share_no_pulse }
 import ./names { Name }
 import ./pulses { merge_echoes, Pulse }
 import ./refusal { Refusal }
@@ -19,54 +21,239 @@ import ./tags { Code, Tag }
 import ./visits { Visit }
 
 // All that's known of one tag, by site. A site is listed only if it may have heard the tag.
-pub data Track { name: Name, tag: Tag, sites: Map<Name, Heard> = Map() }
+pub type Track {
+  pub readonly name: Name,
+  pub readonly tag: Tag,
+  pub readonly sites: Map<Name, Heard> = Map(),
+}
+  // No visit is made of a lone detection, or lies outside the time that the tag was on its bird.
+  claim every _, heard in @sites {
+    every visit in heard.visits { is_credible(visit, @tag) }
+  }
+
+spec fn is_credible(visit: Visit, tag: Tag) -> Bool {
+  tag.fitted <= visit.span.from
+    and visit.span.to <= tag.expires
+    and visit.chains.size > 0
+    and every chain in visit.chains { chain.pulses.size >= 4 and could_send(tag, chain.pulses) }
+}
 
 pub data Heard { visits: List<Visit> = [], doubts: List<Moment> = [] }
 
 pub fn of_tag(state: Snapshot, name: Name) -> Track {
+  claim if succeeds { result.name == name and state.tags.row(name) == result.tag }
+
   tag = state.tags.get(name) else fail Refusal.missing
   of_code(state, tag.code).first_where(track => track.name == name)
     else panic("a tag is among those with its code")
 }
 
+// Whether the visit is at its receiver's site, and that receiver reported each of its pulses.
+spec fn was_reported(state: State, code: Code, site: Name, visit: Visit) -> Bool {
+  state.receivers.row(visit.receiver)?.site == site and every chain in visit.chains {
+    every pulse in chain.pulses {
+      state.heard(code, visit.receiver, pulse.at) == pulse.reception
+    }
+  }
+}
+
+spec fn share_nothing(ours: [Visit], theirs: [Visit]) -> Bool {
+  every one in ours {
+    every other in theirs {
+      one.receiver != other.receiver or share_no_pulse(one.chains, other.chains)
+    }
+  }
+}
+
+spec fn Track.is_separate_from(self, other: Track) -> Bool {
+  every ours: Name {
+    every theirs: Name { share_nothing(@visits_at(ours), other.visits_at(theirs)) }
+  }
+}
+
+spec fn are_separate(tracks: [Track]) -> Bool {
+  every i, one in tracks {
+    every j, other in tracks { i == j or one.is_separate_from(other) }
+  }
+}
+
+spec fn Track.was_reported(self, state: State) -> Bool {
+  every site: Name {
+    every visit in @visits_at(site) { was_reported(state, @tag.code, site, visit) }
+  }
+}
+
 // Tags that share a code compete for its detections, so they're always worked out together.
 pub fn of_code(state: Snapshot, code: Code) -> List<Track> {
+  // Each tag with the code has a track, and no other tag does.
+  claim if succeeds {
+    every track in result {
+      state.tags.row(track.name) == track.tag and track.tag.code == code
+    }
+  }
+
+  claim if succeeds {
+    every name: Name {
+      if state.tags.row(name)?.code == code {
+        any track in result { track.name == name }
+      }
+    }
+  }
+
+  // No detection belongs to two birds.
+  claim if succeeds { are_separate(result) }
+
+  claim if succeeds {
+    every track in result { track.was_reported(state) }
+  }
+
   var tracks = state.tags_with(code).map(((name, tag)) => Track { name, tag })
   tags = tracks.map(track => track.tag)
-  for (name, receiver) in state.receivers.all().to_list() {
-    detections = store.read_state(copy state, saved => saved.detections_of(code, name))
-    if detections.is_empty() { continue }
-    found = cores.compute(() => identify(merge_echoes(detections), tags)) else fail Refusal.busy
-    for i, sightings in found {
-      if sightings.chains.is_empty() and sightings.doubts.is_empty() { continue }
-      edit heard = tracks[i].sites.get_or_insert(receiver.site, Heard {})
-      heard.visits.append(visits.group(name, sightings.chains))
-      heard.doubts.extend(sightings.doubts)
+  prove every tag in tags { tag.code == code }
+  receivers = state.receivers.all().to_list()
+  spec names = tracks.map(track => track.name)
+  for done, (name, receiver) in receivers {
+    invariant tracks.size == tags.size
+    invariant every i, track in tracks { track.name == names[i] and track.tag == tags[i] }
+    invariant are_separate(tracks)
+    invariant every track in tracks { track.was_reported(state) }
+    invariant every track in tracks {
+      every k in done..receivers.size { track.has_nothing_from(receivers[k].0) }
     }
+
+    detections = saved_detections(state, code, name)
+    if detections.is_empty() { continue }
+    found = cores.compute(() => heard_by(name, detections, tags)) else fail Refusal.busy
+    spec before = tracks
+    prove state.receivers.row(name) == receiver
+    prove every track in before { track.tag.code == code and track.was_reported(state) }
+    prove every pulse in detections { state.heard(code, name, pulse.at) == pulse.reception }
+    add_to_each(edit tracks, receiver.site, found)
+    proof stay_separate(before, tracks, receiver.site, name, found)
+    prove every i, track in tracks { track.was_reported(state) } by {
+      stays_reported(before[i], track, receiver.site, name, found[i], state, detections)
+    }
+
+    prove every k in done + 1..receivers.size { receivers[k].0 != name }
   }
 
   tracks
 }
 
-// What `of_code` does for each receiver never makes a visit out of a lone detection, or puts one
-// outside the time that the tag was on its bird.
-pub proof fn visits_are_credible(receiver: Name, pulses: [Pulse], tags: [Tag], i: Size) {
-  require i < tags.size
-  claim if identify(pulses, tags) returns found {
-    if visits.group(receiver, found[i].chains) returns grouped {
-      every visit in grouped {
-        tags[i].fitted <= visit.span.from
-          and visit.span.to <= tags[i].expires
-          and any chain in visit.chains {
-            chain.pulses.size >= 4 and could_send(tags[i], chain.pulses)
-          }
-      }
+fn saved_detections(state: Snapshot, code: Code, receiver: Name) -> List<Pulse> {
+  claim if succeeds {
+    every pulse in result { state.heard(code, receiver, pulse.at) == pulse.reception }
+  }
+
+  store.read_state(copy state, saved => saved.detections_of(code, receiver))
+}
+
+spec fn has_only(visit: Visit, detections: [Pulse]) -> Bool {
+  every chain in visit.chains {
+    every pulse in chain.pulses { detections.has(pulse) }
+  }
+}
+
+// Returns what one receiver heard of each tag.
+fn heard_by(receiver: Name, detections: [Pulse], tags: [Tag]) -> List<Heard> {
+  claim result.size == tags.size
+  claim every i, heard in result {
+    every visit in heard.visits {
+      visit.receiver == receiver and is_credible(visit, tags[i]) and has_only(visit, detections)
     }
   }
+
+  claim every i, ours in result {
+    every j, theirs in result { i == j or share_nothing(ours.visits, theirs.visits) }
+  }
+
+  // If no other tag has its code and nothing else was heard, a bird's detections are one visit.
+  claim if tags.size == 1 and detections.size >= 4 and could_send(tags[0], detections) {
+    result[0].visits is [visit] and visit.chains is [chain] and chain.pulses == detections
+  }
+
+  pulses = merge_echoes(detections)
+  found = identify(pulses, tags)
+  all_heard = List.filled_by(tags.size, i => Heard {
+    visits: visits.group(receiver, found[i].chains),
+    doubts: found[i].doubts,
+  })
+
+  prove every i, heard in all_heard { are_made_from(heard.visits, found[i].chains) }
+  prove every i, heard in all_heard {
+    every visit in heard.visits { is_credible(visit, tags[i]) and has_only(visit, detections) }
+  } by {
+    visits_are_credible(heard.visits, found[i].chains, tags[i], pulses, detections)
+  }
+
+  prove every i, ours in all_heard {
+    every j, theirs in all_heard { i == j or share_nothing(ours.visits, theirs.visits) }
+  } by {
+    visits_share_nothing(ours.visits, found[i].chains, theirs.visits, found[j].chains)
+  }
+
+  all_heard
+}
+
+fn add_to_each(edit tracks: List<Track>, site: Name, found: [Heard]) {
+  proved require found.size == tracks.size
+  proved require every i, heard in found {
+    every visit in heard.visits { is_credible(visit, tracks[i].tag) }
+  }
+
+  claim tracks.size == old tracks.size
+  claim every i, track in tracks { track.adds_to((old tracks)[i], site, found[i]) }
+
+  for i, heard in found {
+    invariant tracks.size == found.size
+    invariant every k, track in tracks {
+      if k < i {
+        track.adds_to((old tracks)[k], site, found[k])
+      } else {
+        identical(track, (old tracks)[k])
+      }
+    }
+
+    tracks[i].add(site, heard)
+  }
+}
+
+spec fn Track.visits_at(self, site: Name) -> [Visit] {
+  if @sites.get(site) is some(heard) { heard.visits } else { [] }
+}
+
+spec fn Track.doubts_at(self, site: Name) -> [Moment] {
+  if @sites.get(site) is some(heard) { heard.doubts } else { [] }
+}
+
+// Whether the track is `before`, with just `added` at `site`.
+spec fn Track.adds_to(self, before: Track, site: Name, added: Heard) -> Bool {
+  @name == before.name
+    and @tag == before.tag
+    and @visits_at(site) == before.visits_at(site) + added.visits
+    and @doubts_at(site) == before.doubts_at(site) + added.doubts
+    and every other: Name {
+      other == site
+        or (@visits_at(other) == before.visits_at(other)
+          and @doubts_at(other) == before.doubts_at(other))
+    }
+}
+
+fn Track.add(edit self, site: Name, added: Heard) {
+  proved require every visit in added.visits { is_credible(visit, @tag) }
+  claim @adds_to(old self, site, added)
+
+  if added.visits.is_empty() and added.doubts.is_empty() { return }
+  edit heard = @sites.get_or_insert(site, Heard {})
+  heard.visits.extend(added.visits)
+  heard.doubts.extend(added.doubts)
 }
 
 // Returns the visits in the order that they start.
 pub fn Track.visits(self) -> List<Visit> {
+  claim every visit in result { is_credible(visit, @tag) }
+  claim is_permutation(result, @sites.values().flat_map(heard => heard.visits))
+
   @sites.values().flat_map(heard => heard.visits).sorted_by(visit => visit.span.from)
 }
 

@@ -1,0 +1,79 @@
+// Carries what's known of one receiver's chains over to visits, and then to whole tracks.
+part of tracks
+
+spec fn are_made_from(grouped: [Visit], found: [Chain]) -> Bool {
+  every visit in grouped { visits.is_made_from(visit, found) }
+}
+
+proof fn visits_are_credible(
+  grouped: [Visit],
+  found: [Chain],
+  tag: Tag,
+  pulses: [Pulse],
+  detections: [Pulse],
+) {
+  require are_made_from(grouped, found)
+  require every chain in found {
+    could_send(tag, chain.pulses) and every pulse in chain.pulses { pulses.has(pulse) }
+  }
+
+  require every pulse in pulses { detections.has(pulse) }
+  claim every visit in grouped { is_credible(visit, tag) }
+  claim every visit in grouped { has_only(visit, detections) }
+}
+
+proof fn visits_share_nothing(
+  ours: [Visit],
+  our_chains: [Chain],
+  theirs: [Visit],
+  their_chains: [Chain],
+) {
+  require are_made_from(ours, our_chains), are_made_from(theirs, their_chains)
+  claim if share_no_pulse(our_chains, their_chains) { share_nothing(ours, theirs) }
+}
+
+spec fn Track.has_nothing_from(self, receiver: Name) -> Bool {
+  every site: Name {
+    every visit in @visits_at(site) { visit.receiver != receiver }
+  }
+}
+
+proof fn stay_separate(
+  before: [Track],
+  after: [Track],
+  site: Name,
+  receiver: Name,
+  found: [Heard],
+) {
+  require before.size == after.size, found.size == after.size
+  require are_separate(before), every track in before { track.has_nothing_from(receiver) }
+  require every i, track in after { track.adds_to(before[i], site, found[i]) }
+  require every heard in found {
+    every visit in heard.visits { visit.receiver == receiver }
+  }
+
+  require every i, ours in found {
+    every j, theirs in found { i == j or share_nothing(ours.visits, theirs.visits) }
+  }
+
+  claim are_separate(after)
+}
+
+proof fn stays_reported(
+  before: Track,
+  after: Track,
+  site: Name,
+  receiver: Name,
+  added: Heard,
+  state: State,
+  detections: [Pulse],
+) {
+  require before.was_reported(state), after.adds_to(before, site, added)
+  require state.receivers.row(receiver)?.site == site
+  require every visit in added.visits { visit.receiver == receiver and has_only(visit, detections) }
+  require every pulse in detections {
+    state.heard(before.tag.code, receiver, pulse.at) == pulse.reception
+  }
+
+  claim after.was_reported(state)
+}
