@@ -1,6 +1,6 @@
 // A stopover is a bird's whole stay at a site. It runs on from visit to visit until there's
 // evidence that the bird went away.
-import ./arrivals { Arrival, first_flight }
+import ./arrivals { Arrival, could_fly, first_flight }
 import ./coverage { Coverage, Span }
 import ./names { Name }
 import ./silence
@@ -31,7 +31,7 @@ pub fn Stopover.length(self) -> Duration { (@fall?.since else @span.to) - @span.
 // One of a site's receivers.
 pub data Post { receiver: Name, coverage: Coverage, is_retired: Bool }
 
-// What's known of one tag at one site. Each list of times is in order.
+// What's known of one tag at one site.
 pub data SiteLog {
   tag: Tag,
   site: Name,
@@ -39,6 +39,17 @@ pub data SiteLog {
   visits: List<Visit>,
   doubts: List<Moment>,
   elsewhere: List<Arrival>,
+}
+
+// Whether each list of times is in order, and no visit begins after the tag expired.
+pub spec fn SiteLog.is_valid(self) -> Bool {
+  (every j, later in @visits {
+    later.span.from <= @tag.expires and every i in 0..j { @visits[i].span.from <= later.span.from }
+  })
+    and (every j, later in @doubts {
+      every i in 0..j { @doubts[i] <= later }
+    })
+    and arrivals.are_in_order(@elsewhere)
 }
 
 // Whether the site was listening throughout `span`. That takes every receiver that was working by
@@ -54,34 +65,99 @@ spec fn site_listened(log: SiteLog, stay: Span, span: Span) -> Bool {
   }
 }
 
-spec fn is_heard_far_away(log: SiteLog, stay: Span, at: Moment) -> Bool {
-  at > stay.to and any arrival in log.elsewhere { arrival.at == at and arrival.route.km >= 40.0 }
+// Whether the site was listening, and had no doubts after the stay's first 10 minutes of silence.
+spec fn site_watched(log: SiteLog, stay: Span, span: Span) -> Bool {
+  site_listened(log, stay, span) and every doubt in log.doubts {
+    doubt <= stay.to + 10m or doubt < span.from or span.to < doubt
+  }
 }
 
-spec fn has_evidence(log: SiteLog, stay: Span, ending: Ending) -> Bool {
+// Whether the tag had no visit here from the end of the stay to `end`, and hadn't expired by then.
+spec fn stayed_away(log: SiteLog, stay: Span, end: Moment) -> Bool {
+  end < log.tag.expires
+    and every visit in log.visits { visit.span.to <= stay.to or end < visit.span.from }
+}
+
+spec fn is_silent_day(log: SiteLog, stay: Span, start: Moment) -> Bool {
+  stay.to <= start
+    and site_watched(log, stay, Span { from: start, to: start + 24h })
+    and stayed_away(log, stay, start + 24h)
+}
+
+spec fn is_flight(log: SiteLog, stay: Span, arrival: Arrival) -> Bool {
+  could_fly(stay.to, arrival) and stayed_away(log, stay, arrival.at)
+}
+
+spec fn was_seen_leaving(log: SiteLog, stay: Span) -> Bool {
+  is_silent_day(log, stay, stay.to) or any arrival in log.elsewhere {
+    is_flight(log, stay, arrival)
+      and site_watched(log, stay, Span { from: stay.to, to: arrival.at })
+  }
+}
+
+// Whether the ending says all that the evidence shows, and no more.
+pub spec fn fits_evidence(log: SiteLog, stay: Span, ending: Ending) -> Bool {
   match ending {
-    :open => true
-    :left => {
-      site_listened(log, stay, Span { from: stay.to, to: stay.to + 24h })
-        or any arrival in log.elsewhere {
-          is_heard_far_away(log, stay, arrival.at)
-            and site_listened(log, stay, Span { from: stay.to, to: arrival.at })
-        }
+    :open => {
+      (every start: Moment { not is_silent_day(log, stay, start) })
+        and every arrival in log.elsewhere { not is_flight(log, stay, arrival) }
     }
+    :left => was_seen_leaving(log, stay)
     :gone(by) => {
-      is_heard_far_away(log, stay, by)
-        or (by > stay.to and site_listened(log, stay, Span { from: by, to: by + 24h }))
+      has_flown = any arrival in log.elsewhere {
+        arrival.at == by and is_flight(log, stay, arrival)
+      }
+
+      (has_flown or is_silent_day(log, stay, by)) and not was_seen_leaving(log, stay)
     }
   }
 }
 
+// Whether the stopover runs from the first pulse of its visits to the last.
+pub spec fn Stopover.spans_its_visits(self) -> Bool {
+  (every visit in @visits { @span.from <= visit.span.from and visit.span.to <= @span.to })
+    and (any visit in @visits { visit.span.from == @span.from })
+    and (any visit in @visits { visit.span.to == @span.to })
+}
+
 pub fn at_site(log: SiteLog) -> List<Stopover> {
+  proved require log.is_valid()
+
   // A receiver going offline is never taken as a bird leaving, and never splits a stay in two.
-  claim every stopover in result { has_evidence(log, stopover.span, stopover.ending) }
-  claim every i in 1..result.size { result[i - 1].ending is not :open }
+  claim every stopover in result { fits_evidence(log, stopover.span, stopover.ending) }
+  claim every i in 1..result.size {
+    result[i - 1].ending is not :open and result[i - 1].span.to < result[i].span.from
+  }
+
+  // Each visit is in just one stopover.
+  claim result.flat_map(stopover => stopover.visits) == log.visits
+  claim every stopover in result {
+    stopover.site == log.site and stopover.spans_its_visits() and stopover.fall is none
+  }
+
+  claim every stopover in result {
+    if stopover.flight is some(arrival) {
+      log.elsewhere.has(arrival) and is_flight(log, stopover.span, arrival)
+    }
+  }
 
   var stopovers = List<Stopover>(), first = 0, last_heard: Moment? = none
   for i, visit in log.visits {
+    invariant 0 <= first <= i and (i < log.visits.size or first == i)
+    invariant stopovers.flat_map(stopover => stopover.visits) == log.visits[..first]
+    invariant every k in 0..i { last_heard is some(end) and log.visits[k].span.to <= end }
+    invariant if last_heard is some(end) and i < log.visits.size {
+      if first == i {
+        end < log.visits[i].span.from
+      } else {
+        any k in first..i { log.visits[k].span.to == end }
+      }
+    }
+
+    invariant if stopovers.last() is some(previous) and first < log.visits.size {
+      previous.ending is not :open and previous.span.to < log.visits[first].span.from
+    }
+
     last = max(last_heard else visit.span.to, visit.span.to)
     last_heard = last
     span = Span { from: log.visits[first].span.from, to: last }
@@ -105,9 +181,18 @@ pub fn at_site(log: SiteLog) -> List<Stopover> {
   stopovers
 }
 
+// Whether `until` is when the next visit begins, or else when the tag expires.
+spec fn is_away_until(log: SiteLog, stay: Span, until: Moment) -> Bool {
+  every end: Moment {
+    end <= stay.to or stayed_away(log, stay, end) == (end < until)
+  }
+}
+
 // Decides whether the bird went away after `stay`, and before `until`.
 fn ending_of(log: SiteLog, stay: Span, until: Moment) -> Ending {
-  claim has_evidence(log, stay, result)
+  proved require log.is_valid()
+  claim if is_away_until(log, stay, until) { fits_evidence(log, stay, result) }
+  claim result is :open or stay.to < until
 
   flight = first_flight(log.elsewhere, stay.to, until)
 

@@ -7,14 +7,15 @@ part proofs/tracks
 
 import cores
 import server/store
-import ./arrivals { Arrival }
+import ./arrivals { are_in_order, Arrival }
 import ./chains { Chain, could_send }
+import ./coverage { Coverage }
 import ./falls { Watch }
 import ./identify { identify, share_no_pulse }
 import ./names { Name }
 import ./pulses { merge_echoes, Pulse }
 import ./refusal { Refusal }
-import ./sites { Site }
+import ./sites { Receiver, Site }
 import ./state { Snapshot, State }
 import ./stopovers { Post, SiteLog, Stopover }
 import ./tags { Code, Tag }
@@ -260,16 +261,8 @@ pub fn Track.visits(self) -> List<Visit> {
 // Returns the stopovers in the order that they start.
 pub fn Track.stopovers(self, state: Snapshot) -> List<Stopover> {
   var found = List<Stopover>(), watches = List<Watch>()
-  for site, heard in @sites {
-    log = SiteLog {
-      tag: @tag,
-      site,
-      posts: posts_at(state, site),
-      visits: heard.visits.sorted_by(visit => visit.span.from),
-      doubts: heard.doubts.sorted(),
-      elsewhere: @arrivals_from(state, site),
-    }
-
+  for site in @sites.keys() {
+    log = @log_at(state, site)
     found.append(cores.compute(() => stopovers.at_site(log)) else fail Refusal.busy)
     position = position_of(state, site)
     watches.append(cores.compute(() => watches_in(log, position)) else fail Refusal.busy)
@@ -277,6 +270,30 @@ pub fn Track.stopovers(self, state: Snapshot) -> List<Stopover> {
 
   found.sort_by(stopover => stopover.span.from)
   cores.compute(() => falls.apply(found, watches, @tag)) else fail Refusal.busy
+}
+
+// Whether the log has just what the track and the saved data say of its site.
+spec fn Track.has_log(self, state: State, log: SiteLog) -> Bool {
+  log.tag == @tag
+    and is_permutation(log.visits, @visits_at(log.site))
+    and is_permutation(log.doubts, @doubts_at(log.site))
+    and are_posts_at(state, log.site, log.posts)
+    and @has_arrivals(state, log.site, log.elsewhere)
+}
+
+fn Track.log_at(self, state: Snapshot, site: Name) -> SiteLog {
+  claim if succeeds {
+    result.site == site and result.is_valid() and @has_log(state, result)
+  }
+
+  SiteLog {
+    tag: @tag,
+    site,
+    posts: posts_at(state, site),
+    visits: @sites[site].visits.sorted_by(visit => visit.span.from),
+    doubts: @sites[site].doubts.sorted(),
+    elsewhere: @arrivals_from(state, site),
+  }
 }
 
 fn watches_in(log: SiteLog, position: Site) -> List<Watch> {
@@ -291,27 +308,96 @@ fn watches_in(log: SiteLog, position: Site) -> List<Watch> {
   })
 }
 
+// Whether the arrival is the start of a visit at another site, with the way there.
+spec fn Track.is_arrival(self, state: State, origin: Name, arrival: Arrival) -> Bool {
+  arrival.site != origin
+    and (any visit in @visits_at(arrival.site) { visit.span.from == arrival.at })
+    and state.sites.row(origin) is some(from)
+    and state.sites.row(arrival.site) is some(to)
+    and identical(arrival.route, from.route_to(to))
+}
+
+spec fn lists_each(found: [Arrival], site: Name, heard: [Visit]) -> Bool {
+  every visit in heard {
+    any arrival in found { arrival.site == site and arrival.at == visit.span.from }
+  }
+}
+
+spec fn Track.has_arrivals(self, state: State, origin: Name, found: [Arrival]) -> Bool {
+  (every arrival in found { @is_arrival(state, origin, arrival) })
+    and every site, heard in @sites { site == origin or lists_each(found, site, heard.visits) }
+}
+
 fn Track.arrivals_from(self, state: State, origin: Name) -> List<Arrival> {
+  claim are_in_order(result)
+  claim @has_arrivals(state, origin, result)
+
   var arrivals = List<Arrival>()
   for site, heard in @sites {
+    invariant every arrival in arrivals { @is_arrival(state, origin, arrival) }
+    invariant every other, there in @sites {
+      _rest.has(other) or other == origin or lists_each(arrivals, other, there.visits)
+    }
+
     if site == origin { continue }
     route = position_of(state, origin).route_to(position_of(state, site))
-    for visit in heard.visits { arrivals.push(Arrival { site, at: visit.span.from, route }) }
+    added = heard.visits.map(visit => Arrival { site, at: visit.span.from, route })
+    prove lists_each(added, site, heard.visits)
+    prove every arrival in added { @is_arrival(state, origin, arrival) }
+    arrivals.append(added)
   }
 
   arrivals.sorted_by(arrival => arrival.at)
 }
 
 fn position_of(state: State, site: Name) -> Site {
+  claim state.sites.row(site) is some(position) and identical(position, result)
+
   state.sites.get(site) else panic("a receiver's site is registered")
 }
 
+spec fn is_coverage_of(state: State, receiver: Name, coverage: Coverage) -> Bool {
+  opaque
+
+  every at: Moment {
+    state.was_listening(receiver, at) == any span in coverage.spans { span.from <= at <= span.to }
+  }
+}
+
+fn saved_coverage(state: Snapshot, receiver: Name) -> Coverage {
+  claim if succeeds { is_coverage_of(state, receiver, result) }
+
+  store.read_state(copy state, saved => saved.coverage(receiver))
+}
+
+spec fn is_post_at(state: State, site: Name, post: Post) -> Bool {
+  state.receivers.row(post.receiver) == Receiver { site, is_retired: post.is_retired }
+    and is_coverage_of(state, post.receiver, post.coverage)
+}
+
+// Whether the posts are the site's receivers, each with the times that it reported listening.
+spec fn are_posts_at(state: State, site: Name, posts: [Post]) -> Bool {
+  (every post in posts { is_post_at(state, site, post) })
+    and every (name, receiver) in state.receivers.entries() {
+      receiver.site != site or any post in posts { post.receiver == name }
+    }
+}
+
 fn posts_at(state: Snapshot, site: Name) -> List<Post> {
-  state.receivers.all()
-    .to_list()
-    .filter(((_, receiver)) => receiver.site == site)
-    .map(((name, receiver)) => {
-      coverage = store.read_state(copy state, saved => saved.coverage(name))
-      Post { receiver: name, coverage, is_retired: receiver.is_retired }
-    })
+  claim if succeeds { are_posts_at(state, site, result) }
+
+  var posts = List<Post>()
+  receivers = state.receivers.all().to_list()
+  for done, (name, receiver) in receivers {
+    invariant every post in posts { is_post_at(state, site, post) }
+    invariant every k in 0..done {
+      receivers[k].1.site != site or any post in posts { post.receiver == receivers[k].0 }
+    }
+
+    if receiver.site != site { continue }
+    coverage = saved_coverage(state, name)
+    posts.push(Post { receiver: name, coverage, is_retired: receiver.is_retired })
+  }
+
+  posts
 }
