@@ -10,8 +10,6 @@ import ./stillness { Spell }
 import ./stopovers { Fall, Stopover }
 import ./tags { Tag }
 
-const min_moving_hours = 3
-
 // What one receiver heard of the tag: the pulses of all its visits, in order.
 pub data Watch {
   receiver: Name,
@@ -23,33 +21,165 @@ pub data Watch {
 
 // Returns the tag's stopovers as they read with its fall, if one stands.
 pub fn apply(take found: List<Stopover>, watches: [Watch], tag: Tag) -> List<Stopover> {
-  // One receiver is enough, since the others may barely hear the place where the tag lies.
-  var spells = watches.map(watch => watch.first_spell(tag.fitted, tag))
-  if spells.all(spell => spell is none) { return found }
+  claim match standing_fall(found, watches, tag) {
+    some((fall, area)) => identical(result, found.filter_map(each => with_fall(each, fall, area)))
+    none => identical(result, found)
+  }
 
-  moving = watches.map(watch => stillness.moving_hours(watch.pulses, tag.interval))
-  while first_known(spells, watches) is some((finder, spell)) {
-    watch = watches[finder]
-    fall = Fall { site: watch.site, receiver: watch.receiver, since: spell.since }
-    area = Set.of(watches.filter_map(other => {
-      if watch.position.route_to(other.position).km < min_km { some(other.site) } else { none }
-    }))
+  (fall, area) = standing_fall(found, watches, tag) else return found
+  cut_short(found, fall, area)
+}
 
-    var moving_nearby = Set<Moment>()
-    for i, hours in moving {
-      if area.has(watches[i].site) { moving_nearby.extend(hours) }
-    }
+// How the stopover reads after a fall, or none if it isn't listed.
+pub spec fn with_fall(stopover: Stopover, fall: Fall, area: Set<Name>) -> Stopover? {
+  if area.has(stopover.site) and fall.since < stopover.span.from {
+    none
+  } else if area.has(stopover.site) and fall.since <= stopover.span.to {
+    Stopover { ..stopover, fall }
+  } else {
+    stopover
+  }
+}
 
-    signs_of_life = [end_of_movement(moving_nearby, fall.since), next_flight(found, fall)]
-    taken_back = signs_of_life.filter_map(at => at).min() else return cut_short(found, fall, area)
-    for i, edit next in spells {
-      if next is some(stale) and stale.since < taken_back {
-        next = watches[i].first_spell(taken_back, tag)
-      }
+spec fn Watch.is_near(self, site: Name, watches: [Watch]) -> Bool {
+  any other in watches {
+    other.site == site and @position.route_to(other.position).km < 40.0
+  }
+}
+
+spec fn Watch.has_movement_nearby(
+  self,
+  hour: Moment,
+  watches: [Watch],
+  moving: [List<Moment>],
+) -> Bool {
+  any i, hours in moving {
+    i < watches.size and @is_near(watches[i].site, watches) and hours.has(hour)
+  }
+}
+
+spec fn has_flown(found: [Stopover], site: Name, since: Moment) -> Bool {
+  any each in found {
+    each.site == site and each.flight is some(arrival) and arrival.at > since
+  }
+}
+
+// Whether a flight, or three hours of movement, came after `since`.
+spec fn Watch.shows_life(
+  self,
+  since: Moment,
+  found: [Stopover],
+  watches: [Watch],
+  moving: [List<Moment>],
+) -> Bool {
+  has_flown(found, @site, since) or any hour: Moment {
+    since <= hour
+      and @has_movement_nearby(hour, watches, moving)
+      and @has_movement_nearby(hour + 1h, watches, moving)
+      and @has_movement_nearby(hour + 2h, watches, moving)
+  }
+}
+
+// Returns the fall, and the sites where it holds.
+pub fn standing_fall(found: [Stopover], watches: [Watch], tag: Tag) -> (Fall, Set<Name>)? {
+  spec all_moving = watches.map(watch => stillness.moving_hours(watch.pulses, tag.interval))
+
+  // A fall is a still spell that nothing has taken back, and it holds just at the sites nearby.
+  claim if result is some((fall, area)) {
+    any watch in watches {
+      fall.site == watch.site
+        and fall.receiver == watch.receiver
+        and watch.lay_still(fall.since, tag)
+        and not watch.shows_life(fall.since, found, watches, all_moving)
+        and every site: Name { area.has(site) == watch.is_near(site, watches) }
     }
   }
 
-  found
+  // The first spell to be known is the fall, unless a flight or movement has taken it back.
+  spec first = first_known(watches.map(watch => watch.first_spell(tag.fitted, tag)), watches)
+  claim if first is some((finder, spell)) {
+    watches[finder].shows_life(spell.since, found, watches, all_moving)
+      or (result is some((fall, _))
+        and fall.since == spell.since
+        and fall.receiver == watches[finder].receiver)
+  }
+
+  // One receiver is enough, since the others may barely hear the place where the tag lies.
+  var spells = watches.map(watch => watch.first_spell(tag.fitted, tag))
+  if spells.all(spell => spell is none) { return none }
+
+  moving = watches.map(watch => stillness.moving_hours(watch.pulses, tag.interval))
+  spec first_spells = spells
+  while first_known(spells, watches) is some((finder, spell)) {
+    invariant spells.size == watches.size
+    invariant every i, each in spells {
+      if each is some(next) { watches[i].lay_still(next.since, tag) }
+    }
+
+    invariant spells == first_spells
+      or (first is some((i, earliest))
+        and watches[i].shows_life(earliest.since, found, watches, moving))
+
+    watch = watches[finder]
+    fall = Fall { site: watch.site, receiver: watch.receiver, since: spell.since }
+    taken_back = watch.next_sign_of_life(spell.since, found, watches, moving)
+      else return (fall, watch.area(watches))
+    spells = List.filled_by(spells.size, i => {
+      if spells[i] is some(stale) and stale.since < taken_back {
+        watches[i].first_spell(taken_back, tag)
+      } else {
+        spells[i]
+      }
+    })
+  }
+
+  none
+}
+
+spec fn Watch.lay_still(self, since: Moment, tag: Tag) -> Bool {
+  any from: Moment { @first_spell(from, tag)?.since == since }
+}
+
+fn Watch.area(self, watches: [Watch]) -> Set<Name> {
+  claim every site: Name { result.has(site) == @is_near(site, watches) }
+
+  var area = Set<Name>()
+  for other in watches {
+    if @position.route_to(other.position).km < min_km { area.add(other.site) }
+  }
+
+  area
+}
+
+// `moving` has each watch's moving hours.
+fn Watch.next_sign_of_life(
+  self,
+  since: Moment,
+  found: [Stopover],
+  watches: [Watch],
+  moving: [List<Moment>],
+) -> Moment? {
+  claim (result is not none) == @shows_life(since, found, watches, moving)
+
+  area = @area(watches)
+  var moving_nearby = Set<Moment>()
+  for i, hours in moving {
+    invariant every hour: Moment {
+      moving_nearby.has(hour) == any k in 0..i {
+        k < watches.size and area.has(watches[k].site) and moving[k].has(hour)
+      }
+    }
+
+    if area.has(watches[i].site) { moving_nearby.extend(hours) }
+  }
+
+  prove every hour: Moment {
+    moving_nearby.has(hour) == @has_movement_nearby(hour, watches, moving)
+  }
+
+  [end_of_movement(moving_nearby, since), next_flight(found, @site, since)]
+    .filter_map(at => at)
+    .min()
 }
 
 fn Watch.first_spell(self, from: Moment, tag: Tag) -> Spell? {
@@ -58,30 +188,56 @@ fn Watch.first_spell(self, from: Moment, tag: Tag) -> Spell? {
 
 // A spell that began sooner but took longer to be known doesn't count, or it would move the fall.
 fn first_known(spells: [Spell?], watches: [Watch]) -> (Size, Spell)? {
+  claim if result is some((i, spell)) { i < spells.size and spells[i] == spell }
+  claim every each in spells {
+    if each is some(other) {
+      result is some((_, spell)) and spell.known_at <= other.known_at
+    }
+  }
+
   var found = List<(Size, Spell)>()
   for i, each in spells {
+    invariant every k in 0..i {
+      if spells[k] is some(spell) {
+        any pair in found { pair.1 == spell }
+      }
+    }
+
     if each is some(spell) { found.push((i, spell)) }
   }
 
   found.min_by(((i, spell)) => (spell.known_at, spell.since, watches[i].receiver[..]))
 }
 
-// When the first long enough run of moving hours after `since` ended. `moving` has their starts.
+spec fn begins_run(moving: Set<Moment>, hour: Moment) -> Bool {
+  moving.has(hour) and moving.has(hour + 1h) and moving.has(hour + 2h)
+}
+
+// When the first run of three or more moving hours after `since` ended. `moving` has their starts.
 fn end_of_movement(moving: Set<Moment>, since: Moment) -> Moment? {
-  for start in moving.keys().filter(hour => hour >= since).sorted() {
+  claim (result is not none) == any hour: Moment { since <= hour and begins_run(moving, hour) }
+
+  starts = moving.keys().filter(hour => hour >= since).sorted()
+  prove every hour: Moment { starts.has(hour) == (moving.has(hour) and hour >= since) }
+  for done, start in starts {
+    invariant every k in 0..done { not begins_run(moving, starts[k]) }
+
+    if not (moving.has(start + 1h) and moving.has(start + 2h)) { continue }
     var end = start
     while moving.has(end) { end += 1h }
 
-    if end - start >= 1h * min_moving_hours { return end }
+    return end
   }
 
   none
 }
 
 // When the tag next turned up far from where it fell.
-fn next_flight(found: [Stopover], fall: Fall) -> Moment? {
-  arrivals = found.filter_map(each => if each.site == fall.site { each.flight?.at } else { none })
-  arrivals.filter(at => at > fall.since).min()
+fn next_flight(found: [Stopover], site: Name, since: Moment) -> Moment? {
+  claim (result is not none) == has_flown(found, site, since)
+
+  arrivals = found.filter_map(each => if each.site == site { each.flight?.at } else { none })
+  arrivals.filter(at => at > since).min()
 }
 
 // `area` has the sites where the fall holds.
@@ -98,16 +254,13 @@ fn cut_short(take found: List<Stopover>, fall: Fall, area: Set<Name>) -> List<St
   }
 
   // Only the stays that would begin after it are lost, and only those that reach it are changed.
-  claim every stopover in found {
-    if not area.has(stopover.site) or stopover.span.to < fall.since {
-      any each in result { identical(each, stopover) }
-    } else if stopover.span.from <= fall.since {
-      any each in result { identical(each, Stopover { ..stopover, fall }) }
-    }
-  }
+  // None is added or repeated.
+  claim identical(result, found.filter_map(each => with_fall(each, fall, area)))
 
   var kept = List<Stopover>()
-  for stopover in take found {
+  for done, stopover in take found {
+    invariant identical(kept, (old found)[..done].filter_map(each => with_fall(each, fall, area)))
+
     if not area.has(stopover.site) or stopover.span.to < fall.since {
       kept.push(stopover)
     } else if stopover.span.from <= fall.since {
