@@ -7,7 +7,7 @@ import ./names { Name }
 import ./pulses { Pulse }
 import ./sites { Site }
 import ./stillness { Spell }
-import ./stopovers { Fall, Stopover }
+import ./stopovers { are_apart, Fall, Stopover }
 import ./tags { Tag }
 
 // What one receiver heard of the tag: the pulses of all its visits, in order.
@@ -26,8 +26,18 @@ pub fn apply(take found: List<Stopover>, watches: [Watch], tag: Tag) -> List<Sto
     none => identical(result, found)
   }
 
+  claim every stopover in result {
+    any each in found { is_same_stay(stopover, each) }
+  }
+
+  claim if are_apart(found) { are_apart(result) }
+
   (fall, area) = standing_fall(found, watches, tag) else return found
   cut_short(found, fall, area)
+}
+
+pub spec fn is_same_stay(one: Stopover, other: Stopover) -> Bool {
+  identical(one, Stopover { ..other, fall: one.fall })
 }
 
 // How the stopover reads after a fall, or none if it isn't listed.
@@ -257,9 +267,17 @@ fn cut_short(take found: List<Stopover>, fall: Fall, area: Set<Name>) -> List<St
   // None is added or repeated.
   claim identical(result, found.filter_map(each => with_fall(each, fall, area)))
 
+  claim if are_apart(found) { are_apart(result) }
+
   var kept = List<Stopover>()
   for done, stopover in take found {
     invariant identical(kept, (old found)[..done].filter_map(each => with_fall(each, fall, area)))
+
+    invariant every each in kept {
+      any k in 0..done { is_same_stay(each, (old found)[k]) }
+    }
+
+    invariant if are_apart(old found) { are_apart(kept) }
 
     if not area.has(stopover.site) or stopover.span.to < fall.since {
       kept.push(stopover)

@@ -120,13 +120,26 @@ pub spec fn Stopover.spans_its_visits(self) -> Bool {
     and (any visit in @visits { visit.span.to == @span.to })
 }
 
+pub spec fn Stopover.ends_before(self, other: Stopover) -> Bool {
+  @ending is not :open and @span.to < other.span.from
+}
+
+// Whether, of any two at one site, one has ended before the other begins.
+pub spec fn are_apart(found: [Stopover]) -> Bool {
+  every j, other in found {
+    every i in 0..j {
+      found[i].site != other.site or found[i].ends_before(other) or other.ends_before(found[i])
+    }
+  }
+}
+
 pub fn at_site(log: SiteLog) -> List<Stopover> {
   proved require log.is_valid()
 
   // A receiver going offline is never taken as a bird leaving, and never splits a stay in two.
   claim every stopover in result { fits_evidence(log, stopover.span, stopover.ending) }
-  claim every i in 1..result.size {
-    result[i - 1].ending is not :open and result[i - 1].span.to < result[i].span.from
+  claim every j, later in result {
+    every i in 0..j { result[i].ends_before(later) }
   }
 
   // Each visit is in just one stopover.
@@ -154,7 +167,7 @@ pub fn at_site(log: SiteLog) -> List<Stopover> {
       }
     }
 
-    invariant if stopovers.last() is some(previous) and first < log.visits.size {
+    invariant first == log.visits.size or every previous in stopovers {
       previous.ending is not :open and previous.span.to < log.visits[first].span.from
     }
 

@@ -9,7 +9,7 @@ import cores
 import server/store
 import ./arrivals { are_in_order, Arrival }
 import ./chains { Chain, could_send }
-import ./coverage { Coverage }
+import ./coverage { Coverage, Span }
 import ./falls { Watch }
 import ./identify { identify, share_no_pulse }
 import ./names { Name }
@@ -17,7 +17,7 @@ import ./pulses { merge_echoes, Pulse }
 import ./refusal { Refusal }
 import ./sites { Receiver, Site }
 import ./state { Snapshot, State }
-import ./stopovers { Post, SiteLog, Stopover }
+import ./stopovers { are_apart, Ending, fits_evidence, Post, SiteLog, Stopover }
 import ./tags { Code, Tag }
 import ./visits { Visit }
 
@@ -258,18 +258,82 @@ pub fn Track.visits(self) -> List<Visit> {
   @sites.values().flat_map(heard => heard.visits).sorted_by(visit => visit.span.from)
 }
 
+// Whether the stopover is made of the tag's visits to its site, and ends as the saved data shows.
+spec fn Track.bears_out(self, state: State, stopover: Stopover) -> Bool {
+  stopover.spans_its_visits()
+    and (every visit in stopover.visits { @visits_at(stopover.site).has(visit) })
+    and @shows_ending(state, stopover.site, stopover.span, stopover.ending)
+}
+
+spec fn Track.shows_ending(self, state: State, site: Name, stay: Span, ending: Ending) -> Bool {
+  opaque
+
+  any log: SiteLog {
+    log.site == site and @has_log(state, log) and fits_evidence(log, stay, ending)
+  }
+}
+
 // Returns the stopovers in the order that they start.
 pub fn Track.stopovers(self, state: Snapshot) -> List<Stopover> {
+  claim if succeeds {
+    every stopover in result { @bears_out(state, stopover) }
+  }
+
+  claim if succeeds { are_apart(result) }
+
+  // Only a fall changes or drops one.
+  claim if succeeds {
+    any Track.survey(_, _) returned surveyed {
+      identical(result, falls.apply(surveyed.0, surveyed.1, @tag))
+    }
+  }
+
+  (found, watches) = @survey(state)
+  listed = cores.compute(() => falls.apply(found, watches, @tag)) else fail Refusal.busy
+  proof stay_borne_out(self, state, found, listed)
+  listed
+}
+
+spec fn has_each(found: [Stopover], site: Name, heard: [Visit]) -> Bool {
+  every visit in heard {
+    any stopover in found { stopover.site == site and stopover.visits.has(visit) }
+  }
+}
+
+// Returns the stopovers as if the tag hadn't fallen, and what each receiver heard of it.
+fn Track.survey(self, state: Snapshot) -> (List<Stopover>, List<Watch>) {
+  claim if succeeds {
+    every stopover in result.0 { @bears_out(state, stopover) }
+  }
+
+  claim if succeeds { are_apart(result.0) }
+  claim if succeeds {
+    every site in @sites.keys() { has_each(result.0, site, @visits_at(site)) }
+  }
+
   var found = List<Stopover>(), watches = List<Watch>()
-  for site in @sites.keys() {
+  site_names = @sites.keys()
+  for done, site in site_names {
+    invariant every stopover in found { @bears_out(state, stopover) }
+    invariant every stopover in found {
+      every k in done..site_names.size { stopover.site != site_names[k] }
+    }
+
+    invariant are_apart(found)
+    invariant every k in 0..done { has_each(found, site_names[k], @visits_at(site_names[k])) }
+
     log = @log_at(state, site)
-    found.append(cores.compute(() => stopovers.at_site(log)) else fail Refusal.busy)
+    here = cores.compute(() => stopovers.at_site(log)) else fail Refusal.busy
+    proof are_borne_out(self, state, log, here)
+    found.append(here)
     position = position_of(state, site)
     watches.append(cores.compute(() => watches_in(log, position)) else fail Refusal.busy)
   }
 
+  spec unsorted = found
   found.sort_by(stopover => stopover.span.from)
-  cores.compute(() => falls.apply(found, watches, @tag)) else fail Refusal.busy
+  proof stay_apart(unsorted, found)
+  (found, watches)
 }
 
 // Whether the log has just what the track and the saved data say of its site.

@@ -77,3 +77,29 @@ proof fn stays_reported(
 
   claim after.was_reported(state)
 }
+
+proof fn are_borne_out(track: Track, state: State, log: SiteLog, found: [Stopover]) {
+  require track.has_log(state, log), found.flat_map(stopover => stopover.visits) == log.visits
+  require every stopover in found {
+    stopover.site == log.site
+      and stopover.spans_its_visits()
+      and fits_evidence(log, stopover.span, stopover.ending)
+  }
+
+  claim every stopover in found { track.bears_out(state, stopover) }
+  claim has_each(found, log.site, track.visits_at(log.site))
+}
+
+proof fn stay_apart(found: [Stopover], reordered: [Stopover]) {
+  require are_apart(found), is_permutation(reordered, found)
+  claim are_apart(reordered)
+}
+
+proof fn stay_borne_out(track: Track, state: State, found: [Stopover], listed: [Stopover]) {
+  require every stopover in found { track.bears_out(state, stopover) }
+  require every stopover in listed {
+    any each in found { falls.is_same_stay(stopover, each) }
+  }
+
+  claim every stopover in listed { track.bears_out(state, stopover) }
+}
