@@ -31,8 +31,15 @@ pub fn Coverage.covers(self, span: Span) -> Bool {
 
 // How much of `span` the receiver listened to.
 pub fn Coverage.time_in(self, span: Span) -> Duration {
+  claim if @covers(span) { result == span.length() }
+
+  proof spans_are_in_order(self)
   var total = 0s
-  for each in @spans[@spans.partition_point(each => each.to < span.from)..] {
+  for done, each in @spans[@spans.partition_point(each => each.to < span.from)..] {
+    invariant if @covers(span) {
+      total == if done == 0 { 0s } else { span.length() }
+    }
+
     if each.from > span.to { break }
     total += min(each.to, span.to) - max(each.from, span.from)
   }
@@ -42,6 +49,10 @@ pub fn Coverage.time_in(self, span: Span) -> Duration {
 
 // The first time from `from` on at which the receiver was listening.
 pub fn Coverage.first_listening(self, from: Moment) -> Moment? {
+  claim (result is not none) == any each in @spans { from <= each.to }
+  claim if result is some(at) { from <= at }
+
+  proof spans_are_in_order(self)
   @spans.get(@spans.partition_point(each => each.to < from)).map(span => max(span.from, from))
 }
 
