@@ -104,27 +104,62 @@ Signal alone can't always tell, so the rule has limits:
   the signal was the same. A bird that roosts from hour 36 to 48, moves for an hour and a half and then
   drops its tag gets `since` hour 36, and a stay that's 13.5 hours too short.
 - A fall rests on the tag's visits. A late report of earlier hours can change it, and so can an
-  `AMEND`, or a tag with the same code that wins its pulses.
+  `AMEND`, or a tag with the same code that wins its pulses. So can a fence or a storm that begins
+  around the end of the 48 hours, since it casts doubt on the pulses just before it.
 
 ## What's proved
-These are proved of the functions that decide. Loading their input from the store and printing their
-answers is only tested.
-- Every visit has at least four pulses that are spaced as its tag sends them, so a lone detection
-  never makes one.
-- No visit begins before its tag was fitted, or ends after it expired.
-- Among the tags with one code, no pulse at a receiver is given to two.
-- A stopover is only `left` or `gone` if the bird was then heard 40 km away, or the receivers that
-  were in service at its site all listened for 24 hours without a break. For `left`, they were
-  listening from its last pulse on. A stay is never split in two without such an ending. That no
-  visit falls in those hours is only tested.
-- Antennas only give a direction for a bird that `left`, and a fallen tag never has one.
-- Given a fall and the sites where it holds, no stopover there counts any time after it, and each
-  that reaches it ends as `fallen`. Only those that would begin after it are dropped, and the others
-  are unchanged. Finding the fall and those sites, and that later reports don't move it, is only
-  tested.
+The proofs run from the saved reports to the lists of visits and stopovers, for calls that return.
+They take the store's word for what it saves and reads. Parsing a line, printing an answer and
+measuring the distance between two sites are only tested.
 
-The rest is only tested. That includes that real birds and departures are found at all, which tag wins
-a pulse, rejecting noise, directions, sign-in, and that confirmed reports survive a crash.
+**Reports**
+- A registered receiver's report is accepted unless it ends over a minute ahead, or has a detection
+  outside its span. Nothing else that's saved affects that.
+- Its saved coverage is then just what it was plus that span. Its detections are just what they were
+  plus the report's, and the strongest is kept if a code and a time repeat.
+- No change loses either, and a researcher's changes leave both alone.
+- A write gets its `OK` only after the store has confirmed it. That it then survives a crash is only
+  tested, and so is that detections are read back in order of time.
+
+**Who may do what**
+- A report is only saved under the name of the receiver's token that signed in on its connection.
+- Only a connection with a researcher's token can change the register or ask a question.
+- Comparing a token with the list is left to the library, and only tested.
+
+**Visits**
+- Every visit has at least four pulses that are spaced as its tag sends them, so a lone detection
+  never makes one. Its receiver reported each of them with that tag's code.
+- No visit begins before its tag was fitted, or ends after it expired.
+- No detection is in the visits of two tags.
+- Merging echoes only drops a detection for one within 20 ms that's at least as strong.
+- If a code has one tag, and a receiver heard just one chain of its pulses, they make one visit. Finding
+  birds in noise, rejecting noise, which tag wins a pulse, which pulses are doubtful, and that every
+  receiver's visits are gathered are only tested.
+
+**Stopovers**
+- Apart from a fall, each visit is in a stopover. A stopover runs from its visits' first pulse to their
+  last, and one at a site has a departure, and is over, before the next there begins.
+- A stopover is `left` or `gone` if, and only if, there's a silent day or a flight before the tag's
+  next visit there and before it expires. In a silent day, all the receivers in service at the site
+  reported listening for 24 hours without a break, with no doubtful pulse after the first 10 minutes
+  from the stay. A flight is to a site 40 km or more away, at up to 200 km/h beyond those 40 km.
+- It's `left` just if the receivers listened like that from its last pulse on.
+- Antennas only give a direction for a bird that `left`, and a fallen tag never has one. The direction
+  itself, `offline`, and that `gone by=` is the earliest such time are only tested.
+
+**Falls**
+- A fall is the start of a still spell that no flight from its site, and no three moving hours nearby,
+  came after. The first spell to be known is the fall unless one of those did.
+- It holds at just the sites under 40 km away. No stopover there counts any time after it, and each
+  that reaches it ends as `fallen`. Only those that would begin after it are dropped, and none is
+  added, repeated or otherwise changed.
+- A spell is found if a receiver that keeps listening hears the tag only at one level, for 48 hours or
+  more, and gets a third of its pulses in each hour. None is known in under 47 hours. Both are proved
+  for dates from 1970 on.
+- Finding a spell in any other signal, judging an hour as moving, handing each receiver's pulses and
+  position to those rules, and that later reports don't move a fall are only tested.
+
 test/season.py plays ten noisy days to the built server and compares its answers with the truth, and
-test/falls.py plays what can happen to a dropped tag. All of the test data is made up. That a report's
-detections lie within its span, and that it doesn't end in the future, is checked on every report.
+test/falls.py plays what can happen to a dropped tag. All of the test data is made up. That a
+receiver's saved spans are in order and don't touch is checked each time they're read, and that a site
+had a receiver in service is checked for each stopover.
