@@ -483,3 +483,24 @@ test "reports that come twice, late or across a power failure give the same answ
         + " offline=0.00 ending=left"
   })
 }
+
+test "each fallen tag is listed, whatever its code or receiver, and no other is" {
+  with_server(() => {
+    for receiver in ["dune", "pier"] { set_up_receiver(receiver) }
+    for details in [
+      "vireo REVI 7 300000",
+      "thrush SWTH 42 300000",
+      "wren HOWR 42 290000",
+      "owl NSWO 8 300000",
+    ] {
+      expect send("ann", "TAG {details} {lifetime}") == "OK"
+    }
+
+    expect send("dune", report(0h, 60h, train(0h, 5m, 601))) == "OK"
+    expect send("pier", report(0h, 60h, train(2h, 5m, 601)).replace(" 42 ", " 7 ")) == "OK"
+    expect send("ann", "FALLEN")
+      == "OK 2\nthrush site=cape receiver=dune since={at(0h)} last={at(50h)}"
+        + "\nvireo site=cape receiver=pier since={at(2h)} last={at(52h)}"
+    expect send("ann", "VISITS owl") == "OK 0" and send("ann", "VISITS wren") == "OK 0"
+  })
+}
