@@ -7,6 +7,9 @@
   Neither is required: each hour may be a different receiver's, any time after the fall.
 - Should a tag have two falls at once? It has one. So if a site 40 km or more away also hears it lie
   still, with no flight between, that site lists an ordinary stopover.
+- Should a fence that starts during a visit discredit all of it? Not if it had been believed for an
+  hour, or rule 8 would break. A shorter chain is still dropped, and a storm hides the minute before
+  it, so a fall that has only just reached its 48 hours can still be lost to either.
 
 ## Rules that must always hold
 1. A lone detection never establishes a visit.
