@@ -63,7 +63,6 @@ pub fn find(pulses: [Pulse], tag: Tag) -> List<Chain> {
 
   var chains = List<Chain>(), is_used = List.filled(pulses.size, false)
   for first, pulse in pulses {
-    invariant is_used.size == pulses.size
     invariant if pulses.size >= 4 and could_send(tag, pulses) {
       (every used in is_used { used == (first > 0) })
         and if first == 0 {
@@ -107,10 +106,6 @@ fn follow(pulses: [Pulse], is_used: [Bool], first: Size, tag: Tag) -> (List<Size
 
   var members: List<Size> = [first], total_beats = 0
   while next_pulse(pulses, is_used, members[members.size - 1], tag) is some((next, beats)) {
-    invariant if is_clear(tag, pulses, is_used) {
-      every i, member in members { member == first + i }
-    }
-
     members.push(next)
     total_beats += beats
   }

@@ -23,8 +23,6 @@ proof fn spans_are_in_order(coverage: Coverage) {
 pub fn Coverage.covers(self, span: Span) -> Bool {
   claim result == any each in @spans { each.from <= span.from and span.to <= each.to }
 
-  proof spans_are_in_order(self)
-
   first = @spans.get(@spans.partition_point(each => each.to < span.from)) else return false
   first.from <= span.from and span.to <= first.to
 }
@@ -52,7 +50,6 @@ pub fn Coverage.first_listening(self, from: Moment) -> Moment? {
   claim (result is not none) == any each in @spans { from <= each.to }
   claim if result is some(at) { from <= at }
 
-  proof spans_are_in_order(self)
   @spans.get(@spans.partition_point(each => each.to < from)).map(span => max(span.from, from))
 }
 
@@ -62,8 +59,6 @@ pub fn Coverage.next_start(self, after: Moment) -> Moment? {
   claim every each in @spans {
     if each.from > after { result is some(start) and start <= each.from }
   }
-
-  proof spans_are_in_order(self)
 
   @spans.get(@spans.partition_point(each => each.from <= after))?.from
 }

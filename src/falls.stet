@@ -229,9 +229,7 @@ fn end_of_movement(moving: Set<Moment>, since: Moment) -> Moment? {
 
   starts = moving.keys().filter(hour => hour >= since).sorted()
   prove every hour: Moment { starts.has(hour) == (moving.has(hour) and hour >= since) }
-  for done, start in starts {
-    invariant every k in 0..done { not begins_run(moving, starts[k]) }
-
+  for start in starts {
     if not (moving.has(start + 1h) and moving.has(start + 2h)) { continue }
     var end = start
     while moving.has(end) { end += 1h }
@@ -270,15 +268,7 @@ fn cut_short(take found: List<Stopover>, fall: Fall, area: Set<Name>) -> List<St
   claim if are_apart(found) { are_apart(result) }
 
   var kept = List<Stopover>()
-  for done, stopover in take found {
-    invariant identical(kept, (old found)[..done].filter_map(each => with_fall(each, fall, area)))
-
-    invariant every each in kept {
-      any k in 0..done { is_same_stay(each, (old found)[k]) }
-    }
-
-    invariant if are_apart(old found) { are_apart(kept) }
-
+  for stopover in take found {
     if not area.has(stopover.site) or stopover.span.to < fall.since {
       kept.push(stopover)
     } else if stopover.span.from <= fall.since {

@@ -41,8 +41,6 @@ pub fn identify(pulses: [Pulse], tags: [Tag]) -> List<Sightings> {
   candidates = tags.map(tag => chains.find(pulses, tag))
   prove every tag in tags {
     if could_send(tag, pulses) { are_in_order(pulses) }
-  } by {
-    chains.sent_in_order(tag, pulses)
   }
 
   bids = best_bids(candidates)
@@ -85,8 +83,6 @@ fn best_bids(candidates: [List<Chain>]) -> Map<Moment, Bid> {
 
   var bids = Map<Moment, Bid>()
   for tag, found in candidates {
-    invariant tag > 0 or bids.size == 0
-
     for n, chain in found {
       invariant tag > 0 or n > 0 or bids.size == 0
 

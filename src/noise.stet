@@ -43,9 +43,7 @@ pub fn credible(found: [Chain], pulses: [Pulse], tag: Tag) -> List<Chain> {
 
   proof chains.sent_in_order(tag, pulses)
   regular = found.filter(chain => chance_of(chain, pulses, tag) <= max_chance)
-  prove if is_alone { regular == found }
   regular_pulses = regular.flat_map(chain => chain.pulses).sorted_by(pulse => pulse.at)
-  prove if is_alone { regular_pulses.size == pulses.size }
   regular.filter_map(chain => clear_part(chain, regular_pulses, pulses, tag))
 }
 
@@ -76,7 +74,6 @@ fn chance_of(chain: Chain, pulses: [Pulse], tag: Tag) -> F64 {
   surroundings = max(tag.interval * max_beats, min_surroundings)
   (from, to) = (chain.start() - surroundings, chain.end() + surroundings)
   others = count_between(pulses, from, to) - chain.pulses.size
-  prove if could_send(tag, pulses) and chain.pulses == pulses { others == 0 }
   if others == 0 { return 0.0 }  // So would `pow`, but a proof can't follow that.
   chance_of_link(others, to - from).pow(F64(chain.pulses.size - 1))
 }

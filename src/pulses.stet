@@ -58,10 +58,6 @@ pub fn merge_echoes(detections: [Pulse]) -> List<Pulse> {
 
   var pulses = List<Pulse>(), pulse_end: Moment? = none
   for done, detection in detections {
-    invariant if are_in_order(detections) {
-      are_in_order(pulses) and every k in 0..done { is_kept_or_echo(detections[k], pulses) }
-    }
-
     invariant if are_in_order(detections) and pulse_end is some(end) {
       pulses.last() is some(last) and detections[..done].has(last) and any start in 0..done {
         first = detections[start]

@@ -114,7 +114,6 @@ pub fn of_code(state: Snapshot, code: Code) -> List<Track> {
   receivers = state.receivers.all().to_list()
   spec names = tracks.map(track => track.name)
   for done, (name, receiver) in receivers {
-    invariant tracks.size == tags.size
     invariant every i, track in tracks { track.name == names[i] and track.tag == tags[i] }
     invariant are_separate(tracks)
     invariant every track in tracks { track.was_reported(state) }
@@ -134,8 +133,6 @@ pub fn of_code(state: Snapshot, code: Code) -> List<Track> {
     prove every i, track in tracks { track.was_reported(state) } by {
       stays_reported(before[i], track, receiver.site, name, found[i], state, detections)
     }
-
-    prove every k in done + 1..receivers.size { receivers[k].0 != name }
   }
 
   tracks
@@ -205,18 +202,7 @@ fn add_to_each(edit tracks: List<Track>, site: Name, found: [Heard]) {
   claim tracks.size == old tracks.size
   claim every i, track in tracks { track.adds_to((old tracks)[i], site, found[i]) }
 
-  for i, heard in found {
-    invariant tracks.size == found.size
-    invariant every k, track in tracks {
-      if k < i {
-        track.adds_to((old tracks)[k], site, found[k])
-      } else {
-        identical(track, (old tracks)[k])
-      }
-    }
-
-    tracks[i].add(site, heard)
-  }
+  for i, heard in found { tracks[i].add(site, heard) }
 }
 
 spec fn Track.visits_at(self, site: Name) -> [Visit] {
@@ -406,8 +392,6 @@ fn Track.arrivals_from(self, state: State, origin: Name) -> List<Arrival> {
     if site == origin { continue }
     route = position_of(state, origin).route_to(position_of(state, site))
     added = heard.visits.map(visit => Arrival { site, at: visit.span.from, route })
-    prove lists_each(added, site, heard.visits)
-    prove every arrival in added { @is_arrival(state, origin, arrival) }
     arrivals.append(added)
   }
 
@@ -452,12 +436,7 @@ fn posts_at(state: Snapshot, site: Name) -> List<Post> {
 
   var posts = List<Post>()
   receivers = state.receivers.all().to_list()
-  for done, (name, receiver) in receivers {
-    invariant every post in posts { is_post_at(state, site, post) }
-    invariant every k in 0..done {
-      receivers[k].1.site != site or any post in posts { post.receiver == receivers[k].0 }
-    }
-
+  for (name, receiver) in receivers {
     if receiver.site != site { continue }
     coverage = saved_coverage(state, name)
     posts.push(Post { receiver: name, coverage, is_retired: receiver.is_retired })
