@@ -3,7 +3,7 @@
 //
 // Only the reading happens in the store, which gives a read 60 s. The work is done on helper
 // threads.
-part proofs/tracks
+part track_stopovers, proofs/tracks
 
 import cores
 import server/store
@@ -242,205 +242,4 @@ pub fn Track.visits(self) -> List<Visit> {
   claim is_permutation(result, @sites.values().flat_map(heard => heard.visits))
 
   @sites.values().flat_map(heard => heard.visits).sorted_by(visit => visit.span.from)
-}
-
-// Whether the stopover is made of the tag's visits to its site, and ends as the saved data shows.
-spec fn Track.bears_out(self, state: State, stopover: Stopover) -> Bool {
-  stopover.spans_its_visits()
-    and (every visit in stopover.visits { @visits_at(stopover.site).has(visit) })
-    and @shows_ending(state, stopover.site, stopover.span, stopover.ending)
-}
-
-spec fn Track.shows_ending(self, state: State, site: Name, stay: Span, ending: Ending) -> Bool {
-  opaque
-
-  any log: SiteLog {
-    log.site == site and @has_log(state, log) and fits_evidence(log, stay, ending)
-  }
-}
-
-// Returns the stopovers in the order that they start.
-pub fn Track.stopovers(self, state: Snapshot) -> List<Stopover> {
-  claim if succeeds {
-    every stopover in result { @bears_out(state, stopover) }
-  }
-
-  claim if succeeds { are_apart(result) }
-
-  // Only a fall changes or drops one.
-  claim if succeeds {
-    any Track.survey(_, _) returned surveyed {
-      identical(result, falls.apply(surveyed.0, surveyed.1, @tag))
-    }
-  }
-
-  (found, watches) = @survey(state)
-  listed = cores.compute(() => falls.apply(found, watches, @tag)) else fail Refusal.busy
-  proof stay_borne_out(self, state, found, listed)
-  listed
-}
-
-spec fn has_each(found: [Stopover], site: Name, heard: [Visit]) -> Bool {
-  every visit in heard {
-    any stopover in found { stopover.site == site and stopover.visits.has(visit) }
-  }
-}
-
-// Returns the stopovers as if the tag hadn't fallen, and what each receiver heard of it.
-fn Track.survey(self, state: Snapshot) -> (List<Stopover>, List<Watch>) {
-  claim if succeeds {
-    every stopover in result.0 { @bears_out(state, stopover) }
-  }
-
-  claim if succeeds { are_apart(result.0) }
-  claim if succeeds {
-    every site in @sites.keys() { has_each(result.0, site, @visits_at(site)) }
-  }
-
-  var found = List<Stopover>(), watches = List<Watch>()
-  site_names = @sites.keys()
-  for done, site in site_names {
-    invariant every stopover in found { @bears_out(state, stopover) }
-    invariant every stopover in found {
-      every k in done..site_names.size { stopover.site != site_names[k] }
-    }
-
-    invariant are_apart(found)
-    invariant every k in 0..done { has_each(found, site_names[k], @visits_at(site_names[k])) }
-
-    log = @log_at(state, site)
-    here = cores.compute(() => stopovers.at_site(log)) else fail Refusal.busy
-    proof are_borne_out(self, state, log, here)
-    found.append(here)
-    position = position_of(state, site)
-    watches.append(cores.compute(() => watches_in(log, position)) else fail Refusal.busy)
-  }
-
-  spec unsorted = found
-  found.sort_by(stopover => stopover.span.from)
-  proof stay_apart(unsorted, found)
-  (found, watches)
-}
-
-// Whether the log has just what the track and the saved data say of its site.
-spec fn Track.has_log(self, state: State, log: SiteLog) -> Bool {
-  log.tag == @tag
-    and is_permutation(log.visits, @visits_at(log.site))
-    and is_permutation(log.doubts, @doubts_at(log.site))
-    and are_posts_at(state, log.site, log.posts)
-    and @has_arrivals(state, log.site, log.elsewhere)
-}
-
-fn Track.log_at(self, state: Snapshot, site: Name) -> SiteLog {
-  claim if succeeds {
-    result.site == site and result.is_valid() and @has_log(state, result)
-  }
-
-  SiteLog {
-    tag: @tag,
-    site,
-    posts: posts_at(state, site),
-    visits: @sites[site].visits.sorted_by(visit => visit.span.from),
-    doubts: @sites[site].doubts.sorted(),
-    elsewhere: @arrivals_from(state, site),
-  }
-}
-
-fn watches_in(log: SiteLog, position: Site) -> List<Watch> {
-  log.posts.map(post => Watch {
-    receiver: post.receiver,
-    site: log.site,
-    position,
-    coverage: post.coverage,
-    pulses: log.visits.flat_map(visit => {
-      if visit.receiver == post.receiver { visit.pulses() } else { [] }
-    }),
-  })
-}
-
-// Whether the arrival is the start of a visit at another site, with the way there.
-spec fn Track.is_arrival(self, state: State, origin: Name, arrival: Arrival) -> Bool {
-  arrival.site != origin
-    and (any visit in @visits_at(arrival.site) { visit.span.from == arrival.at })
-    and state.sites.row(origin) is some(from)
-    and state.sites.row(arrival.site) is some(to)
-    and identical(arrival.route, from.route_to(to))
-}
-
-spec fn lists_each(found: [Arrival], site: Name, heard: [Visit]) -> Bool {
-  every visit in heard {
-    any arrival in found { arrival.site == site and arrival.at == visit.span.from }
-  }
-}
-
-spec fn Track.has_arrivals(self, state: State, origin: Name, found: [Arrival]) -> Bool {
-  (every arrival in found { @is_arrival(state, origin, arrival) })
-    and every site, heard in @sites { site == origin or lists_each(found, site, heard.visits) }
-}
-
-fn Track.arrivals_from(self, state: State, origin: Name) -> List<Arrival> {
-  claim are_in_order(result)
-  claim @has_arrivals(state, origin, result)
-
-  var arrivals = List<Arrival>()
-  for site, heard in @sites {
-    invariant every arrival in arrivals { @is_arrival(state, origin, arrival) }
-    invariant every other, there in @sites {
-      _rest.has(other) or other == origin or lists_each(arrivals, other, there.visits)
-    }
-
-    if site == origin { continue }
-    route = position_of(state, origin).route_to(position_of(state, site))
-    added = heard.visits.map(visit => Arrival { site, at: visit.span.from, route })
-    arrivals.append(added)
-  }
-
-  arrivals.sorted_by(arrival => arrival.at)
-}
-
-fn position_of(state: State, site: Name) -> Site {
-  claim state.sites.row(site) is some(position) and identical(position, result)
-
-  state.sites.get(site) else panic("a receiver's site is registered")
-}
-
-spec fn is_coverage_of(state: State, receiver: Name, coverage: Coverage) -> Bool {
-  opaque
-
-  every at: Moment {
-    state.was_listening(receiver, at) == any span in coverage.spans { span.from <= at <= span.to }
-  }
-}
-
-fn saved_coverage(state: Snapshot, receiver: Name) -> Coverage {
-  claim if succeeds { is_coverage_of(state, receiver, result) }
-
-  store.read_state(copy state, saved => saved.coverage(receiver))
-}
-
-spec fn is_post_at(state: State, site: Name, post: Post) -> Bool {
-  state.receivers.row(post.receiver) == Receiver { site, is_retired: post.is_retired }
-    and is_coverage_of(state, post.receiver, post.coverage)
-}
-
-// Whether the posts are the site's receivers, each with the times that it reported listening.
-spec fn are_posts_at(state: State, site: Name, posts: [Post]) -> Bool {
-  (every post in posts { is_post_at(state, site, post) })
-    and every (name, receiver) in state.receivers.entries() {
-      receiver.site != site or any post in posts { post.receiver == name }
-    }
-}
-
-fn posts_at(state: Snapshot, site: Name) -> List<Post> {
-  claim if succeeds { are_posts_at(state, site, result) }
-
-  var posts = List<Post>()
-  receivers = state.receivers.all().to_list()
-  for (name, receiver) in receivers {
-    if receiver.site != site { continue }
-    coverage = saved_coverage(state, name)
-    posts.push(Post { receiver: name, coverage, is_retired: receiver.is_retired })
-  }
-
-  posts
 }
