@@ -139,11 +139,13 @@ measuring the distance between two sites are only tested.
 **Stopovers**
 - Apart from a fall, each visit is in a stopover. A stopover runs from its visits' first pulse to their
   last, and one at a site has a departure, and is over, before the next there begins.
-- A stopover is `left` or `gone` if, and only if, there's a silent day or a flight before the tag's
-  next visit there and before it expires. In a silent day, all the receivers in service at the site
-  reported listening for 24 hours without a break, with no doubtful pulse after the first 10 minutes
-  from the stay. A flight is to a site 40 km or more away, at up to 200 km/h beyond those 40 km.
-- It's `left` just if the receivers listened like that from its last pulse on.
+- Unless it's `fallen`, a stopover is `left` or `gone` if, and only if, a silent day or a flight comes
+  before the tag's next visit there and before it expires. In a silent day, all the receivers in
+  service at the site reported listening for 24 hours without a break, and heard no doubtful pulse more
+  than 10 minutes after the stay. A flight is to a site 40 km or more away, at up to 200 km/h beyond
+  those 40 km.
+- It's `left` just if the receivers listened like that from its last pulse on, for the day or until
+  the flight arrived.
 - Antennas only give a direction for a bird that `left`, and a fallen tag never has one. The direction
   itself, `offline`, and that `gone by=` is the earliest such time are only tested.
 
