@@ -31,6 +31,12 @@ pub fn crackle(start: Duration, length: Duration, spacing: Duration) -> List<Pul
   List.filled_by(length / spacing, _ => pulse(start + 1ms * rng.below(length.ms())))
 }
 
+// Keeps each pulse with a chance of `percent` in 100.
+pub fn faintly(sent: [Pulse], percent: Int, seed: u64 = 1) -> List<Pulse> {
+  var rng = random.new(seed)
+  sent.filter(_ => rng.below(100) < percent)
+}
+
 // What a receiver makes of several sources at once.
 pub fn mixed(sources: [List<Pulse>]) -> List<Pulse> {
   merge_echoes(sources.flat_map(source => source).sorted_by(each => each.at))

@@ -1,4 +1,4 @@
-import ./helpers { at, crackle, mixed, pulse, tag, train }
+import ./helpers { at, crackle, faintly, mixed, pulse, tag, train }
 
 // How many pulses each tag gets.
 fn shares(pulses: [Pulse], tags: [Tag]) -> List<Int> {
@@ -20,6 +20,31 @@ test "a tag doesn't take the pulses of one with half or twice its interval" {
   expect shares(train(0s, 5s, 40), tags) == [40, 0]
   expect shares(train(0s, 10s, 40), tags) == [0, 40]
   expect shares(mixed([train(0s, 10s, 40), [pulse(15s)]]), tags) == [0, 40]
+}
+
+test "a bird's pauses don't lose it its pulses to a tag with twice its interval" {
+  heard = train(0s, 5s, 100) + train(560s, 5s, 100) + train(1_120s, 5s, 100)
+  expect shares(heard, [tag(5s), tag(10s)]) == [300, 0]
+}
+
+test "a faint bird makes no visits for a tag with twice its interval" {
+  heard = faintly(train(0s, 5s, 4_000), percent: each(15, 30, 50))
+  [ours, theirs] = shares(heard, [tag(5s), tag(10s)]) else panic("two tags")
+  expect theirs == 0 and 2 * ours > heard.size
+}
+
+test "a storm doesn't decide whose the pulses before it were" {
+  heard = mixed([train(0s, 10s, 30), crackle(5m + 1s * each(0..5), 20m, 25ms)])
+  expect shares(heard, [tag(5s), tag(10s)])[0] == 0
+}
+
+test "a tag that's switched on before it's fitted doesn't give its stay to an older one" {
+  heard = train(0s, 10s, 400)
+  newer = Tag { ..tag(10s), fitted: at(1_000s) }
+
+  // Only the older tag can have the pulses from before the fitting.
+  expect shares(heard, [tag(5s), newer]) == [100, 300]
+  expect shares(heard, [tag(10s), newer]) == [100, 0]
 }
 
 test "a few pulses that fit two tags go to neither, and are a doubt for both" {
