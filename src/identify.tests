@@ -86,3 +86,41 @@ test "the order of the tags makes no difference" (
   tags = intervals.map(interval => tag(1s * interval))
   expect identify(heard, tags.reversed()) == identify(heard, tags).reversed()
 }
+
+// Ten beats or more in which a bird isn't heard, and then a run of its pulses. A run has 12 or
+// more, since it takes that many to show that a slower tag isn't a faster one that's often missed.
+data Burst { pause: u8, pulses: u8 }
+type Bursts = List<Burst> where it.size <= 8
+type Ratio = u8 where 2 <= it <= 12
+
+fn heard_in(bursts: [Burst], interval: Duration) -> List<Pulse> {
+  var heard = List<Pulse>(), beat = 0
+  for burst in bursts {
+    beat += 10 + Int(burst.pause)
+    heard.append(train(interval * beat, interval, 12 + Int(burst.pulses)))
+    beat += 12 + Int(burst.pulses)
+  }
+
+  heard
+}
+
+test "however a bird comes and goes, a tag that wasn't there gets none of its pulses" (
+  bursts: Bursts,
+  ratio: Ratio,
+  is_slower: Bool,
+) {
+  (bird, absent) = if is_slower { (5s * ratio, 5s) } else { (5s, 5s * ratio) }
+  heard = heard_in(bursts, bird)
+  expect shares(heard, [tag(bird), tag(absent)]) == [heard.size, 0]
+}
+
+test "once a bird is fitted, none of its pulses go to an older tag" (
+  before: u8,
+  after: u8,
+  ratio: Seconds,
+) {
+  interval = 5s * ratio
+  heard = train(0s, interval, Int(before) + 4 + Int(after))
+  newer = Tag { ..tag(interval), fitted: at(interval * before) }
+  expect identify(heard, [tag(5s), newer])[0].chains.all(chain => chain.end() < newer.fitted)
+}
