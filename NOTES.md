@@ -28,7 +28,10 @@
 - Detections of one code within 20 ms at one receiver are one pulse, and the strongest stands for it.
 - A chain may miss 9 pulses in a row. A gap may be off by 5 ms, plus 1 ms for each missed pulse.
 - A pulse that fits several tags goes to the one whose chain is clearly longer and more complete, or
-  else to none. So two live tags with the same code and interval usually get no visits.
+  else to none. Pulses in a storm don't count toward that.
+- A chain can't win while another tag could have sent all of it, unless the beats that were heard rule
+  that tag out. That takes 12 pulses if the other has half the interval. Two tags with the same code
+  and interval get no visits while both are on birds.
 - The more other detections of the code there are nearby, the more pulses a chain needs. Above about
   2.6 a second, nothing is believed.
 - Chains that fit one tag in several rhythms at once, as an electric fence's do, aren't believed. One

@@ -18,10 +18,28 @@ pub fn Chain.end(self) -> Moment { @pulses[@pulses.size - 1].at }
 
 pub fn Chain.first_pulses(self, count: Size, tag: Tag) -> Chain {
   gaps = List.filled_by(count - 1, i => @pulses[i + 1].at - @pulses[i].at)
-  Chain {
-    pulses: @pulses[..count],
-    beats: gaps.sum(gap => (gap + tag.interval / 2) / tag.interval),
+  Chain { pulses: @pulses[..count], beats: gaps.sum(gap => nearest_beats(gap, tag)) }
+}
+
+pub fn nearest_beats(gap: Duration, tag: Tag) -> Int { (gap + tag.interval / 2) / tag.interval }
+
+// How far the gap is from a whole number of beats, beyond what the tag's drift allows.
+pub fn off_beat(gap: Duration, tag: Tag) -> Duration {
+  beats = nearest_beats(gap, tag)
+  max((gap - tag.interval * beats).abs() - tolerance(beats), 0s)
+}
+
+// Counts the tag's beats between two of its pulses that have one of `pulses` within `slack`.
+pub fn beats_heard(from: Moment, to: Moment, tag: Tag, pulses: [Pulse], slack: Duration) -> Int {
+  beats = nearest_beats(to - from, tag)
+  var heard = 0
+  for beat in 1..beats {
+    due = from + (to - from) * beat / beats
+    next = pulses.get(pulses.partition_point(pulse => pulse.at < due - slack)) else break
+    if next.at <= due + slack { heard += 1 }
   }
+
+  heard
 }
 
 pub spec fn is_spaced_for(tag: Tag, earlier: Moment, later: Moment) -> Bool {

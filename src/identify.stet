@@ -1,10 +1,10 @@
 // Decides which bird, if any, sent each pulse of one code at one receiver.
 //
-// A pulse may fit several tags, since codes are reused. A tag that sends every 10 s even looks just
-// like one that sends every 5 s and is missed every other time. So each tag bids for the pulses in
-// its chains, a pulse goes only to a clear winner, and each tag's chains are then found again among
-// the pulses that it won. Those that noise could have made are dropped.
+// A pulse may fit several tags, since codes are reused. So each tag bids for the pulses in its
+// chains, a pulse goes only to a clear winner, and each tag's chains are then found again among the
+// pulses that it won. Those that noise could have made are dropped.
 import ./chains { Chain, could_send, max_beats }
+import ./lookalikes { Sender }
 import ./noise
 import ./pulses { are_in_order, Pulse }
 import ./tags { Tag }
@@ -16,8 +16,9 @@ const winning_margin = max_beats + 1
 // the tag, but that wasn't given to any bird. Both lists are in order.
 pub data Sightings { chains: List<Chain>, doubts: List<Moment> }
 
-// `tag` is a position in the list of tags. `rival_score` is the best that another tag offered.
-type Bid { tag: Size, score: Int, rival_score: Int? = none }
+// `tag` is a position in the list of tags, or none for a chain that could be either of two tags'.
+// `rival_score` is the best that another tag offered.
+type Bid { tag: Size?, score: Int, rival_score: Int? = none }
 
 // Returns the sightings of each tag. The pulses have to be in order of time.
 pub fn identify(pulses: [Pulse], tags: [Tag]) -> List<Sightings> {
@@ -38,20 +39,29 @@ pub fn identify(pulses: [Pulse], tags: [Tag]) -> List<Sightings> {
     result[0].chains.size == 1 and result[0].chains[0].pulses == pulses
   }
 
-  candidates = tags.map(tag => chains.find(pulses, tag))
+  // A chain that runs on into a storm would outbid the bird's own with the storm's pulses.
+  audible = noise.outside_storms(pulses)
+  candidates = tags.map(tag => chains.find(audible, tag))
   prove every tag in tags {
-    if could_send(tag, pulses) { are_in_order(pulses) }
+    if could_send(tag, pulses) { are_in_order(pulses) and audible == pulses }
   }
 
-  bids = best_bids(candidates)
+  bids = best_bids(candidates, tags, audible)
   accepted = List.filled_by(tags.size, i => chains_won(pulses, bids, i, tags[i]))
 
   var explained = Set<Moment>()
   for won in accepted { explained.extend(times_of(won)) }
 
-  List.filled_by(tags.size, i => Sightings {
-    chains: accepted[i],
-    doubts: times_of(candidates[i]).filter(at => not explained.has(at)),
+  // A storm may hide a bird, so its chains are doubts too.
+  has_storm = audible.size < pulses.size
+  List.filled_by(tags.size, i => {
+    fitting = if has_storm {
+      times_of(chains.find(pulses, tags[i]))
+    } else {
+      times_of(candidates[i])
+    }
+
+    Sightings { chains: accepted[i], doubts: fitting.filter(at => not explained.has(at)) }
   })
 }
 
@@ -68,7 +78,28 @@ pub spec fn share_no_pulse(ours: [Chain], theirs: [Chain]) -> Bool {
 // Each pulse after the first scores 10, less 1 for each that was missed before it.
 fn score(chain: Chain) -> Int { (chain.pulses.size - 1) * (max_beats + 1) - chain.beats }
 
-fn best_bids(candidates: [List<Chain>]) -> Map<Moment, Bid> {
+// The other tags that may have sent a chain of the tag at `position`.
+fn rivals_for(chain: Chain, position: Size, tags: [Tag], pulses: [Pulse]) -> List<(Tag, Sender)> {
+  claim if tags.size == 1 and position == 0 { result.is_empty() }
+
+  var rivals = List<(Tag, Sender)>()
+  for i, other in tags {
+    if i == position { continue }
+    sender = lookalikes.sender(chain, tags[position], other, pulses)
+    if sender is not :not_rival { rivals.push((other, sender)) }
+  }
+
+  rivals
+}
+
+fn has_rival(rivals: [(Tag, Sender)], kind: Sender, at: Moment) -> Bool {
+  rivals.any(((rival, sender)) => sender == kind and rival.is_on_bird(at))
+}
+
+// `candidates` has each tag's chains. One that's really a rival's makes no bid. One that could be
+// either's can't win, but another still has to outbid it.
+fn best_bids(candidates: [List<Chain>], tags: [Tag], pulses: [Pulse]) -> Map<Moment, Bid> {
+  require candidates.size == tags.size
   claim if candidates.size == 1 {
     every chain in candidates[0] {
       every pulse in chain.pulses { result.has(pulse.at) }
@@ -86,12 +117,20 @@ fn best_bids(candidates: [List<Chain>]) -> Map<Moment, Bid> {
     for n, chain in found {
       invariant tag > 0 or n > 0 or bids.size == 0
 
-      offer = Bid { tag, score: score(chain) }
+      rivals = rivals_for(chain, tag, tags, pulses)
       for done, pulse in chain.pulses {
         invariant if is_alone {
           every at, bid in bids {
-            bid == offer and every later in chain.pulses[done..] { at < later.at }
+            bid.tag == 0
+              and bid.rival_score is none
+              and every later in chain.pulses[done..] { at < later.at }
           }
+        }
+
+        if has_rival(rivals, :rival, pulse.at) { continue }
+        offer = Bid {
+          tag: if has_rival(rivals, :either, pulse.at) { none } else { tag },
+          score: score(chain),
         }
 
         bids[pulse.at] = if bids.get(pulse.at) is some(best) { best.against(offer) } else { offer }
@@ -124,16 +163,7 @@ fn chains_won(pulses: [Pulse], bids: Map<Moment, Bid>, position: Size, tag: Tag)
     and every pulse in pulses { owner(bids, pulse.at) == position }
   claim if is_alone { result.size == 1 and result[0].pulses == pulses }
 
-  prove every pulse in pulses {
-    if is_alone { not noise.is_drowned(pulse.at, pulses) }
-  } by {
-    noise.tag_is_not_drowned(tag, pulse.at, pulses)
-  }
-
-  won = pulses.filter(pulse => {
-    owner(bids, pulse.at) == position and not noise.is_drowned(pulse.at, pulses)
-  })
-
+  won = pulses.filter(pulse => owner(bids, pulse.at) == position)
   prove if is_alone { won == pulses }
   noise.credible(chains.find(won, tag), pulses, tag)
 }

@@ -15,15 +15,31 @@ const min_clear_time = 1h
 // The total width of the windows in which a pulse would continue a chain.
 const target_width = List.filled_by(max_beats, i => 2 * tolerance(i + 1).float_seconds()).sum()
 
+pub fn outside_storms(pulses: [Pulse]) -> List<Pulse> {
+  claim every tag: Tag {
+    if could_send(tag, pulses) { result == pulses }
+  }
+
+  prove every tag: Tag {
+    every pulse in pulses {
+      if could_send(tag, pulses) { not is_drowned(pulse.at, pulses) }
+    }
+  } by {
+    tag_is_not_drowned(tag, pulse.at, pulses)
+  }
+
+  pulses.filter(pulse => not is_drowned(pulse.at, pulses))
+}
+
 // Whether the noise at that time would keep a chain going more often than not. A chain has to stop
 // there, or a bird's visit would last as long as a storm that began during it.
-pub fn is_drowned(at: Moment, pulses: [Pulse]) -> Bool {
+fn is_drowned(at: Moment, pulses: [Pulse]) -> Bool {
   (from, to) = (at - min_surroundings, at + min_surroundings)
   chance_of_link(count_between(pulses, from, to), to - from) > 0.5
 }
 
 // A tag alone sends at most 121 pulses in two minutes.
-pub proof fn tag_is_not_drowned(tag: Tag, at: Moment, pulses: [Pulse]) {
+proof fn tag_is_not_drowned(tag: Tag, at: Moment, pulses: [Pulse]) {
   require could_send(tag, pulses)
   claim not is_drowned(at, pulses)
 
