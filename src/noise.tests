@@ -38,6 +38,12 @@ test "a fence that ticks for long doesn't wipe out the hours before it" {
     == [Chain { pulses: bird[..1_111], beats: 1_110 }]
 }
 
+test "a fence doesn't wipe out the hours after it" {
+  bird = train(500ms, 5s, 2_000)
+  heard = believed([bird, train(each(0s, 4_000s), 1s, 1_500)]).flat_map(chain => chain.pulses)
+  expect heard.last_items(900) == bird[1_100..]
+}
+
 test "a fence isn't a bird for keeping one rhythm for under half an hour" {
   expect believed([train(0s, 5s, 2_000), train(29m + 2.5s, 5s, 1_640)]) == []
 }
