@@ -1,4 +1,5 @@
-import ./helpers { at, crackle, mixed, pulse, tag, train }
+import ./coverage { Span }
+import ./helpers { at, crackle, mixed, pulse, span, tag, train }
 
 fn believed(sources: [List<Pulse>]) -> List<Chain> {
   heard = mixed(sources)
@@ -46,4 +47,30 @@ test "a fence doesn't wipe out the hours after it" {
 
 test "a fence isn't a bird for keeping one rhythm for under half an hour" {
   expect believed([train(0s, 5s, 2_000), train(29m + 2.5s, 5s, 1_640)]) == []
+}
+
+type Minutes = u8 where it <= 90
+data Switching { off: Minutes, on: Minutes }
+type Switchings = List<Switching> where it.size <= 4
+
+test "whenever a fence is on, a bird is believed in each hour or more that it's off" (
+  switchings: Switchings,
+) {
+  var fence = List<Pulse>(), quiet = List<Span>(), now = 0s
+  for each in switchings {
+    quiet.push(span(now, now + 2m * each.off))
+    now += 2m * each.off
+    fence.append(train(now, 2.5s, 1m * each.on / 2.5s))
+    now += 1m * each.on
+  }
+
+  bird = train(500ms, 5s, now / 5s)
+  found = believed([bird, fence])
+  expect found.map(chain => chain.start()).is_sorted()
+
+  heard = found.flat_map(chain => chain.pulses.map(pulse => pulse.at))
+  expect Set.of(bird.map(pulse => pulse.at)).has_all(Set.of(heard))
+  for spell in quiet.filter(spell => spell.length() > 1h) {
+    expect heard.count(time => spell.has(time)) == spell.length() / 5s
+  }
 }
