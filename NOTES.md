@@ -34,8 +34,8 @@
   and interval get no visits while both are on birds.
 - The more other detections of the code there are nearby, the more pulses a chain needs. Above about
   2.6 a second, nothing is believed.
-- Chains that fit one tag in several rhythms at once, as an electric fence's do, aren't believed. One
-  that had been believed for an hour by then is cut short instead, where the others reach half its pulses.
+- Chains that fit one tag in several rhythms at once, as an electric fence's do, aren't believed. Such
+  a chain keeps each stretch of an hour or more in which the others have under half as many pulses.
 - A pause of over 10 minutes starts a new visit.
 
 **Stopovers**

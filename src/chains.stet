@@ -16,9 +16,10 @@ pub data Chain { pulses: List<Pulse>, beats: Int } where pulses.size >= min_puls
 pub fn Chain.start(self) -> Moment { @pulses[0].at }
 pub fn Chain.end(self) -> Moment { @pulses[@pulses.size - 1].at }
 
-pub fn Chain.first_pulses(self, count: Size, tag: Tag) -> Chain {
-  gaps = List.filled_by(count - 1, i => @pulses[i + 1].at - @pulses[i].at)
-  Chain { pulses: @pulses[..count], beats: gaps.sum(gap => nearest_beats(gap, tag)) }
+pub fn Chain.part(self, from: Size, to: Size, tag: Tag) -> Chain {
+  pulses = @pulses[from..to]
+  gaps = List.filled_by(pulses.size - 1, i => pulses[i + 1].at - pulses[i].at)
+  Chain { pulses, beats: gaps.sum(gap => nearest_beats(gap, tag)) }
 }
 
 pub fn nearest_beats(gap: Duration, tag: Tag) -> Int { (gap + tag.interval / 2) / tag.interval }

@@ -47,10 +47,16 @@ proof fn tag_is_not_drowned(tag: Tag, at: Moment, pulses: [Pulse]) {
   prove 0 <= count_between(pulses, at - 1m, at + 1m) <= 121
 }
 
+// Whether the part is some of the chain's pulses, one after another.
+spec fn is_part_of(part: Chain, whole: Chain) -> Bool {
+  any from in 0..whole.pulses.size { part.pulses.is_prefix_of(whole.pulses[from..]) }
+}
+
 // `found` are the tag's chains, and `pulses` is all that was heard with its code, in order of time.
+// The chains are returned in the order that they start.
 pub fn credible(found: [Chain], pulses: [Pulse], tag: Tag) -> List<Chain> {
   claim every chain in result {
-    any whole in found { chain.pulses.is_prefix_of(whole.pulses) }
+    any whole in found { is_part_of(chain, whole) }
   }
 
   // A chain is believed if nothing else was heard.
@@ -60,24 +66,52 @@ pub fn credible(found: [Chain], pulses: [Pulse], tag: Tag) -> List<Chain> {
   proof chains.sent_in_order(tag, pulses)
   regular = found.filter(chain => chance_of(chain, pulses, tag) <= max_chance)
   regular_pulses = regular.flat_map(chain => chain.pulses).sorted_by(pulse => pulse.at)
-  regular.filter_map(chain => clear_part(chain, regular_pulses, pulses, tag))
+  regular
+    .flat_map(chain => clear_parts(chain, regular_pulses, tag))
+    .filter(part => chance_of(part, pulses, tag) <= max_chance)
+    .sorted_by(part => part.start())
 }
 
-// A crowded chain keeps as much as would have been believed before the crowd came. Otherwise a
-// fence that's switched on today would wipe out last week's visit, and a fall with it.
-fn clear_part(chain: Chain, regular_pulses: [Pulse], pulses: [Pulse], tag: Tag) -> Chain? {
-  claim if result is some(part) { part.pulses.is_prefix_of(chain.pulses) }
-  claim if regular_pulses.size == chain.pulses.size { result == chain }
+// A tag keeps one rhythm. A machine that ticks several times in each of the tag's intervals isn't
+// random, so it makes long chains, but it makes several of them at once. So a stretch of a chain is
+// crowded if other chains have half as many pulses in that time.
+//
+// A crowded chain keeps its long stretches that aren't. Otherwise a fence that's on for one night
+// would wipe out the week before and the week after, and a fall with them.
+fn clear_parts(chain: Chain, regular_pulses: [Pulse], tag: Tag) -> List<Chain> {
+  claim every part in result { is_part_of(part, chain) }
+  claim if regular_pulses.size == chain.pulses.size { result == [chain] }
 
-  if not is_crowded(chain.pulses, regular_pulses) { return chain }
-  for size in reverse min_pulses..chain.pulses.size {
-    if chain.pulses[size - 1].at - chain.start() < min_clear_time { break }
-    if is_crowded(chain.pulses[..size], regular_pulses) { continue }
-    part = chain.first_pulses(size, tag)
-    return if chance_of(part, pulses, tag) <= max_chance { part } else { none }
+  size = chain.pulses.size
+  excess = crowding(chain, regular_pulses)
+  if excess[size - 1] <= 0 { return [chain] }
+
+  var least_from = copy excess
+  for i in reverse 1..size { least_from[i - 1] = min(least_from[i - 1], least_from[i]) }
+
+  var parts = List<Chain>(), from = 0
+  while from < size {
+    // The longest stretch from here that isn't crowded.
+    to = least_from.partition_point(least => least <= excess[from])
+    if to - from >= min_pulses
+        and chain.pulses[to - 1].at - chain.pulses[from].at >= min_clear_time {
+      parts.push(chain.part(from, to, tag))
+      from = to
+    } else {
+      from += 1
+    }
   }
 
-  none
+  parts
+}
+
+// Returns a running total for each of the chain's pulses, which goes up by two for a pulse of
+// another chain, and down by one for its own. So a stretch is crowded just if the total rises.
+fn crowding(chain: Chain, regular_pulses: [Pulse]) -> List<Int> {
+  List.filled_by(chain.pulses.size, i => {
+    others = count_between(regular_pulses, chain.start(), chain.pulses[i].at) - (i + 1)
+    2 * others - i
+  })
 }
 
 // Estimates the chance that random noise, as dense as the other pulses nearby, would continue from
@@ -97,13 +131,6 @@ fn chance_of(chain: Chain, pulses: [Pulse], tag: Tag) -> F64 {
 // How many of `count` pulses, scattered over `length`, are expected to continue a given chain.
 fn chance_of_link(count: Int, length: Duration) -> F64 {
   F64(count) * target_width / length.float_seconds()
-}
-
-// A tag keeps one rhythm. A machine that ticks several times in each of the tag's intervals isn't
-// random, so it makes long chains, but it makes several of them at once.
-fn is_crowded(chain: [Pulse], regular_pulses: [Pulse]) -> Bool {
-  others = count_between(regular_pulses, chain[0].at, chain[chain.size - 1].at) - chain.size
-  2 * others >= chain.size
 }
 
 fn count_between(pulses: [Pulse], from: Moment, to: Moment) -> Int {

@@ -35,8 +35,10 @@ test "a fence that ticks for long doesn't wipe out the hours before it" {
   bird = train(500ms, 5s, 2_000)
 
   // By the bird's 1,112th pulse, the fence has ticked half as many times.
-  expect believed([bird, train(5_000s, 1s, each(1_000, 5_000))])
-    == [Chain { pulses: bird[..1_111], beats: 1_110 }]
+  before = Chain { pulses: bird[..1_111], beats: 1_110 }
+  expect believed([bird, train(5_000s, 1s, 5_000)]) == [before]
+  expect believed([bird, train(5_000s, 1s, 1_000)])
+    == [before, Chain { pulses: bird[1_111..], beats: 888 }]
 }
 
 test "a fence doesn't wipe out the hours after it" {
