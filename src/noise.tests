@@ -1,5 +1,6 @@
 import ./coverage { Span }
 import ./helpers { at, crackle, mixed, pulse, span, tag, train }
+import ./pulses { Signal }
 
 fn believed(sources: [List<Pulse>]) -> List<Chain> {
   heard = mixed(sources)
@@ -45,6 +46,12 @@ test "a fence doesn't wipe out the hours after it" {
   bird = train(500ms, 5s, 2_000)
   heard = believed([bird, train(each(0s, 4_000s), 1s, 1_500)]).flat_map(chain => chain.pulses)
   expect heard.last_items(900) == bird[1_100..]
+}
+
+test "a bird isn't a fence for being heard on two antennas, 10 ms apart" {
+  first = List.filled_by(200, i => pulse(5s * i, Signal(-85 + i % 2 * 10), antenna: 0))
+  second = List.filled_by(200, i => pulse(5s * i + 10ms, -80, antenna: 90))
+  expect believed([first, second]).sum(chain => chain.pulses.size) == 200
 }
 
 test "a fence isn't a bird for keeping one rhythm for under half an hour" {
