@@ -1,3 +1,4 @@
+import random
 import ./coverage { Span }
 import ./helpers { at, crackle, mixed, pulse, span, tag, train }
 import ./pulses { Signal }
@@ -82,4 +83,19 @@ test "whenever a fence is on, a bird is believed in each hour or more that it's 
   for spell in quiet.filter(spell => spell.length() > 1h) {
     expect heard.count(time => spell.has(time)) == spell.length() / 5s
   }
+}
+
+type Lag = u8 where it <= 20
+
+test "however late and strong a bird's echoes are, its pulses are believed" (
+  lags: [Lag; 3],
+  seed: u64,
+) {
+  var rng = random.new(seed)
+  antennas = lags.map(lag => {
+    List.filled_by(300, i => pulse(5s * i + 1ms * lag, Signal(-90 + rng.below(20))))
+  })
+
+  // A few may be left out, since each lag's pulses can make short chains of their own.
+  expect believed(antennas).sum(chain => chain.pulses.size) >= 240
 }
