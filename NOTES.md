@@ -26,6 +26,7 @@
 ## Other rules
 **Pulses and visits**
 - Detections of one code within 20 ms at one receiver are one pulse, and the strongest stands for it.
+  Chains that are only that far apart are in one rhythm, and make one visit.
 - A chain may miss 9 pulses in a row. A gap may be off by 5 ms, plus 1 ms for each missed pulse.
 - A pulse that fits several tags goes to the one whose chain is clearly longer and more complete, or
   else to none. Pulses in a storm don't count toward that.

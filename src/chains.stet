@@ -32,6 +32,8 @@ pub fn off_beat(gap: Duration, tag: Tag) -> Duration {
 
 // Counts the tag's beats between two of its pulses that have one of `pulses` within `slack`.
 pub fn beats_heard(from: Moment, to: Moment, tag: Tag, pulses: [Pulse], slack: Duration) -> Int {
+  claim result >= 0
+
   beats = nearest_beats(to - from, tag)
   var heard = 0
   for beat in 1..beats {

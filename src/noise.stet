@@ -1,6 +1,6 @@
 // Tells the chains that a tag sent from those that noise made.
-import ./chains { Chain, could_send, max_beats, min_pulses, tolerance }
-import ./pulses { Pulse }
+import ./chains { beats_heard, Chain, could_send, max_beats, min_pulses, tolerance }
+import ./pulses { Pulse, pulse_length }
 import ./tags { Tag }
 
 // Noise that imitates a code once a second gets a chain past this about once in three years.
@@ -11,6 +11,10 @@ const min_surroundings = 1m
 
 // A machine may keep a single rhythm for a few ticks by luck, but not for this long.
 const min_clear_time = 1h
+
+// A pulse is timed by its strongest detection, which may be an echo. So one tag can make several
+// chains, and pulses that are this close to its beats are in its own rhythm.
+const echo_slack = pulse_length + tolerance(1)
 
 // The total width of the windows in which a pulse would continue a chain.
 const target_width = List.filled_by(max_beats, i => 2 * tolerance(i + 1).float_seconds()).sum()
@@ -74,7 +78,7 @@ pub fn credible(found: [Chain], pulses: [Pulse], tag: Tag) -> List<Chain> {
 
 // A tag keeps one rhythm. A machine that ticks several times in each of the tag's intervals isn't
 // random, so it makes long chains, but it makes several of them at once. So a stretch of a chain is
-// crowded if other chains have half as many pulses in that time.
+// crowded if other rhythms have half as many pulses in that time.
 //
 // A crowded chain keeps its long stretches that aren't. Otherwise a fence that's on for one night
 // would wipe out the week before and the week after, and a fall with them.
@@ -83,7 +87,7 @@ fn clear_parts(chain: Chain, regular_pulses: [Pulse], tag: Tag) -> List<Chain> {
   claim if regular_pulses.size == chain.pulses.size { result == [chain] }
 
   size = chain.pulses.size
-  excess = crowding(chain, regular_pulses)
+  excess = crowding(chain, regular_pulses, tag)
   if excess[size - 1] <= 0 { return [chain] }
 
   var least_from = copy excess
@@ -105,13 +109,26 @@ fn clear_parts(chain: Chain, regular_pulses: [Pulse], tag: Tag) -> List<Chain> {
   parts
 }
 
-// Returns a running total for each of the chain's pulses, which goes up by two for a pulse of
-// another chain, and down by one for its own. So a stretch is crowded just if the total rises.
-fn crowding(chain: Chain, regular_pulses: [Pulse]) -> List<Int> {
-  List.filled_by(chain.pulses.size, i => {
-    others = count_between(regular_pulses, chain.start(), chain.pulses[i].at) - (i + 1)
-    2 * others - i
-  })
+// Returns a running total for each of the chain's pulses, which goes up by two for a pulse in
+// another rhythm, and down by one for its own. So a stretch is crowded just if the total rises.
+fn crowding(chain: Chain, regular_pulses: [Pulse], tag: Tag) -> List<Int> {
+  claim result.size == chain.pulses.size
+  claim if regular_pulses.size == chain.pulses.size { result[result.size - 1] <= 0 }
+
+  var totals = List<Int>(), echoes = 0
+  for i, pulse in chain.pulses {
+    invariant echoes >= 0 and totals.size == i
+    invariant i == 0 or totals[i - 1] <= 2 * (regular_pulses.size - i)
+
+    if i > 0 {
+      echoes += beats_heard(chain.pulses[i - 1].at, pulse.at, tag, regular_pulses, echo_slack)
+    }
+
+    others = count_between(regular_pulses, chain.start(), pulse.at) - (i + 1) - echoes
+    totals.push(2 * others - i)
+  }
+
+  totals
 }
 
 // Estimates the chance that random noise, as dense as the other pulses nearby, would continue from

@@ -2,7 +2,7 @@
 import ./tags { Code }
 
 // One pulse is often detected several times within this long, on different antennas or as an echo.
-const pulse_length = 20ms
+pub const pulse_length = 20ms
 
 pub type Signal = Int where -200 <= it <= 100  // In dBm.
 pub type Bearing = Int where 0 <= it < 360     // In degrees clockwise from true north.
