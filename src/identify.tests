@@ -60,6 +60,11 @@ test "a chain that may be noise is a doubt" {
   expect sightings == Sightings { chains: [], doubts: [at(60s), at(65s), at(70s), at(75s)] }
 }
 
+test "an electric fence that's only heard now and then isn't a bird" {
+  (interval, percent) = each((9.7s, 50), (5s, 10))
+  expect shares(faintly(train(0s, 1s, 20_000), percent), [tag(interval)]) == [0]
+}
+
 test "a storm neither prolongs a bird's chain nor discredits it" {
   heard = mixed([train(0s, 5s, 721), crackle(1h, each(5m, 30m), 20ms)])
   [chain] = identify(heard, [tag(5s)])[0].chains else panic("one chain")
