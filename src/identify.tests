@@ -129,3 +129,17 @@ test "once a bird is fitted, none of its pulses go to an older tag" (
   newer = Tag { ..tag(interval), fitted: at(interval * before) }
   expect identify(heard, [tag(5s), newer])[0].chains.all(chain => chain.end() < newer.fitted)
 }
+
+type Tenths = u8 where 30 <= it <= 200
+type Period = u8 where 8 <= it <= 15
+type Percent = u8 where 10 <= it <= 100
+
+test "whatever a fence's period, it isn't a bird if a tenth or more of its ticks are heard" (
+  period: Period,
+  interval: Tenths,
+  percent: Percent,
+  seed: u64,
+) {
+  heard = faintly(train(0s, 100ms * period, 5_000), percent, seed)
+  expect shares(heard, [tag(100ms * interval)]) == [0]
+}
