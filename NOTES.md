@@ -37,6 +37,8 @@
   2.6 a second, nothing is believed.
 - Chains that fit one tag in several rhythms at once, as an electric fence's do, aren't believed. Such
   a chain keeps each stretch of an hour or more in which the others have under half as many pulses.
+- A chain also needs more pulses if, within 10 minutes, pulses in other rhythms that went to no bird
+  keep the tag's spacing. So a brief visit beside a fence that fits the tag is only a doubt.
 - A pause of over 10 minutes starts a new visit.
 
 **Stopovers**

@@ -105,6 +105,12 @@ pub fn find(pulses: [Pulse], tag: Tag) -> List<Chain> {
   chains
 }
 
+// Returns whether each pulse is followed by one that a chain could go on to.
+pub fn is_continued(pulses: [Pulse], tag: Tag) -> List<Bool> {
+  is_used = List.filled(pulses.size, false)
+  List.filled_by(pulses.size, i => next_pulse(pulses, is_used, i, tag) is not none)
+}
+
 spec fn is_trail(tag: Tag, pulses: [Pulse], members: [Size]) -> Bool {
   (every member in members { member < pulses.size and tag.is_on_bird(pulses[member].at) })
     and every i in 1..members.size {

@@ -2,9 +2,10 @@
 //
 // A pulse may fit several tags, since codes are reused. So each tag bids for the pulses in its
 // chains, a pulse goes only to a clear winner, and each tag's chains are then found again among the
-// pulses that it won. Those that noise could have made are dropped.
+// pulses that it won. Those that noise or a machine could have made are dropped.
 import ./chains { Chain, could_send, max_beats }
 import ./lookalikes { Sender }
+import ./machines
 import ./noise
 import ./pulses { are_in_order, Pulse }
 import ./tags { Tag }
@@ -47,10 +48,10 @@ pub fn identify(pulses: [Pulse], tags: [Tag]) -> List<Sightings> {
   }
 
   bids = best_bids(candidates, tags, audible)
-  accepted = List.filled_by(tags.size, i => chains_won(pulses, bids, i, tags[i]))
-
-  var explained = Set<Moment>()
-  for won in accepted { explained.extend(times_of(won)) }
+  won = List.filled_by(tags.size, i => chains_won(pulses, bids, i, tags[i]))
+  strays = left_out_of(won, audible)
+  accepted = List.filled_by(tags.size, i => machines.rule_out(won[i], strays, tags[i]))
+  explained = times_in(accepted)
 
   // A storm may hide a bird, so its chains are doubts too.
   has_storm = audible.size < pulses.size
@@ -170,4 +171,28 @@ fn chains_won(pulses: [Pulse], bids: Map<Moment, Bid>, position: Size, tag: Tag)
 
 fn times_of(found: [Chain]) -> List<Moment> {
   found.flat_map(chain => chain.pulses.map(pulse => pulse.at)).sorted()
+}
+
+fn times_in(by_tag: [List<Chain>]) -> Set<Moment> {
+  claim every found in by_tag {
+    every chain in found {
+      every pulse in chain.pulses { result.has(pulse.at) }
+    }
+  }
+
+  var times = Set<Moment>()
+  for found in by_tag {
+    for chain in found {
+      for pulse in chain.pulses { times.add(pulse.at) }
+    }
+  }
+
+  times
+}
+
+fn left_out_of(by_tag: [List<Chain>], pulses: [Pulse]) -> List<Pulse> {
+  claim if by_tag is [[chain]] and chain.pulses == pulses { result.is_empty() }
+
+  taken = times_in(by_tag)
+  pulses.filter(pulse => not taken.has(pulse.at))
 }

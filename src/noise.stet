@@ -4,7 +4,7 @@ import ./pulses { Pulse, pulse_length }
 import ./tags { Tag }
 
 // Noise that imitates a code once a second gets a chain past this about once in three years.
-const max_chance = 1e-8
+pub const max_chance = 1e-8
 
 // The noise around a chain is measured for at least this long on each side.
 const min_surroundings = 1m
@@ -14,7 +14,7 @@ const min_clear_time = 1h
 
 // A pulse is timed by its strongest detection, which may be an echo. So one tag can make several
 // chains, and pulses that are this close to its beats are in its own rhythm.
-const echo_slack = pulse_length + tolerance(1)
+pub const echo_slack = pulse_length + tolerance(1)
 
 // The total width of the windows in which a pulse would continue a chain.
 const target_width = List.filled_by(max_beats, i => 2 * tolerance(i + 1).float_seconds()).sum()
@@ -150,6 +150,6 @@ fn chance_of_link(count: Int, length: Duration) -> F64 {
   F64(count) * target_width / length.float_seconds()
 }
 
-fn count_between(pulses: [Pulse], from: Moment, to: Moment) -> Int {
+pub fn count_between(pulses: [Pulse], from: Moment, to: Moment) -> Int {
   pulses.partition_point(pulse => pulse.at <= to) - pulses.partition_point(pulse => pulse.at < from)
 }
