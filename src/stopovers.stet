@@ -154,6 +154,15 @@ pub fn at_site(log: SiteLog) -> List<Stopover> {
     }
   }
 
+  // No flight is missed, since a heading and the taking back of a fall both rest on it.
+  claim every stopover in result {
+    every arrival in log.elsewhere {
+      if is_flight(log, stopover.span, arrival) {
+        stopover.flight is some(first) and first.at <= arrival.at
+      }
+    }
+  }
+
   var stopovers = List<Stopover>(), first = 0, last_heard: Moment? = none
   for i, visit in log.visits {
     invariant 0 <= first <= i and (i < log.visits.size or first == i)
