@@ -1,15 +1,31 @@
 # Notes
 
 ## Open questions
+- **Rule 8 doesn't hold for a spell that has only just reached 48 hours.** A storm hides the minute
+  before it, and a fence discredits a chain that's under an hour old, so either can undo that fall. Its
+  days on the ground then count as the bird's. Listing each fall about two hours later would keep the
+  rule, but an outage in those hours would hold the fall up, and let a later spell nearby come first.
+- Should a spell skip any outage? It does. So if a receiver only listens at night, a bird that roosts
+  on one perch for five nights has fallen. One that listens under half of each hour finds no falls.
+- Should a stopover end when a receiver is dead, or was retired during it? It doesn't, even if another
+  receiver heard nothing for weeks. Two visits 83 days apart are then one stay of 2,000 hours, and
+  only `offline` shows it.
+- Should a tag be refused while another has its code and interval? It's accepted, and neither gets
+  visits. Pulses from a tag that's switched on before it's fitted can still make a visit for the other.
+- Is a chain a bird if it always misses the same number of beats? It's believed, since a receiver that
+  scans its antennas hears a tag like that. So a machine that ticks once a minute is a 10 s tag.
+- Should a flight be judged by more than the start of the far visit? If that begins before the last
+  pulse here and has no pause, it's no flight, so there's no `to=` and a fall stands. And a flight
+  counts even if the bird is heard here again too soon to have flown back.
+- Should one report be limited in length? It isn't, and can't be withdrawn. A receiver whose clock
+  jumps forward vouches for the gap, and an outage in it then looks like silence.
 - If two receivers each hear a still spell, which is first? It's taken to be the one that completes
   first, even if an outage held up one that began sooner. Otherwise later reports would move the fall.
 - Do the three hours of movement have to be at the same receiver, or come after the 48 still hours?
   Neither is required: each hour may be a different receiver's, any time after the fall.
 - Should a tag have two falls at once? It has one. So if a site 40 km or more away also hears it lie
   still, with no flight between, that site lists an ordinary stopover.
-- Should a fence that starts during a visit discredit all of it? Not if it had been believed for an
-  hour, or rule 8 would break. A shorter chain is still dropped, and a storm hides the minute before
-  it, so a fall that has only just reached its 48 hours can still be lost to either.
+- How much of a bird's chain should survive a fence? Its clear stretches of an hour or more.
 
 ## Rules that must always hold
 1. A lone detection never establishes a visit.
@@ -39,7 +55,7 @@
   a chain keeps each stretch of an hour or more in which the others have under half as many pulses.
 - A chain also needs more pulses if, within 10 minutes, pulses in other rhythms that went to no bird
   keep the tag's spacing. So a brief visit beside a fence that fits the tag is only a doubt.
-- A pause of over 10 minutes starts a new visit.
+- A pause of over 10 minutes between chains starts a new visit.
 
 **Stopovers**
 - A departure waits for every receiver of the site that had reported by the bird's last pulse, even

@@ -62,7 +62,7 @@ got no `OK`.
 | `SITES`, `RECEIVERS`, `TAGS` | List the records. |
 | `COVERAGE receiver` | When it was listening. |
 | `VISITS tag` | Each spell in which a receiver heard the tag, with its pulses and peak signal. |
-| `STOPOVERS tag` | Each stay at a site. `hours` is the least that the bird stayed, and `offline` is the most hours that a receiver missed meanwhile. |
+| `STOPOVERS tag` | Each stay at a site. `hours` runs from its `first` pulse to its `last`, or to a fall. `offline` is the most hours that a receiver missed from `first` to `last`, when the bird could have been away unnoticed. |
 | `FALLEN` | The tags that seem to have fallen off, with where and since when, and when that site last heard them. |
 
 | A stopover's `ending` | Meaning |
@@ -72,11 +72,16 @@ got no `OK`.
 | `fallen since=TIME` | The tag fell then, here or under 40 km away. `hours` stops at that time. |
 | `open` | Nothing shows that it has gone. |
 
-A `heading` with `to=` points at the next site that heard the bird. One without it is where the
-antennas pointed as the signal faded. NOTES.md has the thresholds.
+A `heading` with `to=` points at the next site 40 km or more away that heard the bird. One without it is
+where the antennas pointed as the signal faded. NOTES.md has the thresholds.
 
 Answers are worked out from the saved detections when they're asked for. A million detections of the
-tag's code take about 2.5 s and 250 MB, and `FALLEN` goes through every code in turn.
+tag's code take about 2.5 s and 300 MB, and `FALLEN` goes through every code in turn.
+
+Some noise can still pass for a bird: a machine that ticks just once in every few of a tag's beats,
+and now and then a fence that's barely heard or fits the tag in only two rhythms. A very faint bird can
+also make a rare visit for a tag whose interval is a large multiple of its own. So give tags that share
+a code unrelated intervals.
 
 ## Fallen tags
 A tag has fallen from the start of its first spell of 48 still hours at one receiver, wherever in its
@@ -97,8 +102,8 @@ Signal alone can't always tell, so the rule has limits:
 - Anything that makes the signal swing within each of three hours of the clock looks like movement,
   such as surf or a gale, even if it lasts just part of the first and the last. The days on the
   ground before it then count as the bird's.
-- A dead bird looks like a fallen tag. So does a live one that keeps still for 48 hours, until it's
-  heard moving or far away. If it slips off sooner than that, it stays listed.
+- A dead bird looks like a fallen tag. So does a live one that keeps still for 48 hours of listening,
+  until it's heard moving or far away. If it slips off sooner than that, it stays listed.
 - `since` is when the still spell began, to about an hour, and the tag may have dropped later. A spell
   forgives two restless hours in a row, so it takes in a roost that ended shortly before the drop, if
   the signal was the same. A bird that roosts from hour 36 to 48, moves for an hour and a half and then
@@ -158,8 +163,9 @@ measuring the distance between two sites are only tested.
 - A spell is found if a receiver that keeps listening hears the tag only at one level, for 48 hours or
   more, and gets a third of its pulses in each hour. None is known in under 47 hours. Both are proved
   for dates from 1970 on.
-- Finding a spell in any other signal, judging an hour as moving, handing each receiver's pulses and
-  position to those rules, and that later reports don't move a fall are only tested.
+- Finding a spell in any other signal, judging an hour as moving, handing the flights and each
+  receiver's pulses and position to those rules, and that later reports don't move a fall are only
+  tested. The last has the exceptions that are listed under Fallen tags.
 
 test/season.py plays ten noisy days to the built server and compares its answers with the truth, and
 test/falls.py plays what can happen to a dropped tag. All of the test data is made up. That a
