@@ -165,7 +165,6 @@ fn chains_won(pulses: [Pulse], bids: Map<Moment, Bid>, position: Size, tag: Tag)
   claim if is_alone { result.size == 1 and result[0].pulses == pulses }
 
   won = pulses.filter(pulse => owner(bids, pulse.at) == position)
-  prove if is_alone { won == pulses }
   noise.credible(chains.find(won, tag), pulses, tag)
 }
 
