@@ -77,6 +77,12 @@ test "after a fall is taken back, only a later spell is a new one" {
   expect fall([cape, watch(:bay, lying(110h, 160h))], found) == fell(:bay, 110h)
 }
 
+test "the hour before a flight doesn't count toward a new fall" {
+  found = [stay(:cape, 0h, 60h, flight: 60h - 6m)]
+  expect fall([watch(:cape, lying(0h, 107h))], found) is none
+  expect fall([watch(:cape, lying(0h, 108h))], found) == fell(:cape, 60h - 5m)
+}
+
 test "a spell that an outage held up doesn't move a fall that was known first" {
   coverage = Coverage([span(0h, 30h), span(200h, 999h)])
   cape = Watch { ..watch(:cape, lying(0h, 30h) + lying(200h, each(200h, 300h))), coverage }
