@@ -73,7 +73,7 @@ pub fn first_spell(
   spec is_plain = plainly_lies_still(all_pulses, interval, coverage) and from <= all_pulses[0].at
   claim if is_plain { result is not none }
 
-  // The spell's first hour may begin before `from`, and is judged whole.
+  // The spell's first hour may begin before `from`, and has to be still as a whole too.
   pulses = all_pulses[all_pulses.partition_point(pulse => pulse.at < from - 1h)..]
   start = max(from, try pulses.first()?.at)
   var recent: Tally = Map(), oldest = 0
@@ -171,7 +171,14 @@ fn still_since(
       heard.count(pulse => is_steady(pulse, levels)) == heard.size and span.has(heard[0].at)
     }
 
-    match judge(heard, levels, listened: coverage.time_in(hour), interval: interval) {
+    // The first hour only counts if its pulses from the span's start on are enough by themselves.
+    listened = coverage.time_in(hour)
+    if hour.from < span.from {
+      inside = pulses_in(heard, Span { from: span.from, to: hour.to })
+      if judge(inside, levels, listened, interval) is not :still { break }
+    }
+
+    match judge(heard, levels, listened, interval) {
       :still => {
         still += 1
         restless_in_a_row = 0
