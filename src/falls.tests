@@ -150,32 +150,42 @@ fn is_spell(hours: [Sound]) -> Bool {
 
 // The rule in README.md, for what the cape and the pond heard in each whole hour from `from` on.
 // The flight is from the cape. Returns the place and the hour of the fall.
-fn model(hours: [List<Sound>], flight: Int?, from: Int) -> (Place, Int)? {
+fn model(hours: [List<Sound>], flight: Int?, from: Duration) -> (Place, Int)? {
   (place, since) = try model_spell(hours, from)
   is_moving = List.filled_by(hours[0].size, i => hours.any(heard => heard[i] is :swinging))
-  var signs = List<Int>()
-  if place is :cape and flight is some(hour) and hour > since { signs.push(hour) }
+  var signs = List<Duration>()
+  if place is :cape and flight is some(hour) and hour > since { signs.push(1h * hour - 6m) }
   for end in since + 3..=is_moving.size {
-    if is_moving[end - 3..end].all(each => each) and is_moving.get(end) != true { signs.push(end) }
+    if is_moving[end - 3..end].all(each => each) and is_moving.get(end) != true {
+      signs.push(1h * end)
+    }
   }
 
   model(hours, flight, from: signs.min() else return (place, since))
 }
 
-fn model_spell(hours: [List<Sound>], from: Int) -> (Place, Int)? {
-  for end in from + 48..=hours[0].size {
+fn model_spell(hours: [List<Sound>], from: Duration) -> (Place, Int)? {
+  first_hour = (from + 59m) / 1h
+  for end in first_hour + 48..=hours[0].size {
     spells = [Place.cape, :pond].filter_map(place => {
-      for start in reverse from..end - 47 {
+      for start in reverse first_hour..end - 47 {
         if is_spell(hours[Int(place)][start..end]) { return some((place, start)) }
       }
 
       none
     })
 
-    if spells.min_by(spell => spell.1) is some(first) { return first }
+    first = spells.min_by(((place, start)) => first_pulse(hours[Int(place)], start, from))
+    if first is some(spell) { return spell }
   }
 
   none
+}
+
+// A spell begins with the last pulse of the hour before, if there was one. That can settle a tie.
+fn first_pulse(hours: [Sound], start: Int, from: Duration) -> Duration {
+  before = 1h * start - 5m
+  if before >= from and hours[start - 1].signal(11) is not none { before } else { 1h * start }
 }
 
 // Mostly long still spells, with short breaks of every kind.
@@ -208,7 +218,7 @@ test "a fall is where a plain reading of the rule puts it" (seed: u64, flight: u
 
   // The flight lands before the last pulse of the hour before, which a spell may begin with.
   found = fall(watches_of(history), [stay(:cape, 0h, 999h, flight.map(hour => 1h * hour - 6m))])
-  match model(hours, flight.map(hour => Int(hour)), from: 0) {
+  match model(hours, flight.map(hour => Int(hour)), from: 0s) {
     some((place, hour)) => {
       expect found is some(actual)
         and actual.site == place.name
