@@ -504,3 +504,89 @@ test "each fallen tag is listed, whatever its code or receiver, and no other is"
     expect send("ann", "VISITS owl") == "OK 0" and send("ann", "VISITS wren") == "OK 0"
   })
 }
+
+// ## Long stays, at a real tag's pace
+
+// The cape has the receiver dune, and pier stands at the cape or 121 km away at the bay.
+fn set_up_coast(pier_site: Str) {
+  expect send("ann", "TAG t SWTH 42 10000 {lifetime}") == "OK"
+  expect send("ann", "SITE cape 38.93 -74.96\nSITE bay 37.9 -75.4") == "OK\nOK"
+  for (name, site) in [("dune", "cape"), ("pier", pier_site)] {
+    expect send("ann", "RECEIVER {name} {site}") == "OK"
+    expect send(name, "LOGIN receiver token-for-receiver-{name}") == "OK"
+  }
+}
+
+// A pulse every 10 s, whose signals go round `signals`.
+fn sending(from: Duration, to: Duration, signals: [Signal]) -> List<Pulse> {
+  List.filled_by((to - from) / 10s, i => {
+    pulse(from + 10s * i, signals[i % signals.size], antenna: 90)
+  })
+}
+
+fn moving_bird(from: Duration, to: Duration) -> List<Pulse> {
+  sending(from, to, [-65, -75, -85, -95])
+}
+
+fn still_tag(from: Duration, to: Duration) -> List<Pulse> { sending(from, to, [-80]) }
+
+// Reports on the whole span, in as many reports as that takes. The pulses are in order.
+fn upload(receiver: Str, from: Duration, to: Duration, heard: [Pulse]) {
+  var reported = from
+  for part in heard.chunks(5_000) {
+    end = part[part.size - 1].at - at(0s)
+    expect send(receiver, report(reported, end, part)) == "OK"
+    reported = end
+  }
+
+  expect send(receiver, listened(reported, to)) == "OK"
+}
+
+// Each stopover's site, and its line from `hours` on.
+fn stays() -> List<Text> {
+  send("ann", "STOPOVERS t").lines()[1..].map(line => {
+    words = line.words().list()
+    "{words[1].trim_prefix("site=")} {words[4..].join(" ")}"
+  })
+}
+
+test "visits 83 days apart are two stopovers, though a dead receiver hides any departure" {
+  with_server(() => {
+    set_up_coast(pier_site: "cape")
+    upload("pier", 0h, 5h, [])
+    upload("dune", 0h, 2_100h, moving_bird(0h, 10h) + moving_bird(2_000h, 2_005h))
+    first = "cape hours=10.00 visits=1 offline=5.00 ending=open"
+    expect stays() == [first, "cape hours=5.00 visits=1 offline=5.00 ending=open"]
+
+    expect send("ann", "AMEND RECEIVER pier cape retired") == "OK"
+    expect stays() == [first, "cape hours=5.00 visits=1 offline=0.00 ending=left"]
+  })
+}
+
+test "an outage splits a stay only if its visits are over 168 hours apart" {
+  with_server(() => {
+    set_up_coast(pier_site: "bay")
+    upload("dune", 0h, 10h, moving_bird(0h, 10h))
+    upload("dune", 177h, 400h, moving_bird(178h, 180h))
+    expect stays() == [
+      "cape hours=10.00 visits=1 offline=0.00 ending=open",
+      "cape hours=2.00 visits=1 offline=0.00 ending=left",
+    ]
+
+    upload("dune", 177h, 178h, moving_bird(178h - 10s, 178h))
+    expect stays() == ["cape hours=180.00 visits=2 offline=167.00 ending=left"]
+  })
+}
+
+test "a spell skips an outage that's long enough to split a stay" {
+  with_server(() => {
+    set_up_coast(pier_site: "bay")
+    upload("dune", 0h, 40h, moving_bird(0h, 10h) + still_tag(10h, 40h))
+    upload("dune", 300h, 400h, still_tag(300h, 330h))
+    expect send("ann", "STOPOVERS t")
+      == "OK 1\nt site=cape first={at(0h)} last={at(40h - 10s)} hours=10.00 visits=1 offline=0.00"
+        + " ending=fallen since={at(10h)}"
+    expect send("ann", "FALLEN")
+      == "OK 1\nt site=cape receiver=dune since={at(10h)} last={at(330h - 10s)}"
+  })
+}
