@@ -120,6 +120,13 @@ pub spec fn Stopover.spans_its_visits(self) -> Bool {
     and (any visit in @visits { visit.span.to == @span.to })
 }
 
+// Whether each visit but the first begins within 168 hours of the end of an earlier one.
+pub spec fn Stopover.has_no_long_gap(self) -> Bool {
+  every j in 1..@visits.size {
+    any i in 0..j { @visits[j].span.from - @visits[i].span.to <= 168h }
+  }
+}
+
 pub spec fn Stopover.ends_before(self, other: Stopover) -> Bool {
   @ending is not :open and @span.to < other.span.from
 }
@@ -141,6 +148,9 @@ pub fn at_site(log: SiteLog) -> List<Stopover> {
   claim every j, later in result {
     every i in 0..j { result[i].ends_before(later) }
   }
+
+  // A stay never counts more than a week on end in which the bird wasn't heard.
+  claim every stopover in result { stopover.has_no_long_gap() }
 
   // Each visit is in just one stopover.
   claim result.flat_map(stopover => stopover.visits) == log.visits

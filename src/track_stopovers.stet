@@ -4,6 +4,7 @@ part of tracks
 // Whether the stopover is made of the tag's visits to its site, and ends as the saved data shows.
 spec fn Track.bears_out(self, state: State, stopover: Stopover) -> Bool {
   stopover.spans_its_visits()
+    and stopover.has_no_long_gap()
     and (every visit in stopover.visits { @visits_at(stopover.site).has(visit) })
     and @shows_ending(state, stopover.site, stopover.span, stopover.ending)
 }

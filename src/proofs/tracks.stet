@@ -83,6 +83,7 @@ proof fn are_borne_out(track: Track, state: State, log: SiteLog, found: [Stopove
   require every stopover in found {
     stopover.site == log.site
       and stopover.spans_its_visits()
+      and stopover.has_no_long_gap()
       and fits_evidence(log, stopover.span, stopover.ending)
   }
 
