@@ -7,9 +7,6 @@
   rule, but an outage in those hours would hold the fall up, and let a later spell nearby come first.
 - Should a spell skip any outage? It does. So if a receiver only listens at night, a bird that roosts
   on one perch for five nights has fallen. One that listens under half of each hour finds no falls.
-- Should a stopover end when a receiver is dead, or was retired during it? It doesn't, even if another
-  receiver heard nothing for weeks. Two visits 83 days apart are then one stay of 2,000 hours, and
-  only `offline` shows it.
 - Should a tag be refused while another has its code and interval? It's accepted, and neither gets
   visits. Pulses from a tag that's switched on before it's fitted can still make a visit for the other.
 - Is a chain a bird if it always misses the same number of beats? It's believed, since a receiver that
@@ -38,6 +35,7 @@
    tag's going quiet is never a departure there.
 8. Reports of later hours that show neither movement nor a flight never take a fall back, or move it
    by more than an hour.
+9. No stopover has a gap of more than 168 hours between its visits.
 
 ## Other rules
 **Pulses and visits**
@@ -59,7 +57,8 @@
 
 **Stopovers**
 - A departure waits for every receiver of the site that had reported by the bird's last pulse, even
-  one that never heard it. A retired one is waited for only by birds that came before it stopped.
+  one that never heard it. A retired one is waited for only by stopovers that began before it
+  stopped. So a dead or retired receiver holds a stopover open, even if another hears nothing for weeks.
 - A chain that fits the tag but was given to no bird starts the 24 hours again, unless it's within 10
   minutes of the last pulse. So at a very noisy site, stopovers stay open.
 - Shorter silences aren't added up. At a site whose receiver switches off every day, a stopover stays

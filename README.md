@@ -72,6 +72,13 @@ got no `OK`.
 | `fallen since=TIME` | The tag fell then, here or under 40 km away. `hours` stops at that time. |
 | `open` | Nothing shows that it has gone. |
 
+A visit that begins over 168 hours after the last pulse at its site begins a new stopover. That isn't
+a departure, so unless something else shows one or a fall, the earlier stopover stays `open` and has
+no heading. The reports can't say where the bird was, so the rule can be wrong either way:
+- A bird that stays through an outage of over a week gets two stopovers, and the outage is in neither.
+- One that's away for up to a week unnoticed gets one, whose `hours` count the gap, and there may be
+  several such gaps. `offline` shows those that an outage hid, but not those that doubtful pulses did.
+
 A `heading` with `to=` points at the next site 40 km or more away that heard the bird. One without it is
 where the antennas pointed as the signal faded. NOTES.md has the thresholds.
 
@@ -143,7 +150,8 @@ measuring the distance between two sites are only tested.
 
 **Stopovers**
 - Apart from a fall, each visit is in a stopover. A stopover runs from its visits' first pulse to their
-  last, and one at a site has a departure, and is over, before the next there begins.
+  last, and has no gap of over 168 hours between them. The next at its site begins after it's over,
+  and only after a departure or such a gap.
 - Unless it's `fallen`, a stopover is `left` or `gone` if, and only if, a silent day or a flight comes
   before the tag's next visit there and before it expires. In a silent day, all the receivers in
   service at the site reported listening for 24 hours without a break, and heard no doubtful pulse more

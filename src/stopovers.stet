@@ -1,11 +1,14 @@
 // A stopover is a bird's whole stay at a site. It runs on from visit to visit until there's
-// evidence that the bird went away.
+// evidence that the bird went away, or it isn't heard there for over a week.
 import ./arrivals { Arrival, could_fly, first_flight }
 import ./coverage { Coverage, Span }
 import ./names { Name }
 import ./silence
 import ./tags { Tag }
 import ./visits { max_pause, Visit }
+
+// The reports can't say where a bird was in a longer gap between visits, so that isn't counted.
+const max_gap = 168h
 
 pub type Ending =
   | open  // Nothing shows that the bird has gone.
@@ -122,20 +125,25 @@ pub spec fn Stopover.spans_its_visits(self) -> Bool {
 
 // Whether each visit but the first begins within 168 hours of the end of an earlier one.
 pub spec fn Stopover.has_no_long_gap(self) -> Bool {
+  opaque
+
   every j in 1..@visits.size {
     any i in 0..j { @visits[j].span.from - @visits[i].span.to <= 168h }
   }
 }
 
-pub spec fn Stopover.ends_before(self, other: Stopover) -> Bool {
-  @ending is not :open and @span.to < other.span.from
+// Whether a visit at `start` would be a new stopover.
+pub spec fn Stopover.is_over_by(self, start: Moment) -> Bool {
+  @span.to < start and (@ending is not :open or start - @span.to > 168h)
 }
 
 // Whether, of any two at one site, one has ended before the other begins.
 pub spec fn are_apart(found: [Stopover]) -> Bool {
   every j, other in found {
     every i in 0..j {
-      found[i].site != other.site or found[i].ends_before(other) or other.ends_before(found[i])
+      found[i].site != other.site
+        or found[i].is_over_by(other.span.from)
+        or other.is_over_by(found[i].span.from)
     }
   }
 }
@@ -143,10 +151,12 @@ pub spec fn are_apart(found: [Stopover]) -> Bool {
 pub fn at_site(log: SiteLog) -> List<Stopover> {
   proved require log.is_valid()
 
-  // A receiver going offline is never taken as a bird leaving, and never splits a stay in two.
+  // A receiver going offline is never taken as a bird leaving.
   claim every stopover in result { fits_evidence(log, stopover.span, stopover.ending) }
+
+  // Only a departure, or a gap of over a week, splits a stay in two.
   claim every j, later in result {
-    every i in 0..j { result[i].ends_before(later) }
+    every i in 0..j { result[i].is_over_by(later.span.from) }
   }
 
   // A stay never counts more than a week on end in which the bird wasn't heard.
@@ -186,9 +196,8 @@ pub fn at_site(log: SiteLog) -> List<Stopover> {
       }
     }
 
-    invariant first == log.visits.size or every previous in stopovers {
-      previous.ending is not :open and previous.span.to < log.visits[first].span.from
-    }
+    invariant first == log.visits.size
+      or every previous in stopovers { previous.is_over_by(log.visits[first].span.from) }
 
     last = max(last_heard else visit.span.to, visit.span.to)
     last_heard = last
@@ -196,7 +205,7 @@ pub fn at_site(log: SiteLog) -> List<Stopover> {
     next_visit = log.visits.get(i + 1)?.span.from
     until = next_visit else log.tag.expires  // A later silence may be the battery.
     ending = ending_of(log, span, until)
-    if ending is :open and next_visit is not none { continue }
+    if ending is :open and next_visit is some(start) and start - last <= max_gap { continue }
 
     stopovers.push(Stopover {
       site: log.site,

@@ -27,10 +27,21 @@ test "a stopover stays open while the silence is under a day" {
   expect stays(log_of([0h], [post([span(0h, each(1h, 24h))])])) == [(span(0h, 1h), :open)]
 }
 
-test "an outage doesn't split a stopover, and is reported" {
+test "an outage of under a week doesn't split a stopover, and is reported" {
   [stopover] =
-    at_site(log_of([0h, 200h], [post([span(0h, 2h), span(190h, 500h)])])) else panic("one")
-  expect stopover.span == span(0h, 201h) and stopover.offline == 188h and stopover.ending == :left
+    at_site(log_of([0h, 169h], [post([span(0h, 2h), span(160h, 500h)])])) else panic("one")
+  expect stopover.span == span(0h, 170h) and stopover.offline == 158h and stopover.ending == :left
+}
+
+test "a gap of over a week splits a stopover, but isn't a departure" {
+  expect stays(log_of([0h, 200h], [post([span(0h, 2h), span(190h, 500h)])]))
+    == [(span(0h, 1h), :open), (span(200h, 201h), :left)]
+}
+
+test "a gap runs from the last pulse that any receiver heard" {
+  visits = [visit(0h, 40h), visit(1h, 2h), visit(200h, 201h)]
+  expect stays(SiteLog { ..log_of([], [post([span(0h, 40h), span(190h, 500h)])]), visits })
+    == [(span(0h, 201h), :left)]
 }
 
 test "a bird that's missing after an outage went at an unknown time" {
