@@ -590,3 +590,46 @@ test "a spell skips an outage that's long enough to split a stay" {
       == "OK 1\nt site=cape receiver=dune since={at(10h)} last={at(330h - 10s)}"
   })
 }
+
+// The tag falls at hour 10. In a pause, the bay hears three minutes of its code.
+fn report_far_visit(back: Duration) {
+  set_up_coast(pier_site: "bay")
+  upload("dune", 0h, 400h, moving_bird(0h, 10h) + still_tag(10h, 100h) + still_tag(back, 140h))
+  upload("pier", 0h, 400h, moving_bird(101h, 101h + 3m))
+}
+
+test "a far visit takes back no fall if the tag is home again too soon" {
+  with_server(() => {
+    report_far_visit(back: 101h + 6m)
+    expect stays() == [
+      "cape hours=10.00 visits=2 offline=0.00 ending=fallen since={at(10h)}",
+      "bay hours=0.05 visits=1 offline=0.00 ending=left",
+    ]
+    expect send("ann", "FALLEN")
+      == "OK 1\nt site=cape receiver=dune since={at(10h)} last={at(140h - 10s)}"
+  })
+}
+
+test "a far visit is a flight if there was time to get back" {
+  with_server(() => {
+    report_far_visit(back: 101h + 30m)
+    expect stays() == [
+      "cape hours=100.00 visits=1 offline=0.00 ending=left heading=S bearing=199 to=bay",
+      "bay hours=0.05 visits=1 offline=0.00 ending=left heading=N bearing=18 to=cape",
+      "cape hours=38.50 visits=1 offline=0.00 ending=left",
+    ]
+    expect send("ann", "FALLEN") == "OK 0"
+  })
+}
+
+test "a far visit doesn't cut a stay in two if the bird is home again too soon" {
+  with_server(() => {
+    set_up_coast(pier_site: "bay")
+    upload("dune", 0h, 400h, moving_bird(0h, 10h) + moving_bird(11h + 6m, 20h))
+    upload("pier", 0h, 400h, moving_bird(11h, 11h + 3m))
+    expect stays() == [
+      "cape hours=20.00 visits=2 offline=0.00 ending=left",
+      "bay hours=0.05 visits=1 offline=0.00 ending=left",
+    ]
+  })
+}
