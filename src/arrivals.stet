@@ -18,6 +18,12 @@ pub spec fn could_fly(last: Moment, arrival: Arrival) -> Bool {
   last < arrival.at and 40.0 <= arrival.route.km <= 40.0 + 200.0 * hours
 }
 
+// Whether a bird that left as soon as it arrived could have been back at `back`, at the same speed.
+pub spec fn could_return(arrival: Arrival, back: Moment) -> Bool {
+  hours = (back - arrival.at).float_seconds() / 3_600.0
+  arrival.route.km <= 40.0 + 200.0 * hours
+}
+
 pub spec fn are_in_order(arrivals: [Arrival]) -> Bool {
   every j, later in arrivals {
     every i in 0..j { arrivals[i].at <= later.at }

@@ -1,6 +1,6 @@
 // A stopover is a bird's whole stay at a site. It runs on from visit to visit until there's
 // evidence that the bird went away, or it isn't heard there for over a week.
-import ./arrivals { Arrival, could_fly, first_flight }
+import ./arrivals { Arrival, could_fly, could_return, first_flight }
 import ./coverage { Coverage, Span }
 import ./names { Name }
 import ./silence
@@ -87,8 +87,17 @@ spec fn is_silent_day(log: SiteLog, stay: Span, start: Moment) -> Bool {
     and stayed_away(log, stay, start + 24h)
 }
 
+// Whether the tag's first visit here after the stay begins at `start`.
+spec fn is_back_at(log: SiteLog, stay: Span, start: Moment) -> Bool {
+  (any visit in log.visits { visit.span.to > stay.to and visit.span.from == start })
+    and every visit in log.visits { visit.span.to <= stay.to or start <= visit.span.from }
+}
+
+// Whether the bird had time to get there, and to get back for its next visit here, if it has one.
 spec fn is_flight(log: SiteLog, stay: Span, arrival: Arrival) -> Bool {
-  could_fly(stay.to, arrival) and stayed_away(log, stay, arrival.at)
+  could_fly(stay.to, arrival) and stayed_away(log, stay, arrival.at) and every back: Moment {
+    if is_back_at(log, stay, back) { could_return(arrival, back) }
+  }
 }
 
 spec fn was_seen_leaving(log: SiteLog, stay: Span) -> Bool {
