@@ -11,9 +11,6 @@
   visits. Pulses from a tag that's switched on before it's fitted can still make a visit for the other.
 - Is a chain a bird if it always misses the same number of beats? It's believed, since a receiver that
   scans its antennas hears a tag like that. So a machine that ticks once a minute is a 10 s tag.
-- Should a flight be judged by more than the start of the far visit? If that begins before the last
-  pulse here and has no pause, it's no flight, so there's no `to=` and a fall stands. And a flight
-  counts even if the bird is heard here again too soon to have flown back.
 - Should one report be limited in length? It isn't, and can't be withdrawn. A receiver whose clock
   jumps forward vouches for the gap, and an outage in it then looks like silence.
 - If two receivers each hear a still spell, which is first? It's taken to be the one that completes
@@ -36,6 +33,8 @@
 8. Reports of later hours that show neither movement nor a flight never take a fall back, or move it
    by more than an hour.
 9. No stopover has a gap of more than 168 hours between its visits.
+10. Nothing counts as a flight if the bird would have had to fly impossibly fast to get there, or to
+    get back from its arrival.
 
 ## Other rules
 **Pulses and visits**
@@ -64,8 +63,6 @@
 - Shorter silences aren't added up. At a site whose receiver switches off every day, a stopover stays
   open until the bird is heard far away.
 - Silence after a tag expires isn't a departure.
-- Being heard elsewhere isn't a departure if it would take over 200 km/h, after allowing 40 km for
-  the receivers' range.
 - The next site gives a heading if it heard the bird within 24 hours. Antennas give one if the last
   four pulses are 6 dB below the peak of the last 10 minutes, and roughly agree.
 

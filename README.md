@@ -67,7 +67,7 @@ got no `OK`.
 
 | A stopover's `ending` | Meaning |
 |-|-|
-| `left` | From its last pulse, the site's receivers listened without a break for 24 hours, or until it was heard 40 km or more away. |
+| `left` | From its last pulse, the site's receivers listened without a break for 24 hours, or until a flight arrived. |
 | `gone by=TIME` | It went at some time up to then. An outage or doubtful pulses hide when. |
 | `fallen since=TIME` | The tag fell then, here or under 40 km away. `hours` stops at that time. |
 | `open` | Nothing shows that it has gone. |
@@ -79,8 +79,19 @@ no heading. The reports can't say where the bird was, so the rule can be wrong e
 - One that's away for up to a week unnoticed gets one, whose `hours` count the gap, and there may be
   several such gaps. `offline` shows those that an outage hid, but not those that doubtful pulses did.
 
-A `heading` with `to=` points at the next site 40 km or more away that heard the bird. One without it is
-where the antennas pointed as the signal faded. NOTES.md has the thresholds.
+A visit to a site 40 km or more away is a **flight** if the bird had time to get there from its last
+pulse here, and to get back from that visit's first pulse to its next visit here, if it has one. Each
+way is at up to 200 km/h, after allowing 40 km for the receivers' range. Any other far visit is listed
+at its own site, but ends no stopover here, gives it no heading and takes back no fall. The limits are:
+- Another tag with the same code and interval still makes a flight if the pause here leaves time for
+  both ways. The far visit's length isn't counted, so it may even last past the return.
+- Only a visit at the very site that was left is a return. One at a site nearby isn't, and nor are
+  pulses that an outage, a storm or a fence hid.
+- A flight counts until the return is reported, so a departure can be withdrawn, and a fall come back.
+- A far visit that begins before the last pulse here is no flight, however long it lasts.
+
+A `heading` with `to=` points at the site that a flight reached. One without it is where the antennas
+pointed as the signal faded. NOTES.md has the thresholds.
 
 Answers are worked out from the saved detections when they're asked for. A million detections of the
 tag's code take about 2.5 s and 300 MB, and `FALLEN` goes through every code in turn.
@@ -156,7 +167,7 @@ measuring the distance between two sites are only tested.
   before the tag's next visit there and before it expires. In a silent day, all the receivers in
   service at the site reported listening for 24 hours without a break, and heard no doubtful pulse more
   than 10 minutes after the stay. A flight is to a site 40 km or more away, at up to 200 km/h beyond
-  those 40 km.
+  those 40 km, and leaves time to get back at that speed from its arrival to that next visit.
 - It's `left` just if the receivers listened like that from its last pulse on, for the day or until
   the flight arrived.
 - Antennas only give a direction for a bird that `left`, and a fallen tag never has one. The direction

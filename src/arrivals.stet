@@ -31,15 +31,19 @@ pub spec fn are_in_order(arrivals: [Arrival]) -> Bool {
 }
 
 // Returns the first arrival before `until` that shows that a bird last heard at `last` flew away.
-// The arrivals have to be in order.
-pub fn first_flight(arrivals: [Arrival], last: Moment, until: Moment) -> Arrival? {
+// `back` is when it was next heard at the site that it left. The arrivals have to be in order.
+pub fn first_flight(arrivals: [Arrival], last: Moment, until: Moment, back: Moment?) -> Arrival? {
   claim if result is some(arrival) {
-    arrivals.has(arrival) and arrival.at < until and could_fly(last, arrival)
+    arrivals.has(arrival)
+      and arrival.at < until
+      and could_fly(last, arrival)
+      and if back is some(time) { could_return(arrival, time) }
   }
 
   claim if are_in_order(arrivals) {
     every other in arrivals {
-      if other.at < until and could_fly(last, other) {
+      has_time = if back is some(time) { could_return(other, time) }
+      if other.at < until and could_fly(last, other) and has_time {
         result is some(first) and first.at <= other.at
       }
     }
@@ -47,14 +51,20 @@ pub fn first_flight(arrivals: [Arrival], last: Moment, until: Moment) -> Arrival
 
   for arrival in arrivals[arrivals.partition_point(each => each.at <= last)..] {
     if arrival.at >= until { break }
-    if is_flight(arrival, last) { return arrival }
+    if is_flight(arrival, last, back) { return arrival }
   }
 
   none
 }
 
 // A journey that's too fast for a bird suggests another tag, which nobody has registered.
-fn is_flight(arrival: Arrival, last: Moment) -> Bool {
-  hours = (arrival.at - last).float_seconds() / 3_600.0
-  last < arrival.at and min_km <= arrival.route.km <= min_km + max_km_per_hour * hours
+fn is_flight(arrival: Arrival, last: Moment, back: Moment?) -> Bool {
+  km = arrival.route.km
+  if back is some(time) and not is_in_reach(km, time - arrival.at) { return false }
+  last < arrival.at and min_km <= km and is_in_reach(km, arrival.at - last)
+}
+
+fn is_in_reach(km: F64, time: Duration) -> Bool {
+  hours = time.float_seconds() / 3_600.0
+  km <= min_km + max_km_per_hour * hours
 }

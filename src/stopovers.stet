@@ -213,7 +213,7 @@ pub fn at_site(log: SiteLog) -> List<Stopover> {
     span = Span { from: log.visits[first].span.from, to: last }
     next_visit = log.visits.get(i + 1)?.span.from
     until = next_visit else log.tag.expires  // A later silence may be the battery.
-    ending = ending_of(log, span, until)
+    ending = ending_of(log, span, until, next_visit)
     if ending is :open and next_visit is some(start) and start - last <= max_gap { continue }
 
     stopovers.push(Stopover {
@@ -222,7 +222,7 @@ pub fn at_site(log: SiteLog) -> List<Stopover> {
       visits: log.visits[first..=i],
       offline: time_offline(log, span),
       ending,
-      flight: first_flight(log.elsewhere, span.to, until),
+      flight: first_flight(log.elsewhere, span.to, until, next_visit),
     })
 
     first = i + 1
@@ -231,20 +231,20 @@ pub fn at_site(log: SiteLog) -> List<Stopover> {
   stopovers
 }
 
-// Whether `until` is when the next visit begins, or else when the tag expires.
-spec fn is_away_until(log: SiteLog, stay: Span, until: Moment) -> Bool {
-  every end: Moment {
+// Whether `next_visit` is when the next visit begins, and `until` is that or else the tag's expiry.
+spec fn is_away_until(log: SiteLog, stay: Span, until: Moment, next_visit: Moment?) -> Bool {
+  (every end: Moment {
     end <= stay.to or stayed_away(log, stay, end) == (end < until)
-  }
+  }) and every back: Moment { is_back_at(log, stay, back) == (next_visit == back) }
 }
 
 // Decides whether the bird went away after `stay`, and before `until`.
-fn ending_of(log: SiteLog, stay: Span, until: Moment) -> Ending {
+fn ending_of(log: SiteLog, stay: Span, until: Moment, next_visit: Moment?) -> Ending {
   proved require log.is_valid()
-  claim if is_away_until(log, stay, until) { fits_evidence(log, stay, result) }
+  claim if is_away_until(log, stay, until, next_visit) { fits_evidence(log, stay, result) }
   claim result is :open or stay.to < until
 
-  flight = first_flight(log.elsewhere, stay.to, until)
+  flight = first_flight(log.elsewhere, stay.to, until, next_visit)
 
   // Most pauses are too short to look into.
   if flight is none and until - stay.to <= silence.length { return :open }

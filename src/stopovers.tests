@@ -97,6 +97,21 @@ test "being heard nearby, too soon or during the stay isn't a departure" {
     == [(span(0h, 1h), :open)]
 }
 
+test "a flight has to leave time to get back, but not before the tag expires" {
+  // It takes an hour to fly 240 km.
+  for (back, count) in [(5h, 2), (5h - 1s, 1)] {
+    expect stays(heard_away(log_of([0h, back], [always_on()]), 4h, km: 240.0)).size == count
+  }
+
+  log = SiteLog { ..log_of([0h], [always_on()]), tag: Tag { ..tag(1m), expires: at(4h + 1m) } }
+  expect stays(heard_away(log, 4h, km: 240.0)) == [(span(0h, 1h), :left)]
+}
+
+test "a far visit that's no flight doesn't hide a nearer one that is" {
+  log = heard_away(heard_away(log_of([0h, 5h], [always_on()]), 4h, km: 300.0), 4h + 30m, km: 60.0)
+  expect at_site(log).map(each => each.flight?.at) == [some(at(4h + 30m)), none]
+}
+
 type Slot = u8 where it < 24
 
 // Time goes in slots of 6 hours, and the bird can be heard in the first hour of a slot.
