@@ -2,7 +2,7 @@
 import tasks
 import server/scenarios { close, power_loss, start, write_bytes }
 
-import ./helpers { at, pulse, train }
+import ./helpers { at, mixed, pulse, train }
 import ./pulses { Bearing, Pulse, Signal }
 
 with scenarios
@@ -631,5 +631,41 @@ test "a far visit doesn't cut a stay in two if the bird is home again too soon" 
       "cape hours=20.00 visits=2 offline=0.00 ending=left",
       "bay hours=0.05 visits=1 offline=0.00 ending=left",
     ]
+  })
+}
+
+// A tick each second, between the tag's pulses.
+fn fence(from: Duration, to: Duration) -> List<Pulse> {
+  List.filled_by((to - from) / 1s, i => pulse(from + 1s * i + 300ms, -90, antenna: 90))
+}
+
+// The tag falls at hour 10, and its spell ends in a chain that's half an hour old at hour 58.
+fn report_fresh_spell() {
+  set_up_coast(pier_site: "bay")
+  upload("dune", 0h, 58h, moving_bird(0h, 10h) + still_tag(10h, 57h) + still_tag(57h + 30m, 58h))
+}
+
+test "a fall isn't listed while a fence could still undo it" {
+  with_server(() => {
+    report_fresh_spell()
+    expect send("ann", "FALLEN") == "OK 0"
+    expect stays() == ["cape hours=58.00 visits=2 offline=0.00 ending=open"]
+
+    upload("dune", 58h, 59h + 54m, still_tag(58h, 59h + 54m))
+    expect send("ann", "FALLEN") == "OK 0"
+  })
+}
+
+test "a fall is listed two hours after its spell's last hour, and a fence then leaves it alone" {
+  with_server(() => {
+    report_fresh_spell()
+    upload("dune", 58h, 59h + 54m, still_tag(58h, 59h + 54m))
+    upload("dune", 59h + 54m, 60h, still_tag(59h + 54m, 60h))
+    listed = "OK 1\nt site=cape receiver=dune since={at(10h)} "
+    expect send("ann", "FALLEN").starts_with(listed)
+
+    upload("dune", 60h, 200h, mixed([still_tag(60h, 72h), fence(60h, 66h)]))
+    expect send("ann", "FALLEN").starts_with(listed)
+    expect stays() == ["cape hours=10.00 visits=3 offline=0.00 ending=fallen since={at(10h)}"]
   })
 }
