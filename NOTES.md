@@ -1,10 +1,16 @@
 # Notes
 
 ## Open questions
-- **Rule 8 doesn't hold for a spell that has only just reached 48 hours.** A storm hides the minute
-  before it, and a fence discredits a chain that's under an hour old, so either can undo that fall. Its
-  days on the ground then count as the bird's. Listing each fall about two hours later would keep the
-  rule, but an outage in those hours would hold the fall up, and let a later spell nearby come first.
+Rule 8 has three known gaps, since a fall rests on visits, and later detections can change those.
+- **Should doubtful pulses keep a far visit from taking back a fall?** They don't, since only a visit is
+  a return. So if a tag is home too soon for a flight, and a fence that starts within the hour hides that,
+  the far visit becomes a flight and the fall is gone. Counting doubts would stop that, but a real flight
+  from beside a fence would then never take a fall back.
+- **Should dense noise be able to discredit hours of a slow tag's chain?** It can, and so undo a listed
+  fall of a tag that sends every 30 s or slower. README.md has the figures. Mending it changes `VISITS`.
+- **Should later clear hours win back those that a fence hid?** They do. With a fence from hour 20 to 28,
+  a fall that's listed from hour 25 moves to its true hour 10 some days later. That too rests on `VISITS`.
+
 - Should a spell skip any outage? It does. So if a receiver only listens at night, a bird that roosts
   on one perch for five nights has fallen. One that listens under half of each hour finds no falls.
 - Should a tag be refused while another has its code and interval? It's accepted, and neither gets
@@ -31,7 +37,7 @@
 7. While a fall stands, no time after it counts as the bird's stay at or near that site, and the
    tag's going quiet is never a departure there.
 8. Reports of later hours that show neither movement nor a flight never take a fall back, or move it
-   by more than an hour.
+   by more than an hour. Once it's listed, no storm or fence in later hours does either.
 9. No stopover has a gap of more than 168 hours between its visits.
 10. Nothing counts as a flight if the bird would have had to fly impossibly fast to get there, or to
     get back from its arrival.
@@ -70,7 +76,6 @@
 - In a still hour, a third of the tag's pulses and 80% of those heard are within 4 dB of their
   antenna's median for the spell's last two days. A spell skips outages, and forgives up to two
   restless hours in a row, and one for every four still ones.
-- A spell counts once its receiver has reported past the hour of the clock in which it ends.
 - Movement is judged by hours of the clock, in UTC. A spell that's a new fall begins after the
   movement has stopped, or the flight has arrived.
 - Only a flight from the site of the fall takes it back, and not one from a site nearby.

@@ -103,7 +103,9 @@ a code unrelated intervals.
 
 ## Fallen tags
 A tag has fallen from the start of its first spell of 48 still hours at one receiver, wherever in its
-history that comes. Only two things take that back, and a later spell can then be a new fall:
+history that comes. A spell counts once its receiver has reported to two hours after the end of the
+hour of the clock in which it ends, so that noise which begins later can't discredit it. Only two things
+take a fall back, and a later spell can then be a new one:
 - **A flight** to a site 40 km or more away.
 - **Movement:** three hours in a row, in each of which a receiver under 40 km away hears at least a
   third of the tag's pulses, and under 80% of those are within 4 dB of their antenna's median for that
@@ -126,9 +128,17 @@ Signal alone can't always tell, so the rule has limits:
   forgives two restless hours in a row, so it takes in a roost that ended shortly before the drop, if
   the signal was the same. A bird that roosts from hour 36 to 48, moves for an hour and a half and then
   drops its tag gets `since` hour 36, and a stay that's 13.5 hours too short.
+- A fall is listed two to three hours after its spell is complete, and until then the time on the
+  ground counts as the bird's. A fence or a storm in those hours can delay the fall, or hide it.
+- If the receiver stops in those hours, the spell waits until it reports again, which may be never. If
+  another receiver's spell counts meanwhile, that one is the fall, even if it began days later.
+- Two hours aren't always enough for a slow tag, since dense noise can discredit a longer chain of its
+  pulses. In trials, 20 detections a second undid listed falls of tags that send every 5 or 10 minutes,
+  and hours of bursts at 60 a second undid that of a 30 s tag. Neither undid a 10 s or 20 s tag's.
 - A fall rests on the tag's visits. A late report of earlier hours can change it, and so can an
-  `AMEND`, or a tag with the same code that wins its pulses. So can a fence or a storm that begins
-  around the end of the 48 hours, since it casts doubt on the pulses just before it.
+  `AMEND`, or a tag with the same code that wins its pulses. So can a storm or a fence that hides the
+  pulses which showed that a far visit was no flight. And days of clear signal can win back hours that a
+  fence had hidden, which may move `since` earlier.
 
 ## What's proved
 The proofs run from the saved reports to the lists of visits and stopovers, for calls that return.
@@ -180,11 +190,12 @@ measuring the distance between two sites are only tested.
   that reaches it ends as `fallen`. Only those that would begin after it are dropped, and none is
   added, repeated or otherwise changed.
 - A spell is found if a receiver that keeps listening hears the tag only at one level, for 48 hours or
-  more, and gets a third of its pulses in each hour. None is known in under 47 hours. Both are proved
-  for dates from 1970 on.
+  more, gets a third of its pulses in each hour, and listens for three hours more. None counts before
+  its receiver has reported to 49 hours after it began. Both are proved for dates from 1970 on.
 - Finding a spell in any other signal, judging an hour as moving, handing the flights and each
-  receiver's pulses and position to those rules, and that later reports don't move a fall are only
-  tested. The last has the exceptions that are listed under Fallen tags.
+  receiver's pulses and position to those rules, the exact hour at which a spell counts, and that later
+  reports, storms and fences don't move a fall are only tested. The last has the exceptions that are
+  listed under Fallen tags.
 
 test/season.py plays ten noisy days to the built server and compares its answers with the truth, and
 test/falls.py plays what can happen to a dropped tag. All of the test data is made up. That a

@@ -89,6 +89,14 @@ test "a spell that an outage held up doesn't move a fall that was known first" {
   expect fall([cape, watch(:pond, lying(20h, 100h))]) == fell(:pond, 20h)
 }
 
+test "an outage in the two hours after a spell lets another receiver's count first" {
+  pond = watch(:pond, lying(20h, 100h))
+  for (offline, expected) in [(50h, fell(:cape, 0h)), (50h - 1s, fell(:pond, 20h))] {
+    coverage = Coverage([span(0h, offline), span(200h, 999h)])
+    expect fall([Watch { ..watch(:cape, lying(0h, 48h)), coverage }, pond]) == expected
+  }
+}
+
 test "a fall ends the stays that reach it under 40 km away, and later ones there aren't listed" {
   before = stay(:pond, 0h, 1h)
   (cape, pond) = (stay(:cape, 0h, 100h), stay(:pond, 30h, 50h))
@@ -164,19 +172,36 @@ fn model(hours: [List<Sound>], flight: Int?, from: Duration) -> (Place, Int)? {
   model(hours, flight, from: signs.min() else return (place, since))
 }
 
+// The spell that counts first.
 fn model_spell(hours: [List<Sound>], from: Duration) -> (Place, Int)? {
-  first_hour = (from + 59m) / 1h
-  for end in first_hour + 48..=hours[0].size {
-    spells = [Place.cape, :pond].filter_map(place => {
-      for start in reverse first_hour..end - 47 {
-        if is_spell(hours[Int(place)][start..end]) { return some((place, start)) }
-      }
+  spells = [Place.cape, :pond].filter_map(place => {
+    heard = hours[Int(place)]
+    (start, end) = try earliest_spell(heard, (from + 59m) / 1h)
+    some((place, start, try first_reported(heard, end + 2)))
+  })
 
-      none
-    })
+  (place, start, _) = try spells.min_by(((place, start, counts_at)) => {
+    (counts_at, first_pulse(hours[Int(place)], start, from))
+  })
 
-    first = spells.min_by(((place, start)) => first_pulse(hours[Int(place)], start, from))
-    if first is some(spell) { return spell }
+  (place, start)
+}
+
+// The start and end of the spell that ends first.
+fn earliest_spell(hours: [Sound], first_hour: Int) -> (Int, Int)? {
+  for end in first_hour + 48..=hours.size {
+    for start in reverse first_hour..end - 47 {
+      if is_spell(hours[start..end]) { return (start, end) }
+    }
+  }
+
+  none
+}
+
+// The first stroke of the clock from `from` on that ends or begins an hour of listening.
+fn first_reported(hours: [Sound], from: Int) -> Int? {
+  for hour in from - 1..hours.size {
+    if hours[hour] is not :offline { return max(hour, from) }
   }
 
   none

@@ -367,13 +367,19 @@ test "whatever is heard of a tag on the ground, the bird's stay ended when it fe
     report_mishap("dune", :same_level, 34h, 24)
     report_mishap("pier", :few_pulses, 0h, 30)
 
-    var now = 58h
+    var now = 58h, reported = 58h
     for episode in episodes {
       report_mishap("dune", episode.at_cape, now, episode.hours)
       report_mishap("pier", episode.at_pond, now, episode.hours)
       now += 1h * episode.hours
+      if episode.at_cape is not :outage { reported = now }
 
       fallen = send("ann", "FALLEN")
+      if reported < 60h {
+        expect fallen == "OK 0"
+        continue
+      }
+
       expect fallen.starts_with("OK 1\nthrush site=cape receiver=dune since=")
       since = fallen.words().filter_map(word => word.strip_prefix("since="))[0]
       expect "{at(9h)}" <= since <= "{at(11h)}"

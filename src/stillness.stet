@@ -14,6 +14,9 @@ const max_restless_hours = 2 * min_still_hours / still_hours_per_restless
 
 const max_swing = 4  // In dB, either way.
 
+// Noise can discredit the pulses just before it, so a spell waits this long after its last hour.
+const settling_time = 2h
+
 type Hour = still | restless | unwatched
 
 // How many pulses had each signal, on each antenna.
@@ -44,13 +47,13 @@ spec fn is_well_heard(span: Span, pulses: [Pulse], interval: Duration, coverage:
     }
 }
 
-// Whether the tag was well heard, always at one level, and the receiver listened for an hour more.
+// Whether the tag was well heard, always at one level, and the receiver listened 3 hours more.
 spec fn plainly_lies_still(pulses: [Pulse], interval: Duration, coverage: Coverage) -> Bool {
   pulses.first() is some(first)
     and pulses.last() is some(last)
     and first.at <= last.at
     and is_well_heard(Span { from: first.at, to: last.at }, pulses, interval, coverage)
-    and coverage.covers(Span { from: last.at, to: last.at + 1h })
+    and coverage.covers(Span { from: last.at, to: last.at + 3h })
     and every pulse in pulses { pulse.reception == first.reception }
 }
 
@@ -63,10 +66,11 @@ pub fn first_spell(
   interval: Duration,
   coverage: Coverage,
 ) -> Spell? {
-  // A spell begins with a pulse, and isn't known for 47 hours or more.
+  // A spell begins with a pulse, and isn't known until the receiver has reported to 49 hours later.
   claim if result is some(spell) and are_in_order(all_pulses) and from >= Moment.epoch() {
     from <= spell.since
-      and spell.known_at - spell.since >= 47h
+      and spell.since + 49h <= spell.known_at
+      and (any span in coverage.spans { spell.known_at <= span.to })
       and any pulse in all_pulses { pulse.at == spell.since }
   }
 
@@ -129,8 +133,9 @@ pub fn first_spell(
     since =
       still_since(Span { from: start, to: end }, pulses, levels, interval, coverage) else continue
     prove end.round_down(1h) == latest.round_down(1h)
-    prove end <= latest.round_down(1h) + 1h
-    return Spell { since, known_at: try coverage.first_listening(latest.round_down(1h) + 1h) }
+    hour_end = latest.round_down(1h) + 1h
+    prove end <= hour_end
+    return Spell { since, known_at: try coverage.first_listening(hour_end + settling_time) }
   }
 
   none

@@ -40,9 +40,11 @@ test "a spell needn't keep to the hours of the clock" {
   }
 }
 
-test "a spell isn't known until the receiver has reported past its last hour" {
+test "a spell isn't known until the receiver has reported to two hours after its last hour" {
   pulses = List.filled_by(30, i => pulse(1m * i, -60)) + lying(30m, 48h + 30m)
-  expect first_spell(at(0h), pulses, 1m, Coverage([span(0h, 48h + 30m)])) is none
+  expect first_spell(at(0h), pulses, 1m, Coverage([span(0h, each(48h + 30m, 51h - 1us))])) is none
+  expect first_spell(at(0h), pulses, 1m, Coverage([span(0h, 51h)]))
+    == Spell { since: at(31m), known_at: at(51h) }
   expect first_spell(at(0h), pulses, 1m, Coverage([span(0h, 48h + 30m), span(90h, 91h)]))
     == Spell { since: at(31m), known_at: at(90h) }
 }
