@@ -11,22 +11,6 @@ Rule 8 has three known gaps, since a fall rests on visits, and later detections 
 - **Should later clear hours win back those that a fence hid?** They do. With a fence from hour 20 to 28,
   a fall that's listed from hour 25 moves to its true hour 10 some days later. That too rests on `VISITS`.
 
-- Should a spell skip any outage? It does. So if a receiver only listens at night, a bird that roosts
-  on one perch for five nights has fallen. One that listens under half of each hour finds no falls.
-- Should a tag be refused while another has its code and interval? It's accepted, and neither gets
-  visits. Pulses from a tag that's switched on before it's fitted can still make a visit for the other.
-- Is a chain a bird if it always misses the same number of beats? It's believed, since a receiver that
-  scans its antennas hears a tag like that. So a machine that ticks once a minute is a 10 s tag.
-- Should one report be limited in length? It isn't, and can't be withdrawn. A receiver whose clock
-  jumps forward vouches for the gap, and an outage in it then looks like silence.
-- If two receivers each hear a still spell, which is first? It's taken to be the one that completes
-  first, even if an outage held up one that began sooner. Otherwise later reports would move the fall.
-- Do the three hours of movement have to be at the same receiver, or come after the 48 still hours?
-  Neither is required: each hour may be a different receiver's, any time after the fall.
-- Should a tag have two falls at once? It has one. So if a site 40 km or more away also hears it lie
-  still, with no flight between, that site lists an ordinary stopover.
-- How much of a bird's chain should survive a fence? Its clear stretches of an hour or more.
-
 ## Rules that must always hold
 1. A lone detection never establishes a visit.
 2. No detection belongs to two birds.
@@ -51,7 +35,10 @@ Rule 8 has three known gaps, since a fall rests on visits, and later detections 
   else to none. Pulses in a storm don't count toward that.
 - A chain can't win while another tag could have sent all of it, unless the beats that were heard rule
   that tag out. That takes 12 pulses if the other has half the interval. Two tags with the same code
-  and interval get no visits while both are on birds.
+  and interval are accepted, but get no visits while both are on birds. Pulses from one that's switched
+  on before it's fitted can make a visit for the other.
+- A chain that always misses the same number of beats is believed, since a receiver that scans its
+  antennas hears a tag like that. So a machine that ticks once a minute is a 10 s tag.
 - The more other detections of the code there are nearby, the more pulses a chain needs. Above about
   2.6 a second, nothing is believed.
 - Chains that fit one tag in several rhythms at once, as an electric fence's do, aren't believed. Such
@@ -74,15 +61,19 @@ Rule 8 has three known gaps, since a fall rests on visits, and later detections 
 
 **Fallen tags**
 - In a still hour, a third of the tag's pulses and 80% of those heard are within 4 dB of their
-  antenna's median for the spell's last two days. A spell skips outages, and forgives up to two
-  restless hours in a row, and one for every four still ones.
-- Movement is judged by hours of the clock, in UTC. A spell that's a new fall begins after the
-  movement has stopped, or the flight has arrived.
+  antenna's median for the spell's last two days. A spell skips an outage of any length, and forgives
+  up to two restless hours in a row, and one for every four still ones.
+- Of two receivers' spells, the first is the one that counts first, even if the other began sooner.
+- Movement is judged by hours of the clock, in UTC. Each of the three may be a different receiver's,
+  and they may come at any time after the fall, even within its 48 hours.
+- A spell that's a new fall begins after the movement has stopped, or the flight has arrived.
+- A tag has one fall at a time. If a site 40 km or more away also hears it lie still, with no flight
+  between, that site lists an ordinary stopover.
 - Only a flight from the site of the fall takes it back, and not one from a site nearby.
 
 **Records and connections**
 - Amending a receiver's site moves its whole history. One that's really moved needs a new name.
 - Nothing is ever deleted, and a report can't be withdrawn.
-- A report may end up to a minute ahead of the server's clock.
+- A report may span any length of time, and may end up to a minute ahead of the server's clock.
 - There's room for 100,000 each of tags, sites and receivers. An interval is from 1 s to 10 minutes.
 - A line is at most 1,024 bytes, and a connection that's silent for 15 minutes is closed.

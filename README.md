@@ -53,6 +53,10 @@ start each at the last one's end: **any gap counts as an outage.** Reports may c
 repeat. An error closes a receiver's connection, and it should send again each whole report that
 got no `OK`.
 
+**A receiver whose clock jumps has to leave the jump out of its reports.** End one report at the time
+before the jump, and start the next at the time after it. A report that spans the jump vouches for all
+of it and can't be withdrawn, so an outage there would look like silence, and could pass for a departure.
+
 | A researcher sends | Meaning |
 |-|-|
 | `SITE name latitude longitude` | Registers a place. |
@@ -124,6 +128,9 @@ Signal alone can't always tell, so the rule has limits:
   ground before it then count as the bird's.
 - A dead bird looks like a fallen tag. So does a live one that keeps still for 48 hours of listening,
   until it's heard moving or far away. If it slips off sooner than that, it stays listed.
+- **A receiver that listens for only part of each day can make a roosting bird look fallen,** since a
+  spell skips the hours that it's off. Five nights on one perch are enough. One that listens for under
+  half of each hour finds no falls.
 - `since` is when the still spell began, to about an hour, and the tag may have dropped later. A spell
   forgives two restless hours in a row, so it takes in a roost that ended shortly before the drop, if
   the signal was the same. A bird that roosts from hour 36 to 48, moves for an hour and a half and then
