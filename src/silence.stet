@@ -37,8 +37,6 @@ pub fn find(from: Moment, until: Moment, receivers: [Coverage], doubts: [Moment]
 
   var start = from
   while start + length < until {
-    invariant from <= start
-
     // Each start that's skipped has an outage or a doubt in its day.
     invariant every other: Moment {
       if from <= other < start { not is_silent_day(other, receivers, doubts) }

@@ -194,7 +194,6 @@ pub fn at_site(log: SiteLog) -> List<Stopover> {
 
   var stopovers = List<Stopover>(), first = 0, last_heard: Moment? = none
   for i, visit in log.visits {
-    invariant 0 <= first <= i and (i < log.visits.size or first == i)
     invariant stopovers.flat_map(stopover => stopover.visits) == log.visits[..first]
     invariant every k in 0..i { last_heard is some(end) and log.visits[k].span.to <= end }
     invariant if last_heard is some(end) and i < log.visits.size {

@@ -64,6 +64,8 @@ fn Track.survey(self, state: Snapshot) -> (List<Stopover>, List<Watch>) {
     }
 
     invariant are_apart(found)
+
+    // Each visit to a site that's done is in a stopover.
     invariant every k in 0..done { has_each(found, site_names[k], @visits_at(site_names[k])) }
 
     log = @log_at(state, site)
@@ -74,9 +76,7 @@ fn Track.survey(self, state: Snapshot) -> (List<Stopover>, List<Watch>) {
     watches.append(cores.compute(() => watches_in(log, position)) else fail Refusal.busy)
   }
 
-  spec unsorted = found
   found.sort_by(stopover => stopover.span.from)
-  proof stay_apart(unsorted, found)
   (found, watches)
 }
 

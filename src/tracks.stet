@@ -114,6 +114,7 @@ pub fn of_code(state: Snapshot, code: Code) -> List<Track> {
   receivers = state.receivers.all().to_list()
   spec names = tracks.map(track => track.name)
   for done, (name, receiver) in receivers {
+    // The claims above hold after each receiver, and the next has added nothing yet.
     invariant every i, track in tracks { track.name == names[i] and track.tag == tags[i] }
     invariant are_separate(tracks)
     invariant every track in tracks { track.was_reported(state) }
@@ -127,7 +128,6 @@ pub fn of_code(state: Snapshot, code: Code) -> List<Track> {
     spec before = tracks
     prove state.receivers.row(name) == receiver
     prove every track in before { track.tag.code == code and track.was_reported(state) }
-    prove every pulse in detections { state.heard(code, name, pulse.at) == pulse.reception }
     add_to_each(edit tracks, receiver.site, found)
     proof stay_separate(before, tracks, receiver.site, name, found)
     prove every i, track in tracks { track.was_reported(state) } by {

@@ -91,11 +91,6 @@ proof fn are_borne_out(track: Track, state: State, log: SiteLog, found: [Stopove
   claim has_each(found, log.site, track.visits_at(log.site))
 }
 
-proof fn stay_apart(found: [Stopover], reordered: [Stopover]) {
-  require are_apart(found), is_permutation(reordered, found)
-  claim are_apart(reordered)
-}
-
 proof fn stay_borne_out(track: Track, state: State, found: [Stopover], listed: [Stopover]) {
   require every stopover in found { track.bears_out(state, stopover) }
   require every stopover in listed {
