@@ -141,7 +141,7 @@ Signal alone can't always tell, so the rule has limits:
   another receiver's spell counts meanwhile, that one is the fall, even if it began days later.
 - Two hours aren't always enough for a slow tag, since dense noise can discredit a longer chain of its
   pulses. In trials, 20 detections a second undid listed falls of tags that send every 5 or 10 minutes,
-  and hours of bursts at 60 a second undid that of a 30 s tag. Neither undid a 10 s or 20 s tag's.
+  and hours of bursts at 60 a second undid that of a 30 s tag. Neither undid a 10 s tag's.
 - A fall rests on the tag's visits. A late report of earlier hours can change it, and so can an
   `AMEND`, or a tag with the same code that wins its pulses. So can a storm or a fence that hides the
   pulses which showed that a far visit was no flight. And days of clear signal can win back hours that a
