@@ -1,15 +1,7 @@
 # Notes
 
 ## Open questions
-Rule 8 has three known gaps, since a fall rests on visits, and later detections can change those.
-- **Should doubtful pulses keep a far visit from taking back a fall?** They don't, since only a visit is
-  a return. So if a tag is home too soon for a flight, and a fence that starts within the hour hides that,
-  the far visit becomes a flight and the fall is gone. Counting doubts would stop that, but a real flight
-  from beside a fence would then never take a fall back.
-- **Should dense noise be able to discredit hours of a slow tag's chain?** It can, and so undo a listed
-  fall of a tag that sends every 30 s or slower. README.md has the figures. Mending it changes `VISITS`.
-- **Should later clear hours win back those that a fence hid?** They do. With a fence from hour 20 to 28,
-  a fall that's listed from hour 25 moves to its true hour 10 some days later. That too rests on `VISITS`.
+None.
 
 ## Rules that must always hold
 1. A lone detection never establishes a visit.
@@ -21,10 +13,20 @@ Rule 8 has three known gaps, since a fall rests on visits, and later detections 
 7. While a fall stands, no time after it counts as the bird's stay at or near that site, and the
    tag's going quiet is never a departure there.
 8. Reports of later hours that show neither movement nor a flight never take a fall back, or move it
-   by more than an hour. Once it's listed, no storm or fence in later hours does either.
+   by more than an hour. Once it's listed, no storm or fence in later hours does either. A fall rests
+   on visits, which later detections can change, so there are three exceptions:
+   - A storm or a fence can hide the return that ruled out a flight, since doubtful pulses aren't a
+     return. The far visit then counts as a flight, and takes the fall back.
+   - Dense noise can discredit hours of a slow tag's chain, and so undo the listed fall of a tag that
+     sends every 30 s or slower.
+   - Later clear hours can win back those that a fence hid, and so move a fall earlier.
 9. No stopover has a gap of more than 168 hours between its visits.
 10. Nothing counts as a flight if the bird would have had to fly impossibly fast to get there, or to
     get back from its arrival.
+11. Each stopover in a window counts in exactly one line of `STAYS`, and each of those lines counts
+    exactly once in `SEASON`.
+12. An end that nobody saw is never taken as known. Whatever each stopped bird's stay was, from its
+    `least` to its `most`, their median is from `median_least` to `median_most`.
 
 ## Other rules
 **Pulses and visits**
@@ -70,6 +72,13 @@ Rule 8 has three known gaps, since a fall rests on visits, and later detections 
 - A tag has one fall at a time. If a site 40 km or more away also hears it lie still, with no flight
   between, that site lists an ordinary stopover.
 - Only a flight from the site of the fall takes it back, and not one from a site nearby.
+
+**The season's report**
+- A tag was fitted in a window if that was at or after `from` and before `to`, as for a stopover.
+- `why=fallen` is for a stopover that ends as `fallen`. An `open` one gives its own reason, even if the
+  tag fell later or elsewhere.
+- A bird's line has no `heading` if its last stopover there has none, even if an earlier one does.
+- Times are exact until they're printed, so a bird whose `most` prints as 1.00 may have `passed`.
 
 **Records and connections**
 - Amending a receiver's site moves its whole history. One that's really moved needs a new name.
