@@ -15,13 +15,21 @@ pub type Ending =
   | left  // It left when it was last heard, since the receivers were listening from then on.
   | gone(Moment)  // It had gone by this time, but could have stayed until then without being heard.
 
+// What keeps the 24 hours from a stopover's last pulse from showing that the bird left.
+pub type Obstacle =
+  | expiry              // The tag expires by the end of that day.
+  | waiting             // No receiver has reported that far.
+  | outage(List<Name>)  // These receivers missed some of it.
+  | noise               // It had doubtful pulses.
+
 pub data Stopover {
   site: Name,
   span: Span,
   visits: List<Visit>,
   offline: Duration,  // The most of `span` that any one receiver missed.
   ending: Ending,
-  flight: Arrival?,    // Where the bird turned up next, if that was far away.
+  obstacle: Obstacle? = none,  // There's one just if `ending` is open.
+  flight: Arrival?,  // Where the bird turned up next, if that was far away.
   fall: Fall? = none,  // With one, `ending` is about the tag and not the bird. See falls.stet.
 }
 
@@ -221,6 +229,7 @@ pub fn at_site(log: SiteLog) -> List<Stopover> {
       visits: log.visits[first..=i],
       offline: time_offline(log, span),
       ending,
+      obstacle: if ending is :open { obstacle_to_leaving(log, span) } else { none },
       flight: first_flight(log.elsewhere, span.to, until, next_visit),
     })
 
@@ -250,7 +259,7 @@ fn ending_of(log: SiteLog, stay: Span, until: Moment, next_visit: Moment?) -> En
 
   // The last pulses of a bird that flies off are faint, so doubts just after the stay are expected.
   doubts = log.doubts[log.doubts.partition_point(doubt => doubt <= stay.to + max_pause)..]
-  receivers = witnesses(log, stay)
+  receivers = witnesses(log, stay).map(post => post.coverage)
   if silence.find(stay.to, flight?.at else until, receivers, doubts) is some(day) {
     return if day.from == stay.to { :left } else { :gone(day.from) }
   }
@@ -262,10 +271,22 @@ fn ending_of(log: SiteLog, stay: Span, until: Moment, next_visit: Moment?) -> En
   if was_watched { :left } else { :gone(arrival.at) }
 }
 
+// Returns the first reason that fits, for a stay that's open.
+fn obstacle_to_leaving(log: SiteLog, stay: Span) -> Obstacle {
+  day = Span { from: stay.to, to: stay.to + silence.length }
+  if log.tag.expires <= day.to { return :expiry }
+
+  posts = witnesses(log, stay)
+  if posts.all(post => post.coverage.first_listening(day.to) is none) { return :waiting }
+
+  offline = posts.filter(post => not post.coverage.covers(day)).map(post => post.receiver)
+  if offline.is_empty() { :noise } else { :outage(offline.sorted()) }
+}
+
 // The receivers that have to agree that the bird has gone. One that never heard it counts too,
 // since the bird may have moved into its range while it was offline.
-fn witnesses(log: SiteLog, stay: Span) -> List<Coverage> {
-  found = log.posts.filter(post => post.is_witness_of(stay)).map(post => post.coverage)
+fn witnesses(log: SiteLog, stay: Span) -> List<Post> {
+  found = log.posts.filter(post => post.is_witness_of(stay))
   if found.is_empty() { panic("the receiver that heard the bird was listening") }
   found
 }
@@ -276,10 +297,10 @@ fn Post.is_witness_of(self, stay: Span) -> Bool {
 }
 
 fn time_offline(log: SiteLog, stay: Span) -> Duration {
-  missed = witnesses(log, stay).map(coverage => {
+  missed = witnesses(log, stay).map(post => {
     // A receiver wasn't offline before it was first set up.
-    from = max(stay.from, coverage.spans[0].from)
-    stay.to - from - coverage.time_in(stay)
+    from = max(stay.from, post.coverage.spans[0].from)
+    stay.to - from - post.coverage.time_in(stay)
   })
 
   missed.max() else panic("there's a witness")

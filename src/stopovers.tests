@@ -112,6 +112,46 @@ test "a far visit that's no flight doesn't hide a nearer one that is" {
   expect at_site(log).map(each => each.flight?.at) == [some(at(4h + 30m)), none]
 }
 
+fn obstacles(log: SiteLog) -> List<Obstacle?> { at_site(log).map(each => each.obstacle) }
+
+test "only an open stopover has an obstacle" {
+  log = log_of([0h, 200h, 300h], [post([span(0h, 2h), span(190h, 301h), span(400h, 500h)])])
+  expect stays(log).map(each => each.1) == [:open, :left, :gone(at(400h))]
+  expect obstacles(log) == [some(:outage(["dune"])), none, none]
+}
+
+test "an expiry by the end of the day comes before any other obstacle" {
+  log = SiteLog { ..log_of([0h], [post([span(0h, 2h)])]), doubts: [at(2h)] }
+  for (expires, obstacle) in [(25h, Obstacle.expiry), (25h + 1us, Obstacle.waiting)] {
+    expect obstacles(SiteLog { ..log, tag: Tag { ..tag(1m), expires: at(expires) } })
+      == [some(obstacle)]
+  }
+}
+
+test "a stopover is waiting until one of its own receivers has reported to the end of the day" {
+  newcomer = post([span(5h, 500h)])
+  for (reported, obstacle) in [(25h - 1us, Obstacle.waiting), (25h, Obstacle.outage(["dune"]))] {
+    expect obstacles(log_of([0h], [post([span(0h, 2h), span(3h, reported)]), newcomer]))
+      == [some(obstacle)]
+  }
+}
+
+test "an outage names the receivers that are waited for and missed some of the day, in order" {
+  posts = [
+    Post { ..post([span(0h, 24h)]), receiver: "pier" },
+    Post { ..post([span(-9h, -5h)], is_retired: true), receiver: "old" },
+    always_on(),
+    Post { ..post([span(-9h, -5h)]), receiver: "Tower" },
+  ]
+  expect obstacles(SiteLog { ..log_of([0h], posts), doubts: [at(2h)] })
+    == [some(:outage(["Tower", "pier"]))]
+}
+
+test "noise is the obstacle if every receiver listened for the whole day" {
+  expect obstacles(SiteLog { ..log_of([0h], [post([span(0h, 25h)])]), doubts: [at(2h)] })
+    == [some(:noise)]
+}
+
 type Slot = u8 where it < 24
 
 // Time goes in slots of 6 hours, and the bird can be heard in the first hour of a slot.
