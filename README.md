@@ -68,6 +68,7 @@ of it and can't be withdrawn, so an outage there would look like silence, and co
 | `VISITS tag` | Each spell in which a receiver heard the tag, with its pulses and peak signal. |
 | `STOPOVERS tag` | Each stay at a site. `hours` runs from its `first` pulse to its `last`, or to a fall. `offline` is the most hours that a receiver missed from `first` to `last`, when the bird could have been away unnoticed. |
 | `FALLEN` | The tags that seem to have fallen off, with where and since when, and when that site last heard them. |
+| `STAYS from to` | How long each bird stayed at each site. See The season's report. |
 
 | A stopover's `ending` | Meaning |
 |-|-|
@@ -104,6 +105,42 @@ Some noise can still pass for a bird: a machine that ticks just once in every fe
 and now and then a fence that's barely heard or fits the tag in only two rhythms. A very faint bird can
 also make a rare visit for a tag whose interval is a large multiple of its own. So give tags that share
 a code unrelated intervals.
+
+## The season's report
+`STAYS from to` takes the stopovers whose `first` is at or after `from` and before `to`. Each counts
+whole, even if it runs past `to`. There's a line for each bird and site, ordered by tag and then site.
+Names are ordered by their bytes, so capitals come first.
+
+    STAYS 2026-09-01T00:00:00Z 2026-10-01T00:00:00Z
+    OK 4
+    a species=SWTH site=bay stopovers=1 first=2026-09-01T23:00:00.000Z last=2026-09-01T23:06:00.000Z least=0.10 most=0.10
+    a species=SWTH site=cape stopovers=1 first=2026-09-01T00:00:00.000Z last=2026-09-01T20:00:00.000Z least=20.00 most=20.00 heading=S
+    b species=SWTH site=cape stopovers=2 first=2026-09-01T00:00:00.000Z last=2026-09-03T22:00:00.000Z least=40.00 most=unknown why=waiting
+    c species=SWTH stopovers=0
+
+- `least` adds up the stopovers' `hours`.
+- `most` is the same, except that one that's `gone` counts from its `first` to its `by`. It's `unknown`
+  if any is `open` or `fallen`.
+- `heading` is the last stopover's, if it has one.
+- A tag that was fitted in the window and has no stopover in it gets `stopovers=0`.
+
+`why` explains the last stopover that's `open` or `fallen`, by the first of these that fits. Its day is
+the 24 hours from its last pulse, and its receivers are those that its departure waits for.
+
+| `why` | Meaning |
+|-|-|
+| `fallen` | The tag fell. |
+| `expiry` | The tag expires at or before the day's end. |
+| `waiting` | None of its receivers has reported as far as the day's end. |
+| `outage receivers=NAME,…` | These didn't listen for the whole day. |
+| `noise` | Doubtful pulses spoiled the day. |
+
+The report only knows what the receivers heard, so a bird's true stay can be outside its range:
+- **Time before the first pulse isn't counted,** even in `most`. That includes any time at the site
+  before the bird was tagged.
+- **An unnoticed absence may be counted,** even in `least`, since a stopover runs on through any gap of
+  up to a week that shows no departure.
+- **A bird that's heard at two nearby sites counts at each,** so the sites' figures can't be added up.
 
 ## Fallen tags
 A tag has fallen from the start of its first spell of 48 still hours at one receiver, wherever in its

@@ -17,6 +17,12 @@ const min_agreement = 0.7
 
 pub type Direction = to_site(Bearing, Name) | by_antennas(Bearing)
 
+pub fn Direction.bearing(self) -> Bearing {
+  match self {
+    :to_site(bearing, _) | :by_antennas(bearing) => bearing
+  }
+}
+
 pub fn of(stopover: Stopover) -> Direction? {
   // The antenna that heard a bird last before an outage says nothing of where it went.
   claim if result is some(:by_antennas(_)) { stopover.ending is :left }

@@ -12,7 +12,8 @@ fn with_server(scenario: fn()) {
     "--listen",
     "127.0.0.1:8090",
     "RESEARCHERS=ann:token-for-the-researcher",
-    "RECEIVERS=dune:token-for-receiver-dune,pier:token-for-receiver-pier",
+    "RECEIVERS=dune:token-for-receiver-dune,pier:token-for-receiver-pier,"
+      + "marsh:token-for-receiver-marsh,post:token-for-receiver-post",
   ]
   scenarios.run(main, settings: settings, () => {
     sign_in("ann")
@@ -37,11 +38,11 @@ fn set_up_receiver(name: Str) {
 
 fn listened(from: Duration, to: Duration) -> Text { "LISTENED {at(from)} {at(to)}" }
 
-// A whole report, in which every detection has the code 42.
-fn report(from: Duration, to: Duration, heard: [Pulse]) -> Text {
+// A whole report, in which every detection has the same code.
+fn report(from: Duration, to: Duration, heard: [Pulse], code: Int = 42) -> Text {
   hits = heard.map(each => {
     antenna = each.reception.antenna.map(bearing => "{bearing}") else "-"
-    "HIT {each.at} 42 {each.reception.signal} {antenna}\n"
+    "HIT {each.at} {code} {each.reception.signal} {antenna}\n"
   })
 
   hits.join("") + listened(from, to)
@@ -537,11 +538,11 @@ fn moving_bird(from: Duration, to: Duration) -> List<Pulse> {
 fn still_tag(from: Duration, to: Duration) -> List<Pulse> { sending(from, to, [-80]) }
 
 // Reports on the whole span, in as many reports as that takes. The pulses are in order.
-fn upload(receiver: Str, from: Duration, to: Duration, heard: [Pulse]) {
+fn upload(receiver: Str, from: Duration, to: Duration, heard: [Pulse], code: Int = 42) {
   var reported = from
   for part in heard.chunks(5_000) {
     end = part[part.size - 1].at - at(0s)
-    expect send(receiver, report(reported, end, part)) == "OK"
+    expect send(receiver, report(reported, end, part, code)) == "OK"
     reported = end
   }
 
@@ -673,5 +674,195 @@ test "a fall is listed two hours after its spell's last hour, and a fence then l
     upload("dune", 60h, 200h, mixed([still_tag(60h, 72h), fence(60h, 66h)]))
     expect send("ann", "FALLEN").starts_with(listed)
     expect stays() == ["cape hours=10.00 visits=3 offline=0.00 ending=fallen since={at(10h)}"]
+  })
+}
+
+// ## The season's report
+
+// Dune is at the cape and marsh at the bay. The tags are thrushes, whose names are single letters.
+fn set_up_station(tags: Str) {
+  expect send("ann", "SITE cape 38.93 -74.96\nSITE bay 37.9 -75.4") == "OK\nOK"
+  add_receiver("dune", "cape")
+  add_receiver("marsh", "bay")
+  for tag in tags.words() {
+    expect send("ann", "TAG {tag} SWTH {code_of(tag)} 10000 {lifetime}") == "OK"
+  }
+}
+
+fn add_receiver(name: Str, site: Str) {
+  expect send("ann", "RECEIVER {name} {site}") == "OK"
+  expect send(name, "LOGIN receiver token-for-receiver-{name}") == "OK"
+}
+
+fn code_of(tag: Str) -> Int { Int(tag[0] - 'a') + 1 }
+
+fn listen(receiver: Str, from: Duration, to: Duration) {
+  expect send(receiver, listened(from, to)) == "OK"
+}
+
+// The last pulse is at `to`.
+fn hear(tag: Str, from: Duration, to: Duration, receiver: Str = "dune") {
+  upload(receiver, from - 1s, to + 1s, moving_bird(from, to + 10s), code_of(tag))
+}
+
+fn ask(question: Str, from: Duration = 0h, to: Duration = 720h, who: Str = "ann") -> List<Text> {
+  reply = send(who, "{question} {at(from)} {at(to)}")
+  lines = reply.lines()
+  expect lines[0] == "OK {lines.size - 1}"
+  lines[1..].map(line => Text(line))
+}
+
+// Each line of STAYS, from `least` on.
+fn lengths() -> List<Text> { ask("STAYS").map(line => line.words().list()[6..].join(" ")) }
+
+fn report_autumn() {
+  set_up_station("a b c d e")
+  expect send("ann", "TAG f REVI 6 10000 {lifetime}") == "OK"
+  for receiver in ["dune", "marsh"] { listen(receiver, 0h, 400h) }
+  hear("a", 0h, 1h)
+  hear("b", 0h, 20h)
+  hear("b", 23h, 23h + 6m, "marsh")
+  hear("c", 0h, 30h)
+  hear("c", 60h, 70h)
+  hear("d", 0h, 30m)
+  hear("f", 0h, 5h)
+}
+
+const autumn_stays: List<Text> = [
+  "a species=SWTH site=cape stopovers=1 first=2020-09-01T00:00:00.000Z"
+    + " last=2020-09-01T01:00:00.000Z least=1.00 most=1.00",
+  "b species=SWTH site=bay stopovers=1 first=2020-09-01T23:00:00.000Z"
+    + " last=2020-09-01T23:06:00.000Z least=0.10 most=0.10",
+  "b species=SWTH site=cape stopovers=1 first=2020-09-01T00:00:00.000Z"
+    + " last=2020-09-01T20:00:00.000Z least=20.00 most=20.00 heading=S",
+  "c species=SWTH site=cape stopovers=2 first=2020-09-01T00:00:00.000Z"
+    + " last=2020-09-03T22:00:00.000Z least=40.00 most=40.00",
+  "d species=SWTH site=cape stopovers=1 first=2020-09-01T00:00:00.000Z"
+    + " last=2020-09-01T00:30:00.000Z least=0.50 most=0.50",
+  "e species=SWTH stopovers=0",
+  "f species=REVI site=cape stopovers=1 first=2020-09-01T00:00:00.000Z"
+    + " last=2020-09-01T05:00:00.000Z least=5.00 most=5.00",
+]
+
+test "each bird's stay at each site is listed" {
+  with_server(() => {
+    report_autumn()
+    expect ask("STAYS") == autumn_stays
+  })
+}
+
+test "a window has just the stopovers that begin in it" {
+  with_server(() => {
+    report_autumn()
+    var early = copy autumn_stays
+    early[3] = "c species=SWTH site=cape stopovers=1 first=2020-09-01T00:00:00.000Z"
+      + " last=2020-09-02T06:00:00.000Z least=30.00 most=30.00"
+    expect ask("STAYS", 0h, 60h) == early
+    expect ask("STAYS", 60h, 61h) == [
+      "c species=SWTH site=cape stopovers=1 first=2020-09-03T12:00:00.000Z"
+        + " last=2020-09-03T22:00:00.000Z least=10.00 most=10.00",
+    ]
+    expect ask("STAYS", 1h, 2h) == []
+  })
+}
+
+test "an outage widens a stay, until a late report fills it" {
+  with_server(() => {
+    set_up_station("a b c d")
+    for (from, to) in [(0h, 25h), (40h, 400h)] { listen("dune", from, to) }
+    hear("a", 0h, 20h)
+    hear("b", 0h, 30m)
+    hear("c", 10h, 10h + 30m)
+    hear("d", 50h, 60h)
+    expect lengths() == [
+      "least=20.00 most=40.00",
+      "least=0.50 most=0.50",
+      "least=0.50 most=30.00",
+      "least=10.00 most=10.00",
+    ]
+
+    listen("dune", 25h, 40h)
+    expect lengths() == [
+      "least=20.00 most=20.00",
+      "least=0.50 most=0.50",
+      "least=0.50 most=0.50",
+      "least=10.00 most=10.00",
+    ]
+  })
+}
+
+test "nobody knows how long a bird stayed after its tag fell" {
+  with_server(() => {
+    set_up_station("a b c")
+    upload("dune", 0h, 400h, moving_bird(0h, 10h) + still_tag(10h, 100h + 10s), code_of("a"))
+    hear("b", 0h, 20h)
+    hear("c", 0h, 30h)
+    expect ask("STAYS")[0]
+      .ends_with(" last=2020-09-05T04:00:00.000Z least=10.00 most=unknown why=fallen")
+  })
+}
+
+test "an open stay says whether an expiry, a wait or an outage keeps it open" {
+  with_server(() => {
+    set_up_station("a b d")
+    expect send("ann", "TAG c SWTH 3 10000 {at(0h)} {at(30h)}") == "OK"
+    add_receiver("post", "cape")
+    listen("dune", 0h, 100h)
+    listen("post", 0h, 5h)
+    hear("a", 0h, 10h)
+    hear("b", 80h, 90h)
+    hear("c", 0h, 6h)
+    hear("d", 70h, 76h)
+    expect lengths() == [
+      "least=10.00 most=unknown why=outage receivers=post",
+      "least=10.00 most=unknown why=waiting",
+      "least=6.00 most=unknown why=expiry",
+      "least=6.00 most=unknown why=outage receivers=post",
+    ]
+  })
+}
+
+test "a fence keeps a stay open" {
+  with_server(() => {
+    set_up_station("a")
+    hear("a", 0h, 10h)
+    upload("dune", 0h, 40h, fence(20h, 22h), code_of("a"))
+    expect lengths() == ["least=10.00 most=unknown why=noise"]
+  })
+}
+
+test "a stay is unknown if an earlier stopover is open, though the last one has ended" {
+  with_server(() => {
+    set_up_station("a")
+    for (from, to) in [(0h, 12h), (199h, 400h)] { listen("dune", from, to) }
+    hear("a", 0h, 10h)
+    hear("a", 200h, 205h)
+    expect ask("STAYS")[0].contains(" stopovers=2 ")
+    expect lengths() == ["least=15.00 most=unknown why=outage receivers=dune"]
+
+    add_receiver("post", "cape")
+    listen("post", 0h, 5h)
+    listen("post", 199h, 400h)
+    expect lengths() == ["least=15.00 most=unknown why=outage receivers=dune,post"]
+  })
+}
+
+test "a question about a window takes two times in order, from a researcher" {
+  with_server(() => {
+    set_up_station("")
+    question = "STAYS"
+    expect ask(question) == []
+    for (times, refusal) in [
+      ("{at(0h)}", "args"),
+      ("{at(0h)} {at(1h)} {at(2h)}", "args"),
+      ("yesterday {at(1h)}", "time"),
+      ("{at(0h)} yesterday", "time"),
+      ("{at(1h)} {at(1h)}", "order"),
+      ("{at(1h)} {at(0h)}", "order"),
+    ] {
+      expect send("ann", "{question} {times}").starts_with("ERR {refusal} ")
+    }
+
+    expect send("dune", "{question} {at(0h)} {at(1h)}").starts_with("ERR unknown ")
   })
 }

@@ -7,6 +7,7 @@ import ./pulses { Bearing, Detection, Reception, Signal }
 import ./refusal { Refusal }
 import ./sites { Latitude, Longitude, Receiver, Site }
 import ./state { Record }
+import ./stays { Window }
 import ./tags { Code, Interval, Tag }
 
 pub type Request = register(Name, Record) | amend(Name, Record) | ask(Question)
@@ -19,6 +20,7 @@ pub type Question =
   | visits(tag: Name)
   | stopovers(tag: Name)
   | fallen
+  | stays(Window)
 
 pub type Message = hit(Detection) | listened(Span)
 
@@ -38,8 +40,11 @@ pub fn parse_request(line: [u8]) -> Request {
     ["VISITS", tag] => :ask(:visits(parse_name(tag)))
     ["STOPOVERS", tag] => :ask(:stopovers(parse_name(tag)))
     ["FALLEN"] => :ask(:fallen)
-    ["TAGS" | "SITES" | "RECEIVERS" | "COVERAGE" | "VISITS" | "STOPOVERS" | "FALLEN", ..] =>
-      fail Refusal.args
+    ["STAYS", from, to] => :ask(:stays(parse_window(from, to)))
+    [
+      "TAGS" | "SITES" | "RECEIVERS" | "COVERAGE" | "VISITS" | "STOPOVERS" | "FALLEN" | "STAYS",
+      ..,
+    ] => fail Refusal.args
     ["AMEND", ..] => {
       (name, record) = parse_record(words[1..])
       :amend(name, record)
@@ -106,6 +111,11 @@ fn parse_span(start: Str, end: Str) -> Span {
   to = parse_time(end)
   if to <= from { fail Refusal.order }
   Span { from, to }
+}
+
+fn parse_window(start: Str, end: Str) -> Window {
+  span = parse_span(start, end)
+  Window { from: span.from, to: span.to }
 }
 
 fn parse_name(word: Str) -> Name { Name.of(word) else fail Refusal.name }

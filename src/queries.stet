@@ -1,11 +1,14 @@
 // Answers researchers' questions. Each answer is a list of lines.
+import cores
 import server/store
 import ./directions { compass_point }
 import ./names { Name }
 import ./protocol { Question }
 import ./refusal { Refusal }
 import ./state { Snapshot, State }
+import ./stays { Entry, Most, Window }
 import ./stopovers { Stopover }
+import ./tags { Code }
 import ./tracks
 
 pub fn answer(state: Snapshot, question: Question) -> List<Text> {
@@ -17,6 +20,7 @@ pub fn answer(state: Snapshot, question: Question) -> List<Text> {
     :visits(tag) => list_visits(state, tag)
     :stopovers(tag) => list_stopovers(state, tag)
     :fallen => list_fallen(state)
+    :stays(window) => list_stays(state, window)
   }
 }
 
@@ -82,9 +86,13 @@ fn describe_direction(stopover: Stopover) -> Text {
 
 fn hours(length: Duration) -> Text { (length.float_seconds() / 3_600.0).to_fixed(2) }
 
+fn codes_in_use(state: State) -> Set<Code> {
+  Set.of(state.tags.all().values().map(tag => tag.code))
+}
+
 fn list_fallen(state: Snapshot) -> List<Text> {
   var lines = List<Text>()
-  for code in Set.of(state.tags.all().values().map(tag => tag.code)) {
+  for code in codes_in_use(state) {
     for track in tracks.of_code(state, code) {
       fall = track.stopovers(state).filter_map(stopover => stopover.fall).first() else continue
       last = track.sites[fall.site].visits.map(visit => visit.span.to).max()
@@ -96,4 +104,44 @@ fn list_fallen(state: Snapshot) -> List<Text> {
   }
 
   lines.sorted()
+}
+
+// Only one code's pulses are in memory at a time. Each tag's entries are in order of site.
+fn entries_in(state: Snapshot, window: Window) -> List<Entry> {
+  var entries = List<Entry>()
+  for code in codes_in_use(state) {
+    for track in tracks.of_code(state, code) {
+      found = track.stopovers(state)
+      added = cores.compute(() => stays.of_tag(track.name, track.tag, found, window))
+        else fail Refusal.busy
+      entries.append(added)
+    }
+  }
+
+  entries
+}
+
+fn list_stays(state: Snapshot, window: Window) -> List<Text> {
+  entries = entries_in(state, window)
+  cores.compute(() => entries.sorted_by(entry => entry.tag[..]).map(describe_entry))
+    else fail Refusal.busy
+}
+
+fn describe_entry(entry: Entry) -> Text {
+  bird = "{entry.tag} species={entry.species}"
+  stay = entry.stay else return "{bird} stopovers=0"
+  heading = stay.bearing.map(bearing => " heading={compass_point(bearing)}") else ""
+  "{bird} site={stay.site} stopovers={stay.stopovers} first={stay.span.from} last={stay.span.to}"
+    + " least={hours(stay.least)} most={describe_most(stay.most)}{heading}"
+}
+
+fn describe_most(most: Most) -> Text {
+  match most {
+    :known(length) => hours(length)
+    :fallen => "unknown why=fallen"
+    :open(:expiry) => "unknown why=expiry"
+    :open(:waiting) => "unknown why=waiting"
+    :open(:outage(receivers)) => "unknown why=outage receivers={receivers.join(",")}"
+    :open(:noise) => "unknown why=noise"
+  }
 }
