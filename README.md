@@ -69,6 +69,7 @@ of it and can't be withdrawn, so an outage there would look like silence, and co
 | `STOPOVERS tag` | Each stay at a site. `hours` runs from its `first` pulse to its `last`, or to a fall. `offline` is the most hours that a receiver missed from `first` to `last`, when the bird could have been away unnoticed. |
 | `FALLEN` | The tags that seem to have fallen off, with where and since when, and when that site last heard them. |
 | `STAYS from to` | How long each bird stayed at each site. See The season's report. |
+| `SEASON from to` | Those stays, summed up by species and site. |
 
 | A stopover's `ending` | Meaning |
 |-|-|
@@ -135,7 +136,23 @@ the 24 hours from its last pulse, and its receivers are those that its departure
 | `outage receivers=NAME,…` | These didn't listen for the whole day. |
 | `noise` | Doubtful pulses spoiled the day. |
 
-The report only knows what the receivers heard, so a bird's true stay can be outside its range:
+`SEASON from to` sums up those lines, ordered by species and then site.
+
+    SEASON 2026-09-01T00:00:00Z 2026-10-01T00:00:00Z
+    OK 3
+    SWTH site=bay passed=1 stopped=0
+    SWTH site=cape passed=0 stopped=2 unknown=1 median_least=30.00 median_most=unknown headings=S:1
+    SWTH unheard=1
+
+- A bird `passed` if its `most` is under one hour. Any other `stopped`, and the later fields are only
+  about those.
+- `unknown` counts the birds with `most=unknown`.
+- The medians are of `least` and of `most`, and of an even number they're the mean of the middle two.
+  `unknown` ranks above every number, and a median that needs it is `unknown`.
+- `headings` counts the birds by heading, clockwise from N, as in `S:12,SW:3`.
+- `unheard` counts the species' lines with `stopovers=0`.
+
+Both questions only know what the receivers heard, so a bird's true stay can be outside its range:
 - **Time before the first pulse isn't counted,** even in `most`. That includes any time at the site
   before the bird was tagged.
 - **An unnoticed absence may be counted,** even in `least`, since a stopover runs on through any gap of

@@ -56,6 +56,6 @@ fn vanishing_bearing(pulses: [Pulse]) -> Bearing? {
   bearing_of(east, north)
 }
 
-pub fn compass_point(bearing: Bearing) -> Str {
-  ["N", "NE", "E", "SE", "S", "SW", "W", "NW"][(bearing + 22) / 45 % 8]
-}
+pub const compass_points: List<Text> = ["N", "NE", "E", "SE", "S", "SW", "W", "NW"]
+
+pub fn compass_point(bearing: Bearing) -> Str { compass_points[(bearing + 22) / 45 % 8] }

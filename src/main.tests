@@ -744,10 +744,34 @@ const autumn_stays: List<Text> = [
     + " last=2020-09-01T05:00:00.000Z least=5.00 most=5.00",
 ]
 
-test "each bird's stay at each site is listed" {
+const autumn_season: List<Text> = [
+  "REVI site=cape passed=0 stopped=1 unknown=0 median_least=5.00 median_most=5.00",
+  "SWTH site=bay passed=1 stopped=0",
+  "SWTH site=cape passed=1 stopped=3 unknown=0 median_least=20.00 median_most=20.00 headings=S:1",
+  "SWTH unheard=1",
+]
+
+test "each bird's stay at each site is listed, and summed up by species" {
   with_server(() => {
     report_autumn()
     expect ask("STAYS") == autumn_stays
+    expect ask("SEASON") == autumn_season
+  })
+}
+
+test "a corrected species counts in the season, even after a restart" {
+  with_server(() => {
+    report_autumn()
+    expect send("ann", "AMEND TAG f SWTH 6 10000 {lifetime}") == "OK"
+    power_loss()
+    start([])
+    sign_in("after")
+    expect ask("SEASON", who: "after") == [
+      "SWTH site=bay passed=1 stopped=0",
+      "SWTH site=cape passed=1 stopped=4 unknown=0 median_least=12.50 median_most=12.50"
+        + " headings=S:1",
+      "SWTH unheard=1",
+    ]
   })
 }
 
@@ -758,11 +782,12 @@ test "a window has just the stopovers that begin in it" {
     early[3] = "c species=SWTH site=cape stopovers=1 first=2020-09-01T00:00:00.000Z"
       + " last=2020-09-02T06:00:00.000Z least=30.00 most=30.00"
     expect ask("STAYS", 0h, 60h) == early
+    expect ask("SEASON", 0h, 60h) == autumn_season
     expect ask("STAYS", 60h, 61h) == [
       "c species=SWTH site=cape stopovers=1 first=2020-09-03T12:00:00.000Z"
         + " last=2020-09-03T22:00:00.000Z least=10.00 most=10.00",
     ]
-    expect ask("STAYS", 1h, 2h) == []
+    expect ask("STAYS", 1h, 2h) == [] and ask("SEASON", 1h, 2h) == []
   })
 }
 
@@ -780,8 +805,12 @@ test "an outage widens a stay, until a late report fills it" {
       "least=0.50 most=30.00",
       "least=10.00 most=10.00",
     ]
+    expect ask("SEASON")
+      == ["SWTH site=cape passed=1 stopped=3 unknown=0 median_least=10.00 median_most=30.00"]
 
     listen("dune", 25h, 40h)
+    expect ask("SEASON")
+      == ["SWTH site=cape passed=2 stopped=2 unknown=0 median_least=15.00 median_most=15.00"]
     expect lengths() == [
       "least=20.00 most=20.00",
       "least=0.50 most=0.50",
@@ -793,10 +822,16 @@ test "an outage widens a stay, until a late report fills it" {
 
 test "nobody knows how long a bird stayed after its tag fell" {
   with_server(() => {
-    set_up_station("a b c")
+    set_up_station("a b")
     upload("dune", 0h, 400h, moving_bird(0h, 10h) + still_tag(10h, 100h + 10s), code_of("a"))
     hear("b", 0h, 20h)
+    expect ask("SEASON")
+      == ["SWTH site=cape passed=0 stopped=2 unknown=1 median_least=15.00 median_most=unknown"]
+
+    expect send("ann", "TAG c SWTH 3 10000 {lifetime}") == "OK"
     hear("c", 0h, 30h)
+    expect ask("SEASON")
+      == ["SWTH site=cape passed=0 stopped=3 unknown=1 median_least=20.00 median_most=30.00"]
     expect ask("STAYS")[0]
       .ends_with(" last=2020-09-05T04:00:00.000Z least=10.00 most=unknown why=fallen")
   })
@@ -819,6 +854,8 @@ test "an open stay says whether an expiry, a wait or an outage keeps it open" {
       "least=6.00 most=unknown why=expiry",
       "least=6.00 most=unknown why=outage receivers=post",
     ]
+    expect ask("SEASON")
+      == ["SWTH site=cape passed=0 stopped=4 unknown=4 median_least=8.00 median_most=unknown"]
   })
 }
 
@@ -850,7 +887,7 @@ test "a stay is unknown if an earlier stopover is open, though the last one has 
 test "a question about a window takes two times in order, from a researcher" {
   with_server(() => {
     set_up_station("")
-    question = "STAYS"
+    question = each("STAYS", "SEASON")
     expect ask(question) == []
     for (times, refusal) in [
       ("{at(0h)}", "args"),

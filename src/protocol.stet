@@ -21,6 +21,7 @@ pub type Question =
   | stopovers(tag: Name)
   | fallen
   | stays(Window)
+  | season(Window)
 
 pub type Message = hit(Detection) | listened(Span)
 
@@ -41,8 +42,10 @@ pub fn parse_request(line: [u8]) -> Request {
     ["STOPOVERS", tag] => :ask(:stopovers(parse_name(tag)))
     ["FALLEN"] => :ask(:fallen)
     ["STAYS", from, to] => :ask(:stays(parse_window(from, to)))
+    ["SEASON", from, to] => :ask(:season(parse_window(from, to)))
     [
-      "TAGS" | "SITES" | "RECEIVERS" | "COVERAGE" | "VISITS" | "STOPOVERS" | "FALLEN" | "STAYS",
+      "TAGS" | "SITES" | "RECEIVERS" | "COVERAGE" | "VISITS" | "STOPOVERS" | "FALLEN" | "STAYS"
+        | "SEASON",
       ..,
     ] => fail Refusal.args
     ["AMEND", ..] => {

@@ -1,10 +1,12 @@
 // Answers researchers' questions. Each answer is a list of lines.
 import cores
 import server/store
-import ./directions { compass_point }
+import ./directions { compass_point, compass_points }
 import ./names { Name }
 import ./protocol { Question }
+import ./pulses { Bearing }
 import ./refusal { Refusal }
+import ./season { Median, SiteSummary, Summary }
 import ./state { Snapshot, State }
 import ./stays { Entry, Most, Window }
 import ./stopovers { Stopover }
@@ -21,6 +23,7 @@ pub fn answer(state: Snapshot, question: Question) -> List<Text> {
     :stopovers(tag) => list_stopovers(state, tag)
     :fallen => list_fallen(state)
     :stays(window) => list_stays(state, window)
+    :season(window) => list_season(state, window)
   }
 }
 
@@ -84,7 +87,13 @@ fn describe_direction(stopover: Stopover) -> Text {
   }
 }
 
-fn hours(length: Duration) -> Text { (length.float_seconds() / 3_600.0).to_fixed(2) }
+fn hours(length: Duration) -> Text { seconds_as_hours(length.float_seconds()) }
+
+fn median_hours(median: Median) -> Text {
+  seconds_as_hours((median.lower + median.upper).float_seconds() / 2.0)
+}
+
+fn seconds_as_hours(seconds: F64) -> Text { (seconds / 3_600.0).to_fixed(2) }
 
 fn codes_in_use(state: State) -> Set<Code> {
   Set.of(state.tags.all().values().map(tag => tag.code))
@@ -144,4 +153,33 @@ fn describe_most(most: Most) -> Text {
     :open(:outage(receivers)) => "unknown why=outage receivers={receivers.join(",")}"
     :open(:noise) => "unknown why=noise"
   }
+}
+
+fn list_season(state: Snapshot, window: Window) -> List<Text> {
+  entries = entries_in(state, window)
+  cores.compute(() => season.sum_up(entries).flat_map(describe_species)) else fail Refusal.busy
+}
+
+fn describe_species(summary: Summary) -> List<Text> {
+  var lines = summary.sites.map(site => "{summary.species} {describe_site(site)}")
+  if summary.unheard > 0 { lines.push("{summary.species} unheard={summary.unheard}") }
+  lines
+}
+
+fn describe_site(summary: SiteSummary) -> Text {
+  start = "site={summary.site} passed={summary.passed}"
+  stopped = summary.stopped else return "{start} stopped=0"
+  "{start} stopped={stopped.birds} unknown={stopped.unknown}"
+    + " median_least={median_hours(stopped.median_least)}"
+    + " median_most={stopped.median_most.map(median_hours) else "unknown"}"
+    + describe_headings(stopped.bearings)
+}
+
+fn describe_headings(bearings: [Bearing]) -> Text {
+  counts = compass_points.filter_map(point => {
+    birds = bearings.count(bearing => compass_point(bearing) == point)
+    if birds > 0 { "{point}:{birds}" } else { none }
+  })
+
+  if counts.is_empty() { "" } else { " headings={counts.join(",")}" }
 }
