@@ -132,6 +132,22 @@ def check_answers(ann):
     [fallen] = ann.rows("FALLEN")
     assert fallen["name"] == "vireo" and is_near(fallen["since"], 60, 60), fallen
 
+    stays = ann.rows(f"STAYS {stamp(0)} {stamp(END)}")
+    assert [(row["name"], row.get("site"), row.get("why")) for row in stays] == [
+        ("absent", None, None),
+        ("sparrow", "cape", None),
+        ("thrush", "bay", "waiting"),
+        ("thrush", "cape", None),
+        ("vireo", "cape", "fallen"),
+        ("warbler", "cape", None),
+    ], stays
+
+    # At the cape they stayed for 20 to 70 hours, 48, at least 40, and 30.
+    bay, cape, unheard = ann.rows(f"SEASON {stamp(0)} {stamp(END)}")
+    assert bay["median_most"] == "unknown" and unheard["unheard"] == "1", (bay, unheard)
+    assert (cape["stopped"], cape["unknown"], cape["headings"]) == ("4", "1", "S:1,W:1"), cape
+    assert abs(float(cape["median_least"]) - 35) <= 0.5 and abs(float(cape["median_most"]) - 59) <= 0.1, cape
+
     # Every other pulse of the thrush's fits this tag.
     assert ann.rows("VISITS absent") == []
 
