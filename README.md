@@ -202,9 +202,9 @@ Signal alone can't always tell, so the rule has limits:
   fence had hidden, which may move `since` earlier.
 
 ## What's proved
-The proofs run from the saved reports to the lists of visits and stopovers, for calls that return.
-They take the store's word for what it saves and reads. Parsing a line, printing an answer and
-measuring the distance between two sites are only tested.
+The proofs run from the saved reports to the lists of visits and stopovers, and from a tag's stopovers to
+the season's report, for calls that return. They take the store's word for what it saves and reads.
+Parsing a line, printing an answer and measuring the distance between two sites are only tested.
 
 **Reports**
 - A registered receiver's report is accepted unless it ends over a minute ahead, or has a detection
@@ -258,7 +258,22 @@ measuring the distance between two sites are only tested.
   reports, storms and fences don't move a fall are only tested. The last has the exceptions that are
   listed under Fallen tags.
 
+**The season's report**
+- Each of a tag's stopovers that begins in the window counts in just one of its stays, the one at its
+  site, and no other stopover counts. `least` and `most` are their sums, and `most` is unknown just if one
+  is `open` or `fallen`. The last of those gives the reason.
+- A tag gets `stopovers=0` just if it was fitted in the window and has no stopover in it.
+- An `open` stopover's reason is the first that fits. An outage names just the receivers that are waited
+  for and missed some of the day, and `noise` is only given if there was a doubtful pulse in it.
+- Each line counts just once in `SEASON`, under its own species and site, as passed, stopped or unheard.
+- Whatever each stopped bird's stay was, from its `least` to its `most`, the middle two of those stays
+  are no shorter than the two behind `median_least`, and no longer than the two behind `median_most`.
+  That's `unknown` just if at least half of the birds' are.
+- Gathering each tag's stopovers once and in order of time, the order of the lines, the headings and
+  taking the mean of the middle two are only tested, against a model that works from `STOPOVERS`.
+
 test/season.py plays ten noisy days to the built server and compares its answers with the truth, and
-test/falls.py plays what can happen to a dropped tag. All of the test data is made up. That a
-receiver's saved spans are in order and don't touch is checked each time they're read, and that a site
-had a receiver in service is checked for each stopover.
+test/falls.py plays what can happen to a dropped tag. test/largest_report.py asks about 100,000 tags
+while a receiver reports. All of the test data is made up. That a receiver's saved spans are in order and
+don't touch is checked each time they're read, and that a site had a receiver in service is checked for
+each stopover.

@@ -133,6 +133,39 @@ pub spec fn fits_evidence(log: SiteLog, stay: Span, ending: Ending) -> Bool {
   }
 }
 
+spec fn is_waited_for(post: Post, stay: Span) -> Bool {
+  (any each in post.coverage.spans { each.from <= stay.to })
+    and (not post.is_retired or any each in post.coverage.spans { each.to >= stay.from })
+}
+
+// Whether the obstacle is the first that fits the 24 hours from the end of the stay.
+spec fn is_first_obstacle(log: SiteLog, stay: Span, obstacle: Obstacle) -> Bool {
+  opaque
+
+  day = Span { from: stay.to, to: stay.to + 24h }
+  outlasts_day = day.to < log.tag.expires
+  is_reported = any post in log.posts {
+    is_waited_for(post, stay) and any each in post.coverage.spans { day.to <= each.to }
+  }
+
+  match obstacle {
+    :expiry => not outlasts_day
+    :waiting => outlasts_day and not is_reported
+    :outage(names) => outlasts_day and is_reported and names.size > 0 and every name: Name {
+      names.has(name) == any post in log.posts {
+        post.receiver == name
+          and is_waited_for(post, stay)
+          and not any each in post.coverage.spans { each.from <= day.from and day.to <= each.to }
+      }
+    }
+    :noise => outlasts_day and is_reported and site_listened(log, stay, day)
+  }
+}
+
+spec fn has_doubt_in_day(log: SiteLog, stay: Span) -> Bool {
+  any doubt in log.doubts { stay.to + 10m < doubt <= stay.to + 24h }
+}
+
 // Whether the stopover runs from the first pulse of its visits to the last.
 pub spec fn Stopover.spans_its_visits(self) -> Bool {
   (every visit in @visits { @span.from <= visit.span.from and visit.span.to <= @span.to })
@@ -170,6 +203,18 @@ pub fn at_site(log: SiteLog) -> List<Stopover> {
 
   // A receiver going offline is never taken as a bird leaving.
   claim every stopover in result { fits_evidence(log, stopover.span, stopover.ending) }
+
+  // Each that's open says why, and noise is never blamed if there was none.
+  claim every stopover in result {
+    match stopover.obstacle {
+      some(obstacle) => stopover.ending is :open and is_first_obstacle(log, stopover.span, obstacle)
+      none => stopover.ending is not :open
+    }
+  }
+
+  claim every stopover in result {
+    if stopover.obstacle is some(:noise) { has_doubt_in_day(log, stopover.span) }
+  }
 
   // Only a departure, or a gap of over a week, splits a stay in two.
   claim every j, later in result {
@@ -273,6 +318,12 @@ fn ending_of(log: SiteLog, stay: Span, until: Moment, next_visit: Moment?) -> En
 
 // Returns the first reason that fits, for a stay that's open.
 fn obstacle_to_leaving(log: SiteLog, stay: Span) -> Obstacle {
+  claim is_first_obstacle(log, stay, result)
+  claim if result is :noise {
+    stay.to + 24h < log.tag.expires
+      and site_listened(log, stay, Span { from: stay.to, to: stay.to + 24h })
+  }
+
   day = Span { from: stay.to, to: stay.to + silence.length }
   if log.tag.expires <= day.to { return :expiry }
 
