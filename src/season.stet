@@ -148,6 +148,8 @@ fn median(known: [Duration], count: Size) -> Median? {
 
   ranked = known.sorted()
   upper = try ranked.get(count / 2)
+
+  // Each of the middle two has its rank among the unsorted lengths too.
   proof ranks_in_order(known, ranked, (count - 1) / 2)
   proof ranks_in_order(known, ranked, count / 2)
   Median { lower: ranked[(count - 1) / 2], upper }

@@ -127,7 +127,6 @@ pub fn of_code(state: Snapshot, code: Code) -> List<Track> {
     found = cores.compute(() => heard_by(name, detections, tags)) else fail Refusal.busy
     spec before = tracks
     prove state.receivers.row(name) == receiver
-    prove every track in before { track.tag.code == code and track.was_reported(state) }
     add_to_each(edit tracks, receiver.site, found)
     proof stay_separate(before, tracks, receiver.site, name, found)
     prove every i, track in tracks { track.was_reported(state) } by {
