@@ -1,7 +1,11 @@
 # Notes
 
 ## Open questions
-None.
+- **Should a fall nearby cut short the `most` of a stopover that's `gone`?** It doesn't. A bird is heard
+  at a pond for half an hour, the pond's receiver is off until hour 200, and the tag falls 10 km away at
+  hour 10. The pond's line has `least=0.50 most=200.00`, which agrees with `gone by=` in `STOPOVERS`. Rule
+  7 is read as being about time that's counted, which is `hours` and `least`, since `most` is only a
+  ceiling. If it covers `most` too, that line should stop at the fall, or be `unknown`.
 
 ## Rules that must always hold
 1. A lone detection never establishes a visit.

@@ -100,7 +100,8 @@ A `heading` with `to=` points at the site that a flight reached. One without it 
 pointed as the signal faded. NOTES.md has the thresholds.
 
 Answers are worked out from the saved detections when they're asked for. A million detections of the
-tag's code take about 2.5 s and 300 MB, and `FALLEN` goes through every code in turn.
+tag's code take about 2.5 s and 300 MB. `FALLEN`, `STAYS` and `SEASON` go through every code in turn,
+however short the window, and reports are still confirmed meanwhile.
 
 Some noise can still pass for a bird: a machine that ticks just once in every few of a tag's beats,
 and now and then a fence that's barely heard or fits the tag in only two rhythms. A very faint bird can

@@ -840,6 +840,18 @@ test "nobody knows how long a bird stayed after its tag fell" {
   })
 }
 
+test "a stopover that's gone keeps its own most, though the tag then fell nearby" {
+  with_server(() => {
+    set_up_station("a")
+    expect send("ann", "SITE pond 39.02 -74.96") == "OK"
+    add_receiver("post", "pond")
+    for (from, to) in [(0h, 1h), (200h, 400h)] { listen("post", from, to) }
+    hear("a", 0h, 30m, "post")
+    upload("dune", 0h, 400h, moving_bird(1h, 10h) + still_tag(10h, 70h), code_of("a"))
+    expect lengths() == ["least=9.00 most=unknown why=fallen", "least=0.50 most=200.00"]
+  })
+}
+
 test "an open stay says whether an expiry, a wait or an outage keeps it open" {
   with_server(() => {
     set_up_station("a b d")
