@@ -1,19 +1,21 @@
 # Notes
 
 ## Open questions
-- **Should a fall nearby cut short the `most` of a stopover that's `gone`?** It doesn't. A bird is heard
-  at a pond for half an hour, the pond's receiver is off until hour 200, and the tag falls 10 km away at
-  hour 10. The pond's line has `least=0.50 most=200.00`, which agrees with `gone by=` in `STOPOVERS`. Rule
-  7 is read as being about time that's counted, which is `hours` and `least`, since `most` is only a
-  ceiling. If it covers `most` too, that line should stop at the fall, or be `unknown`.
+- **Is ignored time an outage, or silence?** The ticket only says that its detections don't count. It's
+  taken as an outage, by rules 4 and 12, since a real bird's pulses are set aside with the false ones. As
+  silence, a bird that stayed through an ignored day would have `left`. The price is that ignoring a
+  fence in the day after a bird's last pulse gives `gone`, and not `left`. And a receiver that's ignored
+  for good holds its site's stopovers open, as a dead one does.
 
 ## Rules that must always hold
 1. A lone detection never establishes a visit.
 2. No detection belongs to two birds.
 3. A tag is never seen before it was fitted.
-4. A receiver going offline is never taken as a bird leaving.
-5. What the server has confirmed is never lost, and sending it twice or late changes no answer.
-6. Only a receiver can say what it heard, and only researchers can register tags or see the birds.
+4. A receiver going offline, or being ignored, is never taken as a bird leaving.
+5. What the server has confirmed is never lost, and sending it twice or late changes no answer. Only a
+   researcher's corrections depend on their order: of an `IGNORE` and an `UNIGNORE`, the later one holds.
+6. Only a receiver can say what it heard, and only researchers can register tags, say what's ignored or
+   see the birds.
 7. While a fall stands, no time after it counts as the bird's stay at or near that site, and the
    tag's going quiet is never a departure there.
 8. Reports of later hours that show neither movement nor a flight never take a fall back, or move it
@@ -31,6 +33,8 @@
     exactly once in `SEASON`.
 12. An end that nobody saw is never taken as known. Whatever each stopped bird's stay was, from its
     `least` to its `most`, their median is from `median_least` to `median_most`.
+13. An ignored detection is never part of a visit.
+14. Once `UNIGNORE` has taken back all that was ignored, every answer is as if nothing ever had been.
 
 ## Other rules
 **Pulses and visits**
@@ -83,6 +87,16 @@
   tag fell later or elsewhere.
 - A bird's line has no `heading` if its last stopover there has none, even if an earlier one does.
 - Times are exact until they're printed, so a bird whose `most` prints as 1.00 may have `passed`.
+- A fall nearby doesn't cut short the `most` of a stopover that's `gone`. Rule 7 is about time that's
+  counted, which is `hours` and `least`, and `most` is only a ceiling.
+
+**Ignored time**
+- It's an outage wherever it matters that a receiver listened: in a silent day, in a flight that's
+  watched, in `offline`, in `why=outage` and in a still spell.
+- It still counts as reported. So it doesn't change which receivers a departure waits for, whether a
+  stopover is `waiting`, or when a spell has had its two hours to settle.
+- A silent day includes its last instant, so ignoring from exactly 24 hours after a last pulse breaks it.
+- A chain runs on across an ignored span, if that's short enough to pass for missed pulses.
 
 **Records and connections**
 - Amending a receiver's site moves its whole history. One that's really moved needs a new name.
