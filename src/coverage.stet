@@ -7,6 +7,11 @@ pub fn Span.length(self) -> Duration { @to - @from }
 
 pub fn Span.has(self, at: Moment) -> Bool { @from <= at <= @to }
 
+// Unlike a Span, it leaves out `to`, so that windows can follow each other.
+pub data Window { from: Moment, to: Moment }
+
+pub fn Window.has(self, at: Moment) -> Bool { @from <= at < @to }
+
 // The spans are in order, and don't touch.
 pub type Coverage { pub readonly spans: List<Span> }
   where every i in 1..spans.size { spans[i - 1].to < spans[i].from }

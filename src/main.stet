@@ -18,9 +18,11 @@ claim before State.add_report(_, receiver, _, _) inside talk.handle_connection {
   any access.Tokens.verify(_, _, role, _) returned name { role is :receiver and name == receiver }
 }
 
-// Only a researcher can change the register, or read what's saved.
+// Only a researcher can change the register or what's ignored, or read what's saved.
 claim before State.register(_, _, _) inside talk.handle_connection { is_researcher() }
 claim before State.amend(_, _, _) inside talk.handle_connection { is_researcher() }
+claim before State.ignore(_, _, _) inside talk.handle_connection { is_researcher() }
+claim before State.unignore(_, _, _) inside talk.handle_connection { is_researcher() }
 claim before talk.respond(_) inside talk.handle_connection { is_researcher() }
 
 spec fn is_researcher() -> Bool {

@@ -1115,3 +1115,103 @@ test "the season's report agrees with a model, whatever was heard and missed" (s
     }
   })
 }
+
+// ## Ignoring a receiver that was fooled
+
+fn ignore(receiver: Str, from: Duration, to: Duration, who: Str = "ann") {
+  expect send(who, "IGNORE {receiver} {at(from)} {at(to)}") == "OK"
+}
+
+fn unignore(receiver: Str, from: Duration, to: Duration, who: Str = "ann") {
+  expect send(who, "UNIGNORE {receiver} {at(from)} {at(to)}") == "OK"
+}
+
+fn dune_spans(spans: [(Duration, Duration)]) -> Text {
+  "OK {spans.size}" + spans.map(((from, to)) => "\ndune from={at(from)} to={at(to)}").join("")
+}
+
+test "ignored spans that touch are one, and can be cut in two or taken back" {
+  with_server(() => {
+    set_up_station("")
+    for (from, to) in [(99h, 101h), (101h, 103h), (99h, 101h)] { ignore("dune", from, to) }
+    expect send("ann", "IGNORED dune")
+      == "OK 1\ndune from=2020-09-05T03:00:00.000Z to=2020-09-05T07:00:00.000Z"
+    expect send("ann", "IGNORED marsh") == "OK 0"
+
+    unignore("dune", 100h, 101h)
+    expect send("ann", "IGNORED dune") == dune_spans([(99h, 100h), (101h, 103h)])
+
+    for _ in 0..2 { unignore("dune", 0h, 400h) }
+    expect send("ann", "IGNORED dune") == "OK 0"
+  })
+}
+
+test "only a researcher can ask to ignore, with a registered receiver and two times in order" {
+  with_server(() => {
+    set_up_station("")
+    ignore("dune", 1h, 2h)
+    (start, end) = (at(0h), at(3h))
+    for change in ["IGNORE", "UNIGNORE"] {
+      for (words, refusal) in [
+        ("nobody {start} {end}", "missing"),
+        ("du=ne {start} {end}", "name"),
+        ("dune {start}", "args"),
+        ("dune {start} {end} {end}", "args"),
+        ("dune yesterday {end}", "time"),
+        ("dune {start} yesterday", "time"),
+        ("dune {start} {start}", "order"),
+        ("dune {end} {start}", "order"),
+      ] {
+        expect send("ann", "{change} {words}").starts_with("ERR {refusal} ")
+      }
+    }
+
+    for (words, refusal) in [
+      ("nobody", "missing"),
+      ("du=ne", "name"),
+      ("", "args"),
+      ("dune dune", "args"),
+    ] {
+      expect send("ann", "IGNORED {words}").starts_with("ERR {refusal} ")
+    }
+
+    request = each("IGNORE dune {start} {end}", "UNIGNORE dune {start} {end}", "IGNORED dune")
+    expect send("dune", request).starts_with("ERR unknown ")
+    expect send("ann", "IGNORED dune") == dune_spans([(1h, 2h)])
+    expect send("ann", "IGNORE dune 2090-01-01T00:00:00Z 2091-01-01T00:00:00Z") == "OK"
+  })
+}
+
+test "whatever fails, a change to what's ignored is whole or absent, and a confirmed one is kept" {
+  with_server(() => {
+    set_up_station("")
+    for (from, to) in [(0h, 3h), (4h, 7h)] { ignore("dune", from, to) }
+    (change, expected) = each(
+      ("IGNORE dune {at(2h)} {at(5h)}", dune_spans([(0h, 7h)])),
+      ("UNIGNORE dune {at(2h)} {at(5h)}", dune_spans([(0h, 2h), (5h, 7h)])),
+    )
+    reply = simulate(() => send("ann", change))
+
+    sign_in("reader")
+    saved = send("reader", "IGNORED dune")
+    expect saved == expected or (saved == dune_spans([(0h, 3h), (4h, 7h)]) and reply != "OK")
+  })
+}
+
+test "researchers who change one receiver's ignored spans at once all get their way" {
+  with_server(() => {
+    set_up_station("")
+    ignore("dune", 2h, 8h)
+    for i in 0..3 { sign_in("client-{i}") }
+    _ = simulate(
+      only: [],
+      () => tasks.all(
+        () => ignore("dune", 0h, 3h, who: "client-0"),
+        () => unignore("dune", 4h, 5h, who: "client-1"),
+        () => ignore("dune", 8h, 9h, who: "client-2"),
+      ),
+    )
+
+    expect send("ann", "IGNORED dune") == dune_spans([(0h, 4h), (5h, 9h)])
+  })
+}

@@ -1,22 +1,27 @@
 // Parses a line into a request. Every number's range is checked here, where it comes in.
 import time
 import ./access { Role }
-import ./coverage { Span }
+import ./coverage { Span, Window }
 import ./names { Name }
 import ./pulses { Bearing, Detection, Reception, Signal }
 import ./refusal { Refusal }
 import ./sites { Latitude, Longitude, Receiver, Site }
 import ./state { Record }
-import ./stays { Window }
 import ./tags { Code, Interval, Tag }
 
-pub type Request = register(Name, Record) | amend(Name, Record) | ask(Question)
+pub type Request =
+  | register(Name, Record)
+  | amend(Name, Record)
+  | ignore(receiver: Name, window: Window)
+  | unignore(receiver: Name, window: Window)
+  | ask(Question)
 
 pub type Question =
   | tags
   | sites
   | receivers
   | coverage(receiver: Name)
+  | ignored(receiver: Name)
   | visits(tag: Name)
   | stopovers(tag: Name)
   | fallen
@@ -38,14 +43,17 @@ pub fn parse_request(line: [u8]) -> Request {
     ["SITES"] => :ask(:sites)
     ["RECEIVERS"] => :ask(:receivers)
     ["COVERAGE", receiver] => :ask(:coverage(parse_name(receiver)))
+    ["IGNORED", receiver] => :ask(:ignored(parse_name(receiver)))
     ["VISITS", tag] => :ask(:visits(parse_name(tag)))
     ["STOPOVERS", tag] => :ask(:stopovers(parse_name(tag)))
     ["FALLEN"] => :ask(:fallen)
     ["STAYS", from, to] => :ask(:stays(parse_window(from, to)))
     ["SEASON", from, to] => :ask(:season(parse_window(from, to)))
+    ["IGNORE", receiver, from, to] => :ignore(parse_name(receiver), parse_window(from, to))
+    ["UNIGNORE", receiver, from, to] => :unignore(parse_name(receiver), parse_window(from, to))
     [
       "TAGS" | "SITES" | "RECEIVERS" | "COVERAGE" | "VISITS" | "STOPOVERS" | "FALLEN" | "STAYS"
-        | "SEASON",
+        | "SEASON" | "IGNORE" | "UNIGNORE" | "IGNORED",
       ..,
     ] => fail Refusal.args
     ["AMEND", ..] => {

@@ -1,6 +1,7 @@
 // Answers researchers' questions. Each answer is a list of lines.
 import cores
 import server/store
+import ./coverage { Window }
 import ./directions { compass_point, compass_points }
 import ./names { Name }
 import ./protocol { Question }
@@ -8,7 +9,7 @@ import ./pulses { Bearing }
 import ./refusal { Refusal }
 import ./season { Median, SiteSummary, Summary }
 import ./state { Snapshot, State }
-import ./stays { Entry, Most, Window }
+import ./stays { Entry, Most }
 import ./stopovers { Stopover }
 import ./tags { Code }
 import ./tracks
@@ -19,6 +20,7 @@ pub fn answer(state: Snapshot, question: Question) -> List<Text> {
     :sites => list_sites(state)
     :receivers => list_receivers(state)
     :coverage(receiver) => list_coverage(state, receiver)
+    :ignored(receiver) => list_ignored(state, receiver)
     :visits(tag) => list_visits(state, tag)
     :stopovers(tag) => list_stopovers(state, tag)
     :fallen => list_fallen(state)
@@ -50,6 +52,12 @@ fn list_coverage(state: Snapshot, receiver: Name) -> List<Text> {
   if not state.receivers.has(receiver) { fail Refusal.missing }
   coverage = store.read_state(copy state, saved => saved.coverage(receiver))
   coverage.spans.map(span => "{receiver} from={span.from} to={span.to}")
+}
+
+fn list_ignored(state: Snapshot, receiver: Name) -> List<Text> {
+  if not state.receivers.has(receiver) { fail Refusal.missing }
+  ignored = store.read_state(copy state, saved => saved.ignored_at(receiver))
+  ignored.windows.map(window => "{receiver} from={window.from} to={window.to}")
 }
 
 fn list_visits(state: Snapshot, tag: Name) -> List<Text> {

@@ -1,7 +1,8 @@
 // The stored data, and the changes that can be made to it.
 import server/saved_state
 import server/store
-import ./coverage { Coverage, Span }
+import ./coverage { Coverage, Span, Window }
+import ./ignored { Ignored }
 import ./names { Name }
 import ./pulses { Detection, Pulse, Reception }
 import ./refusal { Refusal }
@@ -28,6 +29,9 @@ pub type State {
   // Everything that was detected, by code, receiver and time. Noise is kept too, since a tag may be
   // registered after it was first heard.
   detections: store.Table<(Code, Name, Moment), Reception, store.OnDisk> = store.Table(),
+
+  // The end of each window that's ignored, by the receiver and the window's start.
+  ignoring: store.Table<(Name, Moment), Moment> = store.Table(),
 }
 
 pub State is store.Tables
@@ -55,7 +59,7 @@ spec fn State.has_same_reports(self, other: State) -> Bool {
 
 // Registering the same details again is allowed, so that a client can retry.
 pub fn State.register(edit self, name: Name, record: Record) {
-  claim @has_same_reports(old self)
+  claim @has_same_reports(old self) and identical(@ignoring, old @ignoring)
 
   match @record_it_would_replace(name, record) {
     some(known) => if known != record { fail Refusal.exists }
@@ -66,7 +70,7 @@ pub fn State.register(edit self, name: Name, record: Record) {
 // Corrects a record. Answers are worked out when they're asked for, so this applies to the past
 // too.
 pub fn State.amend(edit self, name: Name, record: Record) {
-  claim @has_same_reports(old self)
+  claim @has_same_reports(old self) and identical(@ignoring, old @ignoring)
 
   if @record_it_would_replace(name, record) is none { fail Refusal.missing }
   @put(name, record)
@@ -175,6 +179,7 @@ pub fn State.add_report(edit self, receiver: Name, report: Report, now: Moment) 
   }
 
   claim identical((@tags, @sites, @receivers), old (@tags, @sites, @receivers))
+  claim identical(@ignoring, old @ignoring)
   claim if succeeds { @adds_listening_to(old self, receiver, report.span) }
   claim if succeeds { @adds_detections_to(old self, receiver, report.detections) }
 
@@ -298,4 +303,73 @@ pub fn State.detections_of(self, code: Code, receiver: Name) -> List<Pulse> {
   }
 
   found
+}
+
+// ## What researchers set aside
+
+pub spec fn State.is_ignored(self, receiver: Name, at: Moment) -> Bool {
+  any from: Moment {
+    @ignoring.row((receiver, from)) is some(to) and from <= at < to
+  }
+}
+
+// Nothing is deleted, so that this can be taken back.
+pub fn State.ignore(edit self, receiver: Name, window: Window) {
+  require window.from < window.to
+  claim if old @receivers.row(receiver) is none { fails :missing } else { succeeds }
+  claim identical(self, State { ..old self, ignoring: @ignoring })
+  claim if succeeds {
+    every name: Name {
+      every at: Moment {
+        @is_ignored(name, at)
+          == ((old self).is_ignored(name, at)
+            or (name == receiver and window.from <= at < window.to))
+      }
+    }
+  }
+
+  if not @receivers.has(receiver) { fail Refusal.missing }
+
+  var from = window.from, to = window.to
+  for each in @ignored_at(receiver).windows {
+    if each.to < window.from or window.to < each.from { continue }
+    from = min(from, each.from)
+    to = max(to, each.to)
+    @ignoring.remove((receiver, each.from))
+  }
+
+  @ignoring.put((receiver, from), to)
+}
+
+pub fn State.unignore(edit self, receiver: Name, window: Window) {
+  require window.from < window.to
+  claim if old @receivers.row(receiver) is none { fails :missing } else { succeeds }
+  claim identical(self, State { ..old self, ignoring: @ignoring })
+  claim if succeeds {
+    every name: Name {
+      every at: Moment {
+        @is_ignored(name, at)
+          == ((old self).is_ignored(name, at)
+            and not (name == receiver and window.from <= at < window.to))
+      }
+    }
+  }
+
+  if not @receivers.has(receiver) { fail Refusal.missing }
+
+  for each in @ignored_at(receiver).windows {
+    if each.to <= window.from or window.to <= each.from { continue }
+    @ignoring.remove((receiver, each.from))
+    if each.from < window.from { @ignoring.put((receiver, each.from), window.from) }
+    if window.to < each.to { @ignoring.put((receiver, window.to), each.to) }
+  }
+}
+
+pub fn State.ignored_at(self, receiver: Name) -> Ignored {
+  claim every at: Moment {
+    @is_ignored(receiver, at) == any window in result.windows { window.from <= at < window.to }
+  }
+
+  rows = @ignoring.all().under(receiver).to_list()
+  Ignored(rows.map(((key, to)) => Window { from: key.1, to }))
 }

@@ -56,3 +56,31 @@ test "a report may end up to a minute ahead, and have detections at both of its 
   expect state_after([Report { span: span(0h, 24h + 1m + 1us), detections }]) fails :future
   expect state_after([Report { span: span(1us, 24h + 1m), detections }]) fails :outside
 }
+
+data Correction { is_ignoring: Bool, at_pier: Bool, one: Minute, another: Minute }
+
+test "what's ignored adds up and is taken back minute by minute, in the fewest windows" (
+  corrections: [Correction],
+) {
+  var state = state_after([]), minutes = Set<(Text, Int)>()
+  state.register("pier", :receiver(Receiver { site: "cape" }))
+  for each in corrections {
+    receiver: Name = if each.at_pier { "pier" } else { "dune" }
+    (from, to) = (Int(min(each.one, each.another)), Int(max(each.one, each.another)) + 1)
+    window = Window { from: at(1m * from), to: at(1m * to) }
+    if each.is_ignoring {
+      state.ignore(receiver, window)
+      for minute in from..to { minutes.add((receiver, minute)) }
+    } else {
+      state.unignore(receiver, window)
+      for minute in from..to { minutes.swap_remove((receiver, minute)) }
+    }
+  }
+
+  receiver: Name = each("dune", "pier")
+  edges = List
+    .filled_by(21, i => i)
+    .filter(minute => minutes.has((receiver, minute)) != minutes.has((receiver, minute - 1)))
+  expect state.ignored_at(receiver).windows
+    == edges.chunks(2).map(ends => Window { from: at(1m * ends[0]), to: at(1m * ends[1]) })
+}

@@ -1,16 +1,11 @@
 // A stay is all of a bird's stopovers at one site in a window of time. Its end may not have been
 // seen, so it has a least and a most length.
-import ./coverage { Span }
+import ./coverage { Span, Window }
 import ./directions
 import ./names { Name }
 import ./pulses { Bearing }
 import ./stopovers { Obstacle, Stopover }
 import ./tags { Tag }
-
-// Unlike a Span, it leaves out `to`, so that windows can follow each other.
-pub data Window { from: Moment, to: Moment }
-
-fn Window.has(self, at: Moment) -> Bool { @from <= at < @to }
 
 // The longest that the bird can have stayed, or why that's unknown.
 pub type Most = known(Duration) | fallen | open(Obstacle)

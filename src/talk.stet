@@ -111,6 +111,14 @@ fn respond(request: protocol.Request) -> Text {
       database.change(rules.no_caller(), (state, _) => state.amend(name, record))
       "OK\n"
     }
+    :ignore(receiver, window) => {
+      database.change(rules.no_caller(), (state, _) => state.ignore(receiver, window))
+      "OK\n"
+    }
+    :unignore(receiver, window) => {
+      database.change(rules.no_caller(), (state, _) => state.unignore(receiver, window))
+      "OK\n"
+    }
     :ask(question) => listing(queries.answer(database.state(), question))
   }
 }
