@@ -8,3 +8,9 @@ pub type Ignored { pub readonly windows: List<Window> }
   }
 
 pub fn Ignored.new(take windows: List<Window>) -> Ignored { Ignored { windows } }
+
+pub fn Ignored.has(self, at: Moment) -> Bool {
+  claim result == any window in @windows { window.from <= at < window.to }
+
+  @windows.get(@windows.partition_point(window => window.to <= at)) is some(next) and next.has(at)
+}

@@ -1215,3 +1215,130 @@ test "researchers who change one receiver's ignored spans at once all get their 
     expect send("ann", "IGNORED dune") == dune_spans([(0h, 4h), (5h, 9h)])
   })
 }
+
+fn set_up_listening(tags: Str) {
+  set_up_station(tags)
+  for receiver in ["dune", "marsh"] { listen(receiver, 0h, 400h) }
+}
+
+// A pump ticks the tag's code once a minute, the last time at `to`.
+fn tick(tag: Str, from: Duration, to: Duration, receiver: Str = "dune") {
+  ticks = List.filled_by((to - from) / 1m + 1, i => pulse(from + 1m * i, -90, antenna: 90))
+  upload(receiver, from, to + 1s, ticks, code_of(tag))
+}
+
+fn report_pump() {
+  upload("dune", 0h, 11h, moving_bird(0h, 10h + 10s), code_of("a"))
+  for tag in ["a", "b"] { tick(tag, 100h, 102h) }
+}
+
+const season_with_pump =
+  "SWTH site=cape passed=0 stopped=2 unknown=0 median_least=7.00 median_most=7.00"
+
+const only_stopover = "a site=cape first=2020-09-01T00:00:00.000Z last=2020-09-01T10:00:00.000Z"
+  + " hours=10.00 visits=1 offline=0.00 ending=left"
+
+fn expect_pump_is_ignored(who: Str) {
+  expect send(who, "VISITS b") == "OK 0"
+  expect send(who, "IGNORED dune") == dune_spans([(99h, 103h)])
+  expect ask("STAYS", who: who) == [
+    "a species=SWTH site=cape stopovers=1 first=2020-09-01T00:00:00.000Z"
+      + " last=2020-09-01T10:00:00.000Z least=10.00 most=10.00",
+    "b species=SWTH stopovers=0",
+  ]
+  expect ask("SEASON", who: who) == [
+    "SWTH site=cape passed=0 stopped=1 unknown=0 median_least=10.00 median_most=10.00",
+    "SWTH unheard=1",
+  ]
+  expect send(who, "COVERAGE dune") == dune_spans([(0h, 400h)])
+}
+
+test "a pump's ticks leave the season's report once they're ignored" {
+  with_server(() => {
+    set_up_listening("a b")
+    report_pump()
+    expect ask("SEASON") == [season_with_pump]
+    ignore("dune", 99h, 103h)
+    expect_pump_is_ignored("ann")
+  })
+}
+
+test "ignored ticks at a far site give no heading" {
+  with_server(() => {
+    set_up_listening("a")
+    hear("a", 0h, 10h)
+    tick("a", 13h, 14h, "marsh")
+    [cape, _] = rows("STOPOVERS a") else panic("two stopovers")
+    expect cape.ends_with(" heading=S bearing=199 to=bay")
+    ignore("marsh", 12h, 15h)
+    expect rows("STOPOVERS a") == [only_stopover]
+  })
+}
+
+test "another receiver's detections still count, and so do those at the end of the span" {
+  with_server(() => {
+    set_up_listening("a")
+    add_receiver("post", "cape")
+    listen("post", 0h, 400h)
+    hear("a", 0h, 10h)
+    hear("a", 1h, 90m, "post")
+    ignore("dune", 0h, 2h)
+    expect rows("IGNORED post") == []
+    expect rows("VISITS a") == [
+      "a receiver=post first={at(1h)} last={at(90m)} pulses=181 peak=-65",
+      "a receiver=dune first={at(2h)} last={at(10h)} pulses=2881 peak=-65",
+    ]
+  })
+}
+
+test "a spare tag that's ignored hasn't fallen" {
+  with_server(() => {
+    set_up_listening("a")
+    hear("a", 0h, 10h)
+    upload("dune", 100h, 400h, still_tag(100h, 200h + 10s), code_of("a"))
+    expect rows("FALLEN") == ["a site=cape receiver=dune since={at(100h)} last={at(200h)}"]
+    ignore("dune", 100h, 201h)
+    expect rows("FALLEN") == [] and rows("STOPOVERS a") == [only_stopover]
+  })
+}
+
+test "a span is ignored in later reports too, and outlasts an amendment and a restart" {
+  with_server(() => {
+    set_up_station("a b")
+    ignore("dune", 99h, 103h)
+    for _ in 0..2 {
+      for receiver in ["dune", "marsh"] { listen(receiver, 0h, 400h) }
+      report_pump()
+    }
+
+    expect send("ann", "AMEND RECEIVER dune cape retired") == "OK"
+    power_loss()
+    start([])
+    sign_in("after")
+    expect_pump_is_ignored("after")
+  })
+}
+
+test "detections count again when their time is no longer ignored" {
+  with_server(() => {
+    set_up_listening("a b")
+    report_pump()
+    for (from, to) in [(99h, 101h), (101h, 103h), (99h, 101h)] { ignore("dune", from, to) }
+    unignore("dune", 100h, 101h)
+    expect rows("VISITS b")
+      == ["b receiver=dune first={at(100h)} last={at(100h + 59m)} pulses=60 peak=-90"]
+    for _ in 0..2 { unignore("dune", 0h, 400h) }
+    expect ask("SEASON") == [season_with_pump]
+  })
+}
+
+test "an ignored echo doesn't stand for a pulse that counts" {
+  with_server(() => {
+    set_up_listening("a")
+    heard = train(1h, 10s, 4) + [pulse(1h + 30s + 5ms, signal: -40)]
+    expect send("dune", report(1h, 2h, heard, code_of("a"))) == "OK"
+    ignore("dune", 1h + 30s + 1ms, 2h)
+    expect rows("VISITS a")
+      == ["a receiver=dune first={at(1h)} last={at(1h + 30s)} pulses=4 peak=-80"]
+  })
+}

@@ -373,3 +373,23 @@ pub fn State.ignored_at(self, receiver: Name) -> Ignored {
   rows = @ignoring.all().under(receiver).to_list()
   Ignored(rows.map(((key, to)) => Window { from: key.1, to }))
 }
+
+// Returns the detections that aren't ignored, in order of time.
+pub fn State.counted_detections(self, code: Code, receiver: Name) -> List<Pulse> {
+  claim every pulse in result {
+    @heard(code, receiver, pulse.at) == pulse.reception and not @is_ignored(receiver, pulse.at)
+  }
+
+  // No other is left out.
+  claim every at: Moment {
+    if @heard(code, receiver, at) is some(reception) {
+      @is_ignored(receiver, at) or result.has(Pulse { at, reception })
+    }
+  }
+
+  var found = @detections_of(code, receiver)
+  if found.is_empty() { return found }
+  ignored = @ignored_at(receiver)
+  found.retain(pulse => not ignored.has(pulse.at))
+  found
+}

@@ -49,11 +49,13 @@ pub fn of_tag(state: Snapshot, name: Name) -> Track {
     else panic("a tag is among those with its code")
 }
 
-// Whether the visit is at its receiver's site, and that receiver reported each of its pulses.
+// Whether the visit is at its receiver's site, and that receiver reported each of its pulses at
+// a time that isn't ignored.
 spec fn was_reported(state: State, code: Code, site: Name, visit: Visit) -> Bool {
   state.receivers.row(visit.receiver)?.site == site and every chain in visit.chains {
     every pulse in chain.pulses {
       state.heard(code, visit.receiver, pulse.at) == pulse.reception
+        and not state.is_ignored(visit.receiver, pulse.at)
     }
   }
 }
@@ -104,6 +106,7 @@ pub fn of_code(state: Snapshot, code: Code) -> List<Track> {
   // No detection belongs to two birds.
   claim if succeeds { are_separate(result) }
 
+  // No visit has a pulse that was made up, or one that's ignored.
   claim if succeeds {
     every track in result { track.was_reported(state) }
   }
@@ -139,10 +142,13 @@ pub fn of_code(state: Snapshot, code: Code) -> List<Track> {
 
 fn saved_detections(state: Snapshot, code: Code, receiver: Name) -> List<Pulse> {
   claim if succeeds {
-    every pulse in result { state.heard(code, receiver, pulse.at) == pulse.reception }
+    every pulse in result {
+      state.heard(code, receiver, pulse.at) == pulse.reception
+        and not state.is_ignored(receiver, pulse.at)
+    }
   }
 
-  store.read_state(copy state, saved => saved.detections_of(code, receiver))
+  store.read_state(copy state, saved => saved.counted_detections(code, receiver))
 }
 
 spec fn has_only(visit: Visit, detections: [Pulse]) -> Bool {

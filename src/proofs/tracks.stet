@@ -73,6 +73,7 @@ proof fn stays_reported(
   require every visit in added.visits { visit.receiver == receiver and has_only(visit, detections) }
   require every pulse in detections {
     state.heard(before.tag.code, receiver, pulse.at) == pulse.reception
+      and not state.is_ignored(receiver, pulse.at)
   }
 
   claim after.was_reported(state)
