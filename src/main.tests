@@ -1342,3 +1342,82 @@ test "an ignored echo doesn't stand for a pulse that counts" {
       == ["a receiver=dune first={at(1h)} last={at(1h + 30s)} pulses=4 peak=-80"]
   })
 }
+
+// Each of a's stopovers, from `hours` on.
+fn endings() -> List<Text> {
+  rows("STOPOVERS a").map(line => line.words().list()[4..].join(" "))
+}
+
+test "a bird that stays through an ignored day and a half hasn't left and come back" {
+  with_server(() => {
+    set_up_listening("a")
+    hear("a", 0h, 60h)
+    ignore("dune", 10h, 46h)
+    expect endings() == ["hours=60.00 visits=2 offline=36.00 ending=left"]
+  })
+}
+
+test "a bird that's last heard as its receiver is ignored went at an unknown time" {
+  with_server(() => {
+    set_up_listening("a")
+    hear("a", 0h, 30h)
+    ignore("dune", 10h, 50h)
+    expect endings() == ["hours=10.00 visits=1 offline=0.00 ending=gone by={at(50h)}"]
+
+    // The receiver has reported to the end of the day, so nothing is being waited for.
+    ignore("dune", 50h, 999_999h)
+    expect lengths() == ["least=10.00 most=unknown why=outage receivers=dune"]
+  })
+}
+
+test "a flight isn't watched if some of it is ignored at the site that was left" {
+  with_server(() => {
+    set_up_listening("a")
+    hear("a", 0h, 10h)
+    hear("a", 13h, 14h, "marsh")
+    ignore("dune", 11h, 12h)
+    expect endings()[0].ends_with(" ending=gone by={at(13h)} heading=S bearing=199 to=bay")
+  })
+}
+
+test "a receiver is still waited for if all that it has reported so far is ignored" {
+  with_server(() => {
+    set_up_listening("a")
+    add_receiver("post", "cape")
+    listen("post", 0h, 400h)
+    hear("a", 0h, 10h)
+    hear("a", 10h, 40h, "post")
+    ignore("post", 0h, 50h)
+    expect endings() == ["hours=10.00 visits=1 offline=10.00 ending=gone by={at(50h)}"]
+
+    ignore("post", 0h, 999h)
+    if each(false, true) {
+      expect send("ann", "AMEND RECEIVER post cape retired") == "OK"
+    }
+
+    expect lengths() == ["least=10.00 most=unknown why=outage receivers=post"]
+  })
+}
+
+test "an ignored fence isn't noise, but its hours don't show a departure either" {
+  with_server(() => {
+    set_up_station("a")
+    hear("a", 0h, 10h)
+    upload("dune", 0h, 40h, fence(20h, 22h), code_of("a"))
+    ignore("dune", 20h, 22h)
+    expect lengths() == ["least=10.00 most=unknown why=outage receivers=dune"]
+    listen("dune", 40h, 46h)
+    expect lengths() == ["least=10.00 most=22.00"]
+  })
+}
+
+test "a departure stands if the ignored time begins after its silent day" {
+  with_server(() => {
+    set_up_listening("a")
+    hear("a", 0h, 10h)
+    ignore("dune", 34h + 1ms, 40h)
+    expect rows("STOPOVERS a") == [only_stopover]
+    ignore("dune", 34h, 40h)
+    expect lengths() == ["least=10.00 most=40.00"]
+  })
+}

@@ -39,8 +39,8 @@ pub data Fall { site: Name, receiver: Name, since: Moment }
 // How long the bird is known to have been there.
 pub fn Stopover.length(self) -> Duration { (@fall?.since else @span.to) - @span.from }
 
-// One of a site's receivers.
-pub data Post { receiver: Name, coverage: Coverage, is_retired: Bool }
+// One of a site's receivers. Its `coverage` is what it `reported`, less the time that's ignored.
+pub data Post { receiver: Name, reported: Coverage, coverage: Coverage, is_retired: Bool }
 
 // What's known of one tag at one site.
 pub data SiteLog {
@@ -67,11 +67,11 @@ pub spec fn SiteLog.is_valid(self) -> Bool {
 // the end of the stay, except for a retired one that never listened during it.
 spec fn site_listened(log: SiteLog, stay: Span, span: Span) -> Bool {
   every post in log.posts {
-    spans = post.coverage.spans
+    spans = post.reported.spans
     had_begun = any each in spans { each.from <= stay.to }
     was_in_service = not post.is_retired or any each in spans { each.to >= stay.from }
     if had_begun and was_in_service {
-      any each in spans { each.from <= span.from and span.to <= each.to }
+      any each in post.coverage.spans { each.from <= span.from and span.to <= each.to }
     }
   }
 }
@@ -134,8 +134,8 @@ pub spec fn fits_evidence(log: SiteLog, stay: Span, ending: Ending) -> Bool {
 }
 
 spec fn is_waited_for(post: Post, stay: Span) -> Bool {
-  (any each in post.coverage.spans { each.from <= stay.to })
-    and (not post.is_retired or any each in post.coverage.spans { each.to >= stay.from })
+  (any each in post.reported.spans { each.from <= stay.to })
+    and (not post.is_retired or any each in post.reported.spans { each.to >= stay.from })
 }
 
 // Whether the obstacle is the first that fits the 24 hours from the end of the stay.
@@ -145,7 +145,7 @@ spec fn is_first_obstacle(log: SiteLog, stay: Span, obstacle: Obstacle) -> Bool 
   day = Span { from: stay.to, to: stay.to + 24h }
   outlasts_day = day.to < log.tag.expires
   is_reported = any post in log.posts {
-    is_waited_for(post, stay) and any each in post.coverage.spans { day.to <= each.to }
+    is_waited_for(post, stay) and any each in post.reported.spans { day.to <= each.to }
   }
 
   match obstacle {
@@ -201,7 +201,7 @@ pub spec fn are_apart(found: [Stopover]) -> Bool {
 pub fn at_site(log: SiteLog) -> List<Stopover> {
   proved require log.is_valid()
 
-  // A receiver going offline is never taken as a bird leaving.
+  // A receiver going offline, or being ignored, is never taken as a bird leaving.
   claim every stopover in result { fits_evidence(log, stopover.span, stopover.ending) }
 
   // Each that's open says why, and noise is never blamed if there was none.
@@ -328,14 +328,14 @@ fn obstacle_to_leaving(log: SiteLog, stay: Span) -> Obstacle {
   if log.tag.expires <= day.to { return :expiry }
 
   posts = witnesses(log, stay)
-  if posts.all(post => post.coverage.first_listening(day.to) is none) { return :waiting }
+  if posts.all(post => post.reported.first_listening(day.to) is none) { return :waiting }
 
   offline = posts.filter(post => not post.coverage.covers(day)).map(post => post.receiver)
   if offline.is_empty() { :noise } else { :outage(offline.sorted()) }
 }
 
 // The receivers that have to agree that the bird has gone. One that never heard it counts too,
-// since the bird may have moved into its range while it was offline.
+// since the bird may have moved into its range while it was offline or ignored.
 fn witnesses(log: SiteLog, stay: Span) -> List<Post> {
   found = log.posts.filter(post => post.is_witness_of(stay))
   if found.is_empty() { panic("the receiver that heard the bird was listening") }
@@ -343,14 +343,14 @@ fn witnesses(log: SiteLog, stay: Span) -> List<Post> {
 }
 
 fn Post.is_witness_of(self, stay: Span) -> Bool {
-  @coverage.spans.any(span => span.from <= stay.to)
-    and (not @is_retired or @coverage.spans.any(span => span.to >= stay.from))
+  @reported.spans.any(span => span.from <= stay.to)
+    and (not @is_retired or @reported.spans.any(span => span.to >= stay.from))
 }
 
 fn time_offline(log: SiteLog, stay: Span) -> Duration {
   missed = witnesses(log, stay).map(post => {
     // A receiver wasn't offline before it was first set up.
-    from = max(stay.from, post.coverage.spans[0].from)
+    from = max(stay.from, post.reported.spans[0].from)
     stay.to - from - post.coverage.time_in(stay)
   })
 

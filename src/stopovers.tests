@@ -2,7 +2,7 @@ import ./helpers { at, span, tag, visit }
 import ./sites { Route }
 
 fn post(spans: List<Span>, is_retired: Bool = false) -> Post {
-  Post { receiver: "dune", coverage: Coverage(spans), is_retired }
+  Post { receiver: "dune", reported: Coverage(spans), coverage: Coverage(spans), is_retired }
 }
 
 fn always_on() -> Post { post([span(-1h, 500h)]) }

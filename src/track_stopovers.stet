@@ -162,23 +162,37 @@ fn position_of(state: State, site: Name) -> Site {
   state.sites.get(site) else panic("a receiver's site is registered")
 }
 
-spec fn is_coverage_of(state: State, receiver: Name, coverage: Coverage) -> Bool {
+spec fn is_coverage_of(
+  state: State,
+  receiver: Name,
+  reported: Coverage,
+  coverage: Coverage,
+) -> Bool {
   opaque
 
-  every at: Moment {
-    state.was_listening(receiver, at) == any span in coverage.spans { span.from <= at <= span.to }
-  }
+  (every at: Moment {
+    state.was_listening(receiver, at) == any span in reported.spans { span.from <= at <= span.to }
+  })
+    and every at: Moment {
+      (state.was_listening(receiver, at) and not state.is_ignored(receiver, at))
+        == any span in coverage.spans { span.from <= at <= span.to }
+    }
 }
 
-fn saved_coverage(state: Snapshot, receiver: Name) -> Coverage {
-  claim if succeeds { is_coverage_of(state, receiver, result) }
+// Returns the times that the receiver reported listening, and those of them that aren't ignored.
+fn saved_coverage(state: Snapshot, receiver: Name) -> (Coverage, Coverage) {
+  claim if succeeds { is_coverage_of(state, receiver, result.0, result.1) }
 
-  store.read_state(copy state, saved => saved.coverage(receiver))
+  store.read_state(copy state, saved => {
+    reported = saved.coverage(receiver)
+    coverage = saved.ignored_at(receiver).cut_from(reported)
+    (reported, coverage)
+  })
 }
 
 spec fn is_post_at(state: State, site: Name, post: Post) -> Bool {
   state.receivers.row(post.receiver) == Receiver { site, is_retired: post.is_retired }
-    and is_coverage_of(state, post.receiver, post.coverage)
+    and is_coverage_of(state, post.receiver, post.reported, post.coverage)
 }
 
 // Whether the posts are the site's receivers, each with the times that it reported listening.
@@ -196,8 +210,8 @@ fn posts_at(state: Snapshot, site: Name) -> List<Post> {
   receivers = state.receivers.all().to_list()
   for (name, receiver) in receivers {
     if receiver.site != site { continue }
-    coverage = saved_coverage(state, name)
-    posts.push(Post { receiver: name, coverage, is_retired: receiver.is_retired })
+    (reported, coverage) = saved_coverage(state, name)
+    posts.push(Post { receiver: name, reported, coverage, is_retired: receiver.is_retired })
   }
 
   posts
