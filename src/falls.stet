@@ -15,7 +15,8 @@ pub data Watch {
   receiver: Name,
   site: Name,
   position: Site,
-  coverage: Coverage,
+  reported: Coverage,
+  coverage: Coverage,  // What it reported, less the time that's ignored.
   pulses: List<Pulse>,
 }
 
@@ -193,7 +194,7 @@ fn Watch.next_sign_of_life(
 }
 
 fn Watch.first_spell(self, from: Moment, tag: Tag) -> Spell? {
-  stillness.first_spell(from, @pulses, tag.interval, @coverage)
+  stillness.first_spell(from, @pulses, tag.interval, @coverage, @reported)
 }
 
 // A spell that began sooner but took longer to be known doesn't count, or it would move the fall.

@@ -23,7 +23,7 @@ fn moving(from: Duration, to: Duration) -> List<Pulse> { heard(from, to, [-65, -
 fn watch(place: Place, pulses: List<Pulse>) -> Watch {
   position = Site { latitude: place.latitude, longitude: -75.0 }
   coverage = Coverage([span(0h, 999h)])
-  Watch { receiver: place.name, site: place.name, position, coverage, pulses }
+  Watch { receiver: place.name, site: place.name, position, reported: coverage, coverage, pulses }
 }
 
 fn stay(place: Place, from: Duration, to: Duration, flight: Duration? = none) -> Stopover {
@@ -85,7 +85,12 @@ test "the hour before a flight doesn't count toward a new fall" {
 
 test "a spell that an outage held up doesn't move a fall that was known first" {
   coverage = Coverage([span(0h, 30h), span(200h, 999h)])
-  cape = Watch { ..watch(:cape, lying(0h, 30h) + lying(200h, each(200h, 300h))), coverage }
+  cape = Watch {
+    ..watch(:cape, lying(0h, 30h) + lying(200h, each(200h, 300h))),
+    reported: coverage,
+    coverage,
+  }
+
   expect fall([cape, watch(:pond, lying(20h, 100h))]) == fell(:pond, 20h)
 }
 
@@ -93,7 +98,8 @@ test "an outage in the two hours after a spell lets another receiver's count fir
   pond = watch(:pond, lying(20h, 100h))
   for (offline, expected) in [(50h, fell(:cape, 0h)), (50h - 1s, fell(:pond, 20h))] {
     coverage = Coverage([span(0h, offline), span(200h, 999h)])
-    expect fall([Watch { ..watch(:cape, lying(0h, 48h)), coverage }, pond]) == expected
+    expect fall([Watch { ..watch(:cape, lying(0h, 48h)), reported: coverage, coverage }, pond])
+      == expected
   }
 }
 
@@ -144,7 +150,7 @@ fn watches_of(history: [Stretch]) -> List<Watch> {
       }
     }
 
-    Watch { ..watch(place, pulses), coverage: Coverage(spans) }
+    Watch { ..watch(place, pulses), reported: Coverage(spans), coverage: Coverage(spans) }
   })
 }
 

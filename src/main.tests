@@ -1421,3 +1421,36 @@ test "a departure stands if the ignored time begins after its silent day" {
     expect lengths() == ["least=10.00 most=40.00"]
   })
 }
+
+test "a still spell skips the hours that are ignored" {
+  with_server(() => {
+    set_up_listening("a")
+    upload("dune", 0h, 400h, moving_bird(0h, 10h) + still_tag(10h, 70h), code_of("a"))
+    ignore("dune", 30h, 40h)
+    expect rows("FALLEN") == ["a site=cape receiver=dune since={at(10h)} last={at(70h - 10s)}"]
+
+    // That leaves under 48 still hours.
+    ignore("dune", 40h, 44h)
+    expect rows("FALLEN") == []
+  })
+}
+
+test "ignoring all that comes after a spell doesn't take its fall back, or list it sooner" {
+  with_server(() => {
+    set_up_station("a")
+    ignore("dune", 58h, 999_999h)
+    upload("dune", 0h, 59h, moving_bird(0h, 10h) + still_tag(10h, 59h), code_of("a"))
+    expect rows("FALLEN") == []
+    listen("dune", 59h, 60h)
+    expect rows("FALLEN") == ["a site=cape receiver=dune since={at(10h)} last={at(58h - 10s)}"]
+  })
+}
+
+test "a fall stands again once the false flight that took it back is ignored" {
+  with_server(() => {
+    report_far_visit(back: 101h + 30m)
+    expect rows("FALLEN") == []
+    ignore("pier", 101h, 102h)
+    expect stays() == ["cape hours=10.00 visits=2 offline=0.00 ending=fallen since={at(10h)}"]
+  })
+}

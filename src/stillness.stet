@@ -47,34 +47,41 @@ spec fn is_well_heard(span: Span, pulses: [Pulse], interval: Duration, coverage:
     }
 }
 
-// Whether the tag was well heard, always at one level, and the receiver listened 3 hours more.
-spec fn plainly_lies_still(pulses: [Pulse], interval: Duration, coverage: Coverage) -> Bool {
+// Whether the tag was well heard, always at one level, and the receiver reported 3 hours more.
+spec fn plainly_lies_still(
+  pulses: [Pulse],
+  interval: Duration,
+  coverage: Coverage,
+  reported: Coverage,
+) -> Bool {
   pulses.first() is some(first)
     and pulses.last() is some(last)
     and first.at <= last.at
     and is_well_heard(Span { from: first.at, to: last.at }, pulses, interval, coverage)
-    and coverage.covers(Span { from: last.at, to: last.at + 3h })
+    and reported.covers(Span { from: last.at, to: last.at + 3h })
     and every pulse in pulses { pulse.reception == first.reception }
 }
 
 // Returns the first spell from `from` on. Each hour of the clock is tried as a spell's last, by
 // only what had been heard when it ended, so no later hour can change the answer. The pulses are in
-// order.
+// order. A spell skips the hours outside `coverage`, but time that's ignored still lets it settle.
 pub fn first_spell(
   from: Moment,
   all_pulses: [Pulse],
   interval: Duration,
   coverage: Coverage,
+  reported: Coverage,
 ) -> Spell? {
   // A spell begins with a pulse, and isn't known until the receiver has reported to 49 hours later.
   claim if result is some(spell) and are_in_order(all_pulses) and from >= Moment.epoch() {
     from <= spell.since
       and spell.since + 49h <= spell.known_at
-      and (any span in coverage.spans { spell.known_at <= span.to })
+      and (any span in reported.spans { spell.known_at <= span.to })
       and any pulse in all_pulses { pulse.at == spell.since }
   }
 
-  spec is_plain = plainly_lies_still(all_pulses, interval, coverage) and from <= all_pulses[0].at
+  spec is_plain =
+    plainly_lies_still(all_pulses, interval, coverage, reported) and from <= all_pulses[0].at
   claim if is_plain { result is not none }
 
   // The spell's first hour may begin before `from`, and has to be still as a whole too.
@@ -135,7 +142,7 @@ pub fn first_spell(
     prove end.round_down(1h) == latest.round_down(1h)
     hour_end = latest.round_down(1h) + 1h
     prove end <= hour_end
-    return Spell { since, known_at: try coverage.first_listening(hour_end + settling_time) }
+    return Spell { since, known_at: try reported.first_listening(hour_end + settling_time) }
   }
 
   none

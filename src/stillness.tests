@@ -10,8 +10,12 @@ fn heard(from: Duration, to: Duration, swing: Size) -> List<Pulse> {
 fn lying(from: Duration, to: Duration) -> List<Pulse> { heard(from, to, swing: 4) }
 fn moving(from: Duration, to: Duration) -> List<Pulse> { heard(from, to, swing: 9) }
 
+fn spell(pulses: [Pulse], listened: List<Span>) -> Spell? {
+  first_spell(at(0h), pulses, 1m, Coverage(listened), Coverage(listened))
+}
+
 fn fall(pulses: [Pulse], listened: List<Span> = [span(0h, 999h)]) -> Moment? {
-  first_spell(at(0h), pulses, 1m, Coverage(listened))?.since
+  spell(pulses, listened)?.since
 }
 
 test "a tag has fallen once it's been still for two days" {
@@ -42,10 +46,9 @@ test "a spell needn't keep to the hours of the clock" {
 
 test "a spell isn't known until the receiver has reported to two hours after its last hour" {
   pulses = List.filled_by(30, i => pulse(1m * i, -60)) + lying(30m, 48h + 30m)
-  expect first_spell(at(0h), pulses, 1m, Coverage([span(0h, each(48h + 30m, 51h - 1us))])) is none
-  expect first_spell(at(0h), pulses, 1m, Coverage([span(0h, 51h)]))
-    == Spell { since: at(31m), known_at: at(51h) }
-  expect first_spell(at(0h), pulses, 1m, Coverage([span(0h, 48h + 30m), span(90h, 91h)]))
+  expect spell(pulses, [span(0h, each(48h + 30m, 51h - 1us))]) is none
+  expect spell(pulses, [span(0h, 51h)]) == Spell { since: at(31m), known_at: at(51h) }
+  expect spell(pulses, [span(0h, 48h + 30m), span(90h, 91h)])
     == Spell { since: at(31m), known_at: at(90h) }
 }
 

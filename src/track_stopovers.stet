@@ -109,6 +109,7 @@ fn watches_in(log: SiteLog, position: Site) -> List<Watch> {
     receiver: post.receiver,
     site: log.site,
     position,
+    reported: post.reported,
     coverage: post.coverage,
     pulses: log.visits.flat_map(visit => {
       if visit.receiver == post.receiver { visit.pulses() } else { [] }

@@ -9,6 +9,7 @@ fn fallen_since(detections: [Pulse], interval: Interval, until: Duration) -> Mom
     receiver: "dune",
     site: "cape",
     position: Site { latitude: 38.0, longitude: -75.0 },
+    reported: Coverage([span(0h, until)]),
     coverage: Coverage([span(0h, until)]),
     pulses: heard.visits.flat_map(visit => visit.pulses()),
   }
