@@ -990,6 +990,10 @@ fn model_most(stopover: Str) -> F64 {
   }
 }
 
+fn listed_spans(question: Str) -> List<(Moment, Moment)> {
+  rows(question).map(row => (time_field(row, "from"), time_field(row, "to")))
+}
+
 fn model_why(bird: Bird, site: Str, stopover: Str) -> Text {
   last = time_field(stopover, "last")
   if field(stopover, "ending") == "fallen" { return "fallen" }
@@ -997,10 +1001,13 @@ fn model_why(bird: Bird, site: Str, stopover: Str) -> Text {
 
   var has_reported = false, offline = List<Text>()
   for (receiver, place) in posts {
-    spans = rows("COVERAGE {receiver}").map(row => (time_field(row, "from"), time_field(row, "to")))
+    spans = listed_spans("COVERAGE {receiver}")
     if place != site or spans.all(((from, _)) => from > last) { continue }
     if spans.any(((_, to)) => to >= last + 24h) { has_reported = true }
-    if not spans.any(((from, to)) => from <= last and last + 24h <= to) { offline.push(receiver) }
+    has_listened = spans.any(((from, to)) => from <= last and last + 24h <= to)
+      and not listed_spans("IGNORED {receiver}")
+        .any(((from, to)) => from <= last + 24h and last < to)
+    if not has_listened { offline.push(receiver) }
   }
 
   if not has_reported { return "waiting" }
@@ -1452,5 +1459,100 @@ test "a fall stands again once the false flight that took it back is ignored" {
     expect rows("FALLEN") == []
     ignore("pier", 101h, 102h)
     expect stays() == ["cape hours=10.00 visits=2 offline=0.00 ending=fallen since={at(10h)}"]
+  })
+}
+
+fn all_answers() -> List<List<Text>> {
+  var answers: List<List<Text>> = [rows("FALLEN"), ask("STAYS"), ask("SEASON")]
+  for bird in flock() {
+    answers.extend([rows("VISITS {bird.name}"), rows("STOPOVERS {bird.name}")])
+  }
+
+  for (receiver, _) in posts {
+    answers.extend([rows("COVERAGE {receiver}"), rows("IGNORED {receiver}")])
+  }
+
+  answers
+}
+
+test "whatever is ignored, the report agrees with the model, and taking it back leaves no trace" (
+  seed: u64,
+) {
+  set_time_limit(120s)
+  with_server(() => {
+    set_up_station("")
+    add_receiver("post", "cape")
+    var rng = random.new(seed)
+    report_drawn_season(edit rng)
+    before = all_answers()
+
+    fooled = List.filled_by(1 + rng.below(6), _ => {
+      from = 12h * rng.below(14) + 15m * rng.below(3)
+      (posts[rng.below(3)].0, from, from + [10m, 3h, 12h, 60h][rng.below(4)])
+    })
+
+    for (receiver, from, to) in fooled { ignore(receiver, from, to) }
+    expected = model_stays(at(0h), at(720h))
+    expect ask("STAYS") == expected.map(line => line.text)
+    expect ask("SEASON") == model_season(expected)
+    for visit in flock().flat_map(bird => rows("VISITS {bird.name}")) {
+      for (receiver, from, to) in fooled {
+        if field(visit, "receiver") != receiver { continue }
+        expect not ["first", "last"].any(end => at(from) <= time_field(visit, end) < at(to))
+      }
+    }
+
+    for (receiver, from, to) in fooled { unignore(receiver, from, to) }
+    expect all_answers() == before
+  })
+}
+
+test "whatever is ignored, a bird is never said to have gone while it was there" (seed: u64) {
+  set_time_limit(120s)
+  with_server(() => {
+    set_up_listening("")
+    add_receiver("post", "cape")
+    listen("post", 0h, 400h)
+    expect send("ann", "TAG a SWTH 42 300000 {lifetime}") == "OK"
+
+    // It stays for 100 hours, and in each 10 it's in range of one receiver or the other.
+    var rng = random.new(seed)
+    for slot in 0..10 {
+      from = 10h * slot
+      heard = List.filled_by(120, i => pulse(from + 5m * i, swinging(i), antenna: 0))
+      expect send(["dune", "post"][rng.below(2)], report(from, from + 10h, heard)) == "OK"
+    }
+
+    for _ in 0..1 + rng.below(4) {
+      from = 5h * rng.below(22)
+      ignore(["dune", "post"][rng.below(2)], from, from + [5h, 30h, 60h, 999h][rng.below(4)])
+    }
+
+    for stopover in rows("STOPOVERS a") {
+      expect model_most(stopover) >= (at(100h - 5m) - time_field(stopover, "first")).float_seconds()
+    }
+  })
+}
+
+test "a question that's asked as a span is ignored sees all of that or none" {
+  with_server(() => {
+    set_up_listening("a b")
+    for tag in ["a", "b"] {
+      for start in [0h, 30h] { hear(tag, start, start + 1m) }
+    }
+
+    for i in 0..2 { sign_in("client-{i}") }
+    before = ask("STAYS")
+    (_, answer, _) = simulate(
+      only: [],
+      () => tasks.all(
+        () => ignore("dune", 20h, 40h, who: "client-0"),
+        () => ask("STAYS", who: "client-1"),
+        () => listen("dune", 400h, 401h),
+      ),
+    )
+
+    expect lengths() == ["least=0.02 most=40.00", "least=0.02 most=40.00"]
+    expect answer == before or answer == ask("STAYS")
   })
 }
