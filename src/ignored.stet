@@ -9,8 +9,22 @@ pub type Ignored { pub readonly windows: List<Window> }
 
 pub fn Ignored.new(take windows: List<Window>) -> Ignored { Ignored { windows } }
 
+pub proof fn windows_are_in_order(ignored: Ignored) {
+  claim every j, later in ignored.windows {
+    every i in 0..j { ignored.windows[i].to < later.from }
+  }
+}
+
+spec fn is_in_any(spans: [Span], at: Moment) -> Bool {
+  any span in spans { span.from <= at <= span.to }
+}
+
+spec fn Ignored.covers(self, at: Moment) -> Bool {
+  any window in @windows { window.from <= at < window.to }
+}
+
 pub fn Ignored.has(self, at: Moment) -> Bool {
-  claim result == any window in @windows { window.from <= at < window.to }
+  claim result == @covers(at)
 
   @windows.get(@windows.partition_point(window => window.to <= at)) is some(next) and next.has(at)
 }
@@ -19,22 +33,42 @@ pub fn Ignored.has(self, at: Moment) -> Bool {
 // false ones, so ignored time is an outage, and not a silence.
 pub fn Ignored.cut_from(self, reported: Coverage) -> Coverage {
   claim every at: Moment {
-    (any span in result.spans { span.from <= at <= span.to })
-      == ((any span in reported.spans { span.from <= at <= span.to })
-        and not any window in @windows { window.from <= at < window.to })
+    is_in_any(result.spans, at) == (is_in_any(reported.spans, at) and not @covers(at))
   }
 
   var kept = List<Span>()
-  for span in reported.spans {
-    var from = span.from
-    for window in @windows[@windows.partition_point(each => each.to <= span.from)..] {
-      if window.from > span.to { break }
-      if from < window.from { kept.push(Span { from, to: window.from - 1us }) }
-      from = window.to
+  for done, span in reported.spans {
+    invariant every at: Moment {
+      is_in_any(kept, at) == (is_in_any(reported.spans[..done], at) and not @covers(at))
     }
 
-    if from <= span.to { kept.push(Span { from, to: span.to }) }
+    kept.append(@parts_left_of(span))
   }
 
   Coverage(kept)
+}
+
+fn Ignored.parts_left_of(self, span: Span) -> List<Span> {
+  claim every at: Moment {
+    is_in_any(result, at) == (span.from <= at <= span.to and not @covers(at))
+  }
+
+  proof windows_are_in_order(self)
+  var parts = List<Span>(), from = span.from
+  first = @windows.partition_point(window => window.to <= span.from)
+  for i in first..@windows.size {
+    invariant span.from <= from and every k in 0..i { @windows[k].to <= from }
+    invariant every k in i..@windows.size { from < @windows[k].to }
+    invariant every at: Moment {
+      is_in_any(parts, at) == (span.from <= at <= span.to and at < from and not @covers(at))
+    }
+
+    window = @windows[i]
+    if window.from > span.to { break }
+    if from < window.from { parts.push(Span { from, to: window.from - 1us }) }
+    from = window.to
+  }
+
+  if from <= span.to { parts.push(Span { from, to: span.to }) }
+  parts
 }

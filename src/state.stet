@@ -2,7 +2,7 @@
 import server/saved_state
 import server/store
 import ./coverage { Coverage, Span, Window }
-import ./ignored { Ignored }
+import ./ignored { Ignored, windows_are_in_order }
 import ./names { Name }
 import ./pulses { Detection, Pulse, Reception }
 import ./refusal { Refusal }
@@ -331,14 +331,41 @@ pub fn State.ignore(edit self, receiver: Name, window: Window) {
   if not @receivers.has(receiver) { fail Refusal.missing }
 
   var from = window.from, to = window.to
-  for each in @ignored_at(receiver).windows {
+  known = @ignored_at(receiver)
+  for each in known.windows {
+    invariant from <= window.from and window.to <= to
+    invariant every key: (Name, Moment) {
+      @ignoring.row(key) == (old @ignoring).row(key)
+        or (@ignoring.row(key) is none
+          and key.0 == receiver
+          and from <= key.1
+          and (old @ignoring).row(key) is some(end)
+          and end <= to)
+    }
+
+    invariant every at: Moment {
+      if from <= at < to {
+        window.from <= at < window.to or (old self).is_ignored(receiver, at)
+      }
+    }
+
     if each.to < window.from or window.to < each.from { continue }
     from = min(from, each.from)
     to = max(to, each.to)
     @ignoring.remove((receiver, each.from))
   }
 
-  @ignoring.put((receiver, from), to)
+  @ignoring.insert((receiver, from), to)
+  prove @ignoring.row((receiver, from)) == to
+  prove every at: Moment {
+    if from <= at < to { @is_ignored(receiver, at) }
+  }
+
+  prove every name: Name {
+    every at: Moment {
+      if (old self).is_ignored(name, at) { @is_ignored(name, at) }
+    }
+  }
 }
 
 pub fn State.unignore(edit self, receiver: Name, window: Window) {
@@ -357,17 +384,42 @@ pub fn State.unignore(edit self, receiver: Name, window: Window) {
 
   if not @receivers.has(receiver) { fail Refusal.missing }
 
-  for each in @ignored_at(receiver).windows {
+  known = @ignored_at(receiver)
+  proof windows_are_in_order(known)
+  for done, each in known.windows {
+    invariant every k in done..known.windows.size {
+      @ignoring.row((receiver, known.windows[k].from)) == known.windows[k].to
+    }
+
+    // Only the rows that are still to come reach into the window, and nothing else has changed.
+    invariant every from: Moment {
+      if @ignoring.row((receiver, from)) is some(to) and from < window.to and window.from < to {
+        any k in done..known.windows.size { known.windows[k].from == from }
+      }
+    }
+
+    invariant every name: Name {
+      every at: Moment {
+        (name == receiver and window.from <= at < window.to)
+          or @is_ignored(name, at) == (old self).is_ignored(name, at)
+      }
+    }
+
     if each.to <= window.from or window.to <= each.from { continue }
     @ignoring.remove((receiver, each.from))
-    if each.from < window.from { @ignoring.put((receiver, each.from), window.from) }
-    if window.to < each.to { @ignoring.put((receiver, window.to), each.to) }
+    if each.from < window.from { @ignoring.insert((receiver, each.from), window.from) }
+    if window.to < each.to { @ignoring.insert((receiver, window.to), each.to) }
   }
 }
 
 pub fn State.ignored_at(self, receiver: Name) -> Ignored {
   claim every at: Moment {
     @is_ignored(receiver, at) == any window in result.windows { window.from <= at < window.to }
+  }
+
+  claim every window in result.windows { @ignoring.row((receiver, window.from)) == window.to }
+  claim every from: Moment {
+    if @ignoring.row((receiver, from)) is some(to) { result.windows.has(Window { from, to }) }
   }
 
   rows = @ignoring.all().under(receiver).to_list()
