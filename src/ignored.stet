@@ -9,12 +9,6 @@ pub type Ignored { pub readonly windows: List<Window> }
 
 pub fn Ignored.new(take windows: List<Window>) -> Ignored { Ignored { windows } }
 
-pub proof fn windows_are_in_order(ignored: Ignored) {
-  claim every j, later in ignored.windows {
-    every i in 0..j { ignored.windows[i].to < later.from }
-  }
-}
-
 spec fn is_in_any(spans: [Span], at: Moment) -> Bool {
   any span in spans { span.from <= at <= span.to }
 }
@@ -36,16 +30,7 @@ pub fn Ignored.cut_from(self, reported: Coverage) -> Coverage {
     is_in_any(result.spans, at) == (is_in_any(reported.spans, at) and not @covers(at))
   }
 
-  var kept = List<Span>()
-  for done, span in reported.spans {
-    invariant every at: Moment {
-      is_in_any(kept, at) == (is_in_any(reported.spans[..done], at) and not @covers(at))
-    }
-
-    kept.append(@parts_left_of(span))
-  }
-
-  Coverage(kept)
+  Coverage(reported.spans.flat_map(span => @parts_left_of(span)))
 }
 
 fn Ignored.parts_left_of(self, span: Span) -> List<Span> {
@@ -53,7 +38,6 @@ fn Ignored.parts_left_of(self, span: Span) -> List<Span> {
     is_in_any(result, at) == (span.from <= at <= span.to and not @covers(at))
   }
 
-  proof windows_are_in_order(self)
   var parts = List<Span>(), from = span.from
   first = @windows.partition_point(window => window.to <= span.from)
   for i in first..@windows.size {

@@ -2,7 +2,7 @@
 import server/saved_state
 import server/store
 import ./coverage { Coverage, Span, Window }
-import ./ignored { Ignored, windows_are_in_order }
+import ./ignored { Ignored }
 import ./names { Name }
 import ./pulses { Detection, Pulse, Reception }
 import ./refusal { Refusal }
@@ -330,9 +330,9 @@ pub fn State.ignore(edit self, receiver: Name, window: Window) {
 
   if not @receivers.has(receiver) { fail Refusal.missing }
 
+  // The window is joined to those that it touches.
   var from = window.from, to = window.to
-  known = @ignored_at(receiver)
-  for each in known.windows {
+  for each in @ignored_at(receiver).windows {
     invariant from <= window.from and window.to <= to
     invariant every key: (Name, Moment) {
       @ignoring.row(key) == (old @ignoring).row(key)
@@ -356,16 +356,6 @@ pub fn State.ignore(edit self, receiver: Name, window: Window) {
   }
 
   @ignoring.insert((receiver, from), to)
-  prove @ignoring.row((receiver, from)) == to
-  prove every at: Moment {
-    if from <= at < to { @is_ignored(receiver, at) }
-  }
-
-  prove every name: Name {
-    every at: Moment {
-      if (old self).is_ignored(name, at) { @is_ignored(name, at) }
-    }
-  }
 }
 
 pub fn State.unignore(edit self, receiver: Name, window: Window) {
@@ -385,7 +375,6 @@ pub fn State.unignore(edit self, receiver: Name, window: Window) {
   if not @receivers.has(receiver) { fail Refusal.missing }
 
   known = @ignored_at(receiver)
-  proof windows_are_in_order(known)
   for done, each in known.windows {
     invariant every k in done..known.windows.size {
       @ignoring.row((receiver, known.windows[k].from)) == known.windows[k].to

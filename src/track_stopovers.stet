@@ -196,7 +196,7 @@ spec fn is_post_at(state: State, site: Name, post: Post) -> Bool {
     and is_coverage_of(state, post.receiver, post.reported, post.coverage)
 }
 
-// Whether the posts are the site's receivers, each with the times that it reported listening.
+// Whether the posts are the site's receivers, each with what it reported and what counts.
 spec fn are_posts_at(state: State, site: Name, posts: [Post]) -> Bool {
   (every post in posts { is_post_at(state, site, post) })
     and every (name, receiver) in state.receivers.entries() {
