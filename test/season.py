@@ -152,6 +152,21 @@ def check_answers(ann):
     assert ann.rows("VISITS absent") == []
 
 
+def check_ignoring(ann):
+    """Ignores the storm at the bay, and then the first 5 s of each of the 500 minutes after it."""
+    before = ann.rows("STOPOVERS thrush")
+    assert ann.ask(f"IGNORE marsh {stamp(100 * HOUR)} {stamp(104 * HOUR)}") == "OK"
+    for start in range(105 * HOUR, 105 * HOUR + 500 * 60, 60):
+        assert ann.ask(f"IGNORE marsh {stamp(start)} {stamp(start + 5)}") == "OK"
+    assert len(ann.rows("IGNORED marsh")) == 501
+
+    _, bay = ann.rows("STOPOVERS thrush")
+    assert (bay["offline"], bay["ending"]) == (f"{4 + 500 * 5 / HOUR:.2f}", "open"), bay
+
+    assert ann.ask(f"UNIGNORE marsh {stamp(0)} {stamp(END)}") == "OK"
+    assert ann.rows("STOPOVERS thrush") == before
+
+
 def check_report_limit():
     client = Client("receiver", "token-for-receiver-dune")
     assert client.ask("\n".join([f"HIT {stamp(0)} 7 -80 -"] * (LARGEST_REPORT + 1))).startswith("ERR many")
@@ -167,6 +182,7 @@ try:
 
     server = start_server()
     check_answers(Client("researcher", "token-for-the-researcher"))
+    check_ignoring(Client("researcher", "token-for-the-researcher"))
     server.terminate()
     assert server.wait(10) == 0
 finally:
