@@ -64,7 +64,10 @@ of it and can't be withdrawn, so an outage there would look like silence, and co
 | `TAG name species code milliseconds fitted expires` | Registers a tag. It expires when its battery should, or when it's taken off. |
 | `AMEND` and one of those three | Corrects a record, and every answer that rests on it. |
 | `SITES`, `RECEIVERS`, `TAGS` | List the records. |
-| `COVERAGE receiver` | When it was listening. |
+| `COVERAGE receiver` | When it reported listening, whatever is ignored. |
+| `IGNORE receiver from to` | Sets aside what it heard then. See Ignoring a receiver that was fooled. |
+| `UNIGNORE receiver from to` | Takes that time out of what's ignored. |
+| `IGNORED receiver` | Its ignored spans, in order of time. |
 | `VISITS tag` | Each spell in which a receiver heard the tag, with its pulses and peak signal. |
 | `STOPOVERS tag` | Each stay at a site. `hours` runs from its `first` pulse to its `last`, or to a fall. `offline` is the most hours that a receiver missed from `first` to `last`, when the bird could have been away unnoticed. |
 | `FALLEN` | The tags that seem to have fallen off, with where and since when, and when that site last heard them. |
@@ -107,6 +110,35 @@ Some noise can still pass for a bird: a machine that ticks just once in every fe
 and now and then a fence that's barely heard or fits the tag in only two rhythms. A very faint bird can
 also make a rare visit for a tag whose interval is a large multiple of its own. So give tags that share
 a code unrelated intervals.
+
+## Ignoring a receiver that was fooled
+If you know when a pump or a spare tag fooled a receiver, `IGNORE` sets aside its detections of every
+code, at or after `from` and before `to`. They no longer count, as a bird or as noise, in `VISITS`,
+`STOPOVERS`, `FALLEN`, `STAYS` or `SEASON`. That includes those that are reported later, and the span may
+reach into the future. Nothing is deleted, so `UNIGNORE` can take back any part of it.
+
+    IGNORE dune 2026-09-05T03:00:00Z 2026-09-05T07:00:00Z
+    OK
+    UNIGNORE dune 2026-09-05T04:00:00Z 2026-09-05T05:00:00Z
+    OK
+    IGNORED dune
+    OK 2
+    dune from=2026-09-05T03:00:00.000Z to=2026-09-05T04:00:00.000Z
+    dune from=2026-09-05T05:00:00.000Z to=2026-09-05T07:00:00.000Z
+
+Spans that overlap or touch are one. Amending a receiver keeps its spans.
+
+A real bird's pulses are set aside too, so **ignored time counts as an outage,** and never as silence.
+Ignore no more than you need to:
+- It adds to `offline`. In the day after a bird's last pulse it turns `left` into `gone`, or into `open`
+  with `why=outage`, even if the receiver never heard that bird.
+- A receiver that's ignored from some time on holds open its site's stopovers from then on, as a dead one
+  does. Once it's retired, it only holds those that began before its reports stopped.
+- A still spell skips it, and it can hide the movement or the return that would have ruled out a fall or
+  a flight.
+
+A receiver's spans are read again for each tag that its site heard, as its outages are. With 50,000 such
+tags, 1,000 spans add 4 s to `FALLEN`, `STAYS` or `SEASON`, and with 10,000 those can end in `ERR down`.
 
 ## The season's report
 `STAYS from to` takes the stopovers whose `first` is at or after `from` and before `to`. Each counts
@@ -216,9 +248,21 @@ Parsing a line, printing an answer and measuring the distance between two sites 
 - A write gets its `OK` only after the store has confirmed it. That it then survives a crash is only
   tested, and so is that detections are read back in order of time.
 
+**Ignoring**
+- `IGNORE` and `UNIGNORE` are accepted just if the receiver is registered. Its ignored time is then what
+  it was, plus or less that span, and nothing else that's saved changes. No other change affects what's
+  ignored.
+- An ignored detection is never part of a visit. The detections that are read for a receiver are just
+  those that it reported and that aren't ignored.
+- Under Stopovers below, a receiver only counts as listening at the times that it reported and that
+  aren't ignored.
+- That every answer is as before once all is taken back, that an ignored detection isn't noise, and what
+  ignored time does to a fall are only tested.
+
 **Who may do what**
 - A report is only saved under the name of the receiver's token that signed in on its connection.
-- Only a connection with a researcher's token can change the register or ask a question.
+- Only a connection with a researcher's token can change the register or what's ignored, or ask a
+  question.
 - Comparing a token with the list is left to the library, and only tested.
 
 **Visits**
@@ -237,7 +281,7 @@ Parsing a line, printing an answer and measuring the distance between two sites 
   and only after a departure or such a gap.
 - Unless it's `fallen`, a stopover is `left` or `gone` if, and only if, a silent day or a flight comes
   before the tag's next visit there and before it expires. In a silent day, all the receivers in
-  service at the site reported listening for 24 hours without a break, and heard no doubtful pulse more
+  service at the site were listening for 24 hours without a break, and heard no doubtful pulse more
   than 10 minutes after the stay. A flight is to a site 40 km or more away, at up to 200 km/h beyond
   those 40 km, and leaves time to get back at that speed from its arrival to that next visit.
 - It's `left` just if the receivers listened like that from its last pulse on, for the day or until
@@ -252,7 +296,7 @@ Parsing a line, printing an answer and measuring the distance between two sites 
   that reaches it ends as `fallen`. Only those that would begin after it are dropped, and none is
   added, repeated or otherwise changed.
 - A spell is found if a receiver that keeps listening hears the tag only at one level, for 48 hours or
-  more, gets a third of its pulses in each hour, and listens for three hours more. None counts before
+  more, gets a third of its pulses in each hour, and reports for three hours more. None counts before
   its receiver has reported to 49 hours after it began. Both are proved for dates from 1970 on.
 - Finding a spell in any other signal, judging an hour as moving, handing the flights and each
   receiver's pulses and position to those rules, the exact hour at which a spell counts, and that later
@@ -275,6 +319,6 @@ Parsing a line, printing an answer and measuring the distance between two sites 
 
 test/season.py plays ten noisy days to the built server and compares its answers with the truth, and
 test/falls.py plays what can happen to a dropped tag. test/largest_report.py asks about 100,000 tags
-while a receiver reports. All of the test data is made up. That a receiver's saved spans are in order and
-don't touch is checked each time they're read, and that a site had a receiver in service is checked for
-each stopover.
+while a receiver reports. All of the test data is made up. That a receiver's saved spans, of listening
+or ignored, are in order and don't touch is checked each time they're read, and that a site had a receiver
+in service is checked for each stopover.
