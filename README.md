@@ -237,14 +237,18 @@ Signal alone can't always tell, so the rule has limits:
 ## What's proved
 The proofs run from the saved reports to the lists of visits and stopovers, and from a tag's stopovers to
 the season's report, for calls that return. They take the store's word for what it saves and reads.
-Parsing a line, printing an answer and measuring the distance between two sites are only tested.
+These steps are only tested, wherever a rule below rests on them:
+- Parsing a line, gathering a report's HITs, passing a researcher's request to the right change or
+  question, and printing the answer.
+- Measuring the distance between two sites.
+- Working out a stopover's `hours` from its first pulse and its last, or its fall.
 
 **Reports**
-- A registered receiver's report is accepted unless it ends over a minute ahead, or has a detection
-  outside its span. Nothing else that's saved affects that.
-- Its saved coverage is then just what it was plus that span. Its detections are just what they were
-  plus the report's, and the strongest is kept if a code and a time repeat.
-- No change loses either, and a researcher's changes leave both alone.
+- A registered receiver's report of up to 5,000 HITs is accepted unless it ends over a minute ahead, or
+  has a detection outside its span. Nothing else that's saved affects that.
+- The report adds just its span to the receiver's coverage, and just its HITs to the detections. If a code
+  and a time repeat, the strongest is kept.
+- No change loses any coverage or detection, and a researcher's changes leave both alone.
 - A write gets its `OK` only after the store has confirmed it. That it then survives a crash is only
   tested, and so is that detections are read back in order of time.
 
@@ -254,8 +258,7 @@ Parsing a line, printing an answer and measuring the distance between two sites 
   ignored.
 - An ignored detection is never part of a visit. The detections that are read for a receiver are just
   those that it reported and that aren't ignored.
-- Under Stopovers below, a receiver only counts as listening at the times that it reported and that
-  aren't ignored.
+- A receiver never counts as listening for a departure at a time that's ignored.
 - That every answer is as before once all is taken back, that an ignored detection isn't noise, and what
   ignored time does to a fall are only tested.
 
@@ -263,7 +266,7 @@ Parsing a line, printing an answer and measuring the distance between two sites 
 - A report is only saved under the name of the receiver's token that signed in on its connection.
 - Only a connection with a researcher's token can change the register or what's ignored, or ask a
   question.
-- Comparing a token with the list is left to the library, and only tested.
+- Reading the lists of tokens, and comparing a token with them, are only tested.
 
 **Visits**
 - Every visit has at least four pulses that are spaced as its tag sends them, so a lone detection
@@ -271,37 +274,44 @@ Parsing a line, printing an answer and measuring the distance between two sites 
 - No visit begins before its tag was fitted, or ends after it expired.
 - No detection is in the visits of two tags.
 - Merging echoes only drops a detection for one within 20 ms that's at least as strong.
-- If a code has one tag, and a receiver heard just one chain of its pulses, they make one visit. Finding
-  birds in noise, rejecting noise, which tag wins a pulse, which pulses are doubtful, and that every
-  receiver's visits are gathered are only tested.
+- If a code has one tag, and all that a receiver ever heard of that code is one run of four or more of
+  its pulses, they make one visit.
+- Finding a bird in anything else is only tested, be it noise, echoes or a second visit. So are rejecting
+  noise, which tag wins a pulse, which pulses are doubtful, and that every receiver's visits are gathered.
 
 **Stopovers**
 - Apart from a fall, each visit is in a stopover. A stopover runs from its visits' first pulse to their
   last, and has no gap of over 168 hours between them. The next at its site begins after it's over,
   and only after a departure or such a gap.
 - Unless it's `fallen`, a stopover is `left` or `gone` if, and only if, a silent day or a flight comes
-  before the tag's next visit there and before it expires. In a silent day, all the receivers in
-  service at the site were listening for 24 hours without a break, and heard no doubtful pulse more
-  than 10 minutes after the stay. A flight is to a site 40 km or more away, at up to 200 km/h beyond
-  those 40 km, and leaves time to get back at that speed from its arrival to that next visit.
-- It's `left` just if the receivers listened like that from its last pulse on, for the day or until
-  the flight arrived.
-- Antennas only give a direction for a bird that `left`, and a fallen tag never has one. The direction
-  itself, `offline`, and that `gone by=` is the earliest such time are only tested.
+  before the tag's next visit there and before it expires.
+  - In a **silent day**, the site's receivers all listened for 24 hours without a break, and heard no
+    doubtful pulse more than 10 minutes after the stay. That leaves out a receiver whose reports begin after
+    the stay, and a retired one whose reports end before it.
+  - A **flight** is the start of a visit 40 km or more away, with time to get there, and back for that next
+    visit. Each way is at up to 200 km/h beyond those 40 km.
+- It's `left` just if the receivers listened as in a silent day from its last pulse on, for 24 hours or
+  until a flight arrived.
+- An outage never counts as silence. **It can still lead to a false flight,** since a far signal that's
+  heard again after an outage, or after ignored time, can start a new visit. REVIEWS.md has the case.
+- Antennas only give a heading to a stopover that ends as `left`, and one that ends as `fallen` never has
+  a heading. The heading itself, `offline`, and that `gone by=` is the earliest such time are only tested.
 
 **Falls**
 - A fall is the start of a still spell that no flight from its site, and no three moving hours nearby,
   came after. The first spell to be known is the fall unless one of those did.
-- It holds at just the sites under 40 km away. No stopover there counts any time after it, and each
-  that reaches it ends as `fallen`. Only those that would begin after it are dropped, and none is
+- A fall holds at just the sites under 40 km away. No stopover there counts any time after it in `hours`,
+  and each that reaches it ends as `fallen`. Only those that would begin after it are dropped, and none is
   added, repeated or otherwise changed.
-- A spell is found if a receiver that keeps listening hears the tag only at one level, for 48 hours or
-  more, gets a third of its pulses in each hour, and reports for three hours more. None counts before
-  its receiver has reported to 49 hours after it began. Both are proved for dates from 1970 on.
-- Finding a spell in any other signal, judging an hour as moving, handing the flights and each
-  receiver's pulses and position to those rules, the exact hour at which a spell counts, and that later
-  reports, storms and fences don't move a fall are only tested. The last has the exceptions that are
-  listed under Fallen tags.
+- No spell counts before its receiver has reported to 49 hours after it began.
+- A spell is found in the plainest case. There, a receiver has only ever heard the tag at exactly one level
+  on one antenna, for 48 hours or more. It listened throughout, got a third of the pulses in each hour, and
+  reported for three hours more. This rule and the last are proved for dates from 1970 on.
+- **Telling a still hour from a moving one is otherwise only tested.** So it isn't proved that a live bird
+  is never listed, or that a tag is found once it drops from a bird that was heard moving.
+- Also only tested are a new fall after one was taken back, handing the flights and each receiver's pulses
+  and position to these rules, the exact hour at which a spell counts, and that later reports, storms and
+  fences don't move a fall. The last has the exceptions that are listed under Fallen tags.
 
 **The season's report**
 - Each of a tag's stopovers that begins in the window counts in just one of its stays, the one at its
@@ -311,14 +321,14 @@ Parsing a line, printing an answer and measuring the distance between two sites 
 - An `open` stopover's reason is the first that fits. An outage names just the receivers that are waited
   for and missed some of the day, and `noise` is only given if there was a doubtful pulse in it.
 - Each line counts just once in `SEASON`, under its own species and site, as passed, stopped or unheard.
-- Whatever each stopped bird's stay was, from its `least` to its `most`, the middle two of those stays
-  are no shorter than the two behind `median_least`, and no longer than the two behind `median_most`.
-  That's `unknown` just if at least half of the birds' are.
+- If each stopped bird's true stay is from its `least` to its `most`, their true median is from
+  `median_least` to `median_most`. A true stay can be outside that range, as The season's report says above.
+- `median_most` is `unknown` just if at least half of the stopped birds have `most=unknown`.
 - Gathering each tag's stopovers once and in order of time, the order of the lines, the headings and
   taking the mean of the middle two are only tested, against a model that works from `STOPOVERS`.
 
 test/season.py plays ten noisy days to the built server and compares its answers with the truth, and
 test/falls.py plays what can happen to a dropped tag. test/largest_report.py asks about 100,000 tags
 while a receiver reports. All of the test data is made up. That a receiver's saved spans, of listening
-or ignored, are in order and don't touch is checked each time they're read, and that a site had a receiver
-in service is checked for each stopover.
+or ignored, are in order and don't touch is checked each time they're read, and that a departure has a
+receiver to wait for is checked for each stopover.
