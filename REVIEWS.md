@@ -85,3 +85,70 @@ Each of these follows the rules as they're written, and can still mislead a rese
 - One try each at rule 8's exceptions for a hidden return and for a slow tag didn't undo the fall.
 
 Damaged data files and a full disk weren't tried.
+
+## 2027-01-09, a second look, at 4cba5d3
+All of this was seen on the built server, with the same sites, tag and hours. The code is as it was above,
+so those three bugs weren't tried again.
+
+### Bugs, worst first
+
+**1. A fence can take back a fall that's already listed.**
+- Input: dune hears `a` from 0 to 10, and then at a steady -80 every 10 s up to 140. With reports up to 100,
+  `FALLEN` lists it, with `since=2026-09-01T10:00:10.000Z`. The later reports also have a fence on its code,
+  from 100 to 104. It ticks on each whole second, on antenna 90, at -55, -65 and -75 in turn.
+- Right answer: the fall stands, with `hours=10.00`, as it does if the fence ticks 50 ms later. Rule 8 says
+  that no fence in later hours takes back a listed fall, and none of its three exceptions fits.
+- `FALLEN` gave `OK 0`, and the stopover became `hours=140.00 ending=left`. `SEASON` went from
+  `median_least=10.00 median_most=unknown` to 140.00 for both.
+- It takes a fence whose ticks meet some of the tag's beats. With the fence's timing drawn at random, 10
+  trials of 300 turned a 10-hour stay into 204 hours. Seven of those had a fence at one steady level, and five
+  had a 9.7 s tag.
+
+**2. A fence's hours can count as the bird's stay, and lose its flight.**
+- Input: `a` has README.md's interval of 9,700 ms. Dune hears it every 9.7 s from 0 to 240, and marsh from 243
+  to 245. From 240 to 252, dune hears a fence on its code, on each whole second, at -90.
+- Right answer: at cape, `hours=240.00 ending=gone by=` hour 243, with `heading=S bearing=199 to=bay`. That's
+  what it gives if the fence ticks 50 ms later. NOTES.md says that a fence's chains aren't believed, and
+  this fence makes no visit by itself. It isn't faint, or in two rhythms, like those that README.md warns of.
+  (The whole 252 hours do meet NOTES.md's words on an uncrowded stretch, but the last 12 are all fence.)
+- It gave `hours=251.98 ending=left` and no heading, so the bird is at cape throughout its visit to bay,
+  120 km away. `STAYS` has `least=251.98 most=251.98`, with nothing to show a doubt.
+- It's common. With a 1 s fence at a random timing that began half an hour before the bird left, 5 stays
+  of 25 gained 11.5 hours. So did 15 of 40 when the fence ended half an hour after the bird came. With 70% of
+  the bird's pulses heard, and 2 ms of jitter, 23 three-day stays of 100 gained an hour or two.
+
+**3. `SEASON` can end in `ERR down` on a large season with just one tag to a code.**
+- Input: 1,000 tags, each with its own code and an interval of 5 s, are all heard from 0 to 240. That's
+  173 million detections. Restart the server, and ask `SEASON` while dune reports 200 HITs each minute.
+- Right answer: `stopped=1000`, with medians of 240.00. README.md only warns of `ERR down` for 10,000
+  ignored spans.
+- It gave `ERR down try again later` after 71 s. So did the first question after two more restarts, with a
+  report every 10 s, and once the second did too. The other seven gave the right answer, in 150 to 172 s.
+  The log's words are those of bug 3 above, so this may be that bug, without the shared code.
+
+### For the owner to decide
+1. **A signal that never fades often gives a heading.** Of 200 birds that were heard on one antenna at a level
+   that only scattered, with a standard deviation of 4 dB, 102 got a heading. At 6 dB, 131 did. Each is just
+   the way that the antenna points, and counts in `headings`. Should it take more than four pulses under a peak?
+2. **A slow tag on the ground seems to move by chance.** Tags fell at hour 10 and lay for 60 days, with a
+   scatter of 3 dB. Each of five 10 s tags had `hours` of 10. All twenty that sent every 5 minutes had over
+   1,100, and so did one of twenty that sent each minute. README.md's limits for slow tags are only about noise.
+3. **Times in whole seconds let random noise make visits.** A month of it, once in 100 s, gave an absent 10 s
+   tag six visits, and none when it was timed to a tenth of a second or better. Such times are accepted, and
+   README.md doesn't say how exact a receiver's have to be.
+4. **A question that runs out of memory gets no reply.** With 4 million detections of a code and
+   `STET_MEMORY=1G`, the connection is reset without an `ERR`. With 2G, that happened to two of four researchers
+   who asked at once. The server carries on.
+5. **A slow tag makes a fast one on its code costly.** A million pulses of a 1 s tag took 1.3 s, and 21 s
+   once a 10-minute tag that was never heard shared the code.
+
+### What else was tried, and held
+- The data files cut short, emptied, removed or with a bit flipped, after a clean stop and after a kill. The
+  server refused to start, answered `ERR down` or gave the same answers as before, and never a wrong one.
+- Writes that fail, by a limit on the size of files. They got `ERR down` until it was lifted, and nothing
+  that had its `OK` was lost. A disk that's really full wasn't tried.
+- The data folder moved, replaced or removed while in use, which stops writes, and one reached through a link.
+- Over 2,000 fences, on codes with two or three tags and no bird. Just one made a visit, and only a fifth
+  of its ticks were heard. Nor did 36,000 bursts of noise make any.
+- Amending a tag's code and restarting, time zones, CRLF, a client that closes its side before the answer,
+  a bad line amid 9,000 reports sent at once, and stopping the server during a question.
