@@ -1556,3 +1556,101 @@ test "a question that's asked as a span is ignored sees all of that or none" {
     expect answer == before or answer == ask("STAYS")
   })
 }
+
+// ## Fences whose ticks fall on a tag's beats
+
+// A tick on each whole second, whose signals go round `signals`.
+fn report_fence(from: Duration, to: Duration, signals: [Signal]) {
+  ticks = List.filled_by((to - from) / 1s + 1, i => {
+    pulse(from + 1s * i, signals[i % signals.size], antenna: 90)
+  })
+
+  upload("dune", from, to + 1s, ticks, code_of("a"))
+}
+
+// Every tenth pulse of a 9.7 s tag is on a whole second.
+fn hear_every_9700_ms(from: Duration, to: Duration, receiver: Str = "dune") {
+  heard = List.filled_by((to - from) / 9.7s + 1, i => {
+    pulse(from + 9.7s * i, Signal(-65 - i % 4 * 10), antenna: 90)
+  })
+
+  upload(receiver, from, to + 1s, heard, code_of("a"))
+}
+
+fn set_up_9700_ms_tag() {
+  set_up_listening("")
+  expect send("ann", "TAG a SWTH 1 9700 {lifetime}") == "OK"
+}
+
+fn only_line_at_cape() -> Text {
+  [line] = rows("STOPOVERS a").filter(row => field(row, "site") == "cape") else panic("one line")
+  line
+}
+
+fn hours_in(line: Str) -> F64 { field(line, "hours")?.to_float() else panic("no hours") }
+
+test "a fence that's on as a bird leaves adds no hours, and doesn't lose its flight" {
+  set_time_limit(120s)
+  (switched_on, least) = each((240h, 239.9), (239h + 30m, 239.4))
+  with_server(() => {
+    set_up_9700_ms_tag()
+    hear_every_9700_ms(0h, 240h)
+    hear_every_9700_ms(243h, 245h, "marsh")
+    report_fence(switched_on, 252h, [-90])
+    line = only_line_at_cape()
+    expect least <= hours_in(line) <= 240.1
+    expect line.ends_with(" ending=gone by={at(243h)} heading=S bearing=199 to=bay")
+  })
+}
+
+test "a fence that's on as a bird arrives adds no hours" {
+  set_time_limit(120s)
+  with_server(() => {
+    set_up_9700_ms_tag()
+    report_fence(0h, 12h, [-90])
+    hear_every_9700_ms(11h + 30m, 240h)
+    expect 227.9 <= hours_in(only_line_at_cape()) <= 228.6
+  })
+}
+
+// The tag falls at hour 10, and is listed before a fence is on from 100 to 104.
+fn report_fence_over_fallen_tag() {
+  set_up_station("a")
+  upload("dune", 0h, 100h, moving_bird(0h, 10h + 10s) + still_tag(10h + 10s, 100h), code_of("a"))
+  expect rows("FALLEN").map(row => time_field(row, "since")) == [at(10h + 10s)]
+  upload("dune", 100h, 400h, still_tag(100h, 140h + 10s), code_of("a"))
+  report_fence(100h, 104h, [-55, -65, -75])
+}
+
+test "a fence on a fallen tag's beats doesn't take the fall back" {
+  set_time_limit(120s)
+  with_server(() => {
+    report_fence_over_fallen_tag()
+    expect rows("FALLEN").map(row => time_field(row, "since")) == [at(10h + 10s)]
+    line = only_line_at_cape()
+    expect field(line, "hours") == "10.00" and field(line, "ending") == "fallen"
+  })
+}
+
+test "movement after a fence still takes a fall back" {
+  set_time_limit(120s)
+  with_server(() => {
+    report_fence_over_fallen_tag()
+    hear("a", 140h, 150h)
+    line = only_line_at_cape()
+    expect rows("FALLEN") == []
+      and field(line, "hours") == "150.00"
+      and field(line, "ending") == "left"
+  })
+}
+
+test "a bird that stays through a fence on its beats has one stopover" {
+  set_time_limit(120s)
+  with_server(() => {
+    set_up_listening("a")
+    hear("a", 0h, 140h)
+    report_fence(100h, 104h, [-55, -65, -75])
+    line = only_line_at_cape()
+    expect field(line, "hours") == "140.00" and field(line, "ending") == "left"
+  })
+}
