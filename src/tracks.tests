@@ -1,5 +1,6 @@
 import random
 import ./helpers { at, crackle, faintly, mixed, pulse, span, tag, train }
+import ./pulses { Bearing, Signal }
 import ./tags { Interval }
 
 // When the tag fell, by all that a receiver detected in listening from hour 0 to `until`.
@@ -54,4 +55,64 @@ test "no storm or fence that begins after a fall is listed changes it" (seed: u6
       expect fallen_since(mixed([heard, noise]), interval, 99h) == since
     }
   }
+}
+
+// Pulses at a steady pace, each up to `jitter` early or late, of which 70% or more are heard.
+fn drawn_train(
+  edit rng: random.Rng,
+  from: Duration,
+  to: Duration,
+  period: Duration,
+  jitter: Duration,
+  antenna: Bearing,
+) -> List<Pulse> {
+  sent = List.filled_by((to - from) / period + 1, i => {
+    error = 1us * rng.below(2 * jitter.micros() + 1) - jitter
+    pulse(from + period * i + error, Signal(-95 + rng.below(30)), antenna)
+  })
+
+  faintly(sent, percent: 70 + rng.below(31), seed: u64(rng.below(1_000)))
+}
+
+const fence_antenna: Bearing = 180
+
+// A fence that ticks at least twice in an interval. Its first tick is at or close to `beat`.
+fn drawn_fence(edit rng: random.Rng, beat: Duration, length: Duration) -> List<Pulse> {
+  period = [800ms, 970ms, 1s, 1s, 1.0003s, 1.1s, 1.25s, 2s, 2.5s][rng.below(9)]
+  on = beat + [0ms, 0ms, 3ms, -8ms, 15ms][rng.below(5)]
+  drawn_train(edit rng, on, on + length, period, 1ms * rng.below(3), fence_antenna)
+}
+
+test "whenever a fence is on, a bird's visits have none of its ticks, and lose no other time" (
+  seed: u64,
+) {
+  set_time_limit(120s)
+  var rng = random.new(seed)
+  interval = Interval([5s, 9.7s, 10s, 30s, 1m][rng.below(5)])
+  (arrival, departure) = (5h, 5h + interval * 4_000)
+  bird = drawn_train(edit rng, arrival, departure, interval, 1ms * rng.below(3), antenna: 0)
+
+  // It's on as the bird arrives, in the middle of its stay, or as it leaves.
+  beats = (10m + 1m * rng.below(80)) / interval
+  first = [-rng.below(beats), 2_000, 4_000 - rng.below(beats)][rng.below(3)]
+  on = arrival + interval * first
+  fence = drawn_fence(edit rng, on, interval * beats)
+
+  // Another tag with the code may compete for the fence's ticks.
+  tags = [tag(interval), tag(7s)][..1 + rng.below(2)]
+  heard = heard_by("dune", mixed([bird, fence]), tags)[0].visits.flat_map(visit => visit.pulses())
+  expect heard.count(each => each.reception.antenna == fence_antenna) == 0
+
+  near_fence = span(on - 10m, on + interval * beats + 10m)
+  expect heard.count(each => not near_fence.has(each.at))
+    == bird.count(each => not near_fence.has(each.at))
+}
+
+test "however long a fence ticks on a fallen tag's beats, the fall stands" (seed: u64) {
+  set_time_limit(120s)
+  var rng = random.new(seed)
+  interval = Interval([5s, 9.7s, 10s, 30s][rng.below(4)])
+  lying = List.filled_by(120h / interval, i => pulse(interval * i, -100, fence_antenna))
+  fence = drawn_fence(edit rng, interval * (60h / interval), 3h + 1m * rng.below(60))
+  expect fallen_since(mixed([lying, fence]), interval, 200h) == at(0s)
 }
