@@ -1,12 +1,5 @@
 # Notes
 
-## Open questions
-- **Is ignored time an outage, or silence?** The ticket only says that its detections don't count. It's
-  taken as an outage, by rules 4 and 12, since a real bird's pulses are set aside with the false ones. As
-  silence, a bird that stayed through an ignored day would have `left`. The price is that ignoring a
-  fence in the day after a bird's last pulse gives `gone`, and not `left`. And a receiver that's ignored
-  for good holds its site's stopovers open, as a dead one does.
-
 ## Rules that must always hold
 1. A lone detection never establishes a visit.
 2. No detection belongs to two birds.
@@ -20,9 +13,10 @@
    tag's going quiet is never a departure there.
 8. Reports of later hours that show neither movement nor a flight never take a fall back, or move it
    by more than an hour. Once it's listed, no storm or fence in later hours does either. A fall rests
-   on visits, which later detections can change, so there are three exceptions:
+   on visits, which later detections can change, so there are four exceptions:
    - A storm or a fence can hide the return that ruled out a flight, since doubtful pulses aren't a
-     return. The far visit then counts as a flight, and takes the fall back.
+     return. Or it can cut a far visit in two. A far visit then counts as a flight, and takes the fall back.
+   - A fence whose ticks aren't recognized, as README.md describes, can pass for movement.
    - Dense noise can discredit hours of a slow tag's chain, and so undo the listed fall of a tag that
      sends every 30 s or slower.
    - Later clear hours can win back those that a fence hid, and so move a fall earlier.
@@ -35,6 +29,8 @@
     `least` to its `most`, their median is from `median_least` to `median_most`.
 13. An ignored detection is never part of a visit.
 14. Once `UNIGNORE` has taken back all that was ignored, every answer is as if nothing ever had been.
+15. A fence that's heard alone, before or after a bird, adds no hours to its stay, beyond the limits that
+    README.md gives.
 
 ## Other rules
 **Pulses and visits**
@@ -55,6 +51,8 @@
   a chain keeps each stretch of an hour or more in which the others have under half as many pulses.
 - A chain also needs more pulses if, within 10 minutes, pulses in other rhythms that went to no bird
   keep the tag's spacing. So a brief visit beside a fence that fits the tag is only a doubt.
+- A pulse within about 10 ms of when a machine was due to tick is a doubt, whatever its signal. The machine
+  is recognized by up to 64 of its other ticks on each side, within 10 minutes.
 - A pause of over 10 minutes between chains starts a new visit.
 
 **Stopovers**

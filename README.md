@@ -111,6 +111,17 @@ and now and then a fence that's barely heard or fits the tag in only two rhythms
 also make a rare visit for a tag whose interval is a large multiple of its own. So give tags that share
 a code unrelated intervals.
 
+**A pulse that falls on a fence's tick is doubtful,** however long the tag was clearly heard before or
+after. It counts neither as the bird's stay nor as movement. The limits are:
+- If all of a tag's beats fall on the ticks, it's hidden while the fence is on, and for up to a minute or
+  so on each side. That can shorten a stay, or break a still spell that isn't yet a fall.
+- A fence is recognized by its ticks between the tag's beats. One with the tag's own interval, or a
+  multiple of it, has none. So it can still add its hours to a stay, or take back a fall.
+- So can a fence that's faint. In trials, none added more than 90 s if half of its ticks were heard, and
+  some added hours if a fifth were. Noise makes that worse, above all if a fence fits the tag in only two
+  rhythms. With a stray detection every 2 s, such a fence added hours though all its ticks were heard.
+- A lone tick that isn't recognized can add up to ten of the tag's intervals, as any stray detection can.
+
 ## Ignoring a receiver that was fooled
 If you know when a pump or a spare tag fooled a receiver, `IGNORE` sets aside its detections of every
 code, at or after `from` and before `to`. They no longer count, as a bird or as noise, in `VISITS`,
@@ -231,7 +242,8 @@ Signal alone can't always tell, so the rule has limits:
   and hours of bursts at 60 a second undid that of a 30 s tag. Neither undid a 10 s tag's.
 - A fall rests on the tag's visits. A late report of earlier hours can change it, and so can an
   `AMEND`, or a tag with the same code that wins its pulses. So can a storm or a fence that hides the
-  pulses which showed that a far visit was no flight. And days of clear signal can win back hours that a
+  pulses which showed that a far visit was no flight, or that cuts a far visit in two. So can a fence that
+  isn't recognized, as described above. And days of clear signal can win back hours that a
   fence had hidden, which may move `since` earlier.
 
 ## What's proved

@@ -105,10 +105,10 @@ pub fn find(pulses: [Pulse], tag: Tag) -> List<Chain> {
   chains
 }
 
-// Returns whether each pulse is followed by one that a chain could go on to.
-pub fn is_continued(pulses: [Pulse], tag: Tag) -> List<Bool> {
+// For each pulse, returns the position of the one that a chain could go on to.
+pub fn successors(pulses: [Pulse], tag: Tag) -> List<Size?> {
   is_used = List.filled(pulses.size, false)
-  List.filled_by(pulses.size, i => next_pulse(pulses, is_used, i, tag) is not none)
+  List.filled_by(pulses.size, i => next_pulse(pulses, is_used, i, tag)?.0)
 }
 
 spec fn is_trail(tag: Tag, pulses: [Pulse], members: [Size]) -> Bool {
