@@ -37,6 +37,11 @@ pub fn faintly(sent: [Pulse], percent: Int, seed: u64 = 1) -> List<Pulse> {
   sent.filter(_ => rng.below(100) < percent)
 }
 
+// A level plus normal scatter, rounded.
+pub fn scattered(edit rng: random.Rng, level: Int, deviation: F64) -> Signal {
+  Signal((F64(level) + deviation * rng.normal()).round().to_int() else panic("a number"))
+}
+
 // What a receiver makes of several sources at once.
 pub fn mixed(sources: [List<Pulse>]) -> List<Pulse> {
   merge_echoes(sources.flat_map(source => source).sorted_by(each => each.at))

@@ -5,7 +5,7 @@ import time
 import server/scenarios { close, power_loss, start, write_bytes }
 
 import ./coverage { Span }
-import ./helpers { at, mixed, pulse, span, train }
+import ./helpers { at, mixed, pulse, scattered, span, train }
 import ./pulses { Bearing, Pulse, Signal }
 
 with scenarios
@@ -1652,5 +1652,84 @@ test "a bird that stays through a fence on its beats has one stopover" {
     report_fence(100h, 104h, [-55, -65, -75])
     line = only_line_at_cape()
     expect field(line, "hours") == "140.00" and field(line, "ending") == "left"
+  })
+}
+
+// ## Headings
+
+// The 60 pulses up to hour 10, of which the last four have the signal `last`.
+fn fade_on(antenna: Bearing, signal: Signal, last: Signal, lag: Duration = 0s) -> List<Pulse> {
+  List.filled_by(60, i => {
+    pulse(10h - 10s * (59 - i) + lag, if i < 56 { signal } else { last }, antenna)
+  })
+}
+
+// Two receivers at the cape hear the bird, either way round. Returns its line from `ending` on.
+fn ending_heard_by_two(one: [Pulse], other: [Pulse]) -> Text {
+  set_up_listening("a")
+  add_receiver("post", "cape")
+  (first, second) = each(("post", "dune"), ("dune", "post"))
+  upload(first, 0h, 400h, one, code_of("a"))
+  upload(second, 0h, 400h, other, code_of("a"))
+  only_line_at_cape().words().list()[7..].join(" ")
+}
+
+test "the receiver with the strongest last pulse gives the heading" {
+  with_server(() => {
+    weaker = fade_on(0, -85, -100, lag: each(0ms, 1ms))
+    expect ending_heard_by_two(fade_on(180, -55, -80), weaker)
+      == "ending=left heading=S bearing=180"
+  })
+}
+
+test "there's no heading if the strongest receiver heard no fade, or ties with one that disagrees" {
+  with_server(() => {
+    (south, north) = each(
+      (fade_on(180, -55, -55), fade_on(0, -85, -100)),
+      (fade_on(180, -55, -80), fade_on(0, -55, -80)),
+    )
+
+    expect ending_heard_by_two(south, north) == "ending=left"
+  })
+}
+
+// How many of 200 birds get a heading, which is east. Each is heard for two hours at `levels`, with
+// a scatter of 4 dB.
+fn headings_of_200(levels: [Int]) -> Int {
+  set_up_listening("")
+  var rng = random.new(1)
+  for code in 0..200 {
+    expect send("ann", "TAG t{code} SWTH {code} 10000 {lifetime}") == "OK"
+    heard = List.filled_by(levels.size, i => {
+      pulse(10s * i, scattered(edit rng, levels[i], deviation: 4.0), antenna: 90)
+    })
+
+    expect send("dune", report(0h, 2h, heard, code)) == "OK"
+  }
+
+  headings = ask("STAYS").filter_map(line => field(line, "heading").map(point => Text(point)))
+  expect headings.all(point => point == "E")
+  headings.size
+}
+
+test "a signal that only scatters seldom gives a heading" {
+  set_time_limit(120s)
+  with_server(() => { expect headings_of_200(List.filled(721, -80)) <= 20 })
+}
+
+test "a signal that fades through its scatter gives a heading, even after a take-off" {
+  set_time_limit(120s)
+  levels = List.filled(691, each(-65, -90)) + List.filled_by(30, i => -66 - i)
+  with_server(() => { expect headings_of_200(levels) >= 180 })
+}
+
+test "the README's first example gives a heading" {
+  with_server(() => {
+    set_up_9700_ms_tag()
+    heard = [(0s, -71), (9.701s, -80), (29.099s, -86), (38.8s, -91), (48.502s, -97)].map(
+      ((time, signal)) => pulse(time, Signal(signal), antenna: 180)
+    )
+    upload("dune", 0h, 48h, heard + [pulse(5h, -99, antenna: 90)], code_of("a"))
+    expect only_line_at_cape().ends_with(" ending=left heading=S bearing=180")
   })
 }
