@@ -1,6 +1,8 @@
+import random
 import ./arrivals { Arrival }
 import ./chains { Chain }
-import ./helpers { at, pulse, span }
+import ./helpers { at, pulse, scattered }
+import ./coverage { Span }
 import ./pulses { Signal }
 import ./sites { Route }
 import ./visits { Visit }
@@ -10,8 +12,13 @@ fn departure(antennas: [Bearing?], signal: Signal = -90) -> Stopover {
   var pulses: List<Pulse> = [pulse(0s, signal: -60, antenna: 90)]
   for i, antenna in antennas { pulses.push(pulse(5s * (i + 1), signal, antenna)) }
 
-  stay = span(0s, 5s * antennas.size)
-  visit = Visit { receiver: "dune", span: stay, chains: [Chain { pulses, beats: antennas.size }] }
+  heard_by_dune(pulses)
+}
+
+fn heard_by_dune(pulses: [Pulse]) -> Stopover {
+  chain = Chain { pulses, beats: pulses.size - 1 }
+  stay = Span { from: chain.start(), to: chain.end() }
+  visit = Visit { receiver: "dune", span: stay, chains: [chain] }
   Stopover {
     site: "cape",
     span: stay,
@@ -50,3 +57,35 @@ test "the next site is better evidence than the antennas, for a day" {
 
 expect [0, 22, 23, 180, 337, 338].map(bearing => Text(compass_point(Bearing(bearing))))
   == ["N", "N", "NE", "S", "NW", "N"]
+
+// A bird that's heard every 10 s on an antenna that points east, at `levels` with some scatter.
+fn scattering(edit rng: random.Rng, levels: [Int], deviation: F64) -> Stopover {
+  heard_by_dune(List.filled_by(levels.size, i => {
+    pulse(10s * i, scattered(edit rng, levels[i], deviation), antenna: 90)
+  }))
+}
+
+type Deviation = u8 where it <= 6
+type Count = u8 where it >= 4
+
+test "however long a signal scatters without fading, under a tenth of birds get a heading" (
+  deviation: Deviation,
+  pulses: Count,
+  seed: u64,
+) {
+  var rng = random.new(seed)
+  birds = List.filled_by(500, _ => scattering(edit rng, List.filled(pulses, -80), F64(deviation)))
+  expect birds.count(bird => of(bird) is not none) < 50
+}
+
+test "whatever came before a fade of 30 dB, nine tenths of birds get its heading" (
+  deviation: Deviation,
+  pulses_before: u8,
+  weaker_by: u8,
+  seed: u64,
+) {
+  var rng = random.new(seed)
+  levels = List.filled(pulses_before, -65 - Int(weaker_by % 30)) + List.filled_by(30, i => -66 - i)
+  birds = List.filled_by(500, _ => scattering(edit rng, levels, F64(deviation)))
+  expect birds.count(bird => of(bird) == :by_antennas(90)) >= 450
+}

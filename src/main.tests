@@ -1733,3 +1733,49 @@ test "the README's first example gives a heading" {
     expect only_line_at_cape().ends_with(" ending=left heading=S bearing=180")
   })
 }
+
+// What four receivers hear of a tag that sends each minute, and their sites. There are few choices,
+// so that times and signals often tie.
+fn drawn_departure(edit rng: random.Rng) -> List<(Text, List<Pulse>)> {
+  minutes = [30, 30, 50 * 60][rng.below(3)]  // The longer is a still spell.
+  far_start = [0h, 1m * minutes + 3h][rng.below(2)]
+  sites: List<Text> = ["cape", "cape", "bay", "north"]
+  sites.map(site => {
+    start = (if site == "cape" { 0h } else { far_start }) + [0ms, 0ms, 0ms, 1ms][rng.below(4)]
+    (antenna, last) = (Bearing(180 * rng.below(2)), Signal([-70, -90, -100][rng.below(3)]))
+    heard = List.filled_by(minutes, i => {
+      pulse(start + 1m * i, if i < minutes - 4 { -70 } else { last }, antenna)
+    })
+
+    (site, heard)
+  })
+}
+
+test "whatever is heard, no heading depends on the receivers' names" (seed: u64) {
+  set_time_limit(120s)
+  with_server(() => {
+    set_up_station("")
+    expect send("ann", "SITE north 39.9 -74.1") == "OK"
+    for receiver in ["pier", "post"] { add_receiver(receiver, "cape") }
+
+    var rng = random.new(seed)
+    heard = drawn_departure(edit rng)
+    var names: List<Text> = ["dune", "marsh", "pier", "post"], answers = List<List<Text>>()
+    rng.shuffle(edit names)
+    for tag in ["a", "b"] {
+      expect send("ann", "TAG {tag} SWTH {code_of(tag)} 60000 {lifetime}") == "OK"
+      for i, (site, pulses) in heard {
+        expect send("ann", "AMEND RECEIVER {names[i]} {site}") == "OK"
+        upload(names[i], 0h, 400h, pulses, code_of(tag))
+      }
+
+      answers.push(rows("STOPOVERS {tag}").map(line => Text(line[2..])).sorted())
+
+      // The first name and the last change places, and so do the two in between.
+      order = names.sorted()
+      names = names.map(name => order[3 - (order.find(name) else panic("it's there"))])
+    }
+
+    expect answers[0] == answers[1]
+  })
+}
