@@ -31,6 +31,7 @@
 14. Once `UNIGNORE` has taken back all that was ignored, every answer is as if nothing ever had been.
 15. A fence that's heard alone, before or after a bird, adds no hours to its stay, beyond the limits that
     README.md gives.
+16. No heading depends on the receivers' names.
 
 ## Other rules
 **Pulses and visits**
@@ -64,14 +65,16 @@
 - Shorter silences aren't added up. At a site whose receiver switches off every day, a stopover stays
   open until the bird is heard far away.
 - Silence after a tag expires isn't a departure.
-- The next site gives a heading if it heard the bird within 24 hours. Antennas give one if the last
-  four pulses are 6 dB below the peak of the last 10 minutes, and roughly agree.
+- The next site gives a heading if it heard the bird within 24 hours. Of two that first heard it at
+  the same instant, the nearer is the next. Antennas only give one if those that heard the last four pulses
+  roughly agree.
 
 **Fallen tags**
 - In a still hour, a third of the tag's pulses and 80% of those heard are within 4 dB of their
   antenna's median for the spell's last two days. A spell skips an outage of any length, and forgives
   up to two restless hours in a row, and one for every four still ones.
-- Of two receivers' spells, the first is the one that counts first, even if the other began sooner.
+- Of two receivers' spells, the first is the one that counts first, even if the other began sooner. An
+  exact tie goes by the sites' names, and then the receivers'.
 - Movement is judged by hours of the clock, in UTC. Each of the three may be a different receiver's,
   and they may come at any time after the fall, even within its 48 hours.
 - A spell that's a new fall begins after the movement has stopped, or the flight has arrived.

@@ -100,7 +100,17 @@ at its own site, but ends no stopover here, gives it no heading and takes back n
 - A far visit that begins before the last pulse here is no flight, however long it lasts.
 
 A `heading` with `to=` points at the site that a flight reached. One without it is where the antennas
-pointed as the signal faded. NOTES.md has the thresholds.
+pointed as the signal faded:
+- Of the receivers that heard the bird within half a second of the stopover's last pulse, the one whose
+  own last pulse is strongest decides, even if it gives no heading. A tie gives none, unless they give the
+  same bearing.
+- **A fade** is when that receiver's last four pulses are all below the peak of its last 10 minutes by four
+  times the signal's scatter. It takes at least 6 dB, and 20 dB is always enough. The scatter is the median
+  distance of a pulse from the mean of the two beside it.
+- No rule can always tell a fade from scatter. With a standard deviation of 2 to 6 dB, about 3 in 100 birds
+  that never faded still get a heading, which is just where the antenna points. At 8 dB it's 9 in 100, and
+  at 10 dB it's 20. A real fade gives none if it's under about three standard deviations, and a bird that
+  just drops into cover can look like one that flew off.
 
 Answers are worked out from the saved detections when they're asked for. A million detections of the
 tag's code take about 2.5 s and 300 MB. `FALLEN`, `STAYS` and `SEASON` go through every code in turn,

@@ -86,6 +86,28 @@ test "whatever came before a fade of 30 dB, nine tenths of birds get its heading
 ) {
   var rng = random.new(seed)
   levels = List.filled(pulses_before, -65 - Int(weaker_by % 30)) + List.filled_by(30, i => -66 - i)
-  birds = List.filled_by(500, _ => scattering(edit rng, levels, F64(deviation)))
-  expect birds.count(bird => of(bird) == :by_antennas(90)) >= 450
+  birds = List.filled_by(3_000, _ => scattering(edit rng, levels, F64(deviation)))
+  expect birds.count(bird => of(bird) == :by_antennas(90)) >= 2_700
+}
+
+// The stopover, with a later visit in which another receiver heard the same pulses on `antenna`.
+fn also_heard(stopover: Stopover, lag: Duration, louder_by: Int, antenna: Bearing) -> Stopover {
+  other = heard_by_dune(stopover.visits[0].pulses().map(each => {
+    pulse(each.at - at(0s) + lag, Signal(each.reception.signal + louder_by), antenna)
+  }))
+
+  visits = stopover.visits + [Visit { ..other.visits[0], receiver: "post" }]
+  Stopover { ..stopover, span: Span { ..stopover.span, to: other.span.to }, visits }
+}
+
+test "a stronger receiver only decides if it heard the bird within half a second of the end" {
+  south = departure([180, 180, 180, 180])
+  expect of(also_heard(south, 500ms, louder_by: -1, antenna: 0)) == :by_antennas(180)
+  expect of(also_heard(south, 501ms, louder_by: -1, antenna: 0)) == :by_antennas(0)
+}
+
+test "receivers that tie only give a heading if their bearings are the same" {
+  south = departure([180, 180, 180, 180])
+  expect of(also_heard(south, 1ms, louder_by: 0, antenna: 180)) == :by_antennas(180)
+  expect of(also_heard(south, 1ms, louder_by: 0, antenna: 181)) is none
 }

@@ -217,7 +217,9 @@ fn first_known(spells: [Spell?], watches: [Watch]) -> (Size, Spell)? {
     if each is some(spell) { found.push((i, spell)) }
   }
 
-  found.min_by(((i, spell)) => (spell.known_at, spell.since, watches[i].receiver[..]))
+  found.min_by(((i, spell)) => {
+    (spell.known_at, spell.since, watches[i].site[..], watches[i].receiver[..])
+  })
 }
 
 spec fn begins_run(moving: Set<Moment>, hour: Moment) -> Bool {

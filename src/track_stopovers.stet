@@ -154,6 +154,8 @@ fn Track.arrivals_from(self, state: State, origin: Name) -> List<Arrival> {
     arrivals.append(added)
   }
 
+  // Of two that tie, the nearer site's comes first, whichever receivers heard them.
+  arrivals.sort_by(arrival => (arrival.route.km, arrival.site[..]))
   arrivals.sorted_by(arrival => arrival.at)
 }
 
