@@ -69,3 +69,59 @@ test "a question is answered, though the store has moved on since it was asked" 
     })
   }
 }
+
+// What can be saved while a question is being worked out.
+type Meanwhile = later_hours | outage_filled | repeated | ignored | unignored | code_changed
+
+fn save(change: Meanwhile) {
+  match change {
+    :later_hours => report(20h, 99h, 1, train(20h, 10s, 361))
+    :outage_filled => report(4h, 11h, 2, train(6h, 10s, 361))
+    :repeated => report(0h, 5h, 1, train(0h, 10s, 721))
+    :ignored => set_ignored(0h, 30m, true)
+    :unignored => set_ignored(0h, 99h, false)
+    :code_changed => database.change(rules.no_caller(), (state, _) => {
+      state.amend("t2", :tag(Tag { ..tag(10s), code: 1 }))
+    })
+  }
+}
+
+fn set_ignored(from: Duration, to: Duration, is_ignored: Bool) {
+  window = Window { from: at(from), to: at(to) }
+  database.change(rules.no_caller(), (state, _) => {
+    if is_ignored { state.ignore("dune", window) } else { state.unignore("dune", window) }
+  })
+}
+
+fn answers_about_birds(asked: Snapshot) -> List<List<Text>> {
+  var answers: List<List<Text>> = [
+    list_fallen(asked),
+    list_stays(asked, september),
+    list_season(asked, september),
+  ]
+  for name in ["t1", "t2"] {
+    answers.extend([list_visits(asked, Name(name)), list_stopovers(asked, Name(name))])
+  }
+
+  answers
+}
+
+test "whatever else is saved meanwhile, a long question gets the answer of when it was asked" {
+  set_time_limit(120s)
+  with saved_state.Store = saved_state_disk.open_in(database, "data") {
+    database.upkeep().run(() => {
+      register_station()
+      report(0h, 5h, 1, train(0h, 10s, 721))
+      report(10h, 20h, 2, train(10h, 10s, 721))
+      set_ignored(11h, 15h, true)
+      asked = settled_state()
+      expected = answers_about_birds(asked)
+
+      outlast(asked)
+      for change in Meanwhile.all {
+        save(change)
+        expect answers_about_birds(asked) == expected
+      }
+    })
+  }
+}
