@@ -113,8 +113,12 @@ pointed as the signal faded:
   just drops into cover can look like one that flew off.
 
 Answers are worked out from the saved detections when they're asked for. A million detections of the
-tag's code take about 2.5 s and 300 MB. `FALLEN`, `STAYS` and `SEASON` go through every code in turn,
-however short the window, and reports are still confirmed meanwhile.
+tag's code take about 2.5 s and 300 MB. **More tags on a code take longer:** with 200, they take over a
+minute. `FALLEN`, `STAYS` and `SEASON` go through every code in turn, however short the window.
+
+A question has no time limit, and reports are still confirmed meanwhile. It's answered as of when it was
+asked, with one exception. If a report adds HITs to time that its receiver had already reported, a long
+question that's under way may count them for just the codes that it hasn't reached yet.
 
 Some noise can still pass for a bird: a machine that ticks just once in every few of a tag's beats,
 and now and then a fence that's barely heard or fits the tag in only two rhythms. A very faint bird can
@@ -158,8 +162,8 @@ Ignore no more than you need to:
 - A still spell skips it, and it can hide the movement or the return that would have ruled out a fall or
   a flight.
 
-A receiver's spans are read again for each tag that its site heard, as its outages are. With 50,000 such
-tags, 1,000 spans add 4 s to `FALLEN`, `STAYS` or `SEASON`, and with 10,000 those can end in `ERR down`.
+A receiver's spans are gone through again for each tag that its site heard, as its outages are. With 50,000
+such tags, 10,000 spans add about 40 s to `FALLEN`, `STAYS` or `SEASON`.
 
 ## The season's report
 `STAYS from to` takes the stopovers whose `first` is at or after `from` and before `to`. Each counts
@@ -279,7 +283,8 @@ These steps are only tested, wherever a rule below rests on them:
   it was, plus or less that span, and nothing else that's saved changes. No other change affects what's
   ignored.
 - An ignored detection is never part of a visit. The detections that are read for a receiver are just
-  those that it reported and that aren't ignored.
+  those that it reported and that aren't ignored. That none is left out when a long question has to read
+  newer rows is only tested.
 - A receiver never counts as listening for a departure at a time that's ignored.
 - That every answer is as before once all is taken back, that an ignored detection isn't noise, and what
   ignored time does to a fall are only tested.
@@ -351,6 +356,7 @@ These steps are only tested, wherever a rule below rests on them:
 
 test/season.py plays ten noisy days to the built server and compares its answers with the truth, and
 test/falls.py plays what can happen to a dropped tag. test/largest_report.py asks about 100,000 tags
-while a receiver reports. All of the test data is made up. That a receiver's saved spans, of listening
+while a receiver reports, and slow/long_question.py, which is run by hand, about 200 tags on one code.
+All of the test data is made up. That a receiver's saved spans, of listening
 or ignored, are in order and don't touch is checked each time they're read, and that a departure has a
 receiver to wait for is checked for each stopover.

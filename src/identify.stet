@@ -51,6 +51,12 @@ pub fn identify(pulses: [Pulse], tags: [Tag]) -> List<Sightings> {
   won = List.filled_by(tags.size, i => chains_won(pulses, bids, i, tags[i]))
   strays = left_out_of(won, audible)
   accepted = List.filled_by(tags.size, i => machines.rule_out(won[i], strays, tags[i]))
+  prove every i, kept in accepted {
+    every chain in kept {
+      every pulse in chain.pulses { owner(bids, pulse.at) == i }
+    }
+  }
+
   explained = times_in(accepted)
 
   // A storm may hide a bird, so its chains are doubts too.

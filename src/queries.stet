@@ -13,6 +13,7 @@ import ./stays { Entry, Most }
 import ./stopovers { Stopover }
 import ./tags { Code }
 import ./tracks
+import ./views { View }
 
 pub fn answer(state: Snapshot, question: Question) -> List<Text> {
   match question {
@@ -21,11 +22,11 @@ pub fn answer(state: Snapshot, question: Question) -> List<Text> {
     :receivers => list_receivers(state)
     :coverage(receiver) => list_coverage(state, receiver)
     :ignored(receiver) => list_ignored(state, receiver)
-    :visits(tag) => list_visits(state, tag)
-    :stopovers(tag) => list_stopovers(state, tag)
-    :fallen => list_fallen(state)
-    :stays(window) => list_stays(state, window)
-    :season(window) => list_season(state, window)
+    :visits(tag) => list_visits(View(state), tag)
+    :stopovers(tag) => list_stopovers(View(state), tag)
+    :fallen => list_fallen(View(state))
+    :stays(window) => list_stays(View(state), window)
+    :season(window) => list_season(View(state), window)
   }
 }
 
@@ -60,15 +61,15 @@ fn list_ignored(state: Snapshot, receiver: Name) -> List<Text> {
   ignored.windows.map(window => "{receiver} from={window.from} to={window.to}")
 }
 
-fn list_visits(state: Snapshot, tag: Name) -> List<Text> {
-  tracks.of_tag(state, tag).visits().map(visit => {
+fn list_visits(view: View, tag: Name) -> List<Text> {
+  tracks.of_tag(view, tag).visits().map(visit => {
     "{tag} receiver={visit.receiver} first={visit.span.from} last={visit.span.to}"
       + " pulses={visit.pulse_count()} peak={visit.peak_signal()}"
   })
 }
 
-fn list_stopovers(state: Snapshot, tag: Name) -> List<Text> {
-  tracks.of_tag(state, tag).stopovers(state).map(stopover => "{tag} {describe(stopover)}")
+fn list_stopovers(view: View, tag: Name) -> List<Text> {
+  tracks.of_tag(view, tag).stopovers(view).map(stopover => "{tag} {describe(stopover)}")
 }
 
 fn describe(stopover: Stopover) -> Text {
@@ -107,11 +108,11 @@ fn codes_in_use(state: State) -> Set<Code> {
   Set.of(state.tags.all().values().map(tag => tag.code))
 }
 
-fn list_fallen(state: Snapshot) -> List<Text> {
+fn list_fallen(view: View) -> List<Text> {
   var lines = List<Text>()
-  for code in codes_in_use(state) {
-    for track in tracks.of_code(state, code) {
-      fall = track.stopovers(state).filter_map(stopover => stopover.fall).first() else continue
+  for code in codes_in_use(view.state) {
+    for track in tracks.of_code(view, code) {
+      fall = track.stopovers(view).filter_map(stopover => stopover.fall).first() else continue
       last = track.sites[fall.site].visits.map(visit => visit.span.to).max()
         else panic("the tag was heard where it fell")
       lines.push(
@@ -124,11 +125,11 @@ fn list_fallen(state: Snapshot) -> List<Text> {
 }
 
 // Only one code's pulses are in memory at a time. Each tag's entries are in order of site.
-fn entries_in(state: Snapshot, window: Window) -> List<Entry> {
+fn entries_in(view: View, window: Window) -> List<Entry> {
   var entries = List<Entry>()
-  for code in codes_in_use(state) {
-    for track in tracks.of_code(state, code) {
-      found = track.stopovers(state)
+  for code in codes_in_use(view.state) {
+    for track in tracks.of_code(view, code) {
+      found = track.stopovers(view)
       added = cores.compute(() => stays.of_tag(track.name, track.tag, found, window))
         else fail Refusal.busy
       entries.append(added)
@@ -138,8 +139,8 @@ fn entries_in(state: Snapshot, window: Window) -> List<Entry> {
   entries
 }
 
-fn list_stays(state: Snapshot, window: Window) -> List<Text> {
-  entries = entries_in(state, window)
+fn list_stays(view: View, window: Window) -> List<Text> {
+  entries = entries_in(view, window)
   cores.compute(() => entries.sorted_by(entry => entry.tag[..]).map(describe_entry))
     else fail Refusal.busy
 }
@@ -163,8 +164,8 @@ fn describe_most(most: Most) -> Text {
   }
 }
 
-fn list_season(state: Snapshot, window: Window) -> List<Text> {
-  entries = entries_in(state, window)
+fn list_season(view: View, window: Window) -> List<Text> {
+  entries = entries_in(view, window)
   cores.compute(() => season.sum_up(entries).flat_map(describe_species)) else fail Refusal.busy
 }
 

@@ -39,10 +39,10 @@ fn report(from: Duration, to: Duration, code: Code, heard: [Pulse]) {
   database.change(rules.no_caller(), (state, tx) => state.add_report("dune", added, tx.now))
 }
 
-// The state, once the store has had time to put its rows in files.
-fn settled_state() -> Snapshot {
+// A question's view, once the store has had time to put its rows in files.
+fn settled_view() -> View {
   _ = tasks.sleep(1h)
-  database.state()
+  View(database.state())
 }
 
 // Reports so much of another code, and waits so long, that the store gives up `state`.
@@ -60,8 +60,8 @@ test "a question is answered, though the store has moved on since it was asked" 
     database.upkeep().run(() => {
       register_station()
       report(0h, 99h, 1, train(0h, 10s, 721))
-      asked = settled_state()
-      outlast(asked)
+      asked = settled_view()
+      outlast(asked.state)
       expect list_season(asked, september) == [
         "SWTH site=cape passed=0 stopped=1 unknown=0 median_least=2.00 median_most=2.00",
         "SWTH unheard=1",
@@ -93,7 +93,7 @@ fn set_ignored(from: Duration, to: Duration, is_ignored: Bool) {
   })
 }
 
-fn answers_about_birds(asked: Snapshot) -> List<List<Text>> {
+fn answers_about_birds(asked: View) -> List<List<Text>> {
   var answers: List<List<Text>> = [
     list_fallen(asked),
     list_stays(asked, september),
@@ -114,10 +114,10 @@ test "whatever else is saved meanwhile, a long question gets the answer of when 
       report(0h, 5h, 1, train(0h, 10s, 721))
       report(10h, 20h, 2, train(10h, 10s, 721))
       set_ignored(11h, 15h, true)
-      asked = settled_state()
+      asked = settled_view()
       expected = answers_about_birds(asked)
 
-      outlast(asked)
+      outlast(asked.state)
       for change in Meanwhile.all {
         save(change)
         expect answers_about_birds(asked) == expected

@@ -20,7 +20,7 @@ pub const options: listener.Options = listener.Options {
   idle_timeout: 15m,
   request_read_timeout: 30s,
   shutdown_timeout: 4s,
-  limits: tasks.Limits { cpu: :per_slice(10m) },  // A question may cover years of detections.
+  limits: tasks.Limits { cpu: :per_slice(forever) },  // No question fails for taking long.
   files_per_connection: 0,
   memory_per_connection: 1 << 20,  // Enough for the largest report.
 }

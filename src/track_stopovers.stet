@@ -18,9 +18,9 @@ spec fn Track.shows_ending(self, state: State, site: Name, stay: Span, ending: E
 }
 
 // Returns the stopovers in the order that they start.
-pub fn Track.stopovers(self, state: Snapshot) -> List<Stopover> {
+pub fn Track.stopovers(self, view: View) -> List<Stopover> {
   claim if succeeds {
-    every stopover in result { @bears_out(state, stopover) }
+    every stopover in result { @bears_out(view.state, stopover) }
   }
 
   claim if succeeds { are_apart(result) }
@@ -32,9 +32,9 @@ pub fn Track.stopovers(self, state: Snapshot) -> List<Stopover> {
     }
   }
 
-  (found, watches) = @survey(state)
+  (found, watches) = @survey(view)
   listed = cores.compute(() => falls.apply(found, watches, @tag)) else fail Refusal.busy
-  proof stay_borne_out(self, state, found, listed)
+  proof stay_borne_out(self, view.state, found, listed)
   listed
 }
 
@@ -45,9 +45,9 @@ spec fn has_each(found: [Stopover], site: Name, heard: [Visit]) -> Bool {
 }
 
 // Returns the stopovers as if the tag hadn't fallen, and what each receiver heard of it.
-fn Track.survey(self, state: Snapshot) -> (List<Stopover>, List<Watch>) {
+fn Track.survey(self, view: View) -> (List<Stopover>, List<Watch>) {
   claim if succeeds {
-    every stopover in result.0 { @bears_out(state, stopover) }
+    every stopover in result.0 { @bears_out(view.state, stopover) }
   }
 
   claim if succeeds { are_apart(result.0) }
@@ -58,7 +58,7 @@ fn Track.survey(self, state: Snapshot) -> (List<Stopover>, List<Watch>) {
   var found = List<Stopover>(), watches = List<Watch>()
   site_names = @sites.keys()
   for done, site in site_names {
-    invariant every stopover in found { @bears_out(state, stopover) }
+    invariant every stopover in found { @bears_out(view.state, stopover) }
     invariant every stopover in found {
       every k in done..site_names.size { stopover.site != site_names[k] }
     }
@@ -68,11 +68,11 @@ fn Track.survey(self, state: Snapshot) -> (List<Stopover>, List<Watch>) {
     // Each visit to a site that's done is in a stopover.
     invariant every k in 0..done { has_each(found, site_names[k], @visits_at(site_names[k])) }
 
-    log = @log_at(state, site)
+    log = @log_at(view, site)
     here = cores.compute(() => stopovers.at_site(log)) else fail Refusal.busy
-    proof are_borne_out(self, state, log, here)
+    proof are_borne_out(self, view.state, log, here)
     found.append(here)
-    position = position_of(state, site)
+    position = position_of(view.state, site)
     watches.append(cores.compute(() => watches_in(log, position)) else fail Refusal.busy)
   }
 
@@ -89,18 +89,16 @@ spec fn Track.has_log(self, state: State, log: SiteLog) -> Bool {
     and @has_arrivals(state, log.site, log.elsewhere)
 }
 
-fn Track.log_at(self, state: Snapshot, site: Name) -> SiteLog {
-  claim if succeeds {
-    result.site == site and result.is_valid() and @has_log(state, result)
-  }
+fn Track.log_at(self, view: View, site: Name) -> SiteLog {
+  claim result.site == site and result.is_valid() and @has_log(view.state, result)
 
   SiteLog {
     tag: @tag,
     site,
-    posts: posts_at(state, site),
+    posts: posts_at(view, site),
     visits: @sites[site].visits.sorted_by(visit => visit.span.from),
     doubts: @sites[site].doubts.sorted(),
-    elsewhere: @arrivals_from(state, site),
+    elsewhere: @arrivals_from(view.state, site),
   }
 }
 
@@ -165,34 +163,6 @@ fn position_of(state: State, site: Name) -> Site {
   state.sites.get(site) else panic("a receiver's site is registered")
 }
 
-spec fn is_coverage_of(
-  state: State,
-  receiver: Name,
-  reported: Coverage,
-  coverage: Coverage,
-) -> Bool {
-  opaque
-
-  (every at: Moment {
-    state.was_listening(receiver, at) == any span in reported.spans { span.from <= at <= span.to }
-  })
-    and every at: Moment {
-      (state.was_listening(receiver, at) and not state.is_ignored(receiver, at))
-        == any span in coverage.spans { span.from <= at <= span.to }
-    }
-}
-
-// Returns the times that the receiver reported listening, and those of them that aren't ignored.
-fn saved_coverage(state: Snapshot, receiver: Name) -> (Coverage, Coverage) {
-  claim if succeeds { is_coverage_of(state, receiver, result.0, result.1) }
-
-  store.read_state(copy state, saved => {
-    reported = saved.coverage(receiver)
-    coverage = saved.ignored_at(receiver).cut_from(reported)
-    (reported, coverage)
-  })
-}
-
 spec fn is_post_at(state: State, site: Name, post: Post) -> Bool {
   state.receivers.row(post.receiver) == Receiver { site, is_retired: post.is_retired }
     and is_coverage_of(state, post.receiver, post.reported, post.coverage)
@@ -206,14 +176,14 @@ spec fn are_posts_at(state: State, site: Name, posts: [Post]) -> Bool {
     }
 }
 
-fn posts_at(state: Snapshot, site: Name) -> List<Post> {
-  claim if succeeds { are_posts_at(state, site, result) }
+fn posts_at(view: View, site: Name) -> List<Post> {
+  claim are_posts_at(view.state, site, result)
 
   var posts = List<Post>()
-  receivers = state.receivers.all().to_list()
+  receivers = view.state.receivers.all().to_list()
   for (name, receiver) in receivers {
     if receiver.site != site { continue }
-    (reported, coverage) = saved_coverage(state, name)
+    Listening { reported, coverage } = view.listening_of(name)
     posts.push(Post { receiver: name, reported, coverage, is_retired: receiver.is_retired })
   }
 

@@ -1,12 +1,10 @@
 // Works out where tags have been heard. It starts from the saved detections every time, so it
 // doesn't matter what order they arrived in, or when a tag was registered.
 //
-// Only the reading happens in the store, which gives a read 60 s. The work is done on helper
-// threads.
+// The work is done on helper threads, so that reports are still confirmed meanwhile.
 part track_stopovers, proofs/tracks
 
 import cores
-import server/store
 import ./arrivals { are_in_order, Arrival }
 import ./chains { Chain, could_send }
 import ./coverage { Coverage, Span }
@@ -16,9 +14,10 @@ import ./names { Name }
 import ./pulses { merge_echoes, Pulse }
 import ./refusal { Refusal }
 import ./sites { Receiver, Site }
-import ./state { Snapshot, State }
+import ./state { State }
 import ./stopovers { are_apart, Ending, fits_evidence, Post, SiteLog, Stopover }
 import ./tags { Code, Tag }
+import ./views { is_coverage_of, Listening, View }
 import ./visits { Visit }
 
 // All that's known of one tag, by site. A site is listed only if it may have heard the tag.
@@ -41,11 +40,13 @@ spec fn is_credible(visit: Visit, tag: Tag) -> Bool {
 
 pub data Heard { visits: List<Visit> = [], doubts: List<Moment> = [] }
 
-pub fn of_tag(state: Snapshot, name: Name) -> Track {
-  claim if succeeds { result.name == name and state.tags.row(name) == result.tag }
+pub fn of_tag(view: View, name: Name) -> Track {
+  claim if succeeds {
+    result.name == name and view.state.tags.row(name) == result.tag
+  }
 
-  tag = state.tags.get(name) else fail Refusal.missing
-  of_code(state, tag.code).first_where(track => track.name == name)
+  tag = view.state.tags.get(name) else fail Refusal.missing
+  of_code(view, tag.code).first_where(track => track.name == name)
     else panic("a tag is among those with its code")
 }
 
@@ -53,10 +54,7 @@ pub fn of_tag(state: Snapshot, name: Name) -> Track {
 // a time that isn't ignored.
 spec fn was_reported(state: State, code: Code, site: Name, visit: Visit) -> Bool {
   state.receivers.row(visit.receiver)?.site == site and every chain in visit.chains {
-    every pulse in chain.pulses {
-      state.heard(code, visit.receiver, pulse.at) == pulse.reception
-        and not state.is_ignored(visit.receiver, pulse.at)
-    }
+    every pulse in chain.pulses { views.counts(state, code, visit.receiver, pulse) }
   }
 }
 
@@ -87,17 +85,17 @@ spec fn Track.was_reported(self, state: State) -> Bool {
 }
 
 // Tags that share a code compete for its detections, so they're always worked out together.
-pub fn of_code(state: Snapshot, code: Code) -> List<Track> {
+pub fn of_code(view: View, code: Code) -> List<Track> {
   // Each tag with the code has a track, and no other tag does.
   claim if succeeds {
     every track in result {
-      state.tags.row(track.name) == track.tag and track.tag.code == code
+      view.state.tags.row(track.name) == track.tag and track.tag.code == code
     }
   }
 
   claim if succeeds {
     every name: Name {
-      if state.tags.row(name)?.code == code {
+      if view.state.tags.row(name)?.code == code {
         any track in result { track.name == name }
       }
     }
@@ -108,47 +106,36 @@ pub fn of_code(state: Snapshot, code: Code) -> List<Track> {
 
   // No visit has a pulse that was made up, or one that's ignored.
   claim if succeeds {
-    every track in result { track.was_reported(state) }
+    every track in result { track.was_reported(view.state) }
   }
 
-  var tracks = state.tags_with(code).map(((name, tag)) => Track { name, tag })
+  var tracks = view.state.tags_with(code).map(((name, tag)) => Track { name, tag })
   tags = tracks.map(track => track.tag)
   prove every tag in tags { tag.code == code }
-  receivers = state.receivers.all().to_list()
+  receivers = view.state.receivers.all().to_list()
   spec names = tracks.map(track => track.name)
   for done, (name, receiver) in receivers {
     // The claims above hold after each receiver, and the next has added nothing yet.
     invariant every i, track in tracks { track.name == names[i] and track.tag == tags[i] }
     invariant are_separate(tracks)
-    invariant every track in tracks { track.was_reported(state) }
+    invariant every track in tracks { track.was_reported(view.state) }
     invariant every track in tracks {
       every k in done..receivers.size { track.has_nothing_from(receivers[k].0) }
     }
 
-    detections = saved_detections(state, code, name)
+    detections = view.detections(code, name)
     if detections.is_empty() { continue }
     found = cores.compute(() => heard_by(name, detections, tags)) else fail Refusal.busy
     spec before = tracks
-    prove state.receivers.row(name) == receiver
+    prove view.state.receivers.row(name) == receiver
     add_to_each(edit tracks, receiver.site, found)
     proof stay_separate(before, tracks, receiver.site, name, found)
-    prove every i, track in tracks { track.was_reported(state) } by {
-      stays_reported(before[i], track, receiver.site, name, found[i], state, detections)
+    prove every heard in found {
+      every visit in heard.visits { was_reported(view.state, code, receiver.site, visit) }
     }
   }
 
   tracks
-}
-
-fn saved_detections(state: Snapshot, code: Code, receiver: Name) -> List<Pulse> {
-  claim if succeeds {
-    every pulse in result {
-      state.heard(code, receiver, pulse.at) == pulse.reception
-        and not state.is_ignored(receiver, pulse.at)
-    }
-  }
-
-  store.read_state(copy state, saved => saved.counted_detections(code, receiver))
 }
 
 spec fn has_only(visit: Visit, detections: [Pulse]) -> Bool {

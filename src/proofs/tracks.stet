@@ -59,26 +59,6 @@ proof fn stay_separate(
   claim are_separate(after)
 }
 
-proof fn stays_reported(
-  before: Track,
-  after: Track,
-  site: Name,
-  receiver: Name,
-  added: Heard,
-  state: State,
-  detections: [Pulse],
-) {
-  require before.was_reported(state), after.adds_to(before, site, added)
-  require state.receivers.row(receiver)?.site == site
-  require every visit in added.visits { visit.receiver == receiver and has_only(visit, detections) }
-  require every pulse in detections {
-    state.heard(before.tag.code, receiver, pulse.at) == pulse.reception
-      and not state.is_ignored(receiver, pulse.at)
-  }
-
-  claim after.was_reported(state)
-}
-
 proof fn are_borne_out(track: Track, state: State, log: SiteLog, found: [Stopover]) {
   require track.has_log(state, log), found.flat_map(stopover => stopover.visits) == log.visits
   require every stopover in found {

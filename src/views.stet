@@ -1,0 +1,114 @@
+// What a question about the birds is answered from: the saved data as it was when it was asked.
+//
+// A snapshot's tables in memory last for as long as it's held. But the store gives up its rows on
+// disk soon after rewriting its files, and a question may take much longer than that. So the times
+// of listening are read at the start, and they pick out the question's detections from newer rows.
+import error
+import server/saved_state
+import server/store
+import ./coverage { Coverage, Span }
+import ./names { Name }
+import ./pulses { Pulse }
+import ./state { database, Snapshot, State }
+import ./tags { Code }
+
+// `coverage` is what a receiver `reported`, less the time that's ignored.
+pub data Listening { reported: Coverage, coverage: Coverage }
+
+// Only the tables that `state` has in memory may be read from it.
+pub type View { pub readonly state: Snapshot, listening: Map<Name, Listening> }
+  claim every receiver, times in @listening {
+    is_coverage_of(@state, receiver, times.reported, times.coverage)
+  }
+
+pub spec fn is_coverage_of(
+  state: State,
+  receiver: Name,
+  reported: Coverage,
+  coverage: Coverage,
+) -> Bool {
+  opaque
+
+  (every at: Moment {
+    state.was_listening(receiver, at) == any span in reported.spans { span.from <= at <= span.to }
+  })
+    and every at: Moment {
+      (state.was_listening(receiver, at) and not state.is_ignored(receiver, at))
+        == any span in coverage.spans { span.from <= at <= span.to }
+    }
+}
+
+// The snapshot has to be a new one.
+pub fn View.new(state: Snapshot) -> View {
+  claim if succeeds { identical(result.state, state) }
+
+  View { state, listening: store.read_state(copy state, saved => listening_in(saved)) }
+}
+
+fn listening_in(state: State) -> Map<Name, Listening> {
+  claim every receiver, times in result {
+    is_coverage_of(state, receiver, times.reported, times.coverage)
+  }
+
+  var found = Map<Name, Listening>()
+  for receiver in state.receivers.all().keys() {
+    reported = state.coverage(receiver)
+    found[receiver] = Listening {
+      reported,
+      coverage: state.ignored_at(receiver).cut_from(reported),
+    }
+  }
+
+  found
+}
+
+pub fn View.listening_of(self, receiver: Name) -> read Listening {
+  claim is_coverage_of(@state, receiver, result.reported, result.coverage)
+
+  @listening.get(receiver) else panic("the receiver is registered")
+}
+
+// Whether the receiver reported the pulse at a time that isn't ignored. It's in the question's own
+// rows, or else in newer ones at a time that had already been reported.
+pub spec fn counts(state: State, code: Code, receiver: Name, pulse: Pulse) -> Bool {
+  not state.is_ignored(receiver, pulse.at)
+    and (state.heard(code, receiver, pulse.at) == pulse.reception
+      or (state.was_listening(receiver, pulse.at) and is_saved_now(code, receiver, pulse)))
+}
+
+// Returns a receiver's detections of a code that aren't ignored, in order of time.
+pub fn View.detections(self, code: Code, receiver: Name) -> List<Pulse> {
+  claim if succeeds {
+    every pulse in result { counts(@state, code, receiver, pulse) }
+  }
+
+  store.read_state(
+    copy @state,
+    saved => saved.counted_detections(code, receiver),
+  ) catch error.Error { status: 503, .. } {
+    // No detection is ever lost, so these have all that the question's own rows had.
+    coverage = @listening_of(receiver).coverage
+    latest_detections(code, receiver)
+      .filter(pulse => coverage.covers(Span { from: pulse.at, to: pulse.at }))
+  }
+}
+
+spec fn is_saved_now(code: Code, receiver: Name, pulse: Pulse) -> Bool {
+  any saved_state.Database<State>.state(_) returned latest {
+    latest.heard(code, receiver, pulse.at) == pulse.reception
+  }
+}
+
+// The store can rewrite its files during this read too, so it gets a second try.
+fn latest_detections(code: Code, receiver: Name) -> List<Pulse> {
+  claim if succeeds {
+    every pulse in result { is_saved_now(code, receiver, pulse) }
+  }
+
+  store.read_state(
+    database.state(),
+    saved => saved.detections_of(code, receiver),
+  ) catch error.Error { status: 503, .. } {
+    store.read_state(database.state(), saved => saved.detections_of(code, receiver))
+  }
+}
