@@ -1230,8 +1230,7 @@ fn set_up_listening(tags: Str) {
 
 // A pump ticks the tag's code once a minute, the last time at `to`.
 fn tick(tag: Str, from: Duration, to: Duration, receiver: Str = "dune") {
-  ticks = List.filled_by((to - from) / 1m + 1, i => pulse(from + 1m * i, -90, antenna: 90))
-  upload(receiver, from, to + 1s, ticks, code_of(tag))
+  upload(receiver, from, to + 1s, pump(from, to), code_of(tag))
 }
 
 fn report_pump() {
@@ -1777,5 +1776,77 @@ test "whatever is heard, no heading depends on the receivers' names" (seed: u64)
     }
 
     expect answers[0] == answers[1]
+  })
+}
+
+// ## Signals that run on across an outage
+
+// Only listens for the spans, and hears what's sent in them.
+fn report_spans(receiver: Str, spans: [(Duration, Duration)], sent: [Pulse]) {
+  for (from, to) in spans {
+    heard = sent.filter(each => at(from) <= each.at <= at(to))
+    listen(receiver, from, to)
+    for part in heard.chunks(5_000) {
+      expect send(receiver, report(from, to, part, code_of("a"))) == "OK"
+    }
+  }
+}
+
+fn pump(from: Duration, to: Duration) -> List<Pulse> {
+  List.filled_by((to - from) / 1m + 1, i => pulse(from + 1m * i, -90, antenna: 90))
+}
+
+fn thirty_hours(offline: Str) -> Text {
+  "a site=cape first={at(0h)} last={at(30h)} hours=30.00 visits=2 offline={offline} ending=left"
+}
+
+test "a far pump that's heard again after an outage or ignored time is no flight" {
+  with_server(() => {
+    set_up_station("a")
+    listen("dune", 0h, 400h)
+    for from in [0h, 20h] { hear("a", from, from + 10h) }
+    if each(false, true) {
+      report_spans("marsh", [(0h, 400h)], pump(5h, 30h))
+      ignore("marsh", 11h, 11h + 15m)
+    } else {
+      report_spans("marsh", [(0h, 11h), (11h + 15m, 400h)], pump(5h, 30h))
+    }
+
+    expect only_line_at_cape() == thirty_hours(offline: "0.00")
+    expect rows("VISITS a").count(line => field(line, "receiver") == "marsh") == 2
+  })
+}
+
+test "a power cut at both sites is no flight" {
+  with_server(() => {
+    set_up_station("a")
+    report_spans("dune", [(0h, 10h), (12h, 400h)], moving_bird(0h, 30h + 10s))
+    report_spans("marsh", [(0h, 10h), (11h, 400h)], pump(5h, 30h))
+    expect only_line_at_cape() == thirty_hours(offline: "2.00")
+  })
+}
+
+test "a far pump that starts during an outage is no flight, if the bird is heard on both sides" {
+  with_server(() => {
+    set_up_station("a")
+    report_spans("dune", [(0h, 10h), (12h, 400h)], moving_bird(0h, 30h + 10s))
+    report_spans("marsh", [(0h, 400h)], pump(11h, 30h))
+    expect only_line_at_cape() == thirty_hours(offline: "2.00")
+  })
+}
+
+test "a visit is a new arrival if its receiver listened for over 10 minutes since the last" {
+  (last_tick, ending) =
+    each((10h + 49m, " ending=left heading=S bearing=199 to=bay"), (10h + 50m, " ending=left"))
+
+  with_server(() => {
+    set_up_station("a")
+    listen("dune", 0h, 400h)
+    hear("a", 0h, 10h)
+    sent = pump(5h, last_tick) + moving_bird(13h, 20h + 10s)
+    report_spans("marsh", [(0h, 11h), (13h, 400h)], sent)
+    expect only_line_at_cape().ends_with(ending)
+    [_, bay] = rows("STOPOVERS a") else panic("two stopovers")
+    expect field(bay, "site") == "bay" and field(bay, "visits") == "2"
   })
 }
