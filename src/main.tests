@@ -1850,3 +1850,35 @@ test "a visit is a new arrival if its receiver listened for over 10 minutes sinc
     expect field(bay, "site") == "bay" and field(bay, "visits") == "2"
   })
 }
+
+// Reports 32 hours, by the half hour. Some of those are off or ignored, but none that's in `kept`.
+fn report_with_gaps(edit rng: random.Rng, receiver: Str, sent: [Pulse], kept: [Int]) {
+  percent_lost = rng.below(80)
+  for slot in 0..64 {
+    (from, to) = (30m * slot, 30m * (slot + 1))
+    if not kept.has(slot) and rng.below(100) < percent_lost {
+      if rng.below(2) == 0 { continue }
+      ignore(receiver, from, to)
+    }
+
+    report_spans(receiver, [(from, to)], sent)
+  }
+}
+
+test "whatever is off or ignored at either site, signals that run on make no flight" (seed: u64) {
+  set_time_limit(120s)
+  with_server(() => {
+    set_up_station("a")
+    var rng = random.new(seed)
+
+    // The bird is out of range from 10 to 20, and a far pump starts before that. Each is heard at
+    // its start and its end, and the bird also as its pause begins.
+    pump_slot = rng.below(19)
+    report_with_gaps(edit rng, "dune", pump(0h, 10h) + pump(20h, 30h), kept: [0, 19, 59])
+    report_with_gaps(edit rng, "marsh", pump(30m * pump_slot, 30h), kept: [pump_slot, 59])
+
+    stopovers = rows("STOPOVERS a")
+    expect stopovers.map(line => Text(field(line, "site") else "")).sorted() == ["bay", "cape"]
+    expect stopovers.all(line => field(line, "ending") == "open" and field(line, "to") is none)
+  })
+}
