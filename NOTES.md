@@ -1,5 +1,11 @@
 # Notes
 
+## Open questions
+- **Do two visits count as one for flights at the site that was left, too?** The ticket's cases only need it
+  at the far site, but its words cover any receiver, and so does the program. So if a bird is heard right up
+  to an outage and right after it, no far visit that begins during that outage is a flight. The price is
+  that a real trip there and back within the outage is missed.
+
 ## Rules that must always hold
 1. A lone detection never establishes a visit.
 2. No detection belongs to two birds.
@@ -32,6 +38,8 @@
 15. A fence that's heard alone, before or after a bird, adds no hours to its stay, beyond the limits that
     README.md gives.
 16. No heading depends on the receivers' names.
+17. A signal that runs on across an outage or ignored time is never a new arrival. It runs on if its receiver
+    listened for 10 minutes or less between two of its visits.
 
 ## Other rules
 **Pulses and visits**

@@ -99,6 +99,15 @@ at its own site, but ends no stopover here, gives it no heading and takes back n
 - A flight counts until the return is reported, so a departure can be withdrawn, and a fall come back.
 - A far visit that begins before the last pulse here is no flight, however long it lasts.
 
+For flights, **two visits at one receiver count as one if it listened for 10 minutes or less between
+them.** Ignored time isn't listening. So a far signal that runs on across an outage isn't a new arrival,
+and a bird whose own signal does so here hasn't flown meanwhile. `VISITS` and `visits=` still count both.
+- **This can hide a real flight:** that of a bird which reaches a far site during an outage there, if a false
+  signal was heard just before it, or one which is away and back within an outage here.
+- A false signal can still be a new arrival if it began during that receiver's outage, even if another
+  receiver heard it sooner. So can one that's unheard for over 10 minutes of listening, as a tag slower than
+  5 minutes may be around an outage, or that a storm or a fence hides for that long.
+
 A `heading` with `to=` points at the site that a flight reached. One without it is where the antennas
 pointed as the signal faded:
 - Of the receivers that heard the bird within half a second of the stopover's last pulse, the one whose
@@ -304,7 +313,8 @@ These steps are only tested, wherever a rule below rests on them:
 - If a code has one tag, and all that a receiver ever heard of that code is one run of four or more of
   its pulses, they make one visit.
 - Finding a bird in anything else is only tested, be it noise, echoes or a second visit. So are rejecting
-  noise, which tag wins a pulse, which pulses are doubtful, and that every receiver's visits are gathered.
+  noise and a fence's ticks, which tag wins a pulse, which pulses are doubtful, and that every
+  receiver's visits are gathered.
 
 **Stopovers**
 - Apart from a fall, each visit is in a stopover. A stopover runs from its visits' first pulse to their
@@ -316,11 +326,12 @@ These steps are only tested, wherever a rule below rests on them:
     doubtful pulse more than 10 minutes after the stay. That leaves out a receiver whose reports begin after
     the stay, and a retired one whose reports end before it.
   - A **flight** is the start of a visit 40 km or more away, with time to get there, and back for that next
-    visit. Each way is at up to 200 km/h beyond those 40 km.
+    visit. Each way is at up to 200 km/h beyond those 40 km. It isn't the second of two visits that count as
+    one, and doesn't begin between two such visits here.
 - It's `left` just if the receivers listened as in a silent day from its last pulse on, for 24 hours or
   until a flight arrived.
-- An outage never counts as silence. **It can still lead to a false flight,** since a far signal that's
-  heard again after an outage, or after ignored time, can start a new visit. REVIEWS.md has the case.
+- An outage never counts as silence. Adding up the minutes that a receiver listened between two visits is
+  only tested, and so is that its visits are gathered in order.
 - Antennas only give a heading to a stopover that ends as `left`, and one that ends as `fallen` never has
   a heading. The heading itself, `offline`, and that `gone by=` is the earliest such time are only tested.
 

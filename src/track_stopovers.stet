@@ -2,25 +2,25 @@
 part of tracks
 
 // Whether the stopover is made of the tag's visits to its site, and ends as the saved data shows.
-spec fn Track.bears_out(self, state: State, stopover: Stopover) -> Bool {
+spec fn Track.bears_out(self, view: View, stopover: Stopover) -> Bool {
   stopover.spans_its_visits()
     and stopover.has_no_long_gap()
     and (every visit in stopover.visits { @visits_at(stopover.site).has(visit) })
-    and @shows_ending(state, stopover.site, stopover.span, stopover.ending)
+    and @shows_ending(view, stopover.site, stopover.span, stopover.ending)
 }
 
-spec fn Track.shows_ending(self, state: State, site: Name, stay: Span, ending: Ending) -> Bool {
+spec fn Track.shows_ending(self, view: View, site: Name, stay: Span, ending: Ending) -> Bool {
   opaque
 
   any log: SiteLog {
-    log.site == site and @has_log(state, log) and fits_evidence(log, stay, ending)
+    log.site == site and @has_log(view, log) and fits_evidence(log, stay, ending)
   }
 }
 
 // Returns the stopovers in the order that they start.
 pub fn Track.stopovers(self, view: View) -> List<Stopover> {
   claim if succeeds {
-    every stopover in result { @bears_out(view.state, stopover) }
+    every stopover in result { @bears_out(view, stopover) }
   }
 
   claim if succeeds { are_apart(result) }
@@ -34,7 +34,7 @@ pub fn Track.stopovers(self, view: View) -> List<Stopover> {
 
   (found, watches) = @survey(view)
   listed = cores.compute(() => falls.apply(found, watches, @tag)) else fail Refusal.busy
-  proof stay_borne_out(self, view.state, found, listed)
+  proof stay_borne_out(self, view, found, listed)
   listed
 }
 
@@ -47,7 +47,7 @@ spec fn has_each(found: [Stopover], site: Name, heard: [Visit]) -> Bool {
 // Returns the stopovers as if the tag hadn't fallen, and what each receiver heard of it.
 fn Track.survey(self, view: View) -> (List<Stopover>, List<Watch>) {
   claim if succeeds {
-    every stopover in result.0 { @bears_out(view.state, stopover) }
+    every stopover in result.0 { @bears_out(view, stopover) }
   }
 
   claim if succeeds { are_apart(result.0) }
@@ -58,7 +58,7 @@ fn Track.survey(self, view: View) -> (List<Stopover>, List<Watch>) {
   var found = List<Stopover>(), watches = List<Watch>()
   site_names = @sites.keys()
   for done, site in site_names {
-    invariant every stopover in found { @bears_out(view.state, stopover) }
+    invariant every stopover in found { @bears_out(view, stopover) }
     invariant every stopover in found {
       every k in done..site_names.size { stopover.site != site_names[k] }
     }
@@ -70,7 +70,7 @@ fn Track.survey(self, view: View) -> (List<Stopover>, List<Watch>) {
 
     log = @log_at(view, site)
     here = cores.compute(() => stopovers.at_site(log)) else fail Refusal.busy
-    proof are_borne_out(self, view.state, log, here)
+    proof are_borne_out(self, view, log, here)
     found.append(here)
     position = position_of(view.state, site)
     watches.append(cores.compute(() => watches_in(log, position)) else fail Refusal.busy)
@@ -81,16 +81,16 @@ fn Track.survey(self, view: View) -> (List<Stopover>, List<Watch>) {
 }
 
 // Whether the log has just what the track and the saved data say of its site.
-spec fn Track.has_log(self, state: State, log: SiteLog) -> Bool {
+spec fn Track.has_log(self, view: View, log: SiteLog) -> Bool {
   log.tag == @tag
     and is_permutation(log.visits, @visits_at(log.site))
     and is_permutation(log.doubts, @doubts_at(log.site))
-    and are_posts_at(state, log.site, log.posts)
-    and @has_arrivals(state, log.site, log.elsewhere)
+    and are_posts_at(view.state, log.site, log.posts)
+    and @has_arrivals(view, log.site, log.elsewhere)
 }
 
 fn Track.log_at(self, view: View, site: Name) -> SiteLog {
-  claim result.site == site and result.is_valid() and @has_log(view.state, result)
+  claim result.site == site and result.is_valid() and @has_log(view, result)
 
   SiteLog {
     tag: @tag,
@@ -98,7 +98,7 @@ fn Track.log_at(self, view: View, site: Name) -> SiteLog {
     posts: posts_at(view, site),
     visits: @sites[site].visits.sorted_by(visit => visit.span.from),
     doubts: @sites[site].doubts.sorted(),
-    elsewhere: @arrivals_from(view.state, site),
+    elsewhere: @arrivals_from(view, site),
   }
 }
 
@@ -115,46 +115,121 @@ fn watches_in(log: SiteLog, position: Site) -> List<Watch> {
   })
 }
 
-// Whether the arrival is the start of a visit at another site, with the way there.
-spec fn Track.is_arrival(self, state: State, origin: Name, arrival: Arrival) -> Bool {
-  arrival.site != origin
-    and (any visit in @visits_at(arrival.site) { visit.span.from == arrival.at })
-    and state.sites.row(origin) is some(from)
-    and state.sites.row(arrival.site) is some(to)
-    and identical(arrival.route, from.route_to(to))
+// Whether the visit at `i` and the one before it count as one for flights, because their receiver
+// listened for 10 minutes or less between them. Each receiver's visits are together, and in order.
+spec fn runs_on(view: View, heard: [Visit], i: Int) -> Bool {
+  0 < i < heard.size
+    and heard[i - 1].receiver == heard[i].receiver
+    and heard[i - 1].span.to <= heard[i].span.from
+    and view.time_listened(heard[i].receiver, Span {
+      from: heard[i - 1].span.to,
+      to: heard[i].span.from,
+    }) <= 10m
 }
 
-spec fn lists_each(found: [Arrival], site: Name, heard: [Visit]) -> Bool {
-  every visit in heard {
-    any arrival in found { arrival.site == site and arrival.at == visit.span.from }
+// Whether `at` is between two visits that count as one.
+spec fn runs_on_through(view: View, heard: [Visit], at: Moment) -> Bool {
+  any i in 1..heard.size {
+    runs_on(view, heard, i) and heard[i - 1].span.to <= at <= heard[i].span.from
   }
 }
 
-spec fn Track.has_arrivals(self, state: State, origin: Name, found: [Arrival]) -> Bool {
-  (every arrival in found { @is_arrival(state, origin, arrival) })
-    and every site, heard in @sites { site == origin or lists_each(found, site, heard.visits) }
+// Returns the time between the visit at `i` and the one before it, if they count as one.
+fn bridge_to(view: View, heard: [Visit], i: Size) -> Span? {
+  require i < heard.size
+  claim (result is not none) == runs_on(view, heard, i)
+  claim if result is some(gap) {
+    gap.from == heard[i - 1].span.to and gap.to == heard[i].span.from
+  }
+
+  if i == 0 or heard[i - 1].receiver != heard[i].receiver { return none }
+  gap = Span { from: heard[i - 1].span.to, to: heard[i].span.from }
+  if view.time_listened(heard[i].receiver, gap) <= visits.max_pause { gap } else { none }
 }
 
-fn Track.arrivals_from(self, state: State, origin: Name) -> List<Arrival> {
-  claim are_in_order(result)
-  claim @has_arrivals(state, origin, result)
+// Whether the visit at `i` of those at `site` is a new one, and doesn't begin while the tag's
+// signal runs on across an outage at `origin`.
+spec fn Track.arrives(self, view: View, origin: Name, site: Name, i: Int) -> Bool {
+  there = @visits_at(site)
+  site != origin
+    and 0 <= i < there.size
+    and not runs_on(view, there, i)
+    and not runs_on_through(view, @visits_at(origin), there[i].span.from)
+}
 
+// Whether the arrival is the start of such a visit, with the way there.
+spec fn Track.is_arrival(self, view: View, origin: Name, arrival: Arrival) -> Bool {
+  (any i, visit in @visits_at(arrival.site) {
+    visit.span.from == arrival.at and @arrives(view, origin, arrival.site, i)
+  })
+    and view.state.sites.row(origin) is some(from)
+    and view.state.sites.row(arrival.site) is some(to)
+    and identical(arrival.route, from.route_to(to))
+}
+
+spec fn Track.lists_each(self, view: View, origin: Name, site: Name, found: [Arrival]) -> Bool {
+  every i, visit in @visits_at(site) {
+    if @arrives(view, origin, site, i) {
+      any arrival in found { arrival.site == site and arrival.at == visit.span.from }
+    }
+  }
+}
+
+spec fn Track.has_arrivals(self, view: View, origin: Name, found: [Arrival]) -> Bool {
+  (every arrival in found { @is_arrival(view, origin, arrival) })
+    and every site, _ in @sites { @lists_each(view, origin, site, found) }
+}
+
+fn Track.arrivals_from(self, view: View, origin: Name) -> List<Arrival> {
+  claim are_in_order(result)
+
+  // A signal that runs on across an outage or ignored time is never a new arrival.
+  claim @has_arrivals(view, origin, result)
+
+  bridged = bridges(view, @sites[origin].visits)
   var arrivals = List<Arrival>()
   for site, heard in @sites {
-    invariant every arrival in arrivals { @is_arrival(state, origin, arrival) }
-    invariant every other, there in @sites {
-      _rest.has(other) or other == origin or lists_each(arrivals, other, there.visits)
+    invariant every arrival in arrivals { @is_arrival(view, origin, arrival) }
+    invariant every other, _ in @sites {
+      _rest.has(other) or @lists_each(view, origin, other, arrivals)
     }
 
     if site == origin { continue }
-    route = position_of(state, origin).route_to(position_of(state, site))
-    added = heard.visits.map(visit => Arrival { site, at: visit.span.from, route })
-    arrivals.append(added)
+    route = position_of(view.state, origin).route_to(position_of(view.state, site))
+    starts = new_starts(view, heard.visits).filter(at => not bridged.any(gap => gap.has(at)))
+    arrivals.append(starts.map(at => Arrival { site, at, route }))
   }
 
   // Of two that tie, the nearer site's comes first, whichever receivers heard them.
   arrivals.sort_by(arrival => (arrival.route.km, arrival.site[..]))
   arrivals.sorted_by(arrival => arrival.at)
+}
+
+fn bridges(view: View, heard: [Visit]) -> List<Span> {
+  claim every at: Moment {
+    result.any(gap => gap.has(at)) == runs_on_through(view, heard, at)
+  }
+
+  var gaps = List<Span>()
+  for i in 0..heard.size {
+    if bridge_to(view, heard, i) is some(gap) { gaps.push(gap) }
+  }
+
+  gaps
+}
+
+fn new_starts(view: View, heard: [Visit]) -> List<Moment> {
+  claim every at: Moment {
+    result.has(at)
+      == any i, visit in heard { visit.span.from == at and not runs_on(view, heard, i) }
+  }
+
+  var starts = List<Moment>()
+  for i, visit in heard {
+    if bridge_to(view, heard, i) is none { starts.push(visit.span.from) }
+  }
+
+  starts
 }
 
 fn position_of(state: State, site: Name) -> Site {

@@ -68,6 +68,11 @@ pub fn View.listening_of(self, receiver: Name) -> read Listening {
   @listening.get(receiver) else panic("the receiver is registered")
 }
 
+// How much of the span the receiver listened to. Ignored time isn't listening.
+pub fn View.time_listened(self, receiver: Name, span: Span) -> Duration {
+  @listening_of(receiver).coverage.time_in(span)
+}
+
 // Whether the receiver reported the pulse at a time that isn't ignored. It's in the question's own
 // rows, or else in newer ones at a time that had already been reported.
 pub spec fn counts(state: State, code: Code, receiver: Name, pulse: Pulse) -> Bool {

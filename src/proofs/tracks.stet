@@ -59,8 +59,8 @@ proof fn stay_separate(
   claim are_separate(after)
 }
 
-proof fn are_borne_out(track: Track, state: State, log: SiteLog, found: [Stopover]) {
-  require track.has_log(state, log), found.flat_map(stopover => stopover.visits) == log.visits
+proof fn are_borne_out(track: Track, view: View, log: SiteLog, found: [Stopover]) {
+  require track.has_log(view, log), found.flat_map(stopover => stopover.visits) == log.visits
   require every stopover in found {
     stopover.site == log.site
       and stopover.spans_its_visits()
@@ -68,15 +68,15 @@ proof fn are_borne_out(track: Track, state: State, log: SiteLog, found: [Stopove
       and fits_evidence(log, stopover.span, stopover.ending)
   }
 
-  claim every stopover in found { track.bears_out(state, stopover) }
+  claim every stopover in found { track.bears_out(view, stopover) }
   claim has_each(found, log.site, track.visits_at(log.site))
 }
 
-proof fn stay_borne_out(track: Track, state: State, found: [Stopover], listed: [Stopover]) {
-  require every stopover in found { track.bears_out(state, stopover) }
+proof fn stay_borne_out(track: Track, view: View, found: [Stopover], listed: [Stopover]) {
+  require every stopover in found { track.bears_out(view, stopover) }
   require every stopover in listed {
     any each in found { falls.is_same_stay(stopover, each) }
   }
 
-  claim every stopover in listed { track.bears_out(state, stopover) }
+  claim every stopover in listed { track.bears_out(view, stopover) }
 }
