@@ -136,13 +136,13 @@ a code unrelated intervals.
 
 **A pulse that falls on a fence's tick is doubtful,** however long the tag was clearly heard before or
 after. It counts neither as the bird's stay nor as movement. The limits are:
-- If all of a tag's beats fall on the ticks, it's hidden while the fence is on, and for up to a minute or
-  so on each side. That can shorten a stay, or break a still spell that isn't yet a fall.
+- If all of a tag's beats fall on the ticks, it's hidden while the fence is on, and for a minute or a few
+  on each side. That can shorten a stay, or break a still spell that isn't yet a fall.
 - A fence is recognized by its ticks between the tag's beats. One with the tag's own interval, or a
   multiple of it, has none. So it can still add its hours to a stay, or take back a fall.
-- So can a fence that's faint. In trials, none added more than 90 s if half of its ticks were heard, and
-  some added hours if a fifth were. Noise makes that worse, above all if a fence fits the tag in only two
-  rhythms. With a stray detection every 2 s, such a fence added hours though all its ticks were heard.
+- So can a fence that's faint. In trials without noise, none added more than 90 s if 30% of its ticks were
+  heard, and some added hours if 20% were. Noise makes that worse, above all if a fence fits the tag in only
+  two rhythms. With a stray detection every 2 s, such a fence added hours though all its ticks were heard.
 - A lone tick that isn't recognized can add up to ten of the tag's intervals, as any stray detection can.
 
 ## Ignoring a receiver that was fooled

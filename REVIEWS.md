@@ -1,4 +1,5 @@
 # Reviews
+The bugs in both of the reviews below have since been mended. README.md gives the limits that remain.
 
 ## 2027-01-09, at 3f587d6
 All of this was seen on the built server. The sites, the tag `a`, "heard" and "ticks" are as in the cases of

@@ -143,3 +143,8 @@ test "whatever a fence's period, it isn't a bird if a tenth or more of its ticks
   heard = faintly(train(0s, 100ms * period, 5_000), percent, seed)
   expect shares(heard, [tag(100ms * interval)]) == [0]
 }
+
+test "a bird keeps its pulses under a fence that ticks between them" {
+  bird = train(each(50ms, 300ms, 500ms), each(5s, 10s), 2_000)
+  expect shares(mixed([bird, train(1h, 1s, 600)]), [tag(bird[1].at - bird[0].at)]) == [2_000]
+}
