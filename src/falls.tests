@@ -1,7 +1,7 @@
 import random
 import ./arrivals { Arrival }
 import ./coverage { Span }
-import ./helpers { at, pulse, span, tag }
+import ./helpers { at, moving_bird, pulse, span, still_tag, tag }
 import ./pulses { Signal }
 import ./sites { Route }
 
@@ -12,13 +12,9 @@ table Place | latitude: F64 {
   bay       | 38.37
 }
 
-// A pulse every 5 minutes, whose signals go round `signals`.
-fn heard(from: Duration, to: Duration, signals: [Signal]) -> List<Pulse> {
-  List.filled_by((to - from) / 5m, i => pulse(from + 5m * i, signals[i % signals.size]))
-}
-
-fn lying(from: Duration, to: Duration) -> List<Pulse> { heard(from, to, [-80]) }
-fn moving(from: Duration, to: Duration) -> List<Pulse> { heard(from, to, [-65, -75, -85, -95]) }
+// The tag sends every 5 minutes.
+fn lying(from: Duration, to: Duration) -> List<Pulse> { still_tag(from, to, 5m) }
+fn moving(from: Duration, to: Duration) -> List<Pulse> { moving_bird(from, to, 5m) }
 
 fn watch(place: Place, pulses: List<Pulse>) -> Watch {
   position = Site { latitude: place.latitude, longitude: -75.0 }

@@ -25,6 +25,39 @@ pub fn train(start: Duration, interval: Duration, count: Size) -> List<Pulse> {
   List.filled_by(count, i => pulse(start + interval * i))
 }
 
+// A pulse in each `interval`, from `from` up to but not including `to`. Its signals go round
+// `signals`.
+pub fn sending(
+  from: Duration,
+  to: Duration,
+  signals: [Signal],
+  interval: Duration = 10s,
+  antenna: Bearing? = 90,
+) -> List<Pulse> {
+  List.filled_by((to - from).micros().ceil_div(interval.micros()), i => {
+    pulse(from + interval * i, signals[i % signals.size], antenna)
+  })
+}
+
+pub fn moving_bird(from: Duration, to: Duration, interval: Duration = 10s) -> List<Pulse> {
+  sending(from, to, [-65, -75, -85, -95], interval)
+}
+
+pub fn still_tag(from: Duration, to: Duration, interval: Duration = 10s) -> List<Pulse> {
+  sending(from, to, [-80], interval)
+}
+
+// An electric fence ticks each second, so it fits a tag in several rhythms.
+pub fn fence(from: Duration, to: Duration, signals: [Signal] = [-90]) -> List<Pulse> {
+  sending(from, to, signals, interval: 1s)
+}
+
+// A pump ticks once a minute, so it passes for a 10 s tag.
+pub fn pump(from: Duration, to: Duration) -> List<Pulse> { sending(from, to, [-90], interval: 1m) }
+
+// The signal of a moving bird's pulse number `i`. Any three in a row have a median of -80.
+pub fn swinging(i: Int) -> Signal { Signal(-95 + i % 3 * 15) }
+
 // Pulses at random times, on average one in each `spacing`.
 pub fn crackle(start: Duration, length: Duration, spacing: Duration) -> List<Pulse> {
   var rng = random.new(1)

@@ -5,7 +5,9 @@ import time
 import server/scenarios { close, power_loss, start, write_bytes }
 
 import ./coverage { Span }
-import ./helpers { at, mixed, pulse, scattered, span, train }
+import ./helpers {
+  at, fence, mixed, moving_bird, pulse, pump, scattered, sending, span, still_tag, swinging, train,
+}
 import ./pulses { Bearing, Pulse, Signal }
 
 with scenarios
@@ -315,8 +317,8 @@ test "a fallen tag is listed, and neither its days on the ground nor its silence
   with_server(() => {
     expect send("ann", "TAG thrush SWTH 42 300000 {lifetime}") == "OK"
     set_up_receiver("dune")
-    moving = List.filled_by(120, i => pulse(5m * i, signal: Signal(-95 + i % 3 * 15), antenna: 0))
-    lying = List.filled_by(601, i => pulse(10h + 5m * i, antenna: 0))
+    moving = List.filled_by(120, i => pulse(5m * i, swinging(i), antenna: 0))
+    lying = sending(10h, 60h + 5m, [-80], 5m, antenna: 0)
     expect send("dune", report(0h, 10h, moving)) == "OK"
     expect send("ann", "FALLEN") == "OK 0"
 
@@ -335,8 +337,6 @@ type Mishap = unheard | outage | same_level | fainter | new_level_each_hour | fe
 type Hours = u8 where 1 <= it <= 30
 data Episode { at_cape: Mishap, at_pond: Mishap, hours: Hours }
 type Episodes = List<Episode> where it.size <= 4
-
-fn swinging(i: Int) -> Signal { Signal(-95 + i % 3 * 15) }
 
 // Reports on a tag that sends every 5 minutes.
 fn report_mishap(receiver: Str, mishap: Mishap, from: Duration, hours: Hours) {
@@ -527,19 +527,6 @@ fn set_up_coast(pier_site: Str) {
   }
 }
 
-// A pulse every 10 s, whose signals go round `signals`.
-fn sending(from: Duration, to: Duration, signals: [Signal]) -> List<Pulse> {
-  List.filled_by((to - from) / 10s, i => {
-    pulse(from + 10s * i, signals[i % signals.size], antenna: 90)
-  })
-}
-
-fn moving_bird(from: Duration, to: Duration) -> List<Pulse> {
-  sending(from, to, [-65, -75, -85, -95])
-}
-
-fn still_tag(from: Duration, to: Duration) -> List<Pulse> { sending(from, to, [-80]) }
-
 // Reports on the whole span, in as many reports as that takes. The pulses are in order.
 fn upload(receiver: Str, from: Duration, to: Duration, heard: [Pulse], code: Int = 42) {
   var reported = from
@@ -644,11 +631,6 @@ test "a far visit doesn't cut a stay in two if the bird is home again too soon" 
   })
 }
 
-// A tick each second, between the tag's pulses.
-fn fence(from: Duration, to: Duration) -> List<Pulse> {
-  List.filled_by((to - from) / 1s, i => pulse(from + 1s * i + 300ms, -90, antenna: 90))
-}
-
 // The tag falls at hour 10, and its spell ends in a chain that's half an hour old at hour 58.
 fn report_fresh_spell() {
   set_up_coast(pier_site: "bay")
@@ -674,7 +656,7 @@ test "a fall is listed two hours after its spell's last hour, and a fence then l
     listed = "OK 1\nt site=cape receiver=dune since={at(10h)} "
     expect send("ann", "FALLEN").starts_with(listed)
 
-    upload("dune", 60h, 200h, mixed([still_tag(60h, 72h), fence(60h, 66h)]))
+    upload("dune", 60h, 200h, mixed([still_tag(60h, 72h), fence(60h + 300ms, 66h)]))
     expect send("ann", "FALLEN").starts_with(listed)
     expect stays() == ["cape hours=10.00 visits=3 offline=0.00 ending=fallen since={at(10h)}"]
   })
@@ -703,9 +685,9 @@ fn listen(receiver: Str, from: Duration, to: Duration) {
   expect send(receiver, listened(from, to)) == "OK"
 }
 
-// The last pulse is at `to`.
-fn hear(tag: Str, from: Duration, to: Duration, receiver: Str = "dune") {
-  upload(receiver, from - 1s, to + 1s, moving_bird(from, to + 10s), code_of(tag))
+// A moving bird is heard from `from` to `to`, both included.
+fn hear(tag: Str, from: Duration, to: Duration, receiver: Str = "dune", interval: Duration = 10s) {
+  upload(receiver, from - 1s, to + 1s, moving_bird(from, to + 1ms, interval), code_of(tag))
 }
 
 fn ask(question: Str, from: Duration = 0h, to: Duration = 720h, who: Str = "ann") -> List<Text> {
@@ -878,7 +860,7 @@ test "a fence keeps a stay open" {
   with_server(() => {
     set_up_station("a")
     hear("a", 0h, 10h)
-    upload("dune", 0h, 40h, fence(20h, 22h), code_of("a"))
+    upload("dune", 0h, 40h, fence(20h + 300ms, 22h), code_of("a"))
     expect lengths() == ["least=10.00 most=unknown why=noise"]
   })
 }
@@ -1230,7 +1212,7 @@ fn set_up_listening(tags: Str) {
 
 // A pump ticks the tag's code once a minute, the last time at `to`.
 fn tick(tag: Str, from: Duration, to: Duration, receiver: Str = "dune") {
-  upload(receiver, from, to + 1s, pump(from, to), code_of(tag))
+  upload(receiver, from, to + 1s, pump(from, to + 1m), code_of(tag))
 }
 
 fn report_pump() {
@@ -1409,7 +1391,7 @@ test "an ignored fence isn't noise, but its hours don't show a departure either"
   with_server(() => {
     set_up_station("a")
     hear("a", 0h, 10h)
-    upload("dune", 0h, 40h, fence(20h, 22h), code_of("a"))
+    upload("dune", 0h, 40h, fence(20h + 300ms, 22h), code_of("a"))
     ignore("dune", 20h, 22h)
     expect lengths() == ["least=10.00 most=unknown why=outage receivers=dune"]
     listen("dune", 40h, 46h)
@@ -1558,24 +1540,7 @@ test "a question that's asked as a span is ignored sees all of that or none" {
 
 // ## Fences whose ticks fall on a tag's beats
 
-// A tick on each whole second, whose signals go round `signals`.
-fn report_fence(from: Duration, to: Duration, signals: [Signal]) {
-  ticks = List.filled_by((to - from) / 1s + 1, i => {
-    pulse(from + 1s * i, signals[i % signals.size], antenna: 90)
-  })
-
-  upload("dune", from, to + 1s, ticks, code_of("a"))
-}
-
 // Every tenth pulse of a 9.7 s tag is on a whole second.
-fn hear_every_9700_ms(from: Duration, to: Duration, receiver: Str = "dune") {
-  heard = List.filled_by((to - from) / 9.7s + 1, i => {
-    pulse(from + 9.7s * i, Signal(-65 - i % 4 * 10), antenna: 90)
-  })
-
-  upload(receiver, from, to + 1s, heard, code_of("a"))
-}
-
 fn set_up_9700_ms_tag() {
   set_up_listening("")
   expect send("ann", "TAG a SWTH 1 9700 {lifetime}") == "OK"
@@ -1593,9 +1558,9 @@ test "a fence that's on as a bird leaves adds no hours, and doesn't lose its fli
   (switched_on, least) = each((240h, 239.9), (239h + 30m, 239.4))
   with_server(() => {
     set_up_9700_ms_tag()
-    hear_every_9700_ms(0h, 240h)
-    hear_every_9700_ms(243h, 245h, "marsh")
-    report_fence(switched_on, 252h, [-90])
+    hear("a", 0h, 240h, interval: 9.7s)
+    hear("a", 243h, 245h, "marsh", interval: 9.7s)
+    upload("dune", switched_on, 253h, fence(switched_on, 252h + 1s), code_of("a"))
     line = only_line_at_cape()
     expect least <= hours_in(line) <= 240.1
     expect line.ends_with(" ending=gone by={at(243h)} heading=S bearing=199 to=bay")
@@ -1606,8 +1571,8 @@ test "a fence that's on as a bird arrives adds no hours" {
   set_time_limit(120s)
   with_server(() => {
     set_up_9700_ms_tag()
-    report_fence(0h, 12h, [-90])
-    hear_every_9700_ms(11h + 30m, 240h)
+    upload("dune", 0h, 13h, fence(0h, 12h + 1s), code_of("a"))
+    hear("a", 11h + 30m, 240h, interval: 9.7s)
     expect 227.9 <= hours_in(only_line_at_cape()) <= 228.6
   })
 }
@@ -1618,7 +1583,7 @@ fn report_fence_over_fallen_tag() {
   upload("dune", 0h, 100h, moving_bird(0h, 10h + 10s) + still_tag(10h + 10s, 100h), code_of("a"))
   expect rows("FALLEN").map(row => time_field(row, "since")) == [at(10h + 10s)]
   upload("dune", 100h, 400h, still_tag(100h, 140h + 10s), code_of("a"))
-  report_fence(100h, 104h, [-55, -65, -75])
+  upload("dune", 100h, 105h, fence(100h, 104h + 1s, [-55, -65, -75]), code_of("a"))
 }
 
 test "a fence on a fallen tag's beats doesn't take the fall back" {
@@ -1648,7 +1613,7 @@ test "a bird that stays through a fence on its beats has one stopover" {
   with_server(() => {
     set_up_listening("a")
     hear("a", 0h, 140h)
-    report_fence(100h, 104h, [-55, -65, -75])
+    upload("dune", 100h, 105h, fence(100h, 104h + 1s, [-55, -65, -75]), code_of("a"))
     line = only_line_at_cape()
     expect field(line, "hours") == "140.00" and field(line, "ending") == "left"
   })
@@ -1792,10 +1757,6 @@ fn report_spans(receiver: Str, spans: [(Duration, Duration)], sent: [Pulse]) {
   }
 }
 
-fn pump(from: Duration, to: Duration) -> List<Pulse> {
-  List.filled_by((to - from) / 1m + 1, i => pulse(from + 1m * i, -90, antenna: 90))
-}
-
 fn thirty_hours(offline: Str) -> Text {
   "a site=cape first={at(0h)} last={at(30h)} hours=30.00 visits=2 offline={offline} ending=left"
 }
@@ -1806,10 +1767,10 @@ test "a far pump that's heard again after an outage or ignored time is no flight
     listen("dune", 0h, 400h)
     for from in [0h, 20h] { hear("a", from, from + 10h) }
     if each(false, true) {
-      report_spans("marsh", [(0h, 400h)], pump(5h, 30h))
+      report_spans("marsh", [(0h, 400h)], pump(5h, 30h + 1m))
       ignore("marsh", 11h, 11h + 15m)
     } else {
-      report_spans("marsh", [(0h, 11h), (11h + 15m, 400h)], pump(5h, 30h))
+      report_spans("marsh", [(0h, 11h), (11h + 15m, 400h)], pump(5h, 30h + 1m))
     }
 
     expect only_line_at_cape() == thirty_hours(offline: "0.00")
@@ -1821,7 +1782,7 @@ test "a power cut at both sites is no flight" {
   with_server(() => {
     set_up_station("a")
     report_spans("dune", [(0h, 10h), (12h, 400h)], moving_bird(0h, 30h + 10s))
-    report_spans("marsh", [(0h, 10h), (11h, 400h)], pump(5h, 30h))
+    report_spans("marsh", [(0h, 10h), (11h, 400h)], pump(5h, 30h + 1m))
     expect only_line_at_cape() == thirty_hours(offline: "2.00")
   })
 }
@@ -1830,7 +1791,7 @@ test "a far pump that starts during an outage is no flight, if the bird is heard
   with_server(() => {
     set_up_station("a")
     report_spans("dune", [(0h, 10h), (12h, 400h)], moving_bird(0h, 30h + 10s))
-    report_spans("marsh", [(0h, 400h)], pump(11h, 30h))
+    report_spans("marsh", [(0h, 400h)], pump(11h, 30h + 1m))
     expect only_line_at_cape() == thirty_hours(offline: "2.00")
   })
 }
@@ -1843,7 +1804,7 @@ test "a visit is a new arrival if its receiver listened for over 10 minutes sinc
     set_up_station("a")
     listen("dune", 0h, 400h)
     hear("a", 0h, 10h)
-    sent = pump(5h, last_tick) + moving_bird(13h, 20h + 10s)
+    sent = pump(5h, last_tick + 1m) + moving_bird(13h, 20h + 10s)
     report_spans("marsh", [(0h, 11h), (13h, 400h)], sent)
     expect only_line_at_cape().ends_with(ending)
     [_, bay] = rows("STOPOVERS a") else panic("two stopovers")
@@ -1874,8 +1835,8 @@ test "whatever is off or ignored at either site, signals that run on make no fli
     // The bird is out of range from 10 to 20, and a far pump starts before that. Each is heard at
     // its start and its end, and the bird also as its pause begins.
     pump_slot = rng.below(19)
-    report_with_gaps(edit rng, "dune", pump(0h, 10h) + pump(20h, 30h), kept: [0, 19, 59])
-    report_with_gaps(edit rng, "marsh", pump(30m * pump_slot, 30h), kept: [pump_slot, 59])
+    report_with_gaps(edit rng, "dune", pump(0h, 10h + 1m) + pump(20h, 30h + 1m), kept: [0, 19, 59])
+    report_with_gaps(edit rng, "marsh", pump(30m * pump_slot, 30h + 1m), kept: [pump_slot, 59])
 
     stopovers = rows("STOPOVERS a")
     expect stopovers.map(line => Text(field(line, "site") else "")).sorted() == ["bay", "cape"]
