@@ -1,7 +1,6 @@
 // These tests run the real main on a simulated network, disk and clock.
 import random
 import tasks
-import time
 import server/scenarios { close, power_loss, start, write_bytes }
 
 import ./coverage { Span }
@@ -9,31 +8,12 @@ import ./helpers {
   at, fence, mixed, moving_bird, pulse, pump, scattered, sending, span, still_tag, swinging, train,
 }
 import ./pulses { Bearing, Pulse, Signal }
+import ./scenes/station {
+  field, from_field, hours_in, only_stopover_at_cape, rows, season, send, sign_in, stay_lengths,
+  stays, stopover_endings, time_field, with_server,
+}
 
 with scenarios
-
-fn with_server(scenario: fn()) {
-  settings = [
-    "--listen",
-    "127.0.0.1:8090",
-    "RESEARCHERS=ann:token-for-the-researcher",
-    "RECEIVERS=dune:token-for-receiver-dune,pier:token-for-receiver-pier,"
-      + "marsh:token-for-receiver-marsh,post:token-for-receiver-post",
-  ]
-  scenarios.run(main, settings: settings, () => {
-    sign_in("ann")
-    scenario()
-  })
-}
-
-// Sends lines on the named connection, which stays open, and returns the reply, if there is one.
-fn send(connection: Str, lines: Str) -> Text {
-  write_bytes(connection, "{lines}\n", 10s).bytes().utf8_lossy().trim_end()
-}
-
-fn sign_in(connection: Str) {
-  expect send(connection, "LOGIN researcher token-for-the-researcher") == "OK"
-}
 
 // Registers a receiver at the cape, and signs it in on a connection with its own name.
 fn set_up_receiver(name: Str) {
@@ -385,15 +365,14 @@ test "whatever is heard of a tag on the ground, the bird's stay ended when it fe
       }
 
       expect fallen.starts_with("OK 1\nthrush site=cape receiver=dune since=")
-      since = fallen.words().filter_map(word => word.strip_prefix("since="))[0]
-      expect "{at(9h)}" <= since <= "{at(11h)}"
+      since = time_field(fallen, "since")
+      expect at(9h) <= since <= at(11h)
 
       stopovers = send("ann", "STOPOVERS thrush")
       expect stopovers.starts_with("OK 2\n")
       for line in stopovers.lines()[1..] {
         expect line.ends_with(" ending=fallen since={since}")
-        hours = line.words().filter_map(word => word.strip_prefix("hours="))[0]
-        expect hours.to_float() is some(length) and 9.0 <= length <= 11.0
+        expect 9.0 <= hours_in(line) <= 11.0
       }
     }
   })
@@ -539,24 +518,16 @@ fn upload(receiver: Str, from: Duration, to: Duration, heard: [Pulse], code: Int
   expect send(receiver, listened(reported, to)) == "OK"
 }
 
-// Each stopover's site, and its line from `hours` on.
-fn stays() -> List<Text> {
-  send("ann", "STOPOVERS t").lines()[1..].map(line => {
-    words = line.words().list()
-    "{words[1].trim_prefix("site=")} {words[4..].join(" ")}"
-  })
-}
-
 test "visits 83 days apart are two stopovers, though a dead receiver hides any departure" {
   with_server(() => {
     set_up_coast(pier_site: "cape")
     upload("pier", 0h, 5h, [])
     upload("dune", 0h, 2_100h, moving_bird(0h, 10h) + moving_bird(2_000h, 2_005h))
     first = "cape hours=10.00 visits=1 offline=5.00 ending=open"
-    expect stays() == [first, "cape hours=5.00 visits=1 offline=5.00 ending=open"]
+    expect stopover_endings("t") == [first, "cape hours=5.00 visits=1 offline=5.00 ending=open"]
 
     expect send("ann", "AMEND RECEIVER pier cape retired") == "OK"
-    expect stays() == [first, "cape hours=5.00 visits=1 offline=0.00 ending=left"]
+    expect stopover_endings("t") == [first, "cape hours=5.00 visits=1 offline=0.00 ending=left"]
   })
 }
 
@@ -565,13 +536,13 @@ test "an outage splits a stay only if its visits are over 168 hours apart" {
     set_up_coast(pier_site: "bay")
     upload("dune", 0h, 10h, moving_bird(0h, 10h))
     upload("dune", 177h, 400h, moving_bird(178h, 180h))
-    expect stays() == [
+    expect stopover_endings("t") == [
       "cape hours=10.00 visits=1 offline=0.00 ending=open",
       "cape hours=2.00 visits=1 offline=0.00 ending=left",
     ]
 
     upload("dune", 177h, 178h, moving_bird(178h - 10s, 178h))
-    expect stays() == ["cape hours=180.00 visits=2 offline=167.00 ending=left"]
+    expect stopover_endings("t") == ["cape hours=180.00 visits=2 offline=167.00 ending=left"]
   })
 }
 
@@ -598,7 +569,7 @@ fn report_far_visit(back: Duration) {
 test "a far visit takes back no fall if the tag is home again too soon" {
   with_server(() => {
     report_far_visit(back: 101h + 6m)
-    expect stays() == [
+    expect stopover_endings("t") == [
       "cape hours=10.00 visits=2 offline=0.00 ending=fallen since={at(10h)}",
       "bay hours=0.05 visits=1 offline=0.00 ending=left",
     ]
@@ -610,7 +581,7 @@ test "a far visit takes back no fall if the tag is home again too soon" {
 test "a far visit is a flight if there was time to get back" {
   with_server(() => {
     report_far_visit(back: 101h + 30m)
-    expect stays() == [
+    expect stopover_endings("t") == [
       "cape hours=100.00 visits=1 offline=0.00 ending=left heading=S bearing=199 to=bay",
       "bay hours=0.05 visits=1 offline=0.00 ending=left heading=N bearing=18 to=cape",
       "cape hours=38.50 visits=1 offline=0.00 ending=left",
@@ -624,7 +595,7 @@ test "a far visit doesn't cut a stay in two if the bird is home again too soon" 
     set_up_coast(pier_site: "bay")
     upload("dune", 0h, 400h, moving_bird(0h, 10h) + moving_bird(11h + 6m, 20h))
     upload("pier", 0h, 400h, moving_bird(11h, 11h + 3m))
-    expect stays() == [
+    expect stopover_endings("t") == [
       "cape hours=20.00 visits=2 offline=0.00 ending=left",
       "bay hours=0.05 visits=1 offline=0.00 ending=left",
     ]
@@ -641,7 +612,7 @@ test "a fall isn't listed while a fence could still undo it" {
   with_server(() => {
     report_fresh_spell()
     expect send("ann", "FALLEN") == "OK 0"
-    expect stays() == ["cape hours=58.00 visits=2 offline=0.00 ending=open"]
+    expect stopover_endings("t") == ["cape hours=58.00 visits=2 offline=0.00 ending=open"]
 
     upload("dune", 58h, 59h + 54m, still_tag(58h, 59h + 54m))
     expect send("ann", "FALLEN") == "OK 0"
@@ -658,7 +629,8 @@ test "a fall is listed two hours after its spell's last hour, and a fence then l
 
     upload("dune", 60h, 200h, mixed([still_tag(60h, 72h), fence(60h + 300ms, 66h)]))
     expect send("ann", "FALLEN").starts_with(listed)
-    expect stays() == ["cape hours=10.00 visits=3 offline=0.00 ending=fallen since={at(10h)}"]
+    expect stopover_endings("t")
+      == ["cape hours=10.00 visits=3 offline=0.00 ending=fallen since={at(10h)}"]
   })
 }
 
@@ -689,16 +661,6 @@ fn listen(receiver: Str, from: Duration, to: Duration) {
 fn hear(tag: Str, from: Duration, to: Duration, receiver: Str = "dune", interval: Duration = 10s) {
   upload(receiver, from - 1s, to + 1s, moving_bird(from, to + 1ms, interval), code_of(tag))
 }
-
-fn ask(question: Str, from: Duration = 0h, to: Duration = 720h, who: Str = "ann") -> List<Text> {
-  reply = send(who, "{question} {at(from)} {at(to)}")
-  lines = reply.lines()
-  expect lines[0] == "OK {lines.size - 1}"
-  lines[1..].map(line => Text(line))
-}
-
-// Each line of STAYS, from `least` on.
-fn lengths() -> List<Text> { ask("STAYS").map(line => line.words().list()[6..].join(" ")) }
 
 fn report_autumn() {
   set_up_station("a b c d e")
@@ -739,8 +701,8 @@ const autumn_season: List<Text> = [
 test "each bird's stay at each site is listed, and summed up by species" {
   with_server(() => {
     report_autumn()
-    expect ask("STAYS") == autumn_stays
-    expect ask("SEASON") == autumn_season
+    expect stays() == autumn_stays
+    expect season() == autumn_season
   })
 }
 
@@ -751,7 +713,7 @@ test "a corrected species counts in the season, even after a restart" {
     power_loss()
     start([])
     sign_in("after")
-    expect ask("SEASON", who: "after") == [
+    expect season(who: "after") == [
       "SWTH site=bay passed=1 stopped=0",
       "SWTH site=cape passed=1 stopped=4 unknown=0 median_least=12.50 median_most=12.50"
         + " headings=S:1",
@@ -766,13 +728,13 @@ test "a window has just the stopovers that begin in it" {
     var early = copy autumn_stays
     early[3] = "c species=SWTH site=cape stopovers=1 first=2020-09-01T00:00:00.000Z"
       + " last=2020-09-02T06:00:00.000Z least=30.00 most=30.00"
-    expect ask("STAYS", 0h, 60h) == early
-    expect ask("SEASON", 0h, 60h) == autumn_season
-    expect ask("STAYS", 60h, 61h) == [
+    expect stays(0h, 60h) == early
+    expect season(0h, 60h) == autumn_season
+    expect stays(60h, 61h) == [
       "c species=SWTH site=cape stopovers=1 first=2020-09-03T12:00:00.000Z"
         + " last=2020-09-03T22:00:00.000Z least=10.00 most=10.00",
     ]
-    expect ask("STAYS", 1h, 2h) == [] and ask("SEASON", 1h, 2h) == []
+    expect stays(1h, 2h) == [] and season(1h, 2h) == []
   })
 }
 
@@ -784,19 +746,19 @@ test "an outage widens a stay, until a late report fills it" {
     hear("b", 0h, 30m)
     hear("c", 10h, 10h + 30m)
     hear("d", 50h, 60h)
-    expect lengths() == [
+    expect stay_lengths() == [
       "least=20.00 most=40.00",
       "least=0.50 most=0.50",
       "least=0.50 most=30.00",
       "least=10.00 most=10.00",
     ]
-    expect ask("SEASON")
+    expect season()
       == ["SWTH site=cape passed=1 stopped=3 unknown=0 median_least=10.00 median_most=30.00"]
 
     listen("dune", 25h, 40h)
-    expect ask("SEASON")
+    expect season()
       == ["SWTH site=cape passed=2 stopped=2 unknown=0 median_least=15.00 median_most=15.00"]
-    expect lengths() == [
+    expect stay_lengths() == [
       "least=20.00 most=20.00",
       "least=0.50 most=0.50",
       "least=0.50 most=0.50",
@@ -810,14 +772,14 @@ test "nobody knows how long a bird stayed after its tag fell" {
     set_up_station("a b")
     upload("dune", 0h, 400h, moving_bird(0h, 10h) + still_tag(10h, 100h + 10s), code_of("a"))
     hear("b", 0h, 20h)
-    expect ask("SEASON")
+    expect season()
       == ["SWTH site=cape passed=0 stopped=2 unknown=1 median_least=15.00 median_most=unknown"]
 
     expect send("ann", "TAG c SWTH 3 10000 {lifetime}") == "OK"
     hear("c", 0h, 30h)
-    expect ask("SEASON")
+    expect season()
       == ["SWTH site=cape passed=0 stopped=3 unknown=1 median_least=20.00 median_most=30.00"]
-    expect ask("STAYS")[0]
+    expect stays()[0]
       .ends_with(" last=2020-09-05T04:00:00.000Z least=10.00 most=unknown why=fallen")
   })
 }
@@ -830,7 +792,7 @@ test "a stopover that's gone keeps its own most, though the tag then fell nearby
     for (from, to) in [(0h, 1h), (200h, 400h)] { listen("post", from, to) }
     hear("a", 0h, 30m, "post")
     upload("dune", 0h, 400h, moving_bird(1h, 10h) + still_tag(10h, 70h), code_of("a"))
-    expect lengths() == ["least=9.00 most=unknown why=fallen", "least=0.50 most=200.00"]
+    expect stay_lengths() == ["least=9.00 most=unknown why=fallen", "least=0.50 most=200.00"]
   })
 }
 
@@ -845,13 +807,13 @@ test "an open stay says whether an expiry, a wait or an outage keeps it open" {
     hear("b", 80h, 90h)
     hear("c", 0h, 6h)
     hear("d", 70h, 76h)
-    expect lengths() == [
+    expect stay_lengths() == [
       "least=10.00 most=unknown why=outage receivers=post",
       "least=10.00 most=unknown why=waiting",
       "least=6.00 most=unknown why=expiry",
       "least=6.00 most=unknown why=outage receivers=post",
     ]
-    expect ask("SEASON")
+    expect season()
       == ["SWTH site=cape passed=0 stopped=4 unknown=4 median_least=8.00 median_most=unknown"]
   })
 }
@@ -861,7 +823,7 @@ test "a fence keeps a stay open" {
     set_up_station("a")
     hear("a", 0h, 10h)
     upload("dune", 0h, 40h, fence(20h + 300ms, 22h), code_of("a"))
-    expect lengths() == ["least=10.00 most=unknown why=noise"]
+    expect stay_lengths() == ["least=10.00 most=unknown why=noise"]
   })
 }
 
@@ -871,13 +833,13 @@ test "a stay is unknown if an earlier stopover is open, though the last one has 
     for (from, to) in [(0h, 12h), (199h, 400h)] { listen("dune", from, to) }
     hear("a", 0h, 10h)
     hear("a", 200h, 205h)
-    expect ask("STAYS")[0].contains(" stopovers=2 ")
-    expect lengths() == ["least=15.00 most=unknown why=outage receivers=dune"]
+    expect stays()[0].contains(" stopovers=2 ")
+    expect stay_lengths() == ["least=15.00 most=unknown why=outage receivers=dune"]
 
     add_receiver("post", "cape")
     listen("post", 0h, 5h)
     listen("post", 199h, 400h)
-    expect lengths() == ["least=15.00 most=unknown why=outage receivers=dune,post"]
+    expect stay_lengths() == ["least=15.00 most=unknown why=outage receivers=dune,post"]
   })
 }
 
@@ -885,7 +847,7 @@ test "a question about a window takes two times in order, from a researcher" {
   with_server(() => {
     set_up_station("")
     question = each("STAYS", "SEASON")
-    expect ask(question) == []
+    expect rows("{question} {at(0h)} {at(720h)}") == []
     for (times, refusal) in [
       ("{at(0h)}", "args"),
       ("{at(0h)} {at(1h)} {at(2h)}", "args"),
@@ -908,19 +870,23 @@ test "questions that are asked as a report comes in see all of it or none" {
     for tag in ["a", "b"] { hear(tag, 0h, 1m) }
     for i in 0..2 { sign_in("client-{i}") }
 
-    before = [ask("STAYS"), ask("SEASON")]
+    before = [stays(), season()]
     late = [code_of("a"), code_of("b")].map(code => report(2h, 40h, train(3h, 10s, 4), code))
     (reply, answers) = simulate(
       only: [],
       () => tasks.all(
         () => send("dune", late[0].cut_last('\n').0 + "\n" + late[1]),
-        () => tasks.map_index(2, i => ask(["STAYS", "SEASON"][i], who: "client-{i}")),
+        () => tasks.map_index(2, i => if i == 0 {
+          stays(who: "client-0")
+        } else {
+          season(who: "client-1")
+        }),
       ),
     )
 
     expect reply == "OK"
-    expect lengths() == ["least=3.01 most=3.01", "least=3.01 most=3.01"]
-    after = [ask("STAYS"), ask("SEASON")]
+    expect stay_lengths() == ["least=3.01 most=3.01", "least=3.01 most=3.01"]
+    after = [stays(), season()]
     for i, answer in answers { expect answer == before[i] or answer == after[i] }
   })
 }
@@ -940,16 +906,6 @@ fn flock() -> List<Bird> {
 }
 
 const posts: List<(Text, Text)> = [("dune", "cape"), ("marsh", "bay"), ("post", "cape")]
-
-fn field(line: Str, name: Str) -> Str? {
-  line.words().filter_map(word => word.strip_prefix("{name}=")).first()
-}
-
-fn time_field(line: Str, name: Str) -> Moment {
-  time.parse(field(line, name) else panic("no {name}")) else panic("a time")
-}
-
-fn rows(question: Str) -> List<Text> { send("ann", question).lines()[1..].map(line => Text(line)) }
 
 fn in_hours(seconds: F64) -> Text {
   if seconds == F64.infinity() { "unknown" } else { (seconds / 3_600.0).to_fixed(2) }
@@ -1031,10 +987,10 @@ fn model_median(values: [F64]) -> Text {
   in_hours(rest.sum() / F64(rest.size))
 }
 
-fn model_season(stays: [ModelLine]) -> List<Text> {
+fn model_season(listed: [ModelLine]) -> List<Text> {
   var lines = List<Text>()
   for species in ["REVI", "SWTH"] {
-    birds = stays.filter(line => field(line.text, "species") == species)
+    birds = listed.filter(line => field(line.text, "species") == species)
     for site in ["bay", "cape"] {
       here = birds.filter(line => field(line.text, "site") == site)
       if here.is_empty() { continue }
@@ -1099,8 +1055,8 @@ test "the season's report agrees with a model, whatever was heard and missed" (s
     cut = 12h * (1 + rng.below(11))
     for (from, to) in [(0h, 720h), (0h, cut), (cut, 720h)] {
       expected = model_stays(at(from), at(to))
-      expect ask("STAYS", from, to) == expected.map(line => line.text)
-      expect ask("SEASON", from, to) == model_season(expected)
+      expect stays(from, to) == expected.map(line => line.text)
+      expect season(from, to) == model_season(expected)
     }
   })
 }
@@ -1229,12 +1185,12 @@ const only_stopover = "a site=cape first=2020-09-01T00:00:00.000Z last=2020-09-0
 fn expect_pump_is_ignored(who: Str) {
   expect send(who, "VISITS b") == "OK 0"
   expect send(who, "IGNORED dune") == dune_spans([(99h, 103h)])
-  expect ask("STAYS", who: who) == [
+  expect stays(who: who) == [
     "a species=SWTH site=cape stopovers=1 first=2020-09-01T00:00:00.000Z"
       + " last=2020-09-01T10:00:00.000Z least=10.00 most=10.00",
     "b species=SWTH stopovers=0",
   ]
-  expect ask("SEASON", who: who) == [
+  expect season(who: who) == [
     "SWTH site=cape passed=0 stopped=1 unknown=0 median_least=10.00 median_most=10.00",
     "SWTH unheard=1",
   ]
@@ -1245,7 +1201,7 @@ test "a pump's ticks leave the season's report once they're ignored" {
   with_server(() => {
     set_up_listening("a b")
     report_pump()
-    expect ask("SEASON") == [season_with_pump]
+    expect season() == [season_with_pump]
     ignore("dune", 99h, 103h)
     expect_pump_is_ignored("ann")
   })
@@ -1316,7 +1272,7 @@ test "detections count again when their time is no longer ignored" {
     expect rows("VISITS b")
       == ["b receiver=dune first={at(100h)} last={at(100h + 59m)} pulses=60 peak=-90"]
     for _ in 0..2 { unignore("dune", 0h, 400h) }
-    expect ask("SEASON") == [season_with_pump]
+    expect season() == [season_with_pump]
   })
 }
 
@@ -1331,17 +1287,12 @@ test "an ignored echo doesn't stand for a pulse that counts" {
   })
 }
 
-// Each of a's stopovers, from `hours` on.
-fn endings() -> List<Text> {
-  rows("STOPOVERS a").map(line => line.words().list()[4..].join(" "))
-}
-
 test "a bird that stays through an ignored day and a half hasn't left and come back" {
   with_server(() => {
     set_up_listening("a")
     hear("a", 0h, 60h)
     ignore("dune", 10h, 46h)
-    expect endings() == ["hours=60.00 visits=2 offline=36.00 ending=left"]
+    expect stopover_endings() == ["cape hours=60.00 visits=2 offline=36.00 ending=left"]
   })
 }
 
@@ -1350,11 +1301,11 @@ test "a bird that's last heard as its receiver is ignored went at an unknown tim
     set_up_listening("a")
     hear("a", 0h, 30h)
     ignore("dune", 10h, 50h)
-    expect endings() == ["hours=10.00 visits=1 offline=0.00 ending=gone by={at(50h)}"]
+    expect stopover_endings() == ["cape hours=10.00 visits=1 offline=0.00 ending=gone by={at(50h)}"]
 
     // The receiver has reported to the end of the day, so nothing is being waited for.
     ignore("dune", 50h, 999_999h)
-    expect lengths() == ["least=10.00 most=unknown why=outage receivers=dune"]
+    expect stay_lengths() == ["least=10.00 most=unknown why=outage receivers=dune"]
   })
 }
 
@@ -1364,7 +1315,7 @@ test "a flight isn't watched if some of it is ignored at the site that was left"
     hear("a", 0h, 10h)
     hear("a", 13h, 14h, "marsh")
     ignore("dune", 11h, 12h)
-    expect endings()[0].ends_with(" ending=gone by={at(13h)} heading=S bearing=199 to=bay")
+    expect stopover_endings()[0].ends_with(" ending=gone by={at(13h)} heading=S bearing=199 to=bay")
   })
 }
 
@@ -1376,14 +1327,15 @@ test "a receiver is still waited for if all that it has reported so far is ignor
     hear("a", 0h, 10h)
     hear("a", 10h, 40h, "post")
     ignore("post", 0h, 50h)
-    expect endings() == ["hours=10.00 visits=1 offline=10.00 ending=gone by={at(50h)}"]
+    expect stopover_endings()
+      == ["cape hours=10.00 visits=1 offline=10.00 ending=gone by={at(50h)}"]
 
     ignore("post", 0h, 999h)
     if each(false, true) {
       expect send("ann", "AMEND RECEIVER post cape retired") == "OK"
     }
 
-    expect lengths() == ["least=10.00 most=unknown why=outage receivers=post"]
+    expect stay_lengths() == ["least=10.00 most=unknown why=outage receivers=post"]
   })
 }
 
@@ -1393,9 +1345,9 @@ test "an ignored fence isn't noise, but its hours don't show a departure either"
     hear("a", 0h, 10h)
     upload("dune", 0h, 40h, fence(20h + 300ms, 22h), code_of("a"))
     ignore("dune", 20h, 22h)
-    expect lengths() == ["least=10.00 most=unknown why=outage receivers=dune"]
+    expect stay_lengths() == ["least=10.00 most=unknown why=outage receivers=dune"]
     listen("dune", 40h, 46h)
-    expect lengths() == ["least=10.00 most=22.00"]
+    expect stay_lengths() == ["least=10.00 most=22.00"]
   })
 }
 
@@ -1406,7 +1358,7 @@ test "a departure stands if the ignored time begins after its silent day" {
     ignore("dune", 34h + 1ms, 40h)
     expect rows("STOPOVERS a") == [only_stopover]
     ignore("dune", 34h, 40h)
-    expect lengths() == ["least=10.00 most=40.00"]
+    expect stay_lengths() == ["least=10.00 most=40.00"]
   })
 }
 
@@ -1439,12 +1391,13 @@ test "a fall stands again once the false flight that took it back is ignored" {
     report_far_visit(back: 101h + 30m)
     expect rows("FALLEN") == []
     ignore("pier", 101h, 102h)
-    expect stays() == ["cape hours=10.00 visits=2 offline=0.00 ending=fallen since={at(10h)}"]
+    expect stopover_endings("t")
+      == ["cape hours=10.00 visits=2 offline=0.00 ending=fallen since={at(10h)}"]
   })
 }
 
 fn all_answers() -> List<List<Text>> {
-  var answers: List<List<Text>> = [rows("FALLEN"), ask("STAYS"), ask("SEASON")]
+  var answers: List<List<Text>> = [rows("FALLEN"), stays(), season()]
   for bird in flock() {
     answers.extend([rows("VISITS {bird.name}"), rows("STOPOVERS {bird.name}")])
   }
@@ -1474,8 +1427,8 @@ test "whatever is ignored, the report agrees with the model, and taking it back 
 
     for (receiver, from, to) in fooled { ignore(receiver, from, to) }
     expected = model_stays(at(0h), at(720h))
-    expect ask("STAYS") == expected.map(line => line.text)
-    expect ask("SEASON") == model_season(expected)
+    expect stays() == expected.map(line => line.text)
+    expect season() == model_season(expected)
     for visit in flock().flat_map(bird => rows("VISITS {bird.name}")) {
       for (receiver, from, to) in fooled {
         if field(visit, "receiver") != receiver { continue }
@@ -1523,18 +1476,18 @@ test "a question that's asked as a span is ignored sees all of that or none" {
     }
 
     for i in 0..2 { sign_in("client-{i}") }
-    before = ask("STAYS")
+    before = stays()
     (_, answer, _) = simulate(
       only: [],
       () => tasks.all(
         () => ignore("dune", 20h, 40h, who: "client-0"),
-        () => ask("STAYS", who: "client-1"),
+        () => stays(who: "client-1"),
         () => listen("dune", 400h, 401h),
       ),
     )
 
-    expect lengths() == ["least=0.02 most=40.00", "least=0.02 most=40.00"]
-    expect answer == before or answer == ask("STAYS")
+    expect stay_lengths() == ["least=0.02 most=40.00", "least=0.02 most=40.00"]
+    expect answer == before or answer == stays()
   })
 }
 
@@ -1546,13 +1499,6 @@ fn set_up_9700_ms_tag() {
   expect send("ann", "TAG a SWTH 1 9700 {lifetime}") == "OK"
 }
 
-fn only_line_at_cape() -> Text {
-  [line] = rows("STOPOVERS a").filter(row => field(row, "site") == "cape") else panic("one line")
-  line
-}
-
-fn hours_in(line: Str) -> F64 { field(line, "hours")?.to_float() else panic("no hours") }
-
 test "a fence that's on as a bird leaves adds no hours, and doesn't lose its flight" {
   set_time_limit(120s)
   (switched_on, least) = each((240h, 239.9), (239h + 30m, 239.4))
@@ -1561,7 +1507,7 @@ test "a fence that's on as a bird leaves adds no hours, and doesn't lose its fli
     hear("a", 0h, 240h, interval: 9.7s)
     hear("a", 243h, 245h, "marsh", interval: 9.7s)
     upload("dune", switched_on, 253h, fence(switched_on, 252h + 1s), code_of("a"))
-    line = only_line_at_cape()
+    line = only_stopover_at_cape()
     expect least <= hours_in(line) <= 240.1
     expect line.ends_with(" ending=gone by={at(243h)} heading=S bearing=199 to=bay")
   })
@@ -1573,7 +1519,7 @@ test "a fence that's on as a bird arrives adds no hours" {
     set_up_9700_ms_tag()
     upload("dune", 0h, 13h, fence(0h, 12h + 1s), code_of("a"))
     hear("a", 11h + 30m, 240h, interval: 9.7s)
-    expect 227.9 <= hours_in(only_line_at_cape()) <= 228.6
+    expect 227.9 <= hours_in(only_stopover_at_cape()) <= 228.6
   })
 }
 
@@ -1591,7 +1537,7 @@ test "a fence on a fallen tag's beats doesn't take the fall back" {
   with_server(() => {
     report_fence_over_fallen_tag()
     expect rows("FALLEN").map(row => time_field(row, "since")) == [at(10h + 10s)]
-    line = only_line_at_cape()
+    line = only_stopover_at_cape()
     expect field(line, "hours") == "10.00" and field(line, "ending") == "fallen"
   })
 }
@@ -1601,7 +1547,7 @@ test "movement after a fence still takes a fall back" {
   with_server(() => {
     report_fence_over_fallen_tag()
     hear("a", 140h, 150h)
-    line = only_line_at_cape()
+    line = only_stopover_at_cape()
     expect rows("FALLEN") == []
       and field(line, "hours") == "150.00"
       and field(line, "ending") == "left"
@@ -1614,7 +1560,7 @@ test "a bird that stays through a fence on its beats has one stopover" {
     set_up_listening("a")
     hear("a", 0h, 140h)
     upload("dune", 100h, 105h, fence(100h, 104h + 1s, [-55, -65, -75]), code_of("a"))
-    line = only_line_at_cape()
+    line = only_stopover_at_cape()
     expect field(line, "hours") == "140.00" and field(line, "ending") == "left"
   })
 }
@@ -1635,7 +1581,7 @@ fn ending_heard_by_two(one: [Pulse], other: [Pulse]) -> Text {
   (first, second) = each(("post", "dune"), ("dune", "post"))
   upload(first, 0h, 400h, one, code_of("a"))
   upload(second, 0h, 400h, other, code_of("a"))
-  only_line_at_cape().words().list()[7..].join(" ")
+  from_field(only_stopover_at_cape(), "ending")
 }
 
 test "the receiver with the strongest last pulse gives the heading" {
@@ -1671,7 +1617,7 @@ fn headings_of_200(levels: [Int]) -> Int {
     expect send("dune", report(0h, 2h, heard, code)) == "OK"
   }
 
-  headings = ask("STAYS").filter_map(line => field(line, "heading").map(point => Text(point)))
+  headings = stays().filter_map(line => field(line, "heading").map(point => Text(point)))
   expect headings.all(point => point == "E")
   headings.size
 }
@@ -1694,7 +1640,7 @@ test "the README's first example gives a heading" {
       ((time, signal)) => pulse(time, Signal(signal), antenna: 180)
     )
     upload("dune", 0h, 48h, heard + [pulse(5h, -99, antenna: 90)], code_of("a"))
-    expect only_line_at_cape().ends_with(" ending=left heading=S bearing=180")
+    expect only_stopover_at_cape().ends_with(" ending=left heading=S bearing=180")
   })
 }
 
@@ -1733,7 +1679,7 @@ test "whatever is heard, no heading depends on the receivers' names" (seed: u64)
         upload(names[i], 0h, 400h, pulses, code_of(tag))
       }
 
-      answers.push(rows("STOPOVERS {tag}").map(line => Text(line[2..])).sorted())
+      answers.push(rows("STOPOVERS {tag}").map(line => from_field(line, "site")).sorted())
 
       // The first name and the last change places, and so do the two in between.
       order = names.sorted()
@@ -1773,7 +1719,7 @@ test "a far pump that's heard again after an outage or ignored time is no flight
       report_spans("marsh", [(0h, 11h), (11h + 15m, 400h)], pump(5h, 30h + 1m))
     }
 
-    expect only_line_at_cape() == thirty_hours(offline: "0.00")
+    expect only_stopover_at_cape() == thirty_hours(offline: "0.00")
     expect rows("VISITS a").count(line => field(line, "receiver") == "marsh") == 2
   })
 }
@@ -1783,7 +1729,7 @@ test "a power cut at both sites is no flight" {
     set_up_station("a")
     report_spans("dune", [(0h, 10h), (12h, 400h)], moving_bird(0h, 30h + 10s))
     report_spans("marsh", [(0h, 10h), (11h, 400h)], pump(5h, 30h + 1m))
-    expect only_line_at_cape() == thirty_hours(offline: "2.00")
+    expect only_stopover_at_cape() == thirty_hours(offline: "2.00")
   })
 }
 
@@ -1792,7 +1738,7 @@ test "a far pump that starts during an outage is no flight, if the bird is heard
     set_up_station("a")
     report_spans("dune", [(0h, 10h), (12h, 400h)], moving_bird(0h, 30h + 10s))
     report_spans("marsh", [(0h, 400h)], pump(11h, 30h + 1m))
-    expect only_line_at_cape() == thirty_hours(offline: "2.00")
+    expect only_stopover_at_cape() == thirty_hours(offline: "2.00")
   })
 }
 
@@ -1806,7 +1752,7 @@ test "a visit is a new arrival if its receiver listened for over 10 minutes sinc
     hear("a", 0h, 10h)
     sent = pump(5h, last_tick + 1m) + moving_bird(13h, 20h + 10s)
     report_spans("marsh", [(0h, 11h), (13h, 400h)], sent)
-    expect only_line_at_cape().ends_with(ending)
+    expect only_stopover_at_cape().ends_with(ending)
     [_, bay] = rows("STOPOVERS a") else panic("two stopovers")
     expect field(bay, "site") == "bay" and field(bay, "visits") == "2"
   })
