@@ -9,22 +9,17 @@ import ./helpers {
 }
 import ./pulses { Bearing, Pulse, Signal }
 import ./scenes/station {
-  field, from_field, hours_in, only_stopover_at_cape, rows, season, send, sign_in, stay_lengths,
-  stays, stopover_endings, time_field, with_server,
+  add_receiver, add_tag, code_of, lifetime, set_up_station, sign_in_receiver, field, from_field,
+  hours_in, only_stopover_at_cape, rows, season, send, sign_in, stay_lengths, stays,
+  stopover_endings, time_field, with_server,
 }
 
 with scenarios
 
-// Registers a receiver at the cape, and signs it in on a connection with its own name.
-fn set_up_receiver(name: Str) {
-  expect send("ann", "SITE cape 38.9 -74.9\nRECEIVER {name} cape") == "OK\nOK"
-  expect send(name, "LOGIN receiver token-for-receiver-{name}") == "OK"
-}
-
 fn listened(from: Duration, to: Duration) -> Text { "LISTENED {at(from)} {at(to)}" }
 
 // A whole report, in which every detection has the same code.
-fn report(from: Duration, to: Duration, heard: [Pulse], code: Int = 42) -> Text {
+fn report(from: Duration, to: Duration, heard: [Pulse], code: Int = 1) -> Text {
   hits = heard.map(each => {
     antenna = each.reception.antenna.map(bearing => "{bearing}") else "-"
     "HIT {each.at} {code} {each.reception.signal} {antenna}\n"
@@ -33,15 +28,9 @@ fn report(from: Duration, to: Duration, heard: [Pulse], code: Int = 42) -> Text 
   hits.join("") + listened(from, to)
 }
 
-fn register_thrush() {
-  expect send("ann", "TAG thrush SWTH 42 5000 {lifetime}") == "OK"
-}
-
 fn visit_line(receiver: Str, first: Duration, last: Duration, pulses: Int) -> Text {
-  "thrush receiver={receiver} first={at(first)} last={at(last)} pulses={pulses} peak=-80"
+  "a receiver={receiver} first={at(first)} last={at(last)} pulses={pulses} peak=-80"
 }
-
-const lifetime = "2020-09-01T00:00:00Z 2020-12-01T00:00:00Z"
 
 test "a registered tag survives a power failure" {
   with_server(() => {
@@ -68,16 +57,16 @@ test "a registration can be repeated, but doesn't replace another" {
 
 test "only what's registered can be amended" {
   with_server(() => {
-    expect send("ann", "AMEND SITE cape 38.9 -74.9").starts_with("ERR missing")
-    expect send("ann", "SITE cape 38.9 74.9\nAMEND SITE cape 38.9 -74.9") == "OK\nOK"
-    expect send("ann", "SITES") == "OK 1\ncape latitude=38.9 longitude=-74.9"
+    expect send("ann", "AMEND SITE cape 38.93 -74.96").starts_with("ERR missing")
+    expect send("ann", "SITE cape 38.93 74.96\nAMEND SITE cape 38.93 -74.96") == "OK\nOK"
+    expect send("ann", "SITES") == "OK 1\ncape latitude=38.93 longitude=-74.96"
   })
 }
 
 test "a receiver stands at a registered site" {
   with_server(() => {
     expect send("ann", "RECEIVER dune cape").starts_with("ERR site")
-    expect send("ann", "SITE cape 38.9 -74.9\nRECEIVER dune cape") == "OK\nOK"
+    expect send("ann", "SITE cape 38.93 -74.96\nRECEIVER dune cape") == "OK\nOK"
     expect send("ann", "AMEND RECEIVER dune moon").starts_with("ERR site")
     expect send("ann", "RECEIVERS") == "OK 1\ndune site=cape retired=false"
   })
@@ -127,7 +116,7 @@ test "a researcher can carry on after a mistake" {
 
 test "a receiver's reports join up, and leave its outages showing" {
   with_server(() => {
-    set_up_receiver("dune")
+    set_up_station("")
     for (from, to) in [(1h, 2h), (5h, 6h), (0h, 1h), (1h, 2h)] {
       expect send("dune", listened(from, to)) == "OK"
     }
@@ -140,7 +129,7 @@ test "a receiver's reports join up, and leave its outages showing" {
 
 test "a receiver can't vouch for the future" {
   with_server(() => {
-    set_up_receiver("dune")
+    set_up_station("")
     expect send("dune", "LISTENED {at(0h)} {Clock.now() + 2m}").starts_with("ERR future")
     expect send("ann", "COVERAGE dune") == "OK 0"
   })
@@ -148,14 +137,14 @@ test "a receiver can't vouch for the future" {
 
 test "a receiver has to be registered before it reports" {
   with_server(() => {
-    expect send("dune", "LOGIN receiver token-for-receiver-dune") == "OK"
+    sign_in_receiver("dune", "dune")
     expect send("dune", listened(0h, 1h)).starts_with("ERR missing")
   })
 }
 
 test "nothing is saved from a report with a bad line, or with a detection outside it" {
   with_server(() => {
-    set_up_receiver("dune")
+    set_up_station("")
     (hit, refusal) =
       each(("HIT {at(1m)} 42 loud 0", "ERR signal"), ("HIT {at(2h)} 42 -80 0", "ERR outside"))
     reply = write_bytes("dune", "{hit}\n{listened(0h, 1h)}\n", 1s)
@@ -166,64 +155,62 @@ test "nothing is saved from a report with a bad line, or with a detection outsid
 
 test "a chain is a visit, even across reports that come out of order before its tag does" {
   with_server(() => {
-    set_up_receiver("dune")
+    set_up_station("")
     expect send("dune", report(1m, 2m, train(65s, 5s, 2))) == "OK"
     expect send("dune", report(0m, 1m, train(50s, 5s, 2))) == "OK"
-    expect send("ann", "VISITS thrush").starts_with("ERR missing")
-    register_thrush()
-    expect send("ann", "VISITS thrush") == "OK 1\n{visit_line("dune", 50s, 70s, 4)}"
+    expect send("ann", "VISITS a").starts_with("ERR missing")
+    add_tag("a", 5s)
+    expect send("ann", "VISITS a") == "OK 1\n{visit_line("dune", 50s, 70s, 4)}"
   })
 }
 
 test "a lone detection isn't a visit, however many times and places it's reported" {
   with_server(() => {
-    register_thrush()
+    set_up_station("a", 5s)
+    add_receiver("pier", :cape)
     for receiver in ["dune", "pier"] {
-      set_up_receiver(receiver)
       echoes =
         [0, 90, 180, 270].map(bearing => pulse(5s + 1us * bearing, antenna: Bearing(bearing)))
       for _ in 0..4 { expect send(receiver, report(0m, 1m, echoes)) == "OK" }
     }
 
-    expect send("ann", "VISITS thrush") == "OK 0"
+    expect send("ann", "VISITS a") == "OK 0"
   })
 }
 
 test "a tag isn't seen before it was fitted, even if that time is corrected later" {
   with_server(() => {
-    register_thrush()
-    set_up_receiver("dune")
+    set_up_station("a", 5s)
     expect send("dune", report(-1m, 1m, train(-1m, 5s, 25))) == "OK"
-    expect send("ann", "VISITS thrush") == "OK 1\n{visit_line("dune", 0s, 60s, 13)}"
-    expect send("ann", "AMEND TAG thrush SWTH 42 5000 {at(31s)} {at(1h)}") == "OK"
-    expect send("ann", "VISITS thrush") == "OK 1\n{visit_line("dune", 35s, 60s, 6)}"
+    expect send("ann", "VISITS a") == "OK 1\n{visit_line("dune", 0s, 60s, 13)}"
+    expect send("ann", "AMEND TAG a SWTH 1 5000 {at(31s)} {at(1h)}") == "OK"
+    expect send("ann", "VISITS a") == "OK 1\n{visit_line("dune", 35s, 60s, 6)}"
   })
 }
 
 test "receivers that report at once each get their own visit" {
   with_server(() => {
-    register_thrush()
+    set_up_station("a", 5s)
+    add_receiver("pier", :cape)
     receivers = ["dune", "pier"]
-    for receiver in receivers { set_up_receiver(receiver) }
 
     replies = simulate(only: [], () => {
       tasks.map_index(2, i => send(receivers[i], report(0m, 1m, train(5s * i, 5s, 4))))
     })
 
     expect replies == ["OK", "OK"]
-    expect send("ann", "VISITS thrush")
+    expect send("ann", "VISITS a")
       == "OK 2\n{visit_line("dune", 0s, 15s, 4)}\n{visit_line("pier", 5s, 20s, 4)}"
   })
 }
 
 test "whatever fails, a report is saved whole or not at all, and a confirmed one is kept" {
   with_server(() => {
-    register_thrush()
-    set_up_receiver("dune")
+    set_up_station("a", 5s)
     reply = simulate(() => send("dune", report(0m, 1m, train(0s, 5s, 5))))
 
     sign_in("reader")
-    saved = send("reader", "COVERAGE dune") + "\n" + send("reader", "VISITS thrush")
+    saved = send("reader", "COVERAGE dune") + "\n" + send("reader", "VISITS a")
     is_whole =
       saved == "OK 1\ndune from={at(0m)} to={at(1m)}\nOK 1\n{visit_line("dune", 0s, 20s, 5)}"
     expect is_whole or (saved == "OK 0\nOK 0" and reply != "OK")
@@ -232,81 +219,74 @@ test "whatever fails, a report is saved whole or not at all, and a confirmed one
 
 test "a bird hasn't left until the receiver's late reports show that it was listening" {
   with_server(() => {
-    register_thrush()
-    set_up_receiver("dune")
+    set_up_station("a", 5s)
     expect send("dune", report(0h, 3h, train(0h, 5s, 4) + train(2h - 15s, 5s, 4))) == "OK"
-    stay = "OK 1\nthrush site=cape first={at(0h)} last={at(2h)} hours=2.00 visits=2 offline=0.00"
-    expect send("ann", "STOPOVERS thrush") == "{stay} ending=open"
+    stay = "OK 1\na site=cape first={at(0h)} last={at(2h)} hours=2.00 visits=2 offline=0.00"
+    expect send("ann", "STOPOVERS a") == "{stay} ending=open"
 
     expect send("dune", listened(50h, 80h)) == "OK"
-    expect send("ann", "STOPOVERS thrush") == "{stay} ending=gone by={at(50h)}"
+    expect send("ann", "STOPOVERS a") == "{stay} ending=gone by={at(50h)}"
 
     expect send("dune", listened(3h, 50h)) == "OK"
-    expect send("ann", "STOPOVERS thrush") == "{stay} ending=left"
+    expect send("ann", "STOPOVERS a") == "{stay} ending=left"
   })
 }
 
 test "a dead receiver holds up its site's departures until it's retired" {
   with_server(() => {
-    register_thrush()
-    for receiver in ["dune", "pier"] { set_up_receiver(receiver) }
+    set_up_station("a", 5s)
+    add_receiver("pier", :cape)
     expect send("pier", listened(0h, 1h)) == "OK"
     expect send("dune", report(0h, 99h, train(9h, 5s, 4))) == "OK"
-    expect send("ann", "STOPOVERS thrush").ends_with("ending=open")
+    expect send("ann", "STOPOVERS a").ends_with("ending=open")
     expect send("ann", "AMEND RECEIVER pier cape retired") == "OK"
-    expect send("ann", "STOPOVERS thrush").ends_with("ending=left")
+    expect send("ann", "STOPOVERS a").ends_with("ending=left")
   })
 }
 
 test "a bird that can't be told from another hasn't left" {
   with_server(() => {
-    register_thrush()
-    expect send("ann", "TAG twin SWTH 42 5000 {at(5h)} {at(999h)}") == "OK"
-    set_up_receiver("dune")
+    set_up_station("a", 5s)
+    expect send("ann", "TAG twin SWTH 1 5000 {at(5h)} {at(999h)}") == "OK"
     expect send("dune", report(0h, 40h, train(0h, 5s, 4) + train(20h, 5s, 9))) == "OK"
-    expect send("ann", "STOPOVERS thrush").ends_with("visits=1 offline=0.00 ending=open")
+    expect send("ann", "STOPOVERS a").ends_with("visits=1 offline=0.00 ending=open")
     expect send("ann", "STOPOVERS twin") == "OK 0"
   })
 }
 
 test "a bird that turns up down the coast has left" {
   with_server(() => {
-    register_thrush()
-    for receiver in ["dune", "pier"] { set_up_receiver(receiver) }
-    expect send("ann", "SITE bay 37.9 -75.4\nAMEND RECEIVER pier bay") == "OK\nOK"
+    set_up_station("a", 5s)
     expect send("dune", report(0h, 4h, train(1h - 15s, 5s, 4))) == "OK"
-    expect send("pier", report(0h, 4h, train(3h, 5s, 4))) == "OK"
-    ["OK 2", cape, bay] = send("ann", "STOPOVERS thrush").lines() else panic("two stopovers")
-    expect cape.starts_with("thrush site=cape")
-      and cape.ends_with("ending=left heading=S bearing=202 to=bay")
-    expect bay.starts_with("thrush site=bay") and bay.ends_with("ending=open")
+    expect send("marsh", report(0h, 4h, train(3h, 5s, 4))) == "OK"
+    ["OK 2", cape, bay] = send("ann", "STOPOVERS a").lines() else panic("two stopovers")
+    expect cape.starts_with("a site=cape")
+      and cape.ends_with("ending=left heading=S bearing=199 to=bay")
+    expect bay.starts_with("a site=bay") and bay.ends_with("ending=open")
   })
 }
 
 test "a bird that fades on one antenna is reported as heading that way" {
   with_server(() => {
-    register_thrush()
-    set_up_receiver("dune")
+    set_up_station("a", 5s)
     fading = List.filled_by(12, i => pulse(5s * i, signal: Signal(-70 - 2 * i), antenna: 225))
     expect send("dune", report(0h, 30h, fading)) == "OK"
-    expect send("ann", "STOPOVERS thrush").ends_with("ending=left heading=SW bearing=225")
+    expect send("ann", "STOPOVERS a").ends_with("ending=left heading=SW bearing=225")
   })
 }
 
 test "a fallen tag is listed, and neither its days on the ground nor its silence count as the bird's" {
   with_server(() => {
-    expect send("ann", "TAG thrush SWTH 42 300000 {lifetime}") == "OK"
-    set_up_receiver("dune")
+    set_up_station("a", 5m)
     moving = List.filled_by(120, i => pulse(5m * i, swinging(i), antenna: 0))
     lying = sending(10h, 60h + 5m, [-80], 5m, antenna: 0)
     expect send("dune", report(0h, 10h, moving)) == "OK"
     expect send("ann", "FALLEN") == "OK 0"
 
     expect send("dune", report(10h, 99h, lying)) == "OK"
-    expect send("ann", "FALLEN")
-      == "OK 1\nthrush site=cape receiver=dune since={at(10h)} last={at(60h)}"
-    expect send("ann", "STOPOVERS thrush")
-      == "OK 1\nthrush site=cape first={at(0h)} last={at(60h)} hours=10.00 visits=1 offline=0.00"
+    expect send("ann", "FALLEN") == "OK 1\na site=cape receiver=dune since={at(10h)} last={at(60h)}"
+    expect send("ann", "STOPOVERS a")
+      == "OK 1\na site=cape first={at(0h)} last={at(60h)} hours=10.00 visits=1 offline=0.00"
         + " ending=fallen since={at(10h)}"
   })
 }
@@ -342,9 +322,8 @@ test "whatever is heard of a tag on the ground, the bird's stay ended when it fe
 ) {
   set_time_limit(120s)
   with_server(() => {
-    expect send("ann", "TAG thrush SWTH 42 300000 {lifetime}") == "OK"
-    for receiver in ["dune", "pier"] { set_up_receiver(receiver) }
-    expect send("ann", "SITE pond 39.0 -74.9\nAMEND RECEIVER pier pond") == "OK\nOK"
+    set_up_station("a", 5m)
+    add_receiver("pier", :pond)
     moving = List.filled_by(120, i => pulse(5m * i, swinging(i), antenna: 0))
     expect send("dune", report(0h, 10h, moving)) == "OK"
     report_mishap("dune", :same_level, 10h, 24)
@@ -364,11 +343,11 @@ test "whatever is heard of a tag on the ground, the bird's stay ended when it fe
         continue
       }
 
-      expect fallen.starts_with("OK 1\nthrush site=cape receiver=dune since=")
+      expect fallen.starts_with("OK 1\na site=cape receiver=dune since=")
       since = time_field(fallen, "since")
       expect at(9h) <= since <= at(11h)
 
-      stopovers = send("ann", "STOPOVERS thrush")
+      stopovers = send("ann", "STOPOVERS a")
       expect stopovers.starts_with("OK 2\n")
       for line in stopovers.lines()[1..] {
         expect line.ends_with(" ending=fallen since={since}")
@@ -380,44 +359,44 @@ test "whatever is heard of a tag on the ground, the bird's stay ended when it fe
 
 test "detections aren't saved, and nothing is vouched for, if the connection drops mid-report" {
   with_server(() => {
-    register_thrush()
-    set_up_receiver("dune")
+    set_up_station("a", 5s)
     expect send("dune", report(0m, 1m, train(0s, 5s, 5)).cut_last('\n').0) == ""
     close("dune")
-    expect send("ann", "VISITS thrush") == "OK 0" and send("ann", "COVERAGE dune") == "OK 0"
+    expect send("ann", "VISITS a") == "OK 0" and send("ann", "COVERAGE dune") == "OK 0"
   })
 }
 
 test "a researcher can't report detections" {
   with_server(() => {
-    set_up_receiver("dune")
+    set_up_station("")
     expect send("ann", each("HIT {at(0s)} 42 -80 -", listened(0h, 1h))).starts_with("ERR unknown")
   })
 }
 
 test "a receiver's replies don't show whether there's a bird" {
   with_server(() => {
-    for receiver in ["dune", "pier"] { set_up_receiver(receiver) }
+    set_up_station("")
+    add_receiver("pier", :cape)
     heard = report(0m, 1m, train(0s, 5s, 5))
     if each(false, true) {
-      register_thrush()
+      add_tag("a", 5s)
       for receiver in ["dune", "pier"] { expect send(receiver, heard) == "OK" }
     }
 
-    question = each("VISITS thrush", "STOPOVERS thrush", "TAG thrush SWTH 7 5000 {lifetime}")
+    question = each("VISITS a", "STOPOVERS a", "TAG a SWTH 7 5000 {lifetime}")
     expect send("dune", "{heard}\n{question}") == "OK\nERR unknown that isn't a command"
   })
 }
 
-// The thrush flies from the cape to the bay, and the cape's receiver then has an outage.
+// The bird flies from the cape to the bay, and the cape's receiver then has an outage.
 fn journey() -> List<(Text, Text)> {
   [
     ("dune", report(0h, 1h, train(1h - 10s, 5s, 3))),
     ("dune", report(1h, 2h, train(1h, 5s, 3))),
     ("dune", report(1h + 10s, 9h, [pulse(1h + 10s, signal: -70)])),
     ("dune", report(20h, 30h, [])),
-    ("pier", report(0h, 6h, train(5h, 5s, 4))),
-    ("pier", report(6h, 30h, [])),
+    ("marsh", report(0h, 6h, train(5h, 5s, 4))),
+    ("marsh", report(6h, 30h, [])),
   ]
 }
 
@@ -426,9 +405,7 @@ type Delivery = sent(Part) | power_cut
 type Deliveries = List<Delivery> where it.size <= 8
 
 fn sign_in_receivers(round: Int) {
-  for name in ["dune", "pier"] {
-    expect send("{name}-{round}", "LOGIN receiver token-for-receiver-{name}") == "OK"
-  }
+  for name in ["dune", "marsh"] { sign_in_receiver("{name}-{round}", name) }
 }
 
 test "reports that come twice, late or across a power failure give the same answers" (
@@ -436,9 +413,7 @@ test "reports that come twice, late or across a power failure give the same answ
 ) {
   set_time_limit(120s)
   with_server(() => {
-    register_thrush()
-    for receiver in ["dune", "pier"] { set_up_receiver(receiver) }
-    expect send("ann", "SITE bay 37.9 -75.4\nAMEND RECEIVER pier bay") == "OK\nOK"
+    set_up_station("a", 5s)
 
     var steps: List<Delivery> = copy deliveries, round = 0
     for part in reverse 0..6 { steps.push_unique(:sent(Part(part))) }
@@ -462,20 +437,21 @@ test "reports that come twice, late or across a power failure give the same answ
     sign_in("reader")
     expect send("reader", "COVERAGE dune")
       == "OK 2\ndune from={at(0h)} to={at(9h)}\ndune from={at(20h)} to={at(30h)}"
-    expect send("reader", "VISITS thrush")
-      == "OK 2\nthrush receiver=dune first={at(1h - 10s)} last={at(1h + 10s)} pulses=5 peak=-70\n"
-        + visit_line("pier", 5h, 5h + 15s, 4)
-    expect send("reader", "STOPOVERS thrush")
-      == "OK 2\nthrush site=cape first={at(1h - 10s)} last={at(1h + 10s)} hours=0.01 visits=1"
-        + " offline=0.00 ending=left heading=S bearing=202 to=bay"
-        + "\nthrush site=bay first={at(5h)} last={at(5h + 15s)} hours=0.00 visits=1"
+    expect send("reader", "VISITS a")
+      == "OK 2\na receiver=dune first={at(1h - 10s)} last={at(1h + 10s)} pulses=5 peak=-70\n"
+        + visit_line("marsh", 5h, 5h + 15s, 4)
+    expect send("reader", "STOPOVERS a")
+      == "OK 2\na site=cape first={at(1h - 10s)} last={at(1h + 10s)} hours=0.01 visits=1"
+        + " offline=0.00 ending=left heading=S bearing=199 to=bay"
+        + "\na site=bay first={at(5h)} last={at(5h + 15s)} hours=0.00 visits=1"
         + " offline=0.00 ending=left"
   })
 }
 
 test "each fallen tag is listed, whatever its code or receiver, and no other is" {
   with_server(() => {
-    for receiver in ["dune", "pier"] { set_up_receiver(receiver) }
+    set_up_station("")
+    add_receiver("pier", :cape)
     for details in [
       "vireo REVI 7 300000",
       "thrush SWTH 42 300000",
@@ -485,8 +461,8 @@ test "each fallen tag is listed, whatever its code or receiver, and no other is"
       expect send("ann", "TAG {details} {lifetime}") == "OK"
     }
 
-    expect send("dune", report(0h, 60h, train(0h, 5m, 601))) == "OK"
-    expect send("pier", report(0h, 60h, train(2h, 5m, 601)).replace(" 42 ", " 7 ")) == "OK"
+    expect send("dune", report(0h, 60h, train(0h, 5m, 601), code: 42)) == "OK"
+    expect send("pier", report(0h, 60h, train(2h, 5m, 601), code: 7)) == "OK"
     expect send("ann", "FALLEN")
       == "OK 2\nthrush site=cape receiver=dune since={at(0h)} last={at(50h)}"
         + "\nvireo site=cape receiver=pier since={at(2h)} last={at(52h)}"
@@ -496,18 +472,8 @@ test "each fallen tag is listed, whatever its code or receiver, and no other is"
 
 // ## Long stays, at a real tag's pace
 
-// The cape has the receiver dune, and pier stands at the cape or 121 km away at the bay.
-fn set_up_coast(pier_site: Str) {
-  expect send("ann", "TAG t SWTH 42 10000 {lifetime}") == "OK"
-  expect send("ann", "SITE cape 38.93 -74.96\nSITE bay 37.9 -75.4") == "OK\nOK"
-  for (name, site) in [("dune", "cape"), ("pier", pier_site)] {
-    expect send("ann", "RECEIVER {name} {site}") == "OK"
-    expect send(name, "LOGIN receiver token-for-receiver-{name}") == "OK"
-  }
-}
-
 // Reports on the whole span, in as many reports as that takes. The pulses are in order.
-fn upload(receiver: Str, from: Duration, to: Duration, heard: [Pulse], code: Int = 42) {
+fn upload(receiver: Str, from: Duration, to: Duration, heard: [Pulse], code: Int = 1) {
   var reported = from
   for part in heard.chunks(5_000) {
     end = part[part.size - 1].at - at(0s)
@@ -520,68 +486,69 @@ fn upload(receiver: Str, from: Duration, to: Duration, heard: [Pulse], code: Int
 
 test "visits 83 days apart are two stopovers, though a dead receiver hides any departure" {
   with_server(() => {
-    set_up_coast(pier_site: "cape")
+    set_up_station("a")
+    add_receiver("pier", :cape)
     upload("pier", 0h, 5h, [])
     upload("dune", 0h, 2_100h, moving_bird(0h, 10h) + moving_bird(2_000h, 2_005h))
     first = "cape hours=10.00 visits=1 offline=5.00 ending=open"
-    expect stopover_endings("t") == [first, "cape hours=5.00 visits=1 offline=5.00 ending=open"]
+    expect stopover_endings() == [first, "cape hours=5.00 visits=1 offline=5.00 ending=open"]
 
     expect send("ann", "AMEND RECEIVER pier cape retired") == "OK"
-    expect stopover_endings("t") == [first, "cape hours=5.00 visits=1 offline=0.00 ending=left"]
+    expect stopover_endings() == [first, "cape hours=5.00 visits=1 offline=0.00 ending=left"]
   })
 }
 
 test "an outage splits a stay only if its visits are over 168 hours apart" {
   with_server(() => {
-    set_up_coast(pier_site: "bay")
+    set_up_station("a")
     upload("dune", 0h, 10h, moving_bird(0h, 10h))
     upload("dune", 177h, 400h, moving_bird(178h, 180h))
-    expect stopover_endings("t") == [
+    expect stopover_endings() == [
       "cape hours=10.00 visits=1 offline=0.00 ending=open",
       "cape hours=2.00 visits=1 offline=0.00 ending=left",
     ]
 
     upload("dune", 177h, 178h, moving_bird(178h - 10s, 178h))
-    expect stopover_endings("t") == ["cape hours=180.00 visits=2 offline=167.00 ending=left"]
+    expect stopover_endings() == ["cape hours=180.00 visits=2 offline=167.00 ending=left"]
   })
 }
 
 test "a spell skips an outage that's long enough to split a stay" {
   with_server(() => {
-    set_up_coast(pier_site: "bay")
+    set_up_station("a")
     upload("dune", 0h, 40h, moving_bird(0h, 10h) + still_tag(10h, 40h))
     upload("dune", 300h, 400h, still_tag(300h, 330h))
-    expect send("ann", "STOPOVERS t")
-      == "OK 1\nt site=cape first={at(0h)} last={at(40h - 10s)} hours=10.00 visits=1 offline=0.00"
+    expect send("ann", "STOPOVERS a")
+      == "OK 1\na site=cape first={at(0h)} last={at(40h - 10s)} hours=10.00 visits=1 offline=0.00"
         + " ending=fallen since={at(10h)}"
     expect send("ann", "FALLEN")
-      == "OK 1\nt site=cape receiver=dune since={at(10h)} last={at(330h - 10s)}"
+      == "OK 1\na site=cape receiver=dune since={at(10h)} last={at(330h - 10s)}"
   })
 }
 
 // The tag falls at hour 10. In a pause, the bay hears three minutes of its code.
 fn report_far_visit(back: Duration) {
-  set_up_coast(pier_site: "bay")
+  set_up_station("a")
   upload("dune", 0h, 400h, moving_bird(0h, 10h) + still_tag(10h, 100h) + still_tag(back, 140h))
-  upload("pier", 0h, 400h, moving_bird(101h, 101h + 3m))
+  upload("marsh", 0h, 400h, moving_bird(101h, 101h + 3m))
 }
 
 test "a far visit takes back no fall if the tag is home again too soon" {
   with_server(() => {
     report_far_visit(back: 101h + 6m)
-    expect stopover_endings("t") == [
+    expect stopover_endings() == [
       "cape hours=10.00 visits=2 offline=0.00 ending=fallen since={at(10h)}",
       "bay hours=0.05 visits=1 offline=0.00 ending=left",
     ]
     expect send("ann", "FALLEN")
-      == "OK 1\nt site=cape receiver=dune since={at(10h)} last={at(140h - 10s)}"
+      == "OK 1\na site=cape receiver=dune since={at(10h)} last={at(140h - 10s)}"
   })
 }
 
 test "a far visit is a flight if there was time to get back" {
   with_server(() => {
     report_far_visit(back: 101h + 30m)
-    expect stopover_endings("t") == [
+    expect stopover_endings() == [
       "cape hours=100.00 visits=1 offline=0.00 ending=left heading=S bearing=199 to=bay",
       "bay hours=0.05 visits=1 offline=0.00 ending=left heading=N bearing=18 to=cape",
       "cape hours=38.50 visits=1 offline=0.00 ending=left",
@@ -592,10 +559,10 @@ test "a far visit is a flight if there was time to get back" {
 
 test "a far visit doesn't cut a stay in two if the bird is home again too soon" {
   with_server(() => {
-    set_up_coast(pier_site: "bay")
+    set_up_station("a")
     upload("dune", 0h, 400h, moving_bird(0h, 10h) + moving_bird(11h + 6m, 20h))
-    upload("pier", 0h, 400h, moving_bird(11h, 11h + 3m))
-    expect stopover_endings("t") == [
+    upload("marsh", 0h, 400h, moving_bird(11h, 11h + 3m))
+    expect stopover_endings() == [
       "cape hours=20.00 visits=2 offline=0.00 ending=left",
       "bay hours=0.05 visits=1 offline=0.00 ending=left",
     ]
@@ -604,7 +571,7 @@ test "a far visit doesn't cut a stay in two if the bird is home again too soon" 
 
 // The tag falls at hour 10, and its spell ends in a chain that's half an hour old at hour 58.
 fn report_fresh_spell() {
-  set_up_coast(pier_site: "bay")
+  set_up_station("a")
   upload("dune", 0h, 58h, moving_bird(0h, 10h) + still_tag(10h, 57h) + still_tag(57h + 30m, 58h))
 }
 
@@ -612,7 +579,7 @@ test "a fall isn't listed while a fence could still undo it" {
   with_server(() => {
     report_fresh_spell()
     expect send("ann", "FALLEN") == "OK 0"
-    expect stopover_endings("t") == ["cape hours=58.00 visits=2 offline=0.00 ending=open"]
+    expect stopover_endings() == ["cape hours=58.00 visits=2 offline=0.00 ending=open"]
 
     upload("dune", 58h, 59h + 54m, still_tag(58h, 59h + 54m))
     expect send("ann", "FALLEN") == "OK 0"
@@ -624,34 +591,17 @@ test "a fall is listed two hours after its spell's last hour, and a fence then l
     report_fresh_spell()
     upload("dune", 58h, 59h + 54m, still_tag(58h, 59h + 54m))
     upload("dune", 59h + 54m, 60h, still_tag(59h + 54m, 60h))
-    listed = "OK 1\nt site=cape receiver=dune since={at(10h)} "
+    listed = "OK 1\na site=cape receiver=dune since={at(10h)} "
     expect send("ann", "FALLEN").starts_with(listed)
 
     upload("dune", 60h, 200h, mixed([still_tag(60h, 72h), fence(60h + 300ms, 66h)]))
     expect send("ann", "FALLEN").starts_with(listed)
-    expect stopover_endings("t")
+    expect stopover_endings()
       == ["cape hours=10.00 visits=3 offline=0.00 ending=fallen since={at(10h)}"]
   })
 }
 
 // ## The season's report
-
-// Dune is at the cape and marsh at the bay. The tags are thrushes, whose names are single letters.
-fn set_up_station(tags: Str) {
-  expect send("ann", "SITE cape 38.93 -74.96\nSITE bay 37.9 -75.4") == "OK\nOK"
-  add_receiver("dune", "cape")
-  add_receiver("marsh", "bay")
-  for tag in tags.words() {
-    expect send("ann", "TAG {tag} SWTH {code_of(tag)} 10000 {lifetime}") == "OK"
-  }
-}
-
-fn add_receiver(name: Str, site: Str) {
-  expect send("ann", "RECEIVER {name} {site}") == "OK"
-  expect send(name, "LOGIN receiver token-for-receiver-{name}") == "OK"
-}
-
-fn code_of(tag: Str) -> Int { Int(tag[0] - 'a') + 1 }
 
 fn listen(receiver: Str, from: Duration, to: Duration) {
   expect send(receiver, listened(from, to)) == "OK"
@@ -663,9 +613,8 @@ fn hear(tag: Str, from: Duration, to: Duration, receiver: Str = "dune", interval
 }
 
 fn report_autumn() {
-  set_up_station("a b c d e")
+  set_up_listening("a b c d e")
   expect send("ann", "TAG f REVI 6 10000 {lifetime}") == "OK"
-  for receiver in ["dune", "marsh"] { listen(receiver, 0h, 400h) }
   hear("a", 0h, 1h)
   hear("b", 0h, 20h)
   hear("b", 23h, 23h + 6m, "marsh")
@@ -770,12 +719,12 @@ test "an outage widens a stay, until a late report fills it" {
 test "nobody knows how long a bird stayed after its tag fell" {
   with_server(() => {
     set_up_station("a b")
-    upload("dune", 0h, 400h, moving_bird(0h, 10h) + still_tag(10h, 100h + 10s), code_of("a"))
+    upload("dune", 0h, 400h, moving_bird(0h, 10h) + still_tag(10h, 100h + 10s))
     hear("b", 0h, 20h)
     expect season()
       == ["SWTH site=cape passed=0 stopped=2 unknown=1 median_least=15.00 median_most=unknown"]
 
-    expect send("ann", "TAG c SWTH 3 10000 {lifetime}") == "OK"
+    add_tag("c")
     hear("c", 0h, 30h)
     expect season()
       == ["SWTH site=cape passed=0 stopped=3 unknown=1 median_least=20.00 median_most=30.00"]
@@ -787,11 +736,10 @@ test "nobody knows how long a bird stayed after its tag fell" {
 test "a stopover that's gone keeps its own most, though the tag then fell nearby" {
   with_server(() => {
     set_up_station("a")
-    expect send("ann", "SITE pond 39.02 -74.96") == "OK"
-    add_receiver("post", "pond")
+    add_receiver("post", :pond)
     for (from, to) in [(0h, 1h), (200h, 400h)] { listen("post", from, to) }
     hear("a", 0h, 30m, "post")
-    upload("dune", 0h, 400h, moving_bird(1h, 10h) + still_tag(10h, 70h), code_of("a"))
+    upload("dune", 0h, 400h, moving_bird(1h, 10h) + still_tag(10h, 70h))
     expect stay_lengths() == ["least=9.00 most=unknown why=fallen", "least=0.50 most=200.00"]
   })
 }
@@ -800,7 +748,7 @@ test "an open stay says whether an expiry, a wait or an outage keeps it open" {
   with_server(() => {
     set_up_station("a b d")
     expect send("ann", "TAG c SWTH 3 10000 {at(0h)} {at(30h)}") == "OK"
-    add_receiver("post", "cape")
+    add_receiver("post", :cape)
     listen("dune", 0h, 100h)
     listen("post", 0h, 5h)
     hear("a", 0h, 10h)
@@ -822,7 +770,7 @@ test "a fence keeps a stay open" {
   with_server(() => {
     set_up_station("a")
     hear("a", 0h, 10h)
-    upload("dune", 0h, 40h, fence(20h + 300ms, 22h), code_of("a"))
+    upload("dune", 0h, 40h, fence(20h + 300ms, 22h))
     expect stay_lengths() == ["least=10.00 most=unknown why=noise"]
   })
 }
@@ -836,7 +784,7 @@ test "a stay is unknown if an earlier stopover is open, though the last one has 
     expect stays()[0].contains(" stopovers=2 ")
     expect stay_lengths() == ["least=15.00 most=unknown why=outage receivers=dune"]
 
-    add_receiver("post", "cape")
+    add_receiver("post", :cape)
     listen("post", 0h, 5h)
     listen("post", 199h, 400h)
     expect stay_lengths() == ["least=15.00 most=unknown why=outage receivers=dune,post"]
@@ -1048,7 +996,7 @@ test "the season's report agrees with a model, whatever was heard and missed" (s
   set_time_limit(120s)
   with_server(() => {
     set_up_station("")
-    add_receiver("post", "cape")
+    add_receiver("post", :cape)
     var rng = random.new(seed)
     report_drawn_season(edit rng)
 
@@ -1161,8 +1109,9 @@ test "researchers who change one receiver's ignored spans at once all get their 
   })
 }
 
-fn set_up_listening(tags: Str) {
-  set_up_station(tags)
+// The station, with both of its receivers listening from hour 0 to 400.
+fn set_up_listening(tags: Str, interval: Duration = 10s) {
+  set_up_station(tags, interval)
   for receiver in ["dune", "marsh"] { listen(receiver, 0h, 400h) }
 }
 
@@ -1172,7 +1121,7 @@ fn tick(tag: Str, from: Duration, to: Duration, receiver: Str = "dune") {
 }
 
 fn report_pump() {
-  upload("dune", 0h, 11h, moving_bird(0h, 10h + 10s), code_of("a"))
+  upload("dune", 0h, 11h, moving_bird(0h, 10h + 10s))
   for tag in ["a", "b"] { tick(tag, 100h, 102h) }
 }
 
@@ -1222,7 +1171,7 @@ test "ignored ticks at a far site give no heading" {
 test "another receiver's detections still count, and so do those at the end of the span" {
   with_server(() => {
     set_up_listening("a")
-    add_receiver("post", "cape")
+    add_receiver("post", :cape)
     listen("post", 0h, 400h)
     hear("a", 0h, 10h)
     hear("a", 1h, 90m, "post")
@@ -1239,7 +1188,7 @@ test "a spare tag that's ignored hasn't fallen" {
   with_server(() => {
     set_up_listening("a")
     hear("a", 0h, 10h)
-    upload("dune", 100h, 400h, still_tag(100h, 200h + 10s), code_of("a"))
+    upload("dune", 100h, 400h, still_tag(100h, 200h + 10s))
     expect rows("FALLEN") == ["a site=cape receiver=dune since={at(100h)} last={at(200h)}"]
     ignore("dune", 100h, 201h)
     expect rows("FALLEN") == [] and rows("STOPOVERS a") == [only_stopover]
@@ -1280,7 +1229,7 @@ test "an ignored echo doesn't stand for a pulse that counts" {
   with_server(() => {
     set_up_listening("a")
     heard = train(1h, 10s, 4) + [pulse(1h + 30s + 5ms, signal: -40)]
-    expect send("dune", report(1h, 2h, heard, code_of("a"))) == "OK"
+    expect send("dune", report(1h, 2h, heard)) == "OK"
     ignore("dune", 1h + 30s + 1ms, 2h)
     expect rows("VISITS a")
       == ["a receiver=dune first={at(1h)} last={at(1h + 30s)} pulses=4 peak=-80"]
@@ -1322,7 +1271,7 @@ test "a flight isn't watched if some of it is ignored at the site that was left"
 test "a receiver is still waited for if all that it has reported so far is ignored" {
   with_server(() => {
     set_up_listening("a")
-    add_receiver("post", "cape")
+    add_receiver("post", :cape)
     listen("post", 0h, 400h)
     hear("a", 0h, 10h)
     hear("a", 10h, 40h, "post")
@@ -1343,7 +1292,7 @@ test "an ignored fence isn't noise, but its hours don't show a departure either"
   with_server(() => {
     set_up_station("a")
     hear("a", 0h, 10h)
-    upload("dune", 0h, 40h, fence(20h + 300ms, 22h), code_of("a"))
+    upload("dune", 0h, 40h, fence(20h + 300ms, 22h))
     ignore("dune", 20h, 22h)
     expect stay_lengths() == ["least=10.00 most=unknown why=outage receivers=dune"]
     listen("dune", 40h, 46h)
@@ -1365,7 +1314,7 @@ test "a departure stands if the ignored time begins after its silent day" {
 test "a still spell skips the hours that are ignored" {
   with_server(() => {
     set_up_listening("a")
-    upload("dune", 0h, 400h, moving_bird(0h, 10h) + still_tag(10h, 70h), code_of("a"))
+    upload("dune", 0h, 400h, moving_bird(0h, 10h) + still_tag(10h, 70h))
     ignore("dune", 30h, 40h)
     expect rows("FALLEN") == ["a site=cape receiver=dune since={at(10h)} last={at(70h - 10s)}"]
 
@@ -1379,7 +1328,7 @@ test "ignoring all that comes after a spell doesn't take its fall back, or list 
   with_server(() => {
     set_up_station("a")
     ignore("dune", 58h, 999_999h)
-    upload("dune", 0h, 59h, moving_bird(0h, 10h) + still_tag(10h, 59h), code_of("a"))
+    upload("dune", 0h, 59h, moving_bird(0h, 10h) + still_tag(10h, 59h))
     expect rows("FALLEN") == []
     listen("dune", 59h, 60h)
     expect rows("FALLEN") == ["a site=cape receiver=dune since={at(10h)} last={at(58h - 10s)}"]
@@ -1390,8 +1339,8 @@ test "a fall stands again once the false flight that took it back is ignored" {
   with_server(() => {
     report_far_visit(back: 101h + 30m)
     expect rows("FALLEN") == []
-    ignore("pier", 101h, 102h)
-    expect stopover_endings("t")
+    ignore("marsh", 101h, 102h)
+    expect stopover_endings()
       == ["cape hours=10.00 visits=2 offline=0.00 ending=fallen since={at(10h)}"]
   })
 }
@@ -1415,7 +1364,7 @@ test "whatever is ignored, the report agrees with the model, and taking it back 
   set_time_limit(120s)
   with_server(() => {
     set_up_station("")
-    add_receiver("post", "cape")
+    add_receiver("post", :cape)
     var rng = random.new(seed)
     report_drawn_season(edit rng)
     before = all_answers()
@@ -1445,9 +1394,9 @@ test "whatever is ignored, a bird is never said to have gone while it was there"
   set_time_limit(120s)
   with_server(() => {
     set_up_listening("")
-    add_receiver("post", "cape")
+    add_receiver("post", :cape)
     listen("post", 0h, 400h)
-    expect send("ann", "TAG a SWTH 42 300000 {lifetime}") == "OK"
+    add_tag("a", 5m)
 
     // It stays for 100 hours, and in each 10 it's in range of one receiver or the other.
     var rng = random.new(seed)
@@ -1494,19 +1443,14 @@ test "a question that's asked as a span is ignored sees all of that or none" {
 // ## Fences whose ticks fall on a tag's beats
 
 // Every tenth pulse of a 9.7 s tag is on a whole second.
-fn set_up_9700_ms_tag() {
-  set_up_listening("")
-  expect send("ann", "TAG a SWTH 1 9700 {lifetime}") == "OK"
-}
-
 test "a fence that's on as a bird leaves adds no hours, and doesn't lose its flight" {
   set_time_limit(120s)
   (switched_on, least) = each((240h, 239.9), (239h + 30m, 239.4))
   with_server(() => {
-    set_up_9700_ms_tag()
+    set_up_listening("a", 9.7s)
     hear("a", 0h, 240h, interval: 9.7s)
     hear("a", 243h, 245h, "marsh", interval: 9.7s)
-    upload("dune", switched_on, 253h, fence(switched_on, 252h + 1s), code_of("a"))
+    upload("dune", switched_on, 253h, fence(switched_on, 252h + 1s))
     line = only_stopover_at_cape()
     expect least <= hours_in(line) <= 240.1
     expect line.ends_with(" ending=gone by={at(243h)} heading=S bearing=199 to=bay")
@@ -1516,8 +1460,8 @@ test "a fence that's on as a bird leaves adds no hours, and doesn't lose its fli
 test "a fence that's on as a bird arrives adds no hours" {
   set_time_limit(120s)
   with_server(() => {
-    set_up_9700_ms_tag()
-    upload("dune", 0h, 13h, fence(0h, 12h + 1s), code_of("a"))
+    set_up_listening("a", 9.7s)
+    upload("dune", 0h, 13h, fence(0h, 12h + 1s))
     hear("a", 11h + 30m, 240h, interval: 9.7s)
     expect 227.9 <= hours_in(only_stopover_at_cape()) <= 228.6
   })
@@ -1526,10 +1470,10 @@ test "a fence that's on as a bird arrives adds no hours" {
 // The tag falls at hour 10, and is listed before a fence is on from 100 to 104.
 fn report_fence_over_fallen_tag() {
   set_up_station("a")
-  upload("dune", 0h, 100h, moving_bird(0h, 10h + 10s) + still_tag(10h + 10s, 100h), code_of("a"))
+  upload("dune", 0h, 100h, moving_bird(0h, 10h + 10s) + still_tag(10h + 10s, 100h))
   expect rows("FALLEN").map(row => time_field(row, "since")) == [at(10h + 10s)]
-  upload("dune", 100h, 400h, still_tag(100h, 140h + 10s), code_of("a"))
-  upload("dune", 100h, 105h, fence(100h, 104h + 1s, [-55, -65, -75]), code_of("a"))
+  upload("dune", 100h, 400h, still_tag(100h, 140h + 10s))
+  upload("dune", 100h, 105h, fence(100h, 104h + 1s, [-55, -65, -75]))
 }
 
 test "a fence on a fallen tag's beats doesn't take the fall back" {
@@ -1559,7 +1503,7 @@ test "a bird that stays through a fence on its beats has one stopover" {
   with_server(() => {
     set_up_listening("a")
     hear("a", 0h, 140h)
-    upload("dune", 100h, 105h, fence(100h, 104h + 1s, [-55, -65, -75]), code_of("a"))
+    upload("dune", 100h, 105h, fence(100h, 104h + 1s, [-55, -65, -75]))
     line = only_stopover_at_cape()
     expect field(line, "hours") == "140.00" and field(line, "ending") == "left"
   })
@@ -1577,10 +1521,10 @@ fn fade_on(antenna: Bearing, signal: Signal, last: Signal, lag: Duration = 0s) -
 // Two receivers at the cape hear the bird, either way round. Returns its line from `ending` on.
 fn ending_heard_by_two(one: [Pulse], other: [Pulse]) -> Text {
   set_up_listening("a")
-  add_receiver("post", "cape")
+  add_receiver("post", :cape)
   (first, second) = each(("post", "dune"), ("dune", "post"))
-  upload(first, 0h, 400h, one, code_of("a"))
-  upload(second, 0h, 400h, other, code_of("a"))
+  upload(first, 0h, 400h, one)
+  upload(second, 0h, 400h, other)
   from_field(only_stopover_at_cape(), "ending")
 }
 
@@ -1635,11 +1579,11 @@ test "a signal that fades through its scatter gives a heading, even after a take
 
 test "the README's first example gives a heading" {
   with_server(() => {
-    set_up_9700_ms_tag()
+    set_up_listening("a", 9.7s)
     heard = [(0s, -71), (9.701s, -80), (29.099s, -86), (38.8s, -91), (48.502s, -97)].map(
       ((time, signal)) => pulse(time, Signal(signal), antenna: 180)
     )
-    upload("dune", 0h, 48h, heard + [pulse(5h, -99, antenna: 90)], code_of("a"))
+    upload("dune", 0h, 48h, heard + [pulse(5h, -99, antenna: 90)])
     expect only_stopover_at_cape().ends_with(" ending=left heading=S bearing=180")
   })
 }
@@ -1649,7 +1593,7 @@ test "the README's first example gives a heading" {
 fn drawn_departure(edit rng: random.Rng) -> List<(Text, List<Pulse>)> {
   minutes = [30, 30, 50 * 60][rng.below(3)]  // The longer is a still spell.
   far_start = [0h, 1m * minutes + 3h][rng.below(2)]
-  sites: List<Text> = ["cape", "cape", "bay", "north"]
+  sites: List<Text> = ["cape", "cape", "bay", "arch"]
   sites.map(site => {
     start = (if site == "cape" { 0h } else { far_start }) + [0ms, 0ms, 0ms, 1ms][rng.below(4)]
     (antenna, last) = (Bearing(180 * rng.below(2)), Signal([-70, -90, -100][rng.below(3)]))
@@ -1665,15 +1609,15 @@ test "whatever is heard, no heading depends on the receivers' names" (seed: u64)
   set_time_limit(120s)
   with_server(() => {
     set_up_station("")
-    expect send("ann", "SITE north 39.9 -74.1") == "OK"
-    for receiver in ["pier", "post"] { add_receiver(receiver, "cape") }
+    add_receiver("pier", :arch)
+    add_receiver("post", :cape)
 
     var rng = random.new(seed)
     heard = drawn_departure(edit rng)
     var names: List<Text> = ["dune", "marsh", "pier", "post"], answers = List<List<Text>>()
     rng.shuffle(edit names)
     for tag in ["a", "b"] {
-      expect send("ann", "TAG {tag} SWTH {code_of(tag)} 60000 {lifetime}") == "OK"
+      add_tag(tag, 1m)
       for i, (site, pulses) in heard {
         expect send("ann", "AMEND RECEIVER {names[i]} {site}") == "OK"
         upload(names[i], 0h, 400h, pulses, code_of(tag))
@@ -1697,9 +1641,7 @@ fn report_spans(receiver: Str, spans: [(Duration, Duration)], sent: [Pulse]) {
   for (from, to) in spans {
     heard = sent.filter(each => at(from) <= each.at <= at(to))
     listen(receiver, from, to)
-    for part in heard.chunks(5_000) {
-      expect send(receiver, report(from, to, part, code_of("a"))) == "OK"
-    }
+    for part in heard.chunks(5_000) { expect send(receiver, report(from, to, part)) == "OK" }
   }
 }
 

@@ -6,12 +6,13 @@ import ../main
 
 // Starts a server with no records, and signs the researcher in on the connection "ann".
 pub fn with_server(scenario: fn()) {
-  settings = [
+  tokens = ["dune", "marsh", "pier", "post"].map(name => "{name}:token-for-receiver-{name}")
+  receivers = "RECEIVERS={tokens.join(",")}"
+  settings: [Str] = [
     "--listen",
     "127.0.0.1:8090",
     "RESEARCHERS=ann:token-for-the-researcher",
-    "RECEIVERS=dune:token-for-receiver-dune,pier:token-for-receiver-pier,"
-      + "marsh:token-for-receiver-marsh,post:token-for-receiver-post",
+    receivers,
   ]
   scenarios.run(main.main, settings: settings, () => {
     sign_in("ann")
@@ -28,6 +29,42 @@ pub fn send(connection: Str, lines: Str) -> Text {
 pub fn sign_in(connection: Str) {
   expect send(connection, "LOGIN researcher token-for-the-researcher") == "OK"
 }
+
+pub fn sign_in_receiver(connection: Str, name: Str) {
+  expect send(connection, "LOGIN receiver token-for-receiver-{name}") == "OK"
+}
+
+// ## Setting up
+
+pub table Place | position: Str {
+  cape          | "38.93 -74.96"
+  pond          | "39.02 -74.96"  // 10 km north of the cape.
+  bay           | "37.9 -75.4"    // 121 km south.
+  arch          | "39.9 -74.1"    // 131 km northeast.
+}
+
+pub const lifetime = "2020-09-01T00:00:00Z 2020-12-01T00:00:00Z"
+
+// Dune is at the cape, and marsh at the bay. `tags` has the tags' names, as in "a b".
+pub fn set_up_station(tags: Str, interval: Duration = 10s) {
+  add_receiver("dune", :cape)
+  add_receiver("marsh", :bay)
+  for tag in tags.words() { add_tag(tag, interval) }
+}
+
+// Registers a receiver and its site, and signs it in on a connection with its own name.
+pub fn add_receiver(name: Str, site: Place) {
+  expect send("ann", "SITE {site.name} {site.position}\nRECEIVER {name} {site.name}") == "OK\nOK"
+  sign_in_receiver(name, name)
+}
+
+// Registers a thrush, whose name is a single letter.
+pub fn add_tag(name: Str, interval: Duration = 10s) {
+  expect send("ann", "TAG {name} SWTH {code_of(name)} {interval.ms()} {lifetime}") == "OK"
+}
+
+// The tag a has code 1, b has code 2, and so on.
+pub fn code_of(tag: Str) -> Int { Int(tag[0] - 'a') + 1 }
 
 // ## Reading answers
 
@@ -63,9 +100,9 @@ pub fn from_field(line: Str, name: Str) -> Text {
   "{name}=" + (line.cut_text(" {name}=").1 else panic("no {name}"))
 }
 
-// Each of the tag's stopovers, as its site and its line from `hours` on.
-pub fn stopover_endings(tag: Str = "a") -> List<Text> {
-  rows("STOPOVERS {tag}").map(line => {
+// Each of a's stopovers, as its site and its line from `hours` on.
+pub fn stopover_endings() -> List<Text> {
+  rows("STOPOVERS a").map(line => {
     "{field(line, "site") else panic("no site")} {from_field(line, "hours")}"
   })
 }
