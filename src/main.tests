@@ -9,24 +9,13 @@ import ./helpers {
 }
 import ./pulses { Bearing, Pulse, Signal }
 import ./scenes/station {
-  add_receiver, add_tag, code_of, lifetime, set_up_station, sign_in_receiver, field, from_field,
-  hours_in, only_stopover_at_cape, rows, season, send, sign_in, stay_lengths, stays,
-  stopover_endings, time_field, with_server,
+  hear, ignore, listen, listened, report, set_up_listening, unignore, upload, add_receiver, add_tag,
+  code_of, lifetime, set_up_station, sign_in_receiver, field, from_field, hours_in,
+  only_stopover_at_cape, rows, season, send, sign_in, stay_lengths, stays, stopover_endings,
+  time_field, with_server,
 }
 
 with scenarios
-
-fn listened(from: Duration, to: Duration) -> Text { "LISTENED {at(from)} {at(to)}" }
-
-// A whole report, in which every detection has the same code.
-fn report(from: Duration, to: Duration, heard: [Pulse], code: Int = 1) -> Text {
-  hits = heard.map(each => {
-    antenna = each.reception.antenna.map(bearing => "{bearing}") else "-"
-    "HIT {each.at} {code} {each.reception.signal} {antenna}\n"
-  })
-
-  hits.join("") + listened(from, to)
-}
 
 fn visit_line(receiver: Str, first: Duration, last: Duration, pulses: Int) -> Text {
   "a receiver={receiver} first={at(first)} last={at(last)} pulses={pulses} peak=-80"
@@ -472,23 +461,11 @@ test "each fallen tag is listed, whatever its code or receiver, and no other is"
 
 // ## Long stays, at a real tag's pace
 
-// Reports on the whole span, in as many reports as that takes. The pulses are in order.
-fn upload(receiver: Str, from: Duration, to: Duration, heard: [Pulse], code: Int = 1) {
-  var reported = from
-  for part in heard.chunks(5_000) {
-    end = part[part.size - 1].at - at(0s)
-    expect send(receiver, report(reported, end, part, code)) == "OK"
-    reported = end
-  }
-
-  expect send(receiver, listened(reported, to)) == "OK"
-}
-
 test "visits 83 days apart are two stopovers, though a dead receiver hides any departure" {
   with_server(() => {
     set_up_station("a")
     add_receiver("pier", :cape)
-    upload("pier", 0h, 5h, [])
+    listen("pier", 0h, 5h)
     upload("dune", 0h, 2_100h, moving_bird(0h, 10h) + moving_bird(2_000h, 2_005h))
     first = "cape hours=10.00 visits=1 offline=5.00 ending=open"
     expect stopover_endings() == [first, "cape hours=5.00 visits=1 offline=5.00 ending=open"]
@@ -602,15 +579,6 @@ test "a fall is listed two hours after its spell's last hour, and a fence then l
 }
 
 // ## The season's report
-
-fn listen(receiver: Str, from: Duration, to: Duration) {
-  expect send(receiver, listened(from, to)) == "OK"
-}
-
-// A moving bird is heard from `from` to `to`, both included.
-fn hear(tag: Str, from: Duration, to: Duration, receiver: Str = "dune", interval: Duration = 10s) {
-  upload(receiver, from - 1s, to + 1s, moving_bird(from, to + 1ms, interval), code_of(tag))
-}
 
 fn report_autumn() {
   set_up_listening("a b c d e")
@@ -1011,14 +979,6 @@ test "the season's report agrees with a model, whatever was heard and missed" (s
 
 // ## Ignoring a receiver that was fooled
 
-fn ignore(receiver: Str, from: Duration, to: Duration, who: Str = "ann") {
-  expect send(who, "IGNORE {receiver} {at(from)} {at(to)}") == "OK"
-}
-
-fn unignore(receiver: Str, from: Duration, to: Duration, who: Str = "ann") {
-  expect send(who, "UNIGNORE {receiver} {at(from)} {at(to)}") == "OK"
-}
-
 fn dune_spans(spans: [(Duration, Duration)]) -> Text {
   "OK {spans.size}" + spans.map(((from, to)) => "\ndune from={at(from)} to={at(to)}").join("")
 }
@@ -1107,12 +1067,6 @@ test "researchers who change one receiver's ignored spans at once all get their 
 
     expect send("ann", "IGNORED dune") == dune_spans([(0h, 4h), (5h, 9h)])
   })
-}
-
-// The station, with both of its receivers listening from hour 0 to 400.
-fn set_up_listening(tags: Str, interval: Duration = 10s) {
-  set_up_station(tags, interval)
-  for receiver in ["dune", "marsh"] { listen(receiver, 0h, 400h) }
 }
 
 // A pump ticks the tag's code once a minute, the last time at `to`.
@@ -1636,13 +1590,10 @@ test "whatever is heard, no heading depends on the receivers' names" (seed: u64)
 
 // ## Signals that run on across an outage
 
-// Only listens for the spans, and hears what's sent in them.
-fn report_spans(receiver: Str, spans: [(Duration, Duration)], sent: [Pulse]) {
-  for (from, to) in spans {
-    heard = sent.filter(each => at(from) <= each.at <= at(to))
-    listen(receiver, from, to)
-    for part in heard.chunks(5_000) { expect send(receiver, report(from, to, part)) == "OK" }
-  }
+// The receiver listens from hour 0 to 400, except from `off` to `back`.
+fn upload_with_outage(receiver: Str, off: Duration, back: Duration, sent: [Pulse]) {
+  upload(receiver, 0h, off, sent)
+  upload(receiver, back, 400h, sent)
 }
 
 fn thirty_hours(offline: Str) -> Text {
@@ -1655,10 +1606,10 @@ test "a far pump that's heard again after an outage or ignored time is no flight
     listen("dune", 0h, 400h)
     for from in [0h, 20h] { hear("a", from, from + 10h) }
     if each(false, true) {
-      report_spans("marsh", [(0h, 400h)], pump(5h, 30h + 1m))
+      upload("marsh", 0h, 400h, pump(5h, 30h + 1m))
       ignore("marsh", 11h, 11h + 15m)
     } else {
-      report_spans("marsh", [(0h, 11h), (11h + 15m, 400h)], pump(5h, 30h + 1m))
+      upload_with_outage("marsh", 11h, 11h + 15m, pump(5h, 30h + 1m))
     }
 
     expect only_stopover_at_cape() == thirty_hours(offline: "0.00")
@@ -1669,8 +1620,8 @@ test "a far pump that's heard again after an outage or ignored time is no flight
 test "a power cut at both sites is no flight" {
   with_server(() => {
     set_up_station("a")
-    report_spans("dune", [(0h, 10h), (12h, 400h)], moving_bird(0h, 30h + 10s))
-    report_spans("marsh", [(0h, 10h), (11h, 400h)], pump(5h, 30h + 1m))
+    upload_with_outage("dune", 10h, 12h, moving_bird(0h, 30h + 10s))
+    upload_with_outage("marsh", 10h, 11h, pump(5h, 30h + 1m))
     expect only_stopover_at_cape() == thirty_hours(offline: "2.00")
   })
 }
@@ -1678,8 +1629,8 @@ test "a power cut at both sites is no flight" {
 test "a far pump that starts during an outage is no flight, if the bird is heard on both sides" {
   with_server(() => {
     set_up_station("a")
-    report_spans("dune", [(0h, 10h), (12h, 400h)], moving_bird(0h, 30h + 10s))
-    report_spans("marsh", [(0h, 400h)], pump(11h, 30h + 1m))
+    upload_with_outage("dune", 10h, 12h, moving_bird(0h, 30h + 10s))
+    upload("marsh", 0h, 400h, pump(11h, 30h + 1m))
     expect only_stopover_at_cape() == thirty_hours(offline: "2.00")
   })
 }
@@ -1693,7 +1644,7 @@ test "a visit is a new arrival if its receiver listened for over 10 minutes sinc
     listen("dune", 0h, 400h)
     hear("a", 0h, 10h)
     sent = pump(5h, last_tick + 1m) + moving_bird(13h, 20h + 10s)
-    report_spans("marsh", [(0h, 11h), (13h, 400h)], sent)
+    upload_with_outage("marsh", 11h, 13h, sent)
     expect only_stopover_at_cape().ends_with(ending)
     [_, bay] = rows("STOPOVERS a") else panic("two stopovers")
     expect field(bay, "site") == "bay" and field(bay, "visits") == "2"
@@ -1710,7 +1661,7 @@ fn report_with_gaps(edit rng: random.Rng, receiver: Str, sent: [Pulse], kept: [I
       ignore(receiver, from, to)
     }
 
-    report_spans(receiver, [(from, to)], sent)
+    upload(receiver, from, to, sent)
   }
 }
 

@@ -1,8 +1,9 @@
 // What the scenes share. A scene runs the real main on a simulated network, disk and clock.
 import time
 import server/scenarios { write_bytes }
-import ../helpers { at }
+import ../helpers { at, moving_bird, span }
 import ../main
+import ../pulses { Pulse }
 
 // Starts a server with no records, and signs the researcher in on the connection "ann".
 pub fn with_server(scenario: fn()) {
@@ -52,6 +53,12 @@ pub fn set_up_station(tags: Str, interval: Duration = 10s) {
   for tag in tags.words() { add_tag(tag, interval) }
 }
 
+// The station, with both of its receivers listening from hour 0 to 400.
+pub fn set_up_listening(tags: Str, interval: Duration = 10s) {
+  set_up_station(tags, interval)
+  for receiver in ["dune", "marsh"] { listen(receiver, 0h, 400h) }
+}
+
 // Registers a receiver and its site, and signs it in on a connection with its own name.
 pub fn add_receiver(name: Str, site: Place) {
   expect send("ann", "SITE {site.name} {site.position}\nRECEIVER {name} {site.name}") == "OK\nOK"
@@ -65,6 +72,61 @@ pub fn add_tag(name: Str, interval: Duration = 10s) {
 
 // The tag a has code 1, b has code 2, and so on.
 pub fn code_of(tag: Str) -> Int { Int(tag[0] - 'a') + 1 }
+
+// ## Reporting and ignoring
+
+const max_report_size = 5_000
+
+pub fn listened(from: Duration, to: Duration) -> Text { "LISTENED {at(from)} {at(to)}" }
+
+// A whole report, in which every detection has the same code.
+pub fn report(from: Duration, to: Duration, heard: [Pulse], code: Int = 1) -> Text {
+  hits = heard.map(each => {
+    antenna = each.reception.antenna.map(bearing => "{bearing}") else "-"
+    "HIT {each.at} {code} {each.reception.signal} {antenna}\n"
+  })
+
+  hits.join("") + listened(from, to)
+}
+
+pub fn listen(receiver: Str, from: Duration, to: Duration) {
+  expect send(receiver, listened(from, to)) == "OK"
+}
+
+// Reports listening from `from` to `to`, and hearing all that was sent in that time, in as many
+// reports as that takes. The pulses are in order.
+pub fn upload(receiver: Str, from: Duration, to: Duration, sent: [Pulse], code: Int = 1) {
+  heard = sent.filter(each => span(from, to).has(each.at))
+  var reported = from, done = 0
+  while heard.size - done > max_report_size {
+    part = heard[done..done + max_report_size]
+    end = part[part.size - 1].at - at(0s)
+    expect send(receiver, report(reported, end, part, code)) == "OK"
+    reported = end
+    done += part.size
+  }
+
+  expect send(receiver, report(reported, to, heard[done..], code)) == "OK"
+}
+
+// A moving bird is heard from `from` to `to`, both included.
+pub fn hear(
+  tag: Str,
+  from: Duration,
+  to: Duration,
+  receiver: Str = "dune",
+  interval: Duration = 10s,
+) {
+  upload(receiver, from - 1s, to + 1s, moving_bird(from, to + 1ms, interval), code_of(tag))
+}
+
+pub fn ignore(receiver: Str, from: Duration, to: Duration, who: Str = "ann") {
+  expect send(who, "IGNORE {receiver} {at(from)} {at(to)}") == "OK"
+}
+
+pub fn unignore(receiver: Str, from: Duration, to: Duration, who: Str = "ann") {
+  expect send(who, "UNIGNORE {receiver} {at(from)} {at(to)}") == "OK"
+}
 
 // ## Reading answers
 
