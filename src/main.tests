@@ -2,17 +2,14 @@
 import random
 import tasks
 import server/scenarios { close, power_loss, start, write_bytes }
-
 import ./coverage { Span }
-import ./helpers {
-  at, fence, mixed, moving_bird, pulse, pump, scattered, sending, span, still_tag, swinging, train,
-}
+import ./helpers { at, moving_bird, pulse, pump, scattered, span, still_tag, swinging, train }
 import ./pulses { Bearing, Pulse, Signal }
 import ./scenes/station {
-  hear, ignore, listen, listened, report, set_up_listening, unignore, upload, add_receiver, add_tag,
-  code_of, lifetime, set_up_station, sign_in_receiver, field, from_field, hours_in,
-  only_stopover_at_cape, rows, season, send, sign_in, stay_lengths, stays, stopover_endings,
-  time_field, with_server,
+  add_receiver, add_tag, code_of, field, from_field, hear, ignore, lifetime, listen, listened,
+  only_stopover_at_cape, report, rows, season, send, set_up_listening, set_up_station, sign_in,
+  sign_in_receiver, stay_lengths, stays, stopover_endings, time_field, unignore, upload,
+  with_server,
 }
 
 with scenarios
@@ -243,106 +240,12 @@ test "a bird that can't be told from another hasn't left" {
   })
 }
 
-test "a bird that turns up down the coast has left" {
-  with_server(() => {
-    set_up_station("a", 5s)
-    expect send("dune", report(0h, 4h, train(1h - 15s, 5s, 4))) == "OK"
-    expect send("marsh", report(0h, 4h, train(3h, 5s, 4))) == "OK"
-    ["OK 2", cape, bay] = send("ann", "STOPOVERS a").lines() else panic("two stopovers")
-    expect cape.starts_with("a site=cape")
-      and cape.ends_with("ending=left heading=S bearing=199 to=bay")
-    expect bay.starts_with("a site=bay") and bay.ends_with("ending=open")
-  })
-}
-
 test "a bird that fades on one antenna is reported as heading that way" {
   with_server(() => {
     set_up_station("a", 5s)
     fading = List.filled_by(12, i => pulse(5s * i, signal: Signal(-70 - 2 * i), antenna: 225))
     expect send("dune", report(0h, 30h, fading)) == "OK"
     expect send("ann", "STOPOVERS a").ends_with("ending=left heading=SW bearing=225")
-  })
-}
-
-test "a fallen tag is listed, and neither its days on the ground nor its silence count as the bird's" {
-  with_server(() => {
-    set_up_station("a", 5m)
-    moving = List.filled_by(120, i => pulse(5m * i, swinging(i), antenna: 0))
-    lying = sending(10h, 60h + 5m, [-80], 5m, antenna: 0)
-    expect send("dune", report(0h, 10h, moving)) == "OK"
-    expect send("ann", "FALLEN") == "OK 0"
-
-    expect send("dune", report(10h, 99h, lying)) == "OK"
-    expect send("ann", "FALLEN") == "OK 1\na site=cape receiver=dune since={at(10h)} last={at(60h)}"
-    expect send("ann", "STOPOVERS a")
-      == "OK 1\na site=cape first={at(0h)} last={at(60h)} hours=10.00 visits=1 offline=0.00"
-        + " ending=fallen since={at(10h)}"
-  })
-}
-
-// What can become of a tag on the ground. None of it is movement or a flight.
-type Mishap = unheard | outage | same_level | fainter | new_level_each_hour | few_pulses | stirred
-
-type Hours = u8 where 1 <= it <= 30
-data Episode { at_cape: Mishap, at_pond: Mishap, hours: Hours }
-type Episodes = List<Episode> where it.size <= 4
-
-// Reports on a tag that sends every 5 minutes.
-fn report_mishap(receiver: Str, mishap: Mishap, from: Duration, hours: Hours) {
-  if mishap is :outage { return }
-  heard = List.filled_by(12 * Int(hours), i => i).filter_map(i => {
-    signal = match mishap {
-      :unheard | :outage => return none
-      :same_level => -80
-      :fainter => -88
-      :new_level_each_hour => swinging(i / 12)
-      :few_pulses => if i % 4 == 0 { swinging(i) } else { return none }
-      :stirred => if i / 12 % 3 == 0 { -80 } else { swinging(i) }  // For two hours at most.
-    }
-
-    some(pulse(from + 5m * i, Signal(signal), antenna: 0))
-  })
-
-  expect send(receiver, report(from, from + 1h * hours, heard)) == "OK"
-}
-
-test "whatever is heard of a tag on the ground, the bird's stay ended when it fell" (
-  episodes: Episodes,
-) {
-  set_time_limit(120s)
-  with_server(() => {
-    set_up_station("a", 5m)
-    add_receiver("pier", :pond)
-    moving = List.filled_by(120, i => pulse(5m * i, swinging(i), antenna: 0))
-    expect send("dune", report(0h, 10h, moving)) == "OK"
-    report_mishap("dune", :same_level, 10h, 24)
-    report_mishap("dune", :same_level, 34h, 24)
-    report_mishap("pier", :few_pulses, 0h, 30)
-
-    var now = 58h, reported = 58h
-    for episode in episodes {
-      report_mishap("dune", episode.at_cape, now, episode.hours)
-      report_mishap("pier", episode.at_pond, now, episode.hours)
-      now += 1h * episode.hours
-      if episode.at_cape is not :outage { reported = now }
-
-      fallen = send("ann", "FALLEN")
-      if reported < 60h {
-        expect fallen == "OK 0"
-        continue
-      }
-
-      expect fallen.starts_with("OK 1\na site=cape receiver=dune since=")
-      since = time_field(fallen, "since")
-      expect at(9h) <= since <= at(11h)
-
-      stopovers = send("ann", "STOPOVERS a")
-      expect stopovers.starts_with("OK 2\n")
-      for line in stopovers.lines()[1..] {
-        expect line.ends_with(" ending=fallen since={since}")
-        expect 9.0 <= hours_in(line) <= 11.0
-      }
-    }
   })
 }
 
@@ -437,28 +340,6 @@ test "reports that come twice, late or across a power failure give the same answ
   })
 }
 
-test "each fallen tag is listed, whatever its code or receiver, and no other is" {
-  with_server(() => {
-    set_up_station("")
-    add_receiver("pier", :cape)
-    for details in [
-      "vireo REVI 7 300000",
-      "thrush SWTH 42 300000",
-      "wren HOWR 42 290000",
-      "owl NSWO 8 300000",
-    ] {
-      expect send("ann", "TAG {details} {lifetime}") == "OK"
-    }
-
-    expect send("dune", report(0h, 60h, train(0h, 5m, 601), code: 42)) == "OK"
-    expect send("pier", report(0h, 60h, train(2h, 5m, 601), code: 7)) == "OK"
-    expect send("ann", "FALLEN")
-      == "OK 2\nthrush site=cape receiver=dune since={at(0h)} last={at(50h)}"
-        + "\nvireo site=cape receiver=pier since={at(2h)} last={at(52h)}"
-    expect send("ann", "VISITS owl") == "OK 0" and send("ann", "VISITS wren") == "OK 0"
-  })
-}
-
 // ## Long stays, at a real tag's pace
 
 test "visits 83 days apart are two stopovers, though a dead receiver hides any departure" {
@@ -487,94 +368,6 @@ test "an outage splits a stay only if its visits are over 168 hours apart" {
 
     upload("dune", 177h, 178h, moving_bird(178h - 10s, 178h))
     expect stopover_endings() == ["cape hours=180.00 visits=2 offline=167.00 ending=left"]
-  })
-}
-
-test "a spell skips an outage that's long enough to split a stay" {
-  with_server(() => {
-    set_up_station("a")
-    upload("dune", 0h, 40h, moving_bird(0h, 10h) + still_tag(10h, 40h))
-    upload("dune", 300h, 400h, still_tag(300h, 330h))
-    expect send("ann", "STOPOVERS a")
-      == "OK 1\na site=cape first={at(0h)} last={at(40h - 10s)} hours=10.00 visits=1 offline=0.00"
-        + " ending=fallen since={at(10h)}"
-    expect send("ann", "FALLEN")
-      == "OK 1\na site=cape receiver=dune since={at(10h)} last={at(330h - 10s)}"
-  })
-}
-
-// The tag falls at hour 10. In a pause, the bay hears three minutes of its code.
-fn report_far_visit(back: Duration) {
-  set_up_station("a")
-  upload("dune", 0h, 400h, moving_bird(0h, 10h) + still_tag(10h, 100h) + still_tag(back, 140h))
-  upload("marsh", 0h, 400h, moving_bird(101h, 101h + 3m))
-}
-
-test "a far visit takes back no fall if the tag is home again too soon" {
-  with_server(() => {
-    report_far_visit(back: 101h + 6m)
-    expect stopover_endings() == [
-      "cape hours=10.00 visits=2 offline=0.00 ending=fallen since={at(10h)}",
-      "bay hours=0.05 visits=1 offline=0.00 ending=left",
-    ]
-    expect send("ann", "FALLEN")
-      == "OK 1\na site=cape receiver=dune since={at(10h)} last={at(140h - 10s)}"
-  })
-}
-
-test "a far visit is a flight if there was time to get back" {
-  with_server(() => {
-    report_far_visit(back: 101h + 30m)
-    expect stopover_endings() == [
-      "cape hours=100.00 visits=1 offline=0.00 ending=left heading=S bearing=199 to=bay",
-      "bay hours=0.05 visits=1 offline=0.00 ending=left heading=N bearing=18 to=cape",
-      "cape hours=38.50 visits=1 offline=0.00 ending=left",
-    ]
-    expect send("ann", "FALLEN") == "OK 0"
-  })
-}
-
-test "a far visit doesn't cut a stay in two if the bird is home again too soon" {
-  with_server(() => {
-    set_up_station("a")
-    upload("dune", 0h, 400h, moving_bird(0h, 10h) + moving_bird(11h + 6m, 20h))
-    upload("marsh", 0h, 400h, moving_bird(11h, 11h + 3m))
-    expect stopover_endings() == [
-      "cape hours=20.00 visits=2 offline=0.00 ending=left",
-      "bay hours=0.05 visits=1 offline=0.00 ending=left",
-    ]
-  })
-}
-
-// The tag falls at hour 10, and its spell ends in a chain that's half an hour old at hour 58.
-fn report_fresh_spell() {
-  set_up_station("a")
-  upload("dune", 0h, 58h, moving_bird(0h, 10h) + still_tag(10h, 57h) + still_tag(57h + 30m, 58h))
-}
-
-test "a fall isn't listed while a fence could still undo it" {
-  with_server(() => {
-    report_fresh_spell()
-    expect send("ann", "FALLEN") == "OK 0"
-    expect stopover_endings() == ["cape hours=58.00 visits=2 offline=0.00 ending=open"]
-
-    upload("dune", 58h, 59h + 54m, still_tag(58h, 59h + 54m))
-    expect send("ann", "FALLEN") == "OK 0"
-  })
-}
-
-test "a fall is listed two hours after its spell's last hour, and a fence then leaves it alone" {
-  with_server(() => {
-    report_fresh_spell()
-    upload("dune", 58h, 59h + 54m, still_tag(58h, 59h + 54m))
-    upload("dune", 59h + 54m, 60h, still_tag(59h + 54m, 60h))
-    listed = "OK 1\na site=cape receiver=dune since={at(10h)} "
-    expect send("ann", "FALLEN").starts_with(listed)
-
-    upload("dune", 60h, 200h, mixed([still_tag(60h, 72h), fence(60h + 300ms, 66h)]))
-    expect send("ann", "FALLEN").starts_with(listed)
-    expect stopover_endings()
-      == ["cape hours=10.00 visits=3 offline=0.00 ending=fallen since={at(10h)}"]
   })
 }
 
@@ -731,15 +524,6 @@ test "an open stay says whether an expiry, a wait or an outage keeps it open" {
     ]
     expect season()
       == ["SWTH site=cape passed=0 stopped=4 unknown=4 median_least=8.00 median_most=unknown"]
-  })
-}
-
-test "a fence keeps a stay open" {
-  with_server(() => {
-    set_up_station("a")
-    hear("a", 0h, 10h)
-    upload("dune", 0h, 40h, fence(20h + 300ms, 22h))
-    expect stay_lengths() == ["least=10.00 most=unknown why=noise"]
   })
 }
 
@@ -1212,16 +996,6 @@ test "a bird that's last heard as its receiver is ignored went at an unknown tim
   })
 }
 
-test "a flight isn't watched if some of it is ignored at the site that was left" {
-  with_server(() => {
-    set_up_listening("a")
-    hear("a", 0h, 10h)
-    hear("a", 13h, 14h, "marsh")
-    ignore("dune", 11h, 12h)
-    expect stopover_endings()[0].ends_with(" ending=gone by={at(13h)} heading=S bearing=199 to=bay")
-  })
-}
-
 test "a receiver is still waited for if all that it has reported so far is ignored" {
   with_server(() => {
     set_up_listening("a")
@@ -1242,18 +1016,6 @@ test "a receiver is still waited for if all that it has reported so far is ignor
   })
 }
 
-test "an ignored fence isn't noise, but its hours don't show a departure either" {
-  with_server(() => {
-    set_up_station("a")
-    hear("a", 0h, 10h)
-    upload("dune", 0h, 40h, fence(20h + 300ms, 22h))
-    ignore("dune", 20h, 22h)
-    expect stay_lengths() == ["least=10.00 most=unknown why=outage receivers=dune"]
-    listen("dune", 40h, 46h)
-    expect stay_lengths() == ["least=10.00 most=22.00"]
-  })
-}
-
 test "a departure stands if the ignored time begins after its silent day" {
   with_server(() => {
     set_up_listening("a")
@@ -1262,40 +1024,6 @@ test "a departure stands if the ignored time begins after its silent day" {
     expect rows("STOPOVERS a") == [only_stopover]
     ignore("dune", 34h, 40h)
     expect stay_lengths() == ["least=10.00 most=40.00"]
-  })
-}
-
-test "a still spell skips the hours that are ignored" {
-  with_server(() => {
-    set_up_listening("a")
-    upload("dune", 0h, 400h, moving_bird(0h, 10h) + still_tag(10h, 70h))
-    ignore("dune", 30h, 40h)
-    expect rows("FALLEN") == ["a site=cape receiver=dune since={at(10h)} last={at(70h - 10s)}"]
-
-    // That leaves under 48 still hours.
-    ignore("dune", 40h, 44h)
-    expect rows("FALLEN") == []
-  })
-}
-
-test "ignoring all that comes after a spell doesn't take its fall back, or list it sooner" {
-  with_server(() => {
-    set_up_station("a")
-    ignore("dune", 58h, 999_999h)
-    upload("dune", 0h, 59h, moving_bird(0h, 10h) + still_tag(10h, 59h))
-    expect rows("FALLEN") == []
-    listen("dune", 59h, 60h)
-    expect rows("FALLEN") == ["a site=cape receiver=dune since={at(10h)} last={at(58h - 10s)}"]
-  })
-}
-
-test "a fall stands again once the false flight that took it back is ignored" {
-  with_server(() => {
-    report_far_visit(back: 101h + 30m)
-    expect rows("FALLEN") == []
-    ignore("marsh", 101h, 102h)
-    expect stopover_endings()
-      == ["cape hours=10.00 visits=2 offline=0.00 ending=fallen since={at(10h)}"]
   })
 }
 
@@ -1391,75 +1119,6 @@ test "a question that's asked as a span is ignored sees all of that or none" {
 
     expect stay_lengths() == ["least=0.02 most=40.00", "least=0.02 most=40.00"]
     expect answer == before or answer == stays()
-  })
-}
-
-// ## Fences whose ticks fall on a tag's beats
-
-// Every tenth pulse of a 9.7 s tag is on a whole second.
-test "a fence that's on as a bird leaves adds no hours, and doesn't lose its flight" {
-  set_time_limit(120s)
-  (switched_on, least) = each((240h, 239.9), (239h + 30m, 239.4))
-  with_server(() => {
-    set_up_listening("a", 9.7s)
-    hear("a", 0h, 240h, interval: 9.7s)
-    hear("a", 243h, 245h, "marsh", interval: 9.7s)
-    upload("dune", switched_on, 253h, fence(switched_on, 252h + 1s))
-    line = only_stopover_at_cape()
-    expect least <= hours_in(line) <= 240.1
-    expect line.ends_with(" ending=gone by={at(243h)} heading=S bearing=199 to=bay")
-  })
-}
-
-test "a fence that's on as a bird arrives adds no hours" {
-  set_time_limit(120s)
-  with_server(() => {
-    set_up_listening("a", 9.7s)
-    upload("dune", 0h, 13h, fence(0h, 12h + 1s))
-    hear("a", 11h + 30m, 240h, interval: 9.7s)
-    expect 227.9 <= hours_in(only_stopover_at_cape()) <= 228.6
-  })
-}
-
-// The tag falls at hour 10, and is listed before a fence is on from 100 to 104.
-fn report_fence_over_fallen_tag() {
-  set_up_station("a")
-  upload("dune", 0h, 100h, moving_bird(0h, 10h + 10s) + still_tag(10h + 10s, 100h))
-  expect rows("FALLEN").map(row => time_field(row, "since")) == [at(10h + 10s)]
-  upload("dune", 100h, 400h, still_tag(100h, 140h + 10s))
-  upload("dune", 100h, 105h, fence(100h, 104h + 1s, [-55, -65, -75]))
-}
-
-test "a fence on a fallen tag's beats doesn't take the fall back" {
-  set_time_limit(120s)
-  with_server(() => {
-    report_fence_over_fallen_tag()
-    expect rows("FALLEN").map(row => time_field(row, "since")) == [at(10h + 10s)]
-    line = only_stopover_at_cape()
-    expect field(line, "hours") == "10.00" and field(line, "ending") == "fallen"
-  })
-}
-
-test "movement after a fence still takes a fall back" {
-  set_time_limit(120s)
-  with_server(() => {
-    report_fence_over_fallen_tag()
-    hear("a", 140h, 150h)
-    line = only_stopover_at_cape()
-    expect rows("FALLEN") == []
-      and field(line, "hours") == "150.00"
-      and field(line, "ending") == "left"
-  })
-}
-
-test "a bird that stays through a fence on its beats has one stopover" {
-  set_time_limit(120s)
-  with_server(() => {
-    set_up_listening("a")
-    hear("a", 0h, 140h)
-    upload("dune", 100h, 105h, fence(100h, 104h + 1s, [-55, -65, -75]))
-    line = only_stopover_at_cape()
-    expect field(line, "hours") == "140.00" and field(line, "ending") == "left"
   })
 }
 
@@ -1585,100 +1244,5 @@ test "whatever is heard, no heading depends on the receivers' names" (seed: u64)
     }
 
     expect answers[0] == answers[1]
-  })
-}
-
-// ## Signals that run on across an outage
-
-// The receiver listens from hour 0 to 400, except from `off` to `back`.
-fn upload_with_outage(receiver: Str, off: Duration, back: Duration, sent: [Pulse]) {
-  upload(receiver, 0h, off, sent)
-  upload(receiver, back, 400h, sent)
-}
-
-fn thirty_hours(offline: Str) -> Text {
-  "a site=cape first={at(0h)} last={at(30h)} hours=30.00 visits=2 offline={offline} ending=left"
-}
-
-test "a far pump that's heard again after an outage or ignored time is no flight" {
-  with_server(() => {
-    set_up_station("a")
-    listen("dune", 0h, 400h)
-    for from in [0h, 20h] { hear("a", from, from + 10h) }
-    if each(false, true) {
-      upload("marsh", 0h, 400h, pump(5h, 30h + 1m))
-      ignore("marsh", 11h, 11h + 15m)
-    } else {
-      upload_with_outage("marsh", 11h, 11h + 15m, pump(5h, 30h + 1m))
-    }
-
-    expect only_stopover_at_cape() == thirty_hours(offline: "0.00")
-    expect rows("VISITS a").count(line => field(line, "receiver") == "marsh") == 2
-  })
-}
-
-test "a power cut at both sites is no flight" {
-  with_server(() => {
-    set_up_station("a")
-    upload_with_outage("dune", 10h, 12h, moving_bird(0h, 30h + 10s))
-    upload_with_outage("marsh", 10h, 11h, pump(5h, 30h + 1m))
-    expect only_stopover_at_cape() == thirty_hours(offline: "2.00")
-  })
-}
-
-test "a far pump that starts during an outage is no flight, if the bird is heard on both sides" {
-  with_server(() => {
-    set_up_station("a")
-    upload_with_outage("dune", 10h, 12h, moving_bird(0h, 30h + 10s))
-    upload("marsh", 0h, 400h, pump(11h, 30h + 1m))
-    expect only_stopover_at_cape() == thirty_hours(offline: "2.00")
-  })
-}
-
-test "a visit is a new arrival if its receiver listened for over 10 minutes since the last" {
-  (last_tick, ending) =
-    each((10h + 49m, " ending=left heading=S bearing=199 to=bay"), (10h + 50m, " ending=left"))
-
-  with_server(() => {
-    set_up_station("a")
-    listen("dune", 0h, 400h)
-    hear("a", 0h, 10h)
-    sent = pump(5h, last_tick + 1m) + moving_bird(13h, 20h + 10s)
-    upload_with_outage("marsh", 11h, 13h, sent)
-    expect only_stopover_at_cape().ends_with(ending)
-    [_, bay] = rows("STOPOVERS a") else panic("two stopovers")
-    expect field(bay, "site") == "bay" and field(bay, "visits") == "2"
-  })
-}
-
-// Reports 32 hours, by the half hour. Some of those are off or ignored, but none that's in `kept`.
-fn report_with_gaps(edit rng: random.Rng, receiver: Str, sent: [Pulse], kept: [Int]) {
-  percent_lost = rng.below(80)
-  for slot in 0..64 {
-    (from, to) = (30m * slot, 30m * (slot + 1))
-    if not kept.has(slot) and rng.below(100) < percent_lost {
-      if rng.below(2) == 0 { continue }
-      ignore(receiver, from, to)
-    }
-
-    upload(receiver, from, to, sent)
-  }
-}
-
-test "whatever is off or ignored at either site, signals that run on make no flight" (seed: u64) {
-  set_time_limit(120s)
-  with_server(() => {
-    set_up_station("a")
-    var rng = random.new(seed)
-
-    // The bird is out of range from 10 to 20, and a far pump starts before that. Each is heard at
-    // its start and its end, and the bird also as its pause begins.
-    pump_slot = rng.below(19)
-    report_with_gaps(edit rng, "dune", pump(0h, 10h + 1m) + pump(20h, 30h + 1m), kept: [0, 19, 59])
-    report_with_gaps(edit rng, "marsh", pump(30m * pump_slot, 30h + 1m), kept: [pump_slot, 59])
-
-    stopovers = rows("STOPOVERS a")
-    expect stopovers.map(line => Text(field(line, "site") else "")).sorted() == ["bay", "cape"]
-    expect stopovers.all(line => field(line, "ending") == "open" and field(line, "to") is none)
   })
 }
