@@ -1,7 +1,7 @@
 // Scenes about the register, connections and who may do what. Each other subject has a file in
 // scenes/, and scenes/station.tests has the helpers.
 import tasks
-import server/scenarios { power_loss, start, write_bytes }
+import server/scenarios { power_loss, run_command, start, write_bytes }
 import ./helpers { at, train }
 import ./scenes/station {
   add_receiver, add_tag, lifetime, listened, report, send, set_up_station, sign_in, with_server,
@@ -92,6 +92,35 @@ test "a receiver can't use a researcher's commands" {
 test "a researcher can carry on after a mistake" {
   with_server(() => {
     expect send("ann", "TGAS\nTAGS") == "ERR unknown that isn't a command\nOK 0"
+  })
+}
+
+test "a line may end in CR LF, and a time may be in any zone" {
+  with_server(() => {
+    expect send("ann", "TAG b SWTH 2 10000 2026-09-01T02:00:00+02:00 2026-11-30T19:00:00-05:00\r")
+      == "OK"
+    expect send("ann", "TAGS\r")
+      == "OK 1\nb species=SWTH code=2 interval=10000"
+        + " fitted=2026-09-01T00:00:00.000Z expires=2026-12-01T00:00:00.000Z"
+  })
+}
+
+test "a line of over 1,024 bytes closes its connection" {
+  with_server(() => {
+    expect send("ann", "TAGS".pad_end(1_024)) == "OK 0"
+    reply = write_bytes("ann", "TAGS".pad_end(1_025) + "\n", 1s)
+    expect reply.bytes() == "ERR long a line is at most 1024 bytes\n"
+    expect reply.is_closed()
+  })
+}
+
+test "the server doesn't start if a researcher and a receiver share a token" {
+  token = "a-token-that-both-have"
+  scenarios.run(main, autostart: false, () => {
+    ended = run_command("RESEARCHERS=ann:{token} RECEIVERS=dune:{token} --listen 127.0.0.1:8090")
+    expect ended.exit_code == 2
+    expect ended.stderr.contains("RESEARCHERS and RECEIVERS can't share a token")
+    expect not ended.stderr.contains(token)
   })
 }
 

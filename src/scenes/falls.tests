@@ -47,6 +47,18 @@ test "each fallen tag is listed, whatever its code or receiver, and no other is"
   })
 }
 
+test "a tie between two still spells goes by the sites' names, and not the receivers'" {
+  with_server(() => {
+    set_up_listening("a")
+    add_receiver("ash", :pond)
+    for receiver in ["dune", "ash"] {
+      upload(receiver, 0h, 400h, moving_bird(0h, 10h + 10s) + still_tag(10h + 10s, 70h + 10s))
+    }
+
+    expect rows("FALLEN") == ["a site=cape receiver=dune since={at(10h + 10s)} last={at(70h)}"]
+  })
+}
+
 test "a spell skips an outage that's long enough to split a stay" {
   with_server(() => {
     set_up_station("a")

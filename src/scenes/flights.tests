@@ -4,8 +4,8 @@ import server/scenarios
 import ../helpers { at, moving_bird, pump, still_tag, train }
 import ../pulses { Pulse }
 import ./station {
-  field, hear, ignore, listen, only_stopover_at_cape, report, rows, send, set_up_listening,
-  set_up_station, stopover_endings, upload, with_server,
+  add_receiver, field, from_field, hear, ignore, listen, only_stopover_at_cape, report, rows, send,
+  set_up_listening, set_up_station, stopover_endings, upload, with_server,
 }
 
 with scenarios
@@ -19,6 +19,23 @@ test "a bird that turns up down the coast has left" {
     expect cape.starts_with("a site=cape")
       and cape.ends_with("ending=left heading=S bearing=199 to=bay")
     expect bay.starts_with("a site=bay") and bay.ends_with("ending=open")
+  })
+}
+
+test "of two far sites that first hear a bird at the same instant, the nearer gives the heading" {
+  (lead, ending) = each(
+    (0ms, "ending=left heading=S bearing=199 to=bay"),
+    (1ms, "ending=left heading=NE bearing=34 to=arch"),
+  )
+
+  with_server(() => {
+    set_up_listening("a")
+    add_receiver("ash", :arch)
+    listen("ash", 0h, 400h)
+    hear("a", 0h, 10h)
+    hear("a", 13h, 14h, "marsh")
+    hear("a", 13h - lead, 14h - lead, "ash")
+    expect from_field(only_stopover_at_cape(), "ending") == ending
   })
 }
 
@@ -147,6 +164,24 @@ test "a visit is a new arrival if its receiver listened for over 10 minutes sinc
     expect only_stopover_at_cape().ends_with(ending)
     [_, bay] = rows("STOPOVERS a") else panic("two stopovers")
     expect field(bay, "site") == "bay" and field(bay, "visits") == "2"
+  })
+}
+
+test "a trip away and back is missed if the site that was left listened for 10 minutes or less" {
+  with_server(() => {
+    set_up_station("a")
+    listen("marsh", 0h, 400h)
+    hear("a", 12h, 13h, "marsh")
+    sent = moving_bird(0h, 10h + 10s) + moving_bird(16h, 20h + 10s)
+    upload_with_outage("dune", 10h, 15h + 50m, sent)
+    expect from_field(only_stopover_at_cape(), "hours")
+      == "hours=20.00 visits=2 offline=5.83 ending=left"
+
+    listen("dune", 15h + 49m, 15h + 50m)
+    expect stopover_endings().filter(line => line.starts_with("cape ")) == [
+      "cape hours=10.00 visits=1 offline=0.00 ending=gone by={at(12h)} heading=S bearing=199 to=bay",
+      "cape hours=4.00 visits=1 offline=0.00 ending=left",
+    ]
   })
 }
 

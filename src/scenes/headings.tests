@@ -1,7 +1,7 @@
 // The headings that antennas give. flights.tests has those that point at a site.
 import random
 import server/scenarios
-import ../helpers { pulse, scattered }
+import ../helpers { pulse, scattered, sending }
 import ../pulses { Bearing, Pulse, Signal }
 import ./station {
   add_receiver, add_tag, code_of, field, from_field, lifetime, only_stopover_at_cape, report, rows,
@@ -19,7 +19,7 @@ test "a bird that fades on one antenna is reported as heading that way" {
   })
 }
 
-test "the README's first example gives a heading" {
+test "five pulses that fade give a heading, though one was missed and a stray came later" {
   with_server(() => {
     set_up_listening("a", 9.7s)
     heard = [(0s, -71), (9.701s, -80), (29.099s, -86), (38.8s, -91), (48.502s, -97)].map(
@@ -69,6 +69,17 @@ test "there's no heading if the strongest receiver heard no fade, or ties with o
 }
 
 // ## Scatter
+
+test "a fade takes four times the scatter, but at least 6 dB and at most 20" {
+  (before, last): (List<Signal>, Int) = each(([-70], -76), ([-70, -73], -82), ([-60, -80], -80))
+  (stronger, ending) = each((0, "ending=left heading=E bearing=90"), (1, "ending=left"))
+  with_server(() => {
+    set_up_listening("a")
+    heard = sending(0s, 560s, before) + sending(560s, 600s, [Signal(last + stronger)])
+    upload("dune", 0h, 1h, heard)
+    expect from_field(only_stopover_at_cape(), "ending") == ending
+  })
+}
 
 // How many of 200 birds get a heading, which is east. Each is heard for two hours at `levels`, with
 // a scatter of 4 dB.

@@ -4,10 +4,47 @@ import server/scenarios { power_loss, start }
 import ../helpers { at, moving_bird, still_tag, train }
 import ./station {
   add_receiver, add_tag, code_of, hear, lifetime, listen, report, rows, season, send,
-  set_up_listening, set_up_station, sign_in, stay_lengths, stays, upload, with_server,
+  set_up_listening, set_up_station, sign_in, sign_in_receiver, stay_lengths, stays, upload,
+  with_server,
 }
 
 with scenarios
+
+test "the first season in README.md runs as it's shown" {
+  with_server(() => {
+    records = """
+      SITE cape 38.93 -74.96
+      RECEIVER dune cape
+      TAG thrush-1 SWTH 42 9700 2026-09-01T12:00:00Z 2026-12-01T00:00:00Z
+      """
+    expect send("ann", records) == "OK\nOK\nOK"
+
+    sign_in_receiver("dune", "dune")
+    two_days = """
+      HIT 2026-09-02T06:10:00.000Z 42 -75 90
+      HIT 2026-09-02T06:10:09.700Z 42 -70 90
+      HIT 2026-09-02T06:10:19.401Z 42 -78 90
+      HIT 2026-09-02T06:10:29.100Z 42 -73 90
+      HIT 2026-09-02T23:10:00.000Z 42 -71 180
+      HIT 2026-09-02T23:10:09.701Z 42 -80 180
+      HIT 2026-09-02T23:10:29.099Z 42 -86 180
+      HIT 2026-09-02T23:10:38.800Z 42 -91 180
+      HIT 2026-09-02T23:10:48.502Z 42 -97 180
+      HIT 2026-09-03T04:00:00.000Z 42 -99 90
+      LISTENED 2026-09-02T00:00:00Z 2026-09-04T00:00:00Z
+      """
+    expect send("dune", two_days) == "OK"
+
+    expect rows("STOPOVERS thrush-1") == [
+      "thrush-1 site=cape first=2026-09-02T06:10:00.000Z last=2026-09-02T23:10:48.502Z hours=17.01"
+        + " visits=2 offline=0.00 ending=left heading=S bearing=180",
+    ]
+    expect rows("SEASON 2026-09-01T00:00:00Z 2026-10-01T00:00:00Z") == [
+      "SWTH site=cape passed=0 stopped=1 unknown=0 median_least=17.01 median_most=17.01"
+        + " headings=S:1",
+    ]
+  })
+}
 
 fn report_autumn() {
   set_up_listening("a b c d e")

@@ -7,7 +7,7 @@ import ../pulses { Pulse }
 
 // Starts a server with no records, and signs the researcher in on the connection "ann".
 pub fn with_server(scenario: fn()) {
-  tokens = ["dune", "marsh", "pier", "post"].map(name => "{name}:token-for-receiver-{name}")
+  tokens = "ash dune marsh pier post".words().map(name => "{name}:token-for-receiver-{name}")
   receivers = "RECEIVERS={tokens.join(",")}"
   settings: [Str] = [
     "--listen",
