@@ -18,6 +18,10 @@ pub type Coverage { pub readonly spans: List<Span> }
 
 pub fn Coverage.new(take spans: List<Span>) -> Coverage { Coverage { spans } }
 
+// When a receiver listened. Time that's ignored is still `reported`, and the COVERAGE command lists
+// it, but it isn't `counted`. Only counted time shows that a bird wasn't heard.
+pub data Listening { reported: Coverage, counted: Coverage }
+
 proof fn spans_are_in_order(coverage: Coverage) {
   claim every j, later in coverage.spans {
     every i in 0..j { coverage.spans[i].to < later.from }

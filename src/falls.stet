@@ -2,7 +2,7 @@
 // history, and not about one stopover: it has fallen from the start of its first still spell, until
 // movement or a flight takes that back.
 import ./arrivals { min_km }
-import ./coverage { Coverage }
+import ./coverage { Listening }
 import ./names { Name }
 import ./pulses { Pulse }
 import ./sites { Site }
@@ -15,8 +15,7 @@ pub data Watch {
   receiver: Name,
   site: Name,
   position: Site,
-  reported: Coverage,
-  coverage: Coverage,  // What it reported, less the time that's ignored.
+  listening: Listening,
   pulses: List<Pulse>,
 }
 
@@ -194,7 +193,7 @@ fn Watch.next_sign_of_life(
 }
 
 fn Watch.first_spell(self, from: Moment, tag: Tag) -> Spell? {
-  stillness.first_spell(from, @pulses, tag.interval, @coverage, @reported)
+  stillness.first_spell(from, @pulses, tag.interval, @listening)
 }
 
 // A spell that began sooner but took longer to be known doesn't count, or it would move the fall.

@@ -1,7 +1,7 @@
 import random
 import ./arrivals { Arrival }
 import ./coverage { Span }
-import ./helpers { at, moving_bird, pulse, span, still_tag, tag }
+import ./helpers { at, listening_in, moving_bird, pulse, span, still_tag, tag }
 import ./pulses { Signal }
 import ./sites { Route }
 
@@ -18,8 +18,8 @@ fn moving(from: Duration, to: Duration) -> List<Pulse> { moving_bird(from, to, 5
 
 fn watch(place: Place, pulses: List<Pulse>) -> Watch {
   position = Site { latitude: place.latitude, longitude: -75.0 }
-  coverage = Coverage([span(0h, 999h)])
-  Watch { receiver: place.name, site: place.name, position, reported: coverage, coverage, pulses }
+  listening = listening_in([span(0h, 999h)])
+  Watch { receiver: place.name, site: place.name, position, listening, pulses }
 }
 
 fn stay(place: Place, from: Duration, to: Duration, flight: Duration? = none) -> Stopover {
@@ -80,22 +80,16 @@ test "the hour before a flight doesn't count toward a new fall" {
 }
 
 test "a spell that an outage held up doesn't move a fall that was known first" {
-  coverage = Coverage([span(0h, 30h), span(200h, 999h)])
-  cape = Watch {
-    ..watch(:cape, lying(0h, 30h) + lying(200h, each(200h, 300h))),
-    reported: coverage,
-    coverage,
-  }
-
+  listening = listening_in([span(0h, 30h), span(200h, 999h)])
+  cape = Watch { ..watch(:cape, lying(0h, 30h) + lying(200h, each(200h, 300h))), listening }
   expect fall([cape, watch(:pond, lying(20h, 100h))]) == fell(:pond, 20h)
 }
 
 test "an outage in the two hours after a spell lets another receiver's count first" {
   pond = watch(:pond, lying(20h, 100h))
   for (offline, expected) in [(50h, fell(:cape, 0h)), (50h - 1s, fell(:pond, 20h))] {
-    coverage = Coverage([span(0h, offline), span(200h, 999h)])
-    expect fall([Watch { ..watch(:cape, lying(0h, 48h)), reported: coverage, coverage }, pond])
-      == expected
+    listening = listening_in([span(0h, offline), span(200h, 999h)])
+    expect fall([Watch { ..watch(:cape, lying(0h, 48h)), listening }, pond]) == expected
   }
 }
 
@@ -146,7 +140,7 @@ fn watches_of(history: [Stretch]) -> List<Watch> {
       }
     }
 
-    Watch { ..watch(place, pulses), reported: Coverage(spans), coverage: Coverage(spans) }
+    Watch { ..watch(place, pulses), listening: listening_in(spans) }
   })
 }
 

@@ -1,7 +1,7 @@
 // Shorthand for the tests.
 import random
 import ./chains { Chain }
-import ./coverage { Span }
+import ./coverage { Coverage, Listening, Span }
 import ./pulses { Bearing, merge_echoes, Pulse, Reception, Signal }
 import ./tags { Interval, Tag }
 import ./visits { Visit }
@@ -10,6 +10,11 @@ import ./visits { Visit }
 pub fn at(offset: Duration) -> Moment { Moment.from_seconds(1_598_918_400) + offset }
 
 pub fn span(from: Duration, to: Duration) -> Span { Span { from: at(from), to: at(to) } }
+
+// A receiver reported these spans, and none of them is ignored.
+pub fn listening_in(spans: [Span]) -> Listening {
+  Listening { reported: Coverage(spans), counted: Coverage(spans) }
+}
 
 // A tag that's on its bird for 90 days from `at(0s)`.
 pub fn tag(interval: Interval) -> Tag {

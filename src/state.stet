@@ -263,6 +263,7 @@ fn State.add_listening(edit self, receiver: Name, span: Span) {
   }
 }
 
+// Returns all that the receiver reported, including any time that's ignored.
 pub fn State.coverage(self, receiver: Name) -> Coverage {
   claim every at: Moment {
     @was_listening(receiver, at) == any span in result.spans { span.from <= at <= span.to }

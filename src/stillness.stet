@@ -1,6 +1,6 @@
 // Tells from one receiver's pulses whether a tag is lying still or moving. A bird's signal swings
 // as it moves, but a tag on the ground is heard at the same strength day and night.
-import ./coverage { Coverage, Span }
+import ./coverage { Coverage, Listening, Span }
 import ./pulses { are_in_order, Bearing, Pulse, Reception, Signal }
 
 const min_still_hours = 48  // No bird roosts for that long.
@@ -34,12 +34,12 @@ pub data Spell { since: Moment, known_at: Moment }
 
 // Whether the span is two days or more, and the receiver listened throughout, and heard a third of
 // the tag's pulses in any hour of it.
-spec fn is_well_heard(span: Span, pulses: [Pulse], interval: Duration, coverage: Coverage) -> Bool {
+spec fn is_well_heard(span: Span, pulses: [Pulse], interval: Duration, counted: Coverage) -> Bool {
   span.from >= Moment.epoch()
     and span.length() >= 48h
     and 1s <= interval <= 10m
     and are_in_order(pulses)
-    and coverage.covers(span)
+    and counted.covers(span)
     and every hour: Span {
       if hour.length() == 1h and span.from <= hour.from and hour.to <= span.to {
         3 * pulses.count(pulse => hour.has(pulse.at)) >= 1h / interval
@@ -48,40 +48,33 @@ spec fn is_well_heard(span: Span, pulses: [Pulse], interval: Duration, coverage:
 }
 
 // Whether the tag was well heard, always at one level, and the receiver reported 3 hours more.
-spec fn plainly_lies_still(
-  pulses: [Pulse],
-  interval: Duration,
-  coverage: Coverage,
-  reported: Coverage,
-) -> Bool {
+spec fn plainly_lies_still(pulses: [Pulse], interval: Duration, listening: Listening) -> Bool {
   pulses.first() is some(first)
     and pulses.last() is some(last)
     and first.at <= last.at
-    and is_well_heard(Span { from: first.at, to: last.at }, pulses, interval, coverage)
-    and reported.covers(Span { from: last.at, to: last.at + 3h })
+    and is_well_heard(Span { from: first.at, to: last.at }, pulses, interval, listening.counted)
+    and listening.reported.covers(Span { from: last.at, to: last.at + 3h })
     and every pulse in pulses { pulse.reception == first.reception }
 }
 
 // Returns the first spell from `from` on. Each hour of the clock is tried as a spell's last, by
 // only what had been heard when it ended, so no later hour can change the answer. The pulses are in
-// order. A spell skips the hours outside `coverage`, but time that's ignored still lets it settle.
+// order. A spell skips the hours that aren't counted, but any that are reported let it settle.
 pub fn first_spell(
   from: Moment,
   all_pulses: [Pulse],
   interval: Duration,
-  coverage: Coverage,
-  reported: Coverage,
+  listening: Listening,
 ) -> Spell? {
   // A spell begins with a pulse, and isn't known until the receiver has reported to 49 hours later.
   claim if result is some(spell) and are_in_order(all_pulses) and from >= Moment.epoch() {
     from <= spell.since
       and spell.since + 49h <= spell.known_at
-      and (any span in reported.spans { spell.known_at <= span.to })
+      and (any span in listening.reported.spans { spell.known_at <= span.to })
       and any pulse in all_pulses { pulse.at == spell.since }
   }
 
-  spec is_plain =
-    plainly_lies_still(all_pulses, interval, coverage, reported) and from <= all_pulses[0].at
+  spec is_plain = plainly_lies_still(all_pulses, interval, listening) and from <= all_pulses[0].at
   claim if is_plain { result is not none }
 
   // The spell's first hour may begin before `from`, and has to be still as a whole too.
@@ -103,17 +96,17 @@ pub fn first_spell(
       every pulse in heard { pulse.reception == pulses[0].reception }
     }
 
-    spec counted = hours[..done].sum(hour => hour.size)
-    prove counted + heard.size <= pulses.size and oldest >= 0
+    spec tallied = hours[..done].sum(hour => hour.size)
+    prove tallied + heard.size <= pulses.size and oldest >= 0
     for i, pulse in heard {
-      invariant if is_plain { has_only(recent, pulses[0].reception, counted + i - oldest) }
+      invariant if is_plain { has_only(recent, pulses[0].reception, tallied + i - oldest) }
 
       recent.increment(pulse.reception)
     }
 
     while pulses[oldest].at < latest - 1h * min_still_hours {
       invariant if is_plain {
-        has_only(recent, pulses[0].reception, counted + heard.size - oldest)
+        has_only(recent, pulses[0].reception, tallied + heard.size - oldest)
       }
 
       recent[pulses[oldest].reception] -= 1
@@ -123,7 +116,7 @@ pub fn first_spell(
     levels = median_levels(recent)
     spec is_last = is_plain and done == hours.size - 1
     prove if is_last {
-      counted + heard.size == pulses.size and latest == pulses[pulses.size - 1].at
+      tallied + heard.size == pulses.size and latest == pulses[pulses.size - 1].at
     }
 
     prove if is_last {
@@ -137,12 +130,13 @@ pub fn first_spell(
     end = heard.last_where(pulse => is_steady(pulse, levels))?.at else continue
     prove if is_last { end == latest }
     if end - start < 1h * (min_still_hours - 1) { continue }
-    since =
-      still_since(Span { from: start, to: end }, pulses, levels, interval, coverage) else continue
+    searched = Span { from: start, to: end }
+    since = still_since(searched, pulses, levels, interval, listening.counted) else continue
     prove end.round_down(1h) == latest.round_down(1h)
     hour_end = latest.round_down(1h) + 1h
     prove end <= hour_end
-    return Spell { since, known_at: try reported.first_listening(hour_end + settling_time) }
+    known_at = try listening.reported.first_listening(hour_end + settling_time)
+    return Spell { since, known_at }
   }
 
   none
@@ -154,13 +148,13 @@ fn still_since(
   pulses: [Pulse],
   levels: Levels,
   interval: Duration,
-  coverage: Coverage,
+  counted: Coverage,
 ) -> Moment? {
   claim if result is some(since) and are_in_order(pulses) and span.from >= Moment.epoch() {
     span.from <= since and span.to - since >= 47h and any pulse in pulses { pulse.at == since }
   }
 
-  spec is_plain = is_well_heard(span, pulses, interval, coverage)
+  spec is_plain = is_well_heard(span, pulses, interval, counted)
     and every pulse in pulses { is_steady(pulse, levels) }
   claim if is_plain { result is not none }
 
@@ -176,7 +170,7 @@ fn still_since(
     end = hour.from
     heard = pulses_in(pulses, hour)
     prove if is_plain {
-      coverage.covers(hour) and 3 * heard.size >= 1h / interval and heard.size > 0
+      counted.covers(hour) and 3 * heard.size >= 1h / interval and heard.size > 0
     }
 
     prove if is_plain {
@@ -184,7 +178,7 @@ fn still_since(
     }
 
     // The first hour only counts if its pulses from the span's start on are enough by themselves.
-    listened = coverage.time_in(hour)
+    listened = counted.time_in(hour)
     if hour.from < span.from {
       inside = pulses_in(heard, Span { from: span.from, to: hour.to })
       if judge(inside, levels, listened, interval) is not :still { break }

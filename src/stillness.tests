@@ -1,4 +1,4 @@
-import ./helpers { at, pulse, span }
+import ./helpers { at, listening_in, pulse, span }
 
 // A pulse each minute, with a signal that swings by up to `swing` dB either way.
 fn heard(from: Duration, to: Duration, swing: Size) -> List<Pulse> {
@@ -11,7 +11,7 @@ fn lying(from: Duration, to: Duration) -> List<Pulse> { heard(from, to, swing: 4
 fn moving(from: Duration, to: Duration) -> List<Pulse> { heard(from, to, swing: 9) }
 
 fn spell(pulses: [Pulse], listened: List<Span>) -> Spell? {
-  first_spell(at(0h), pulses, 1m, Coverage(listened), Coverage(listened))
+  first_spell(at(0h), pulses, 1m, listening_in(listened))
 }
 
 fn fall(pulses: [Pulse], listened: List<Span> = [span(0h, 999h)]) -> Moment? {

@@ -1,7 +1,7 @@
 // A stopover is a bird's whole stay at a site. It runs on from visit to visit until there's
 // evidence that the bird went away, or it isn't heard there for over a week.
 import ./arrivals { Arrival, could_fly, could_return, first_flight }
-import ./coverage { Coverage, Span }
+import ./coverage { Listening, Span }
 import ./names { Name }
 import ./silence
 import ./tags { Tag }
@@ -39,8 +39,8 @@ pub data Fall { site: Name, receiver: Name, since: Moment }
 // How long the bird is known to have been there.
 pub fn Stopover.length(self) -> Duration { (@fall?.since else @span.to) - @span.from }
 
-// One of a site's receivers. Its `coverage` is what it `reported`, less the time that's ignored.
-pub data Post { receiver: Name, reported: Coverage, coverage: Coverage, is_retired: Bool }
+// One of a site's receivers.
+pub data Post { receiver: Name, listening: Listening, is_retired: Bool }
 
 // What's known of one tag at one site.
 pub data SiteLog {
@@ -67,11 +67,11 @@ pub spec fn SiteLog.is_valid(self) -> Bool {
 // the end of the stay, except for a retired one that never listened during it.
 spec fn site_listened(log: SiteLog, stay: Span, span: Span) -> Bool {
   every post in log.posts {
-    spans = post.reported.spans
+    spans = post.listening.reported.spans
     had_begun = any each in spans { each.from <= stay.to }
     was_in_service = not post.is_retired or any each in spans { each.to >= stay.from }
     if had_begun and was_in_service {
-      any each in post.coverage.spans { each.from <= span.from and span.to <= each.to }
+      any each in post.listening.counted.spans { each.from <= span.from and span.to <= each.to }
     }
   }
 }
@@ -134,8 +134,8 @@ pub spec fn fits_evidence(log: SiteLog, stay: Span, ending: Ending) -> Bool {
 }
 
 spec fn is_waited_for(post: Post, stay: Span) -> Bool {
-  (any each in post.reported.spans { each.from <= stay.to })
-    and (not post.is_retired or any each in post.reported.spans { each.to >= stay.from })
+  (any each in post.listening.reported.spans { each.from <= stay.to })
+    and (not post.is_retired or any each in post.listening.reported.spans { each.to >= stay.from })
 }
 
 // Whether the obstacle is the first that fits the 24 hours from the end of the stay.
@@ -145,7 +145,7 @@ spec fn is_first_obstacle(log: SiteLog, stay: Span, obstacle: Obstacle) -> Bool 
   day = Span { from: stay.to, to: stay.to + 24h }
   outlasts_day = day.to < log.tag.expires
   is_reported = any post in log.posts {
-    is_waited_for(post, stay) and any each in post.reported.spans { day.to <= each.to }
+    is_waited_for(post, stay) and any each in post.listening.reported.spans { day.to <= each.to }
   }
 
   match obstacle {
@@ -155,7 +155,9 @@ spec fn is_first_obstacle(log: SiteLog, stay: Span, obstacle: Obstacle) -> Bool 
       names.has(name) == any post in log.posts {
         post.receiver == name
           and is_waited_for(post, stay)
-          and not any each in post.coverage.spans { each.from <= day.from and day.to <= each.to }
+          and not any each in post.listening.counted.spans {
+            each.from <= day.from and day.to <= each.to
+          }
       }
     }
     :noise => outlasts_day and is_reported and site_listened(log, stay, day)
@@ -304,7 +306,7 @@ fn ending_of(log: SiteLog, stay: Span, until: Moment, next_visit: Moment?) -> En
 
   // The last pulses of a bird that flies off are faint, so doubts just after the stay are expected.
   doubts = log.doubts[log.doubts.partition_point(doubt => doubt <= stay.to + max_pause)..]
-  receivers = witnesses(log, stay).map(post => post.coverage)
+  receivers = witnesses(log, stay).map(post => post.listening.counted)
   if silence.find(stay.to, flight?.at else until, receivers, doubts) is some(day) {
     return if day.from == stay.to { :left } else { :gone(day.from) }
   }
@@ -328,9 +330,9 @@ fn obstacle_to_leaving(log: SiteLog, stay: Span) -> Obstacle {
   if log.tag.expires <= day.to { return :expiry }
 
   posts = witnesses(log, stay)
-  if posts.all(post => post.reported.first_listening(day.to) is none) { return :waiting }
+  if posts.all(post => post.listening.reported.first_listening(day.to) is none) { return :waiting }
 
-  offline = posts.filter(post => not post.coverage.covers(day)).map(post => post.receiver)
+  offline = posts.filter(post => not post.listening.counted.covers(day)).map(post => post.receiver)
   if offline.is_empty() { :noise } else { :outage(offline.sorted()) }
 }
 
@@ -343,15 +345,15 @@ fn witnesses(log: SiteLog, stay: Span) -> List<Post> {
 }
 
 fn Post.is_witness_of(self, stay: Span) -> Bool {
-  @reported.spans.any(span => span.from <= stay.to)
-    and (not @is_retired or @reported.spans.any(span => span.to >= stay.from))
+  @listening.reported.spans.any(span => span.from <= stay.to)
+    and (not @is_retired or @listening.reported.spans.any(span => span.to >= stay.from))
 }
 
 fn time_offline(log: SiteLog, stay: Span) -> Duration {
   missed = witnesses(log, stay).map(post => {
     // A receiver wasn't offline before it was first set up.
-    from = max(stay.from, post.reported.spans[0].from)
-    stay.to - from - post.coverage.time_in(stay)
+    from = max(stay.from, post.listening.reported.spans[0].from)
+    stay.to - from - post.listening.counted.time_in(stay)
   })
 
   missed.max() else panic("there's a witness")

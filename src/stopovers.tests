@@ -1,8 +1,8 @@
-import ./helpers { at, span, tag, visit }
+import ./helpers { at, listening_in, span, tag, visit }
 import ./sites { Route }
 
 fn post(spans: List<Span>, is_retired: Bool = false) -> Post {
-  Post { receiver: "dune", reported: Coverage(spans), coverage: Coverage(spans), is_retired }
+  Post { receiver: "dune", listening: listening_in(spans), is_retired }
 }
 
 fn always_on() -> Post { post([span(-1h, 500h)]) }

@@ -1,4 +1,4 @@
-// Sets a track's visits beside its sites and their receivers' coverage, to get its stopovers.
+// Sets a track's visits beside its sites and their receivers' listening, to get its stopovers.
 part of tracks
 
 // Whether the stopover is made of the tag's visits to its site, and ends as the saved data shows.
@@ -107,8 +107,7 @@ fn watches_in(log: SiteLog, position: Site) -> List<Watch> {
     receiver: post.receiver,
     site: log.site,
     position,
-    reported: post.reported,
-    coverage: post.coverage,
+    listening: post.listening,
     pulses: log.visits.flat_map(visit => {
       if visit.receiver == post.receiver { visit.pulses() } else { [] }
     }),
@@ -240,7 +239,7 @@ fn position_of(state: State, site: Name) -> Site {
 
 spec fn is_post_at(state: State, site: Name, post: Post) -> Bool {
   state.receivers.row(post.receiver) == Receiver { site, is_retired: post.is_retired }
-    and is_coverage_of(state, post.receiver, post.reported, post.coverage)
+    and is_listening_of(state, post.receiver, post.listening)
 }
 
 // Whether the posts are the site's receivers, each with what it reported and what counts.
@@ -258,8 +257,8 @@ fn posts_at(view: View, site: Name) -> List<Post> {
   receivers = view.state.receivers.all().to_list()
   for (name, receiver) in receivers {
     if receiver.site != site { continue }
-    Listening { reported, coverage } = view.listening_of(name)
-    posts.push(Post { receiver: name, reported, coverage, is_retired: receiver.is_retired })
+    listening = view.listening_of(name)
+    posts.push(Post { receiver: name, listening, is_retired: receiver.is_retired })
   }
 
   posts

@@ -7,7 +7,7 @@ part track_stopovers, proofs/tracks
 import cores
 import ./arrivals { are_in_order, Arrival }
 import ./chains { Chain, could_send }
-import ./coverage { Coverage, Span }
+import ./coverage { Span }
 import ./falls { Watch }
 import ./identify { identify, share_no_pulse }
 import ./names { Name }
@@ -17,7 +17,7 @@ import ./sites { Receiver, Site }
 import ./state { State }
 import ./stopovers { are_apart, Ending, fits_evidence, Post, SiteLog, Stopover }
 import ./tags { Code, Tag }
-import ./views { is_coverage_of, Listening, View }
+import ./views { is_listening_of, View }
 import ./visits { Visit }
 
 // All that's known of one tag, by site. A site is listed only if it may have heard the tag.

@@ -1,5 +1,5 @@
 import random
-import ./helpers { at, crackle, faintly, mixed, pulse, span, tag, train }
+import ./helpers { at, crackle, faintly, listening_in, mixed, pulse, span, tag, train }
 import ./pulses { Bearing, Signal }
 import ./tags { Interval }
 
@@ -10,8 +10,7 @@ fn fallen_since(detections: [Pulse], interval: Interval, until: Duration) -> Mom
     receiver: "dune",
     site: "cape",
     position: Site { latitude: 38.0, longitude: -75.0 },
-    reported: Coverage([span(0h, until)]),
-    coverage: Coverage([span(0h, until)]),
+    listening: listening_in([span(0h, until)]),
     pulses: heard.visits.flat_map(visit => visit.pulses()),
   }
 

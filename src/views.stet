@@ -6,35 +6,26 @@
 import error
 import server/saved_state
 import server/store
-import ./coverage { Coverage, Span }
+import ./coverage { Listening, Span }
 import ./names { Name }
 import ./pulses { Pulse }
 import ./state { database, Snapshot, State }
 import ./tags { Code }
 
-// `coverage` is what a receiver `reported`, less the time that's ignored.
-pub data Listening { reported: Coverage, coverage: Coverage }
-
 // Only the tables that `state` has in memory may be read from it.
 pub type View { pub readonly state: Snapshot, listening: Map<Name, Listening> }
-  claim every receiver, times in @listening {
-    is_coverage_of(@state, receiver, times.reported, times.coverage)
-  }
+  claim every receiver, times in @listening { is_listening_of(@state, receiver, times) }
 
-pub spec fn is_coverage_of(
-  state: State,
-  receiver: Name,
-  reported: Coverage,
-  coverage: Coverage,
-) -> Bool {
+pub spec fn is_listening_of(state: State, receiver: Name, times: Listening) -> Bool {
   opaque
 
   (every at: Moment {
-    state.was_listening(receiver, at) == any span in reported.spans { span.from <= at <= span.to }
+    state.was_listening(receiver, at)
+      == any span in times.reported.spans { span.from <= at <= span.to }
   })
     and every at: Moment {
       (state.was_listening(receiver, at) and not state.is_ignored(receiver, at))
-        == any span in coverage.spans { span.from <= at <= span.to }
+        == any span in times.counted.spans { span.from <= at <= span.to }
     }
 }
 
@@ -46,31 +37,26 @@ pub fn View.new(state: Snapshot) -> View {
 }
 
 fn listening_in(state: State) -> Map<Name, Listening> {
-  claim every receiver, times in result {
-    is_coverage_of(state, receiver, times.reported, times.coverage)
-  }
+  claim every receiver, times in result { is_listening_of(state, receiver, times) }
 
   var found = Map<Name, Listening>()
   for receiver in state.receivers.all().keys() {
     reported = state.coverage(receiver)
-    found[receiver] = Listening {
-      reported,
-      coverage: state.ignored_at(receiver).cut_from(reported),
-    }
+    found[receiver] = Listening { reported, counted: state.ignored_at(receiver).cut_from(reported) }
   }
 
   found
 }
 
 pub fn View.listening_of(self, receiver: Name) -> read Listening {
-  claim is_coverage_of(@state, receiver, result.reported, result.coverage)
+  claim is_listening_of(@state, receiver, result)
 
   @listening.get(receiver) else panic("the receiver is registered")
 }
 
 // How much of the span the receiver listened to. Ignored time isn't listening.
 pub fn View.time_listened(self, receiver: Name, span: Span) -> Duration {
-  @listening_of(receiver).coverage.time_in(span)
+  @listening_of(receiver).counted.time_in(span)
 }
 
 // Whether the receiver reported the pulse at a time that isn't ignored. It's in the question's own
@@ -92,9 +78,9 @@ pub fn View.detections(self, code: Code, receiver: Name) -> List<Pulse> {
     saved => saved.counted_detections(code, receiver),
   ) catch error.Error { status: 503, .. } {
     // No detection is ever lost, so these have all that the question's own rows had.
-    coverage = @listening_of(receiver).coverage
+    counted = @listening_of(receiver).counted
     latest_detections(code, receiver)
-      .filter(pulse => coverage.covers(Span { from: pulse.at, to: pulse.at }))
+      .filter(pulse => counted.covers(Span { from: pulse.at, to: pulse.at }))
   }
 }
 
