@@ -17,11 +17,11 @@ fn departure(antennas: [Bearing?], signal: Signal = -90) -> Stopover {
 
 fn heard_by_dune(pulses: [Pulse]) -> Stopover {
   chain = Chain { pulses, beats: pulses.size - 1 }
-  stay = Span { from: chain.start(), to: chain.end() }
-  visit = Visit { receiver: "dune", span: stay, chains: [chain] }
+  span = Span { from: chain.start(), to: chain.end() }
+  visit = Visit { receiver: "dune", span, chains: [chain] }
   Stopover {
     site: "cape",
-    span: stay,
+    span,
     visits: [visit],
     offline: 0s,
     ending: :left,

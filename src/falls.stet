@@ -27,7 +27,7 @@ pub fn apply(take found: List<Stopover>, watches: [Watch], tag: Tag) -> List<Sto
   }
 
   claim every stopover in result {
-    any each in found { is_same_stay(stopover, each) }
+    any each in found { is_same_but_for_fall(stopover, each) }
   }
 
   claim if are_apart(found) { are_apart(result) }
@@ -36,7 +36,7 @@ pub fn apply(take found: List<Stopover>, watches: [Watch], tag: Tag) -> List<Sto
   cut_short(found, fall, area)
 }
 
-pub spec fn is_same_stay(one: Stopover, other: Stopover) -> Bool {
+pub spec fn is_same_but_for_fall(one: Stopover, other: Stopover) -> Bool {
   identical(one, Stopover { ..other, fall: one.fall })
 }
 
@@ -254,8 +254,8 @@ fn next_flight(found: [Stopover], site: Name, since: Moment) -> Moment? {
 fn cut_short(take found: List<Stopover>, fall: Fall, area: Set<Name>) -> List<Stopover> {
   require every stopover in found { stopover.fall is none }
 
-  // No time after the fall counts as the bird's stay there, and no stay that reaches it ends any
-  // other way.
+  // No time after the fall counts as the bird's stay there, and no stopover that reaches it ends
+  // any other way.
   claim every stopover in result {
     if area.has(stopover.site) {
       stopover.span.from + stopover.length() <= fall.since
@@ -263,8 +263,8 @@ fn cut_short(take found: List<Stopover>, fall: Fall, area: Set<Name>) -> List<St
     }
   }
 
-  // Only the stays that would begin after it are lost, and only those that reach it are changed.
-  // None is added or repeated.
+  // Only the stopovers that would begin after it are lost, and only those that reach it are
+  // changed. None is added or repeated.
   claim identical(result, found.filter_map(each => with_fall(each, fall, area)))
 
   claim if are_apart(found) { are_apart(result) }

@@ -22,7 +22,7 @@ fn watch(place: Place, pulses: List<Pulse>) -> Watch {
   Watch { receiver: place.name, site: place.name, position, listening, pulses }
 }
 
-fn stay(place: Place, from: Duration, to: Duration, flight: Duration? = none) -> Stopover {
+fn stopover(place: Place, from: Duration, to: Duration, flight: Duration? = none) -> Stopover {
   route = Route { km: 100.0, bearing: 180 }
   Stopover {
     site: place.name,
@@ -38,16 +38,21 @@ fn fell(place: Place, since: Duration) -> Fall {
   Fall { site: place.name, receiver: place.name, since: at(since) }
 }
 
-fn fall(watches: [Watch], found: List<Stopover> = [stay(:cape, 0h, 999h)]) -> Fall? {
+fn fall(watches: [Watch], found: List<Stopover> = [stopover(:cape, 0h, 999h)]) -> Fall? {
   apply(found, watches, tag(5m)).filter_map(each => each.fall).first()
 }
 
 test "a tag that lay still has fallen, unless it then flew from there to somewhere else" {
   watches = [watch(:cape, lying(10h, 70h))]
-  found = [stay(:cape, 0h, 1h, flight: 5h), stay(:cape, 10h, 70h), stay(:pond, 0h, 9h, flight: 20h)]
+  found = [
+    stopover(:cape, 0h, 1h, flight: 5h),
+    stopover(:cape, 10h, 70h),
+    stopover(:pond, 0h, 9h, flight: 20h),
+  ]
   expect fall(watches, found) == fell(:cape, 10h)
-  expect fall(watches, [stay(:cape, 10h, 70h, flight: 80h)]) is none
-  expect fall(watches, [stay(:cape, 10h, 70h), stay(:cape, 200h, 201h, flight: 205h)]) is none
+  expect fall(watches, [stopover(:cape, 10h, 70h, flight: 80h)]) is none
+  expect fall(watches, [stopover(:cape, 10h, 70h), stopover(:cape, 200h, 201h, flight: 205h)])
+    is none
 }
 
 test "a tag that moves again for three hours in a row hasn't fallen" {
@@ -69,12 +74,12 @@ test "after a fall is taken back, only a later spell is a new one" {
   expect fall([cape, watch(:pond, moving(20h, 52h))]) == fell(:cape, 52h)
   expect fall([cape, watch(:pond, moving(20h, 53h))]) is none
 
-  found = [stay(:cape, 0h, 100h, flight: 110h), stay(:bay, 110h, 160h)]
+  found = [stopover(:cape, 0h, 100h, flight: 110h), stopover(:bay, 110h, 160h)]
   expect fall([cape, watch(:bay, lying(110h, 160h))], found) == fell(:bay, 110h)
 }
 
 test "the hour before a flight doesn't count toward a new fall" {
-  found = [stay(:cape, 0h, 60h, flight: 60h - 6m)]
+  found = [stopover(:cape, 0h, 60h, flight: 60h - 6m)]
   expect fall([watch(:cape, lying(0h, 107h))], found) is none
   expect fall([watch(:cape, lying(0h, 108h))], found) == fell(:cape, 60h - 5m)
 }
@@ -93,11 +98,11 @@ test "an outage in the two hours after a spell lets another receiver's count fir
   }
 }
 
-test "a fall ends the stays that reach it under 40 km away, and later ones there aren't listed" {
-  before = stay(:pond, 0h, 1h)
-  (cape, pond) = (stay(:cape, 0h, 100h), stay(:pond, 30h, 50h))
-  bay: List<Stopover> = [stay(:bay, 0h, 100h), stay(:bay, 200h, 201h)]
-  later = [stay(:pond, 80h, 81h), stay(:cape, 200h, 201h)]
+test "a fall ends the stopovers that reach it under 40 km away, and later ones there aren't listed" {
+  before = stopover(:pond, 0h, 1h)
+  (cape, pond) = (stopover(:cape, 0h, 100h), stopover(:pond, 30h, 50h))
+  bay: List<Stopover> = [stopover(:bay, 0h, 100h), stopover(:bay, 200h, 201h)]
+  later = [stopover(:pond, 80h, 81h), stopover(:cape, 200h, 201h)]
   watches = [watch(:cape, lying(50h, 100h)), watch(:pond, []), watch(:bay, [])]
   expected = fell(:cape, 50h)
   expect apply([before, cape, pond] + bay + later, watches, tag(5m))
@@ -238,7 +243,7 @@ test "a fall is where a plain reading of the rule puts it" (seed: u64, flight: u
   ]
 
   // The flight lands before the last pulse of the hour before, which a spell may begin with.
-  found = fall(watches_of(history), [stay(:cape, 0h, 999h, flight.map(hour => 1h * hour - 6m))])
+  found = fall(watches_of(history), [stopover(:cape, 0h, 999h, flight.map(hour => 1h * hour - 6m))])
   match model(hours, flight.map(hour => Int(hour)), from: 0s) {
     some((place, hour)) => {
       expect found is some(actual)

@@ -1,5 +1,7 @@
-// A stopover is a bird's whole stay at a site. It runs on from visit to visit until there's
+// A stopover joins a bird's visits to one site. It runs on from visit to visit until there's
 // evidence that the bird went away, or it isn't heard there for over a week.
+//
+// A parameter named `span` is one stopover's, from its first pulse to its last.
 import ./arrivals { Arrival, could_fly, could_return, first_flight }
 import ./coverage { Listening, Span }
 import ./names { Name }
@@ -63,89 +65,87 @@ pub spec fn SiteLog.is_valid(self) -> Bool {
     and arrivals.are_in_order(@elsewhere)
 }
 
-// Whether the site was listening throughout `span`. That takes every receiver that was working by
-// the end of the stay, except for a retired one that never listened during it.
-spec fn site_listened(log: SiteLog, stay: Span, span: Span) -> Bool {
+// Whether the receiver was working by the end of the stopover, and isn't a retired one that never
+// listened during it.
+spec fn is_waited_for(post: Post, span: Span) -> Bool {
+  (any each in post.listening.reported.spans { each.from <= span.to })
+    and (not post.is_retired or any each in post.listening.reported.spans { each.to >= span.from })
+}
+
+// Whether each receiver that the stopover waits for was listening throughout `period`.
+spec fn site_listened(log: SiteLog, span: Span, period: Span) -> Bool {
   every post in log.posts {
-    spans = post.listening.reported.spans
-    had_begun = any each in spans { each.from <= stay.to }
-    was_in_service = not post.is_retired or any each in spans { each.to >= stay.from }
-    if had_begun and was_in_service {
-      any each in post.listening.counted.spans { each.from <= span.from and span.to <= each.to }
+    if is_waited_for(post, span) {
+      any each in post.listening.counted.spans { each.from <= period.from and period.to <= each.to }
     }
   }
 }
 
-// Whether the site was listening, and had no doubts after the stay's first 10 minutes of silence.
-spec fn site_watched(log: SiteLog, stay: Span, span: Span) -> Bool {
-  site_listened(log, stay, span) and every doubt in log.doubts {
-    doubt <= stay.to + 10m or doubt < span.from or span.to < doubt
+// Whether the site was listening, and had no doubts over 10 minutes after the last pulse.
+spec fn site_watched(log: SiteLog, span: Span, period: Span) -> Bool {
+  site_listened(log, span, period) and every doubt in log.doubts {
+    doubt <= span.to + 10m or doubt < period.from or period.to < doubt
   }
 }
 
-// Whether the tag had no visit here from the end of the stay to `end`, and hadn't expired by then.
-spec fn stayed_away(log: SiteLog, stay: Span, end: Moment) -> Bool {
+// Whether the tag had no visit here from the end of `span` to `end`, and hadn't expired by then.
+spec fn stayed_away(log: SiteLog, span: Span, end: Moment) -> Bool {
   end < log.tag.expires
-    and every visit in log.visits { visit.span.to <= stay.to or end < visit.span.from }
+    and every visit in log.visits { visit.span.to <= span.to or end < visit.span.from }
 }
 
-spec fn is_silent_day(log: SiteLog, stay: Span, start: Moment) -> Bool {
-  stay.to <= start
-    and site_watched(log, stay, Span { from: start, to: start + 24h })
-    and stayed_away(log, stay, start + 24h)
+spec fn is_silent_day(log: SiteLog, span: Span, start: Moment) -> Bool {
+  span.to <= start
+    and site_watched(log, span, Span { from: start, to: start + 24h })
+    and stayed_away(log, span, start + 24h)
 }
 
-// Whether the tag's first visit here after the stay begins at `start`.
-spec fn is_back_at(log: SiteLog, stay: Span, start: Moment) -> Bool {
-  (any visit in log.visits { visit.span.to > stay.to and visit.span.from == start })
-    and every visit in log.visits { visit.span.to <= stay.to or start <= visit.span.from }
+// Whether the tag's first visit here after the stopover begins at `start`.
+spec fn is_back_at(log: SiteLog, span: Span, start: Moment) -> Bool {
+  (any visit in log.visits { visit.span.to > span.to and visit.span.from == start })
+    and every visit in log.visits { visit.span.to <= span.to or start <= visit.span.from }
 }
 
 // Whether the bird had time to get there, and to get back for its next visit here, if it has one.
-spec fn is_flight(log: SiteLog, stay: Span, arrival: Arrival) -> Bool {
-  could_fly(stay.to, arrival) and stayed_away(log, stay, arrival.at) and every back: Moment {
-    if is_back_at(log, stay, back) { could_return(arrival, back) }
+spec fn is_flight(log: SiteLog, span: Span, arrival: Arrival) -> Bool {
+  could_fly(span.to, arrival) and stayed_away(log, span, arrival.at) and every back: Moment {
+    if is_back_at(log, span, back) { could_return(arrival, back) }
   }
 }
 
-spec fn was_seen_leaving(log: SiteLog, stay: Span) -> Bool {
-  is_silent_day(log, stay, stay.to) or any arrival in log.elsewhere {
-    is_flight(log, stay, arrival)
-      and site_watched(log, stay, Span { from: stay.to, to: arrival.at })
+spec fn was_seen_leaving(log: SiteLog, span: Span) -> Bool {
+  is_silent_day(log, span, span.to) or any arrival in log.elsewhere {
+    is_flight(log, span, arrival)
+      and site_watched(log, span, Span { from: span.to, to: arrival.at })
   }
 }
 
 // Whether the ending says all that the evidence shows, and no more.
-pub spec fn fits_evidence(log: SiteLog, stay: Span, ending: Ending) -> Bool {
+pub spec fn fits_evidence(log: SiteLog, span: Span, ending: Ending) -> Bool {
   match ending {
     :open => {
-      (every start: Moment { not is_silent_day(log, stay, start) })
-        and every arrival in log.elsewhere { not is_flight(log, stay, arrival) }
+      (every start: Moment { not is_silent_day(log, span, start) })
+        and every arrival in log.elsewhere { not is_flight(log, span, arrival) }
     }
-    :left => was_seen_leaving(log, stay)
+    :left => was_seen_leaving(log, span)
     :gone(by) => {
       has_flown = any arrival in log.elsewhere {
-        arrival.at == by and is_flight(log, stay, arrival)
+        arrival.at == by and is_flight(log, span, arrival)
       }
 
-      (has_flown or is_silent_day(log, stay, by)) and not was_seen_leaving(log, stay)
+      (has_flown or is_silent_day(log, span, by)) and not was_seen_leaving(log, span)
     }
   }
 }
 
-spec fn is_waited_for(post: Post, stay: Span) -> Bool {
-  (any each in post.listening.reported.spans { each.from <= stay.to })
-    and (not post.is_retired or any each in post.listening.reported.spans { each.to >= stay.from })
-}
-
-// Whether the obstacle is the first that fits the 24 hours from the end of the stay.
-spec fn is_first_obstacle(log: SiteLog, stay: Span, obstacle: Obstacle) -> Bool {
+// Whether the obstacle is the first that fits the 24 hours from the end of the stopover.
+spec fn is_first_obstacle(log: SiteLog, span: Span, obstacle: Obstacle) -> Bool {
   opaque
 
-  day = Span { from: stay.to, to: stay.to + 24h }
+  day = Span { from: span.to, to: span.to + 24h }
   outlasts_day = day.to < log.tag.expires
   is_reported = any post in log.posts {
-    is_waited_for(post, stay) and any each in post.listening.reported.spans { day.to <= each.to }
+    is_waited_for(post, span) and any each in post.listening.reported.spans { day.to <= each.to }
   }
 
   match obstacle {
@@ -154,18 +154,18 @@ spec fn is_first_obstacle(log: SiteLog, stay: Span, obstacle: Obstacle) -> Bool 
     :outage(names) => outlasts_day and is_reported and names.size > 0 and every name: Name {
       names.has(name) == any post in log.posts {
         post.receiver == name
-          and is_waited_for(post, stay)
+          and is_waited_for(post, span)
           and not any each in post.listening.counted.spans {
             each.from <= day.from and day.to <= each.to
           }
       }
     }
-    :noise => outlasts_day and is_reported and site_listened(log, stay, day)
+    :noise => outlasts_day and is_reported and site_listened(log, span, day)
   }
 }
 
-spec fn has_doubt_in_day(log: SiteLog, stay: Span) -> Bool {
-  any doubt in log.doubts { stay.to + 10m < doubt <= stay.to + 24h }
+spec fn has_doubt_in_day(log: SiteLog, span: Span) -> Bool {
+  any doubt in log.doubts { span.to + 10m < doubt <= span.to + 24h }
 }
 
 // Whether the stopover runs from the first pulse of its visits to the last.
@@ -218,12 +218,12 @@ pub fn at_site(log: SiteLog) -> List<Stopover> {
     if stopover.obstacle is some(:noise) { has_doubt_in_day(log, stopover.span) }
   }
 
-  // Only a departure, or a gap of over a week, splits a stay in two.
+  // Only a departure, or a gap of over a week, splits a stopover in two.
   claim every j, later in result {
     every i in 0..j { result[i].is_over_by(later.span.from) }
   }
 
-  // A stay never counts more than a week on end in which the bird wasn't heard.
+  // A stopover never counts more than a week on end in which the bird wasn't heard.
   claim every stopover in result { stopover.has_no_long_gap() }
 
   // Each visit is in just one stopover.
@@ -287,49 +287,49 @@ pub fn at_site(log: SiteLog) -> List<Stopover> {
 }
 
 // Whether `next_visit` is when the next visit begins, and `until` is that or else the tag's expiry.
-spec fn is_away_until(log: SiteLog, stay: Span, until: Moment, next_visit: Moment?) -> Bool {
+spec fn is_away_until(log: SiteLog, span: Span, until: Moment, next_visit: Moment?) -> Bool {
   (every end: Moment {
-    end <= stay.to or stayed_away(log, stay, end) == (end < until)
-  }) and every back: Moment { is_back_at(log, stay, back) == (next_visit == back) }
+    end <= span.to or stayed_away(log, span, end) == (end < until)
+  }) and every back: Moment { is_back_at(log, span, back) == (next_visit == back) }
 }
 
-// Decides whether the bird went away after `stay`, and before `until`.
-fn ending_of(log: SiteLog, stay: Span, until: Moment, next_visit: Moment?) -> Ending {
+// Decides whether the bird went away after `span`, and before `until`.
+fn ending_of(log: SiteLog, span: Span, until: Moment, next_visit: Moment?) -> Ending {
   proved require log.is_valid()
-  claim if is_away_until(log, stay, until, next_visit) { fits_evidence(log, stay, result) }
-  claim result is :open or stay.to < until
+  claim if is_away_until(log, span, until, next_visit) { fits_evidence(log, span, result) }
+  claim result is :open or span.to < until
 
-  flight = first_flight(log.elsewhere, stay.to, until, next_visit)
+  flight = first_flight(log.elsewhere, span.to, until, next_visit)
 
   // Most pauses are too short to look into.
-  if flight is none and until - stay.to <= silence.length { return :open }
+  if flight is none and until - span.to <= silence.length { return :open }
 
-  // The last pulses of a bird that flies off are faint, so doubts just after the stay are expected.
-  doubts = log.doubts[log.doubts.partition_point(doubt => doubt <= stay.to + max_pause)..]
-  receivers = witnesses(log, stay).map(post => post.listening.counted)
-  if silence.find(stay.to, flight?.at else until, receivers, doubts) is some(day) {
-    return if day.from == stay.to { :left } else { :gone(day.from) }
+  // The last pulses of a bird that flies off are faint, so doubts just after them are expected.
+  doubts = log.doubts[log.doubts.partition_point(doubt => doubt <= span.to + max_pause)..]
+  receivers = witnesses(log, span).map(post => post.listening.counted)
+  if silence.find(span.to, flight?.at else until, receivers, doubts) is some(day) {
+    return if day.from == span.to { :left } else { :gone(day.from) }
   }
 
   arrival = flight else return :open
-  journey = Span { from: stay.to, to: arrival.at }
+  journey = Span { from: span.to, to: arrival.at }
   was_watched = receivers.all(receiver => receiver.covers(journey))
     and not doubts.any(doubt => journey.has(doubt))
   if was_watched { :left } else { :gone(arrival.at) }
 }
 
-// Returns the first reason that fits, for a stay that's open.
-fn obstacle_to_leaving(log: SiteLog, stay: Span) -> Obstacle {
-  claim is_first_obstacle(log, stay, result)
+// Returns the first reason that fits, for a stopover that's open.
+fn obstacle_to_leaving(log: SiteLog, span: Span) -> Obstacle {
+  claim is_first_obstacle(log, span, result)
   claim if result is :noise {
-    stay.to + 24h < log.tag.expires
-      and site_listened(log, stay, Span { from: stay.to, to: stay.to + 24h })
+    span.to + 24h < log.tag.expires
+      and site_listened(log, span, Span { from: span.to, to: span.to + 24h })
   }
 
-  day = Span { from: stay.to, to: stay.to + silence.length }
+  day = Span { from: span.to, to: span.to + silence.length }
   if log.tag.expires <= day.to { return :expiry }
 
-  posts = witnesses(log, stay)
+  posts = witnesses(log, span)
   if posts.all(post => post.listening.reported.first_listening(day.to) is none) { return :waiting }
 
   offline = posts.filter(post => not post.listening.counted.covers(day)).map(post => post.receiver)
@@ -338,22 +338,22 @@ fn obstacle_to_leaving(log: SiteLog, stay: Span) -> Obstacle {
 
 // The receivers that have to agree that the bird has gone. One that never heard it counts too,
 // since the bird may have moved into its range while it was offline or ignored.
-fn witnesses(log: SiteLog, stay: Span) -> List<Post> {
-  found = log.posts.filter(post => post.is_witness_of(stay))
+fn witnesses(log: SiteLog, span: Span) -> List<Post> {
+  found = log.posts.filter(post => post.is_witness_of(span))
   if found.is_empty() { panic("the receiver that heard the bird was listening") }
   found
 }
 
-fn Post.is_witness_of(self, stay: Span) -> Bool {
-  @listening.reported.spans.any(span => span.from <= stay.to)
-    and (not @is_retired or @listening.reported.spans.any(span => span.to >= stay.from))
+fn Post.is_witness_of(self, span: Span) -> Bool {
+  @listening.reported.spans.any(each => each.from <= span.to)
+    and (not @is_retired or @listening.reported.spans.any(each => each.to >= span.from))
 }
 
-fn time_offline(log: SiteLog, stay: Span) -> Duration {
-  missed = witnesses(log, stay).map(post => {
+fn time_offline(log: SiteLog, span: Span) -> Duration {
+  missed = witnesses(log, span).map(post => {
     // A receiver wasn't offline before it was first set up.
-    from = max(stay.from, post.listening.reported.spans[0].from)
-    stay.to - from - post.listening.counted.time_in(stay)
+    from = max(span.from, post.listening.reported.spans[0].from)
+    span.to - from - post.listening.counted.time_in(span)
   })
 
   missed.max() else panic("there's a witness")

@@ -13,18 +13,18 @@ fn log_of(starts: [Duration], posts: List<Post>) -> SiteLog {
   SiteLog { tag: tag(1m), site: "cape", posts, visits, doubts: [], elsewhere: [] }
 }
 
-fn stays(log: SiteLog) -> List<(Span, Ending)> {
+fn endings(log: SiteLog) -> List<(Span, Ending)> {
   at_site(log).map(each => (each.span, each.ending))
 }
 
 test "visits are one stopover until a day of silence comes between them" {
-  expect stays(log_of([], [always_on()])) == []
-  expect stays(log_of([0h, 25h, 51h], [always_on()]))
+  expect endings(log_of([], [always_on()])) == []
+  expect endings(log_of([0h, 25h, 51h], [always_on()]))
     == [(span(0h, 26h), :left), (span(51h, 52h), :left)]
 }
 
 test "a stopover stays open while the silence is under a day" {
-  expect stays(log_of([0h], [post([span(0h, each(1h, 24h))])])) == [(span(0h, 1h), :open)]
+  expect endings(log_of([0h], [post([span(0h, each(1h, 24h))])])) == [(span(0h, 1h), :open)]
 }
 
 test "an outage of under a week doesn't split a stopover, and is reported" {
@@ -34,25 +34,25 @@ test "an outage of under a week doesn't split a stopover, and is reported" {
 }
 
 test "a gap of over a week splits a stopover, but isn't a departure" {
-  expect stays(log_of([0h, 200h], [post([span(0h, 2h), span(190h, 500h)])]))
+  expect endings(log_of([0h, 200h], [post([span(0h, 2h), span(190h, 500h)])]))
     == [(span(0h, 1h), :open), (span(200h, 201h), :left)]
 }
 
 test "a gap runs from the last pulse that any receiver heard" {
   visits = [visit(0h, 40h), visit(1h, 2h), visit(200h, 201h)]
-  expect stays(SiteLog { ..log_of([], [post([span(0h, 40h), span(190h, 500h)])]), visits })
+  expect endings(SiteLog { ..log_of([], [post([span(0h, 40h), span(190h, 500h)])]), visits })
     == [(span(0h, 201h), :left)]
 }
 
 test "a bird that's missing after an outage went at an unknown time" {
-  expect stays(log_of([0h], [post([span(0h, 2h), span(90h, 500h)])]))
+  expect endings(log_of([0h], [post([span(0h, 2h), span(90h, 500h)])]))
     == [(span(0h, 1h), :gone(at(90h)))]
 }
 
 test "any receiver of the site that's offline keeps the stopover open" {
   other =
     each(post([span(-9h, -5h)]), post([span(0h, 9h)]), post([span(0h, 30m)], is_retired: true))
-  expect stays(log_of([0h], [always_on(), other])) == [(span(0h, 1h), :open)]
+  expect endings(log_of([0h], [always_on(), other])) == [(span(0h, 1h), :open)]
 }
 
 test "a receiver that was retired before the stay, or set up after it, isn't waited for" {
@@ -62,14 +62,16 @@ test "a receiver that was retired before the stay, or set up after it, isn't wai
 }
 
 test "a tag that expires isn't a bird that leaves" {
-  expect stays(SiteLog { ..log_of([0h], [always_on()]), tag: Tag { ..tag(1m), expires: at(20h) } })
-    == [(span(0h, 1h), :open)]
+  expect endings(SiteLog {
+    ..log_of([0h], [always_on()]),
+    tag: Tag { ..tag(1m), expires: at(20h) },
+  }) == [(span(0h, 1h), :open)]
 }
 
 test "a doubt puts off the departure, unless it's just after the last pulse" {
   log = log_of([0h], [always_on()])
-  expect stays(SiteLog { ..log, doubts: [at(70m)] }) == [(span(0h, 1h), :left)]
-  expect stays(SiteLog { ..log, doubts: [at(9h)] }) == [(span(0h, 1h), :gone(at(9h + 1us)))]
+  expect endings(SiteLog { ..log, doubts: [at(70m)] }) == [(span(0h, 1h), :left)]
+  expect endings(SiteLog { ..log, doubts: [at(9h)] }) == [(span(0h, 1h), :gone(at(9h + 1us)))]
 }
 
 fn heard_away(take log: SiteLog, time: Duration, km: F64) -> SiteLog {
@@ -79,7 +81,7 @@ fn heard_away(take log: SiteLog, time: Duration, km: F64) -> SiteLog {
 
 test "a bird that's heard far away has left, even if it's soon back" {
   log = heard_away(log_of([0h, 9h], [always_on()]), 4h, km: 100.0)
-  expect stays(log) == [(span(0h, 1h), :left), (span(9h, 10h), :left)]
+  expect endings(log) == [(span(0h, 1h), :left), (span(9h, 10h), :left)]
 }
 
 test "a bird that's heard far away during an outage, or after a doubt, went at an unknown time" {
@@ -88,23 +90,23 @@ test "a bird that's heard far away during an outage, or after a doubt, went at a
     doubts: [at(3h)],
   })
 
-  expect stays(heard_away(log, 4h, km: 100.0)) == [(span(0h, 1h), :gone(at(4h)))]
+  expect endings(heard_away(log, 4h, km: 100.0)) == [(span(0h, 1h), :gone(at(4h)))]
 }
 
 test "being heard nearby, too soon or during the stay isn't a departure" {
   (time, km) = each((4h, 39.0), (2h, 241.0), (30m, 100.0))
-  expect stays(heard_away(log_of([0h], [post([span(0h, 2h)])]), time, km))
+  expect endings(heard_away(log_of([0h], [post([span(0h, 2h)])]), time, km))
     == [(span(0h, 1h), :open)]
 }
 
 test "a flight has to leave time to get back, but not before the tag expires" {
   // It takes an hour to fly 240 km.
   for (back, count) in [(5h, 2), (5h - 1s, 1)] {
-    expect stays(heard_away(log_of([0h, back], [always_on()]), 4h, km: 240.0)).size == count
+    expect endings(heard_away(log_of([0h, back], [always_on()]), 4h, km: 240.0)).size == count
   }
 
   log = SiteLog { ..log_of([0h], [always_on()]), tag: Tag { ..tag(1m), expires: at(4h + 1m) } }
-  expect stays(heard_away(log, 4h, km: 240.0)) == [(span(0h, 1h), :left)]
+  expect endings(heard_away(log, 4h, km: 240.0)) == [(span(0h, 1h), :left)]
 }
 
 test "a far visit that's no flight doesn't hide a nearer one that is" {
@@ -116,7 +118,7 @@ fn obstacles(log: SiteLog) -> List<Obstacle?> { at_site(log).map(each => each.ob
 
 test "only an open stopover has an obstacle" {
   log = log_of([0h, 200h, 300h], [post([span(0h, 2h), span(190h, 301h), span(400h, 500h)])])
-  expect stays(log).map(each => each.1) == [:open, :left, :gone(at(400h))]
+  expect endings(log).map(each => each.1) == [:open, :left, :gone(at(400h))]
   expect obstacles(log) == [some(:outage(["dune"])), none, none]
 }
 

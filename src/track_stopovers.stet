@@ -9,11 +9,11 @@ spec fn Track.bears_out(self, view: View, stopover: Stopover) -> Bool {
     and @shows_ending(view, stopover.site, stopover.span, stopover.ending)
 }
 
-spec fn Track.shows_ending(self, view: View, site: Name, stay: Span, ending: Ending) -> Bool {
+spec fn Track.shows_ending(self, view: View, site: Name, span: Span, ending: Ending) -> Bool {
   opaque
 
   any log: SiteLog {
-    log.site == site and @has_log(view, log) and fits_evidence(log, stay, ending)
+    log.site == site and @has_log(view, log) and fits_evidence(log, span, ending)
   }
 }
 

@@ -48,7 +48,7 @@ test "no storm or fence that begins after a fall is listed changes it" (seed: u6
   (start, length) = (listed + 1ms * rng.below(2m.ms()), 1m * (1 + rng.below(120)))
   since = fallen_since(up_to(lying, listed), interval, listed)
   for spacing in [50ms, 500ms, 1s, 2.5s] {
-    // The rule doesn't hold for a slow tag in the heaviest noise. NOTES.md has that question.
+    // Such noise can undo a slow tag's fall. See "What can change a listed fall" in README.md.
     if interval > 2m and spacing == 50ms { continue }
     for noise in [crackle(start, length, spacing), train(start, spacing, length / spacing)] {
       expect fallen_since(mixed([heard, noise]), interval, 99h) == since

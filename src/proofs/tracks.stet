@@ -75,7 +75,7 @@ proof fn are_borne_out(track: Track, view: View, log: SiteLog, found: [Stopover]
 proof fn stay_borne_out(track: Track, view: View, found: [Stopover], listed: [Stopover]) {
   require every stopover in found { track.bears_out(view, stopover) }
   require every stopover in listed {
-    any each in found { falls.is_same_stay(stopover, each) }
+    any each in found { falls.is_same_but_for_fall(stopover, each) }
   }
 
   claim every stopover in listed { track.bears_out(view, stopover) }
