@@ -10,9 +10,9 @@ import ./refusal { Refusal }
 import ./season { Median, SiteSummary, Summary }
 import ./state { Snapshot, State }
 import ./stays { Entry, Most }
-import ./stopovers { Stopover }
+import ./stopovers { Fall, Stopover }
 import ./tags { Code }
-import ./tracks
+import ./tracks { Track }
 import ./views { View }
 
 pub fn answer(state: Snapshot, question: Question) -> List<Text> {
@@ -108,35 +108,38 @@ fn codes_in_use(state: State) -> Set<Code> {
   Set.of(state.tags.all().values().map(tag => tag.code))
 }
 
-fn list_fallen(view: View) -> List<Text> {
-  var lines = List<Text>()
+// Joins what `pick` makes of each tag's track and stopovers. Only one code's pulses are in memory
+// at a time.
+fn from_each_tag<T: Owned, E>(
+  view: View,
+  pick: fn(Track, [Stopover]) -> List<T> fails E,
+) -> List<T> {
+  var picked = List<T>()
   for code in codes_in_use(view.state) {
-    for track in tracks.of_code(view, code) {
-      fall = track.stopovers(view).filter_map(stopover => stopover.fall).first() else continue
-      last = track.sites[fall.site].visits.map(visit => visit.span.to).max()
-        else panic("the tag was heard where it fell")
-      lines.push(
-        "{track.name} site={fall.site} receiver={fall.receiver} since={fall.since} last={last}"
-      )
-    }
+    for track in tracks.of_code(view, code) { picked.append(pick(track, track.stopovers(view))) }
   }
+
+  picked
+}
+
+fn list_fallen(view: View) -> List<Text> {
+  lines = from_each_tag(view, (track, found) => {
+    fall = found.filter_map(stopover => stopover.fall).first() else return List<Text>()
+    [describe_fall(track.name, fall, track.last_heard_at(fall.site))]
+  })
 
   lines.sorted()
 }
 
-// Only one code's pulses are in memory at a time. Each tag's entries are in order of site.
-fn entries_in(view: View, window: Window) -> List<Entry> {
-  var entries = List<Entry>()
-  for code in codes_in_use(view.state) {
-    for track in tracks.of_code(view, code) {
-      found = track.stopovers(view)
-      added = cores.compute(() => stays.of_tag(track.name, track.tag, found, window))
-        else fail Refusal.busy
-      entries.append(added)
-    }
-  }
+fn describe_fall(tag: Name, fall: Fall, last: Moment) -> Text {
+  "{tag} site={fall.site} receiver={fall.receiver} since={fall.since} last={last}"
+}
 
-  entries
+// Each tag's entries are in order of site.
+fn entries_in(view: View, window: Window) -> List<Entry> {
+  from_each_tag(view, (track, found) => {
+    cores.compute(() => stays.of_tag(track.name, track.tag, found, window)) else fail Refusal.busy
+  })
 }
 
 fn list_stays(view: View, window: Window) -> List<Text> {

@@ -235,3 +235,8 @@ pub fn Track.visits(self) -> List<Visit> {
 
   @sites.values().flat_map(heard => heard.visits).sorted_by(visit => visit.span.from)
 }
+
+// The end of the tag's last visit to the site, which has to have had one.
+pub fn Track.last_heard_at(self, site: Name) -> Moment {
+  @sites[site].visits.map(visit => visit.span.to).max() else panic("the tag had a visit there")
+}

@@ -12,6 +12,10 @@ import ./pulses { Pulse }
 import ./state { database, Snapshot, State }
 import ./tags { Code }
 
+// The store fails a read with this status if it can't get a snapshot's rows in time, as happens
+// once it has given them up. A damaged file has another status, and reading newer rows won't help.
+const rows_unavailable = 503
+
 // Only the tables that `state` has in memory may be read from it.
 pub type View { pub readonly state: Snapshot, listening: Map<Name, Listening> }
   claim every receiver, times in @listening { is_listening_of(@state, receiver, times) }
@@ -76,7 +80,7 @@ pub fn View.detections(self, code: Code, receiver: Name) -> List<Pulse> {
   store.read_state(
     copy @state,
     saved => saved.counted_detections(code, receiver),
-  ) catch error.Error { status: 503, .. } {
+  ) catch error.Error { status: views.rows_unavailable, .. } {
     // No detection is ever lost, so these have all that the question's own rows had.
     counted = @listening_of(receiver).counted
     latest_detections(code, receiver)
@@ -99,7 +103,7 @@ fn latest_detections(code: Code, receiver: Name) -> List<Pulse> {
   store.read_state(
     database.state(),
     saved => saved.detections_of(code, receiver),
-  ) catch error.Error { status: 503, .. } {
+  ) catch error.Error { status: views.rows_unavailable, .. } {
     store.read_state(database.state(), saved => saved.detections_of(code, receiver))
   }
 }
