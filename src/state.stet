@@ -104,6 +104,12 @@ pub fn State.tags_with(self, code: Code) -> List<(Name, Tag)> {
   @tags.all_with_key(it => it.code, code).to_list()
 }
 
+pub fn State.position_of(self, site: Name) -> Site {
+  claim @sites.row(site) is some(position) and identical(position, result)
+
+  @sites.get(site) else panic("a receiver's site is registered")
+}
+
 // ## What receivers report
 
 // A receiver listened throughout `span`, and this is all that it heard. The two are saved together,

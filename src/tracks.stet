@@ -5,7 +5,7 @@
 part track_stopovers, proofs/tracks
 
 import cores
-import ./arrivals { are_in_order, Arrival }
+import ./arrivals
 import ./chains { Chain, could_send }
 import ./coverage { Span }
 import ./falls { Watch }
@@ -18,7 +18,7 @@ import ./state { State }
 import ./stopovers { are_apart, Ending, fits_evidence, Post, SiteLog, Stopover }
 import ./tags { Code, Tag }
 import ./views { is_listening_of, View }
-import ./visits { Visit }
+import ./visits { Heard, Visit }
 
 // All that's known of one tag, by site. A site is listed only if it may have heard the tag.
 pub type Track {
@@ -37,8 +37,6 @@ spec fn is_credible(visit: Visit, tag: Tag) -> Bool {
     and visit.chains.size > 0
     and every chain in visit.chains { chain.pulses.size >= 4 and could_send(tag, chain.pulses) }
 }
-
-pub data Heard { visits: List<Visit> = [], doubts: List<Moment> = [] }
 
 pub fn of_tag(view: View, name: Name) -> Track {
   claim if succeeds {
@@ -197,9 +195,7 @@ fn add_to_each(edit tracks: List<Track>, site: Name, found: [Heard]) {
   for i, heard in found { tracks[i].add(site, heard) }
 }
 
-spec fn Track.visits_at(self, site: Name) -> [Visit] {
-  if @sites.get(site) is some(heard) { heard.visits } else { [] }
-}
+spec fn Track.visits_at(self, site: Name) -> [Visit] { visits.at_site(@sites, site) }
 
 spec fn Track.doubts_at(self, site: Name) -> [Moment] {
   if @sites.get(site) is some(heard) { heard.doubts } else { [] }
@@ -218,6 +214,7 @@ spec fn Track.adds_to(self, before: Track, site: Name, added: Heard) -> Bool {
     }
 }
 
+// `added` is all that one receiver heard, so its visits stay together.
 fn Track.add(edit self, site: Name, added: Heard) {
   proved require every visit in added.visits { is_credible(visit, @tag) }
   claim @adds_to(old self, site, added)

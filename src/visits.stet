@@ -9,6 +9,14 @@ pub const max_pause = 10m
 
 pub data Visit { receiver: Name, span: Span, chains: List<Chain> } where chains.size > 0
 
+// What was heard of one tag at one site. Each receiver's visits are together, in the order that
+// they start. arrivals.stet relies on that to find the visit that came before another.
+pub data Heard { visits: List<Visit> = [], doubts: List<Moment> = [] }
+
+pub spec fn at_site(sites: Map<Name, Heard>, site: Name) -> [Visit] {
+  if sites.get(site) is some(heard) { heard.visits } else { [] }
+}
+
 // Whether the visit consists of chains from `found`, and begins and ends with pulses of theirs.
 pub spec fn is_made_from(visit: Visit, found: [Chain]) -> Bool {
   (every chain in visit.chains { found.has(chain) })
