@@ -22,6 +22,11 @@ pub fn Chain.part(self, from: Size, to: Size, tag: Tag) -> Chain {
   Chain { pulses, beats: gaps.sum(gap => nearest_beats(gap, tag)) }
 }
 
+// Whether the part is some of the chain's pulses, one after another.
+pub spec fn is_part_of(part: Chain, whole: Chain) -> Bool {
+  any from in 0..whole.pulses.size { part.pulses.is_prefix_of(whole.pulses[from..]) }
+}
+
 pub fn nearest_beats(gap: Duration, tag: Tag) -> Int { (gap + tag.interval / 2) / tag.interval }
 
 // How far the gap is from a whole number of beats, beyond what the tag's drift allows.

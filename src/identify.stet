@@ -2,10 +2,10 @@
 //
 // A pulse may fit several tags, since codes are reused. So each tag bids for the pulses in its
 // chains, a pulse goes only to a clear winner, and each tag's chains are then found again among the
-// pulses that it won. Those that noise or a machine could have made are dropped.
-import ./chains { Chain, could_send, max_beats }
+// pulses that it won. Those that noise or a fence could have made are dropped.
+import ./chains { Chain, could_send, is_part_of, max_beats }
+import ./fences
 import ./lookalikes { Sender }
-import ./machines
 import ./noise
 import ./pulses { are_in_order, Pulse }
 import ./tags { Tag }
@@ -50,7 +50,7 @@ pub fn identify(pulses: [Pulse], tags: [Tag]) -> List<Sightings> {
   bids = best_bids(candidates, tags, audible)
   won = List.filled_by(tags.size, i => chains_won(pulses, bids, i, tags[i]))
   strays = left_out_of(won, audible)
-  accepted = List.filled_by(tags.size, i => machines.rule_out(won[i], strays, tags[i]))
+  accepted = List.filled_by(tags.size, i => fences.rule_out(won[i], strays, tags[i]))
   prove every i, kept in accepted {
     every chain in kept {
       every pulse in chain.pulses { owner(bids, pulse.at) == i }
@@ -171,7 +171,23 @@ fn chains_won(pulses: [Pulse], bids: Map<Moment, Bid>, position: Size, tag: Tag)
   claim if is_alone { result.size == 1 and result[0].pulses == pulses }
 
   won = pulses.filter(pulse => owner(bids, pulse.at) == position)
-  noise.credible(chains.find(won, tag), pulses, tag)
+  credible(chains.find(won, tag), pulses, tag)
+}
+
+// `found` are the tag's chains, and `pulses` is all that was heard with its code, in order of time.
+// The chains are returned in the order that they start.
+fn credible(found: [Chain], pulses: [Pulse], tag: Tag) -> List<Chain> {
+  claim every chain in result {
+    any whole in found { is_part_of(chain, whole) }
+  }
+
+  // A chain is believed if nothing else was heard.
+  spec is_alone = could_send(tag, pulses) and found.size == 1 and found[0].pulses == pulses
+  claim if is_alone { result == found }
+
+  // Random chains mustn't crowd a bird's, and a part of a chain may be too short to believe.
+  regular = noise.beyond_chance(found, pulses, tag)
+  noise.beyond_chance(fences.uncrowded(regular, tag), pulses, tag).sorted_by(part => part.start())
 }
 
 fn times_of(found: [Chain]) -> List<Moment> {

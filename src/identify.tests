@@ -1,8 +1,14 @@
 import ./helpers { at, crackle, faintly, mixed, pulse, tag, train }
 
 // How many pulses each tag gets.
-fn shares(pulses: [Pulse], tags: [Tag]) -> List<Int> {
+pub fn shares(pulses: [Pulse], tags: [Tag]) -> List<Int> {
   identify(pulses, tags).map(sightings => sightings.chains.sum(chain => chain.pulses.size))
+}
+
+// The credible chains of a 5 s tag, before its strays are looked at.
+pub fn believed(sources: [List<Pulse>]) -> List<Chain> {
+  heard = mixed(sources)
+  credible(chains.find(heard, tag(5s)), heard, tag(5s))
 }
 
 test "two birds with one code are told apart by their spacing" {
@@ -58,11 +64,6 @@ test "a chain that may be noise is a doubt" {
   [sightings] =
     identify(mixed([train(1m, 5s, 4), train(100ms, 1.37s, 100)]), [tag(5s)]) else panic("one tag")
   expect sightings == Sightings { chains: [], doubts: [at(60s), at(65s), at(70s), at(75s)] }
-}
-
-test "an electric fence that's only heard now and then isn't a bird" {
-  (interval, percent) = each((9.7s, 50), (5s, 10))
-  expect shares(faintly(train(0s, 1s, 20_000), percent), [tag(interval)]) == [0]
 }
 
 test "a storm neither prolongs a bird's chain nor discredits it" {
@@ -128,23 +129,4 @@ test "once a bird is fitted, none of its pulses go to an older tag" (
   heard = train(0s, interval, Int(before) + 4 + Int(after))
   newer = Tag { ..tag(interval), fitted: at(interval * before) }
   expect identify(heard, [tag(5s), newer])[0].chains.all(chain => chain.end() < newer.fitted)
-}
-
-type Tenths = u8 where 30 <= it <= 200
-type Period = u8 where 8 <= it <= 15
-type Percent = u8 where 10 <= it <= 100
-
-test "whatever a fence's period, it isn't a bird if a tenth or more of its ticks are heard" (
-  period: Period,
-  interval: Tenths,
-  percent: Percent,
-  seed: u64,
-) {
-  heard = faintly(train(0s, 100ms * period, 5_000), percent, seed)
-  expect shares(heard, [tag(100ms * interval)]) == [0]
-}
-
-test "a bird keeps its pulses under a fence that ticks between them" {
-  bird = train(each(50ms, 300ms, 500ms), each(5s, 10s), 2_000)
-  expect shares(mixed([bird, train(1h, 1s, 600)]), [tag(bird[1].at - bird[0].at)]) == [2_000]
 }

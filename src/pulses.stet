@@ -87,3 +87,8 @@ pub fn merge_echoes(detections: [Pulse]) -> List<Pulse> {
 
   pulses
 }
+
+// The pulses have to be in order of time. Both ends are included.
+pub fn count_between(pulses: [Pulse], from: Moment, to: Moment) -> Int {
+  pulses.partition_point(pulse => pulse.at <= to) - pulses.partition_point(pulse => pulse.at < from)
+}

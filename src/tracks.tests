@@ -1,3 +1,4 @@
+// Drawn storms and fences, from a receiver's detections through to visits and falls.
 import random
 import ./helpers { at, crackle, faintly, listening_in, mixed, pulse, span, tag, train }
 import ./pulses { Bearing, Signal }
