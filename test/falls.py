@@ -3,22 +3,11 @@
 
 Each case gets a fresh server. Times are in hours.
 """
-import os
-import socket
-import subprocess
 from contextlib import contextmanager
-from datetime import datetime, timedelta, timezone
 
-PORT = int(os.environ["PORT"])
-SITES = {"cape": "38.93 -74.96", "pond": "39.02 -74.96", "bay": "37.9 -75.4"}
+from station import HOUR, MOVING, Client, add_receivers, running_server, stamp
+
 RECEIVERS = {"dune": "cape", "reed": "pond", "marsh": "bay"}
-START = datetime(2026, 9, 1, tzinfo=timezone.utc)
-HOUR = 3600
-MOVING = [-65, -75, -85, -95]
-
-
-def stamp(seconds):
-    return (START + timedelta(seconds=seconds)).strftime("%Y-%m-%dT%H:%M:%S.000Z")
 
 
 def heard(receiver, from_hour, to_hour, signals, every=10):
@@ -27,27 +16,6 @@ def heard(receiver, from_hour, to_hour, signals, every=10):
 
 
 BASE = heard("dune", 0, 48, MOVING) + heard("dune", 48, 192, [-80])
-
-
-class Client:
-    def __init__(self, role, name):
-        self.stream = socket.create_connection(("127.0.0.1", PORT), timeout=120).makefile("rw")
-        self.tell(f"LOGIN {role} a-long-token-for-{name}")
-
-    def ask(self, *lines):
-        self.stream.write("\n".join(lines) + "\n")
-        self.stream.flush()
-        return self.stream.readline().rstrip()
-
-    def tell(self, *lines):
-        reply = self.ask(*lines)
-        assert reply == "OK", reply
-
-    def rows(self, question):
-        """Returns the fields of each line of a listing."""
-        count = int(self.ask(question).removeprefix("OK "))
-        lines = [self.stream.readline().split() for _ in range(count)]
-        return [dict(word.split("=") for word in line[1:]) for line in lines]
 
 
 def upload(receiver, hits):
@@ -63,25 +31,13 @@ def upload(receiver, hits):
 
 @contextmanager
 def server_with(folder, hits):
-    tokens = {
-        "RESEARCHERS": "ann:a-long-token-for-ann",
-        "RECEIVERS": ",".join(f"{name}:a-long-token-for-{name}" for name in RECEIVERS),
-    }
-    os.mkdir(folder)
-    command = [os.environ["PROGRAM"], "--listen", f"127.0.0.1:{PORT}"]
-    server = subprocess.Popen(command, cwd=folder, env={**os.environ, **tokens}, stdout=subprocess.PIPE)
-    try:
-        assert server.stdout.readline().startswith(b"listening")
+    with running_server(RECEIVERS, folder):
         ann = Client("researcher", "ann")
         ann.tell("TAG t SWTH 42 10000 2026-09-01T00:00:00Z 2026-12-01T00:00:00Z")
-        for receiver, site in RECEIVERS.items():
-            ann.tell(f"SITE {site} {SITES[site]}")
-            ann.tell(f"RECEIVER {receiver} {site}")
+        add_receivers(ann, RECEIVERS)
+        for receiver in RECEIVERS:
             upload(receiver, hits)
         yield ann
-    finally:
-        server.kill()
-        server.wait()
 
 
 def check(row, **expected):

@@ -3,44 +3,14 @@
 
 Each tag has its own code and the longest name. Half of them are heard.
 """
-import os
-import socket
-import subprocess
 import time
 from concurrent.futures import ThreadPoolExecutor
-from datetime import datetime, timedelta, timezone
 
-PORT = int(os.environ["PORT"])
+from station import HOUR, LARGEST_REPORT, Client, add_receivers, running_server, stamp
+
+RECEIVERS = {"dune": "cape"}
 TAGS = 100_000
-LARGEST_REPORT = 5_000
-START = datetime(2026, 9, 1, tzinfo=timezone.utc)
-HOUR = 3600
-
-
-def stamp(seconds):
-    return (START + timedelta(seconds=seconds)).strftime("%Y-%m-%dT%H:%M:%S.000Z")
-
-
 WINDOW = f"{stamp(0)} {stamp(400 * HOUR)}"
-
-
-class Client:
-    def __init__(self, role, name):
-        self.stream = socket.create_connection(("127.0.0.1", PORT), timeout=120).makefile("rw")
-        self.tell(f"LOGIN {role} a-long-token-for-{name}")
-
-    def ask(self, *lines):
-        self.stream.write("\n".join(lines) + "\n")
-        self.stream.flush()
-        return self.stream.readline().rstrip()
-
-    def tell(self, *lines):
-        reply = self.ask(*lines)
-        assert reply == "OK", reply
-
-    def lines(self, question):
-        count = int(self.ask(question).removeprefix("OK "))
-        return [self.stream.readline().rstrip() for _ in range(count)]
 
 
 def name_of(code):
@@ -94,14 +64,9 @@ def ask_while_reporting(ann, dune, question):
     return answer.result(), took
 
 
-tokens = {"RESEARCHERS": "ann:a-long-token-for-ann", "RECEIVERS": "dune:a-long-token-for-dune"}
-command = [os.environ["PROGRAM"], "--listen", f"127.0.0.1:{PORT}"]
-server = subprocess.Popen(command, env={**os.environ, **tokens}, stdout=subprocess.PIPE)
-try:
-    assert server.stdout.readline().startswith(b"listening")
+with running_server(RECEIVERS):
     ann, dune = Client("researcher", "ann"), Client("receiver", "dune")
-    ann.tell("SITE cape 38.93 -74.96")
-    ann.tell("RECEIVER dune cape")
+    add_receivers(ann, RECEIVERS)
     with ThreadPoolExecutor(50) as pool:
         list(pool.map(register, [range(first, TAGS, 50) for first in range(50)]))
     upload(dune)
@@ -118,6 +83,3 @@ try:
 
     # The machine may be busy with other tests, so this only catches a cost of another order.
     assert max(stays_took, season_took) < 10 * fallen_took, (fallen_took, stays_took, season_took)
-finally:
-    server.kill()
-    server.wait()

@@ -3,52 +3,14 @@
 
 Every bird has the same code. The server gets about a million detections.
 """
-import os
 import random
-import socket
-import subprocess
 from concurrent.futures import ThreadPoolExecutor
-from datetime import datetime, timedelta, timezone
+from datetime import datetime, timedelta
 
-PORT = int(os.environ["PORT"])
+from station import HOUR, LARGEST_REPORT, START, Client, add_receivers, running_server, stamp
+
 RECEIVERS = {"dune": "cape", "pier": "cape", "marsh": "bay"}
-LARGEST_REPORT = 5_000
-START = datetime(2020, 9, 1, tzinfo=timezone.utc)
-HOUR = 3600
 END = 240 * HOUR
-
-
-def start_server():
-    tokens = {
-        "RESEARCHERS": "ann:token-for-the-researcher",
-        "RECEIVERS": ",".join(f"{name}:token-for-receiver-{name}" for name in RECEIVERS),
-    }
-    command = [os.environ["PROGRAM"], "--listen", f"127.0.0.1:{PORT}"]
-    server = subprocess.Popen(command, env={**os.environ, **tokens}, stdout=subprocess.PIPE)
-    assert server.stdout.readline().startswith(b"listening")
-    return server
-
-
-class Client:
-    def __init__(self, role, token):
-        self.stream = socket.create_connection(("127.0.0.1", PORT), timeout=120).makefile("rw")
-        assert self.ask(f"LOGIN {role} {token}") == "OK"
-
-    def ask(self, lines):
-        self.stream.write(lines + "\n")
-        self.stream.flush()
-        return self.stream.readline().rstrip()
-
-    def rows(self, question):
-        """Returns each line of a listing as a dict, with its first word under "name"."""
-        status, count = self.ask(question).split(" ", 1)
-        assert status == "OK", count
-        lines = [self.stream.readline().split() for _ in range(int(count))]
-        return [dict([("name", name)] + [word.split("=") for word in rest]) for name, *rest in lines]
-
-
-def stamp(seconds):
-    return (START + timedelta(seconds=seconds)).isoformat(timespec="milliseconds")
 
 
 def is_near(text, hour, slack_minutes):
@@ -71,7 +33,7 @@ def noise(spacing, from_hour, to_hour):
 
 def upload(receiver, listened, sources):
     """Sends what the receiver heard in each span of hours, in the largest reports allowed."""
-    client = Client("receiver", f"token-for-receiver-{receiver}")
+    client = Client("receiver", receiver)
     heard = sorted(hit for source in sources for hit in source)
     for from_hour, to_hour in listened:
         start, end = from_hour * HOUR, to_hour * HOUR
@@ -80,17 +42,15 @@ def upload(receiver, listened, sources):
             rest = first + LARGEST_REPORT
             until = hits[rest][0] if rest < len(hits) else end
             lines = [f"HIT {stamp(time)} 42 {signal} {antenna}" for time, signal, antenna in hits[first:rest]]
-            assert client.ask("\n".join(lines + [f"LISTENED {stamp(start)} {stamp(until)}"])) == "OK"
+            client.tell(*lines, f"LISTENED {stamp(start)} {stamp(until)}")
             start = until
 
 
 def register(ann):
-    lines = ["SITE cape 38.9 -74.9", "SITE bay 37.9 -75.4"]
-    lines += [f"RECEIVER {name} {site}" for name, site in RECEIVERS.items()]
+    add_receivers(ann, RECEIVERS)
     intervals = {"thrush": 5300, "warbler": 9700, "vireo": 12700, "sparrow": 7100, "absent": 10600}
-    lines += [f"TAG {name} - 42 {ms} {stamp(0)} {stamp(9 * END)}" for name, ms in intervals.items()]
-    for line in lines:
-        assert ann.ask(line) == "OK", line
+    for name, ms in intervals.items():
+        ann.tell(f"TAG {name} - 42 {ms} {stamp(0)} {stamp(9 * END)}")
 
 
 def play_season():
@@ -155,35 +115,30 @@ def check_answers(ann):
 def check_ignoring(ann):
     """Ignores the storm at the bay, and then the first 5 s of each of the 500 minutes after it."""
     before = ann.rows("STOPOVERS thrush")
-    assert ann.ask(f"IGNORE marsh {stamp(100 * HOUR)} {stamp(104 * HOUR)}") == "OK"
+    ann.tell(f"IGNORE marsh {stamp(100 * HOUR)} {stamp(104 * HOUR)}")
     for start in range(105 * HOUR, 105 * HOUR + 500 * 60, 60):
-        assert ann.ask(f"IGNORE marsh {stamp(start)} {stamp(start + 5)}") == "OK"
+        ann.tell(f"IGNORE marsh {stamp(start)} {stamp(start + 5)}")
     assert len(ann.rows("IGNORED marsh")) == 501
 
     _, bay = ann.rows("STOPOVERS thrush")
     assert (bay["offline"], bay["ending"]) == (f"{4 + 500 * 5 / HOUR:.2f}", "open"), bay
 
-    assert ann.ask(f"UNIGNORE marsh {stamp(0)} {stamp(END)}") == "OK"
+    ann.tell(f"UNIGNORE marsh {stamp(0)} {stamp(END)}")
     assert ann.rows("STOPOVERS thrush") == before
 
 
 def check_report_limit():
-    client = Client("receiver", "token-for-receiver-dune")
-    assert client.ask("\n".join([f"HIT {stamp(0)} 7 -80 -"] * (LARGEST_REPORT + 1))).startswith("ERR many")
+    client = Client("receiver", "dune")
+    assert client.ask(*[f"HIT {stamp(0)} 7 -80 -"] * (LARGEST_REPORT + 1)).startswith("ERR many")
 
 
-server = start_server()
-try:
-    register(Client("researcher", "token-for-the-researcher"))
+with running_server(RECEIVERS):
+    register(Client("researcher", "ann"))
     play_season()
     check_report_limit()
-    server.kill()
-    server.wait()
 
-    server = start_server()
-    check_answers(Client("researcher", "token-for-the-researcher"))
-    check_ignoring(Client("researcher", "token-for-the-researcher"))
+with running_server(RECEIVERS) as server:
+    check_answers(Client("researcher", "ann"))
+    check_ignoring(Client("researcher", "ann"))
     server.terminate()
     assert server.wait(10) == 0
-finally:
-    server.kill()
